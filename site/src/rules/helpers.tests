@@ -1,0 +1,31 @@
+import ./logbook { Logbook, Milliamps, Millivolts, Reading, Time }
+
+// Midnight at the start of 1 January 2026.
+pub const new_year = 1_767_225_600
+
+pub fn reading(minutes: Int, volts: F64, amps: F64) -> Reading {
+  Reading {
+    at: Time(new_year + minutes * 60),
+    millivolts: Millivolts((volts * 1000.0).round().to_int() else panic("volts")),
+    milliamps: Milliamps((amps * 1000.0).round().to_int() else panic("amps")),
+  }
+}
+
+// Each row has the minutes since the new year, the volts and the amps.
+pub fn log_of(rows: [(Int, F64, F64)]) -> Logbook {
+  Logbook.of(rows.map(row => reading(row.0, row.1, row.2))) else panic("there are no rows")
+}
+
+// Each stretch is a number of readings, ten minutes apart, with their volts and amps. Those at no
+// volts are left out, which makes a gap.
+pub fn log_in_stretches(stretches: [(Int, F64, F64)]) -> Logbook {
+  var rows = List<(Int, F64, F64)>(), minutes = 0
+  for (count, volts, amps) in stretches {
+    for _ in 0..count {
+      if volts > 0.0 { rows.push((minutes, volts, amps)) }
+      minutes += 10
+    }
+  }
+
+  log_of(rows)
+}

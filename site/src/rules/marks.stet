@@ -1,0 +1,81 @@
+// Finds the readings at which the charge is known without counting: full points and empty points.
+import ./battery { Battery, is_unbroken }
+import ./logbook { Logbook, Reading, minute }
+
+pub type Mark = plain | full | empty
+
+// A full point ends a stretch of three readings or more, with no gap, that lasts for the hold time.
+// All through it the voltage is high and the current is a trickle, which hasn't risen by the end.
+pub spec fn ends_held_taper(log: Logbook, battery: Battery, last: Int) -> Bool {
+  any first in 0..last - 1 { is_held_taper(log, battery, first, last) }
+}
+
+pub spec fn is_held_taper(log: Logbook, battery: Battery, first: Int, last: Int) -> Bool {
+  is_unbroken(log, battery, first, last)
+    and log.readings[last].at - log.readings[first].at >= battery.hold_minutes * 60
+    and log.readings[last].milliamps <= log.readings[first].milliamps
+    and every i in first..=last {
+      log.readings[i].millivolts >= battery.full_millivolts
+        and 0 <= log.readings[i].milliamps <= battery.tail_milliamps
+    }
+}
+
+// Whether this reading, taken alone, looks like a full battery.
+pub fn looks_full(reading: Reading, battery: Battery) -> Bool {
+  reading.millivolts >= battery.full_millivolts and 0 <= reading.milliamps <= battery.tail_milliamps
+}
+
+fn is_full_point(log: Logbook, battery: Battery, index: Size) -> Bool {
+  require index < log.size()
+  claim result == ends_held_taper(log, battery, index)
+
+  last = log.readings[index]
+  if not looks_full(last, battery) { return false }
+  for from in reverse 0..index {
+    first = log.readings[from]
+    if battery.has_gap_before(log, from + 1) or not looks_full(first, battery) { return false }
+    is_held = index - from >= 2 and last.at - first.at >= battery.hold_minutes * minute
+    if is_held and last.milliamps <= first.milliamps { return true }
+  }
+
+  false
+}
+
+// A pump that starts can pull the voltage down for a moment. So a low voltage means empty only if
+// it stays low, or the load is cut off, or the readings stop.
+pub fn is_empty_point(log: Logbook, battery: Battery, index: Size) -> Bool {
+  require index < log.size()
+
+  reading = log.readings[index]
+  if reading.millivolts > battery.empty_millivolts or reading.milliamps > 0 { return false }
+  next = log.readings.get(index + 1) else return true
+  battery.has_gap_before(log, index + 1)
+    or next.millivolts <= battery.empty_millivolts
+    or next.milliamps.abs() <= battery.idle_milliamps
+}
+
+// One mark for each reading.
+pub fn find_marks(log: Logbook, battery: Battery) -> List<Mark> {
+  claim result.size == log.readings.size
+  claim every i, mark in result { (mark == :full) == ends_held_taper(log, battery, i) }
+  claim every i, mark in result { (mark == :empty) == is_empty_point(log, battery, i) }
+
+  List.filled_by(log.size(), index => mark_at(log, battery, index))
+}
+
+fn mark_at(log: Logbook, battery: Battery, index: Size) -> Mark {
+  require index < log.size()
+
+  if is_full_point(log, battery, index) { return :full }
+  if is_empty_point(log, battery, index) { :empty } else { :plain }
+}
+
+// The harm to rule out, whatever the settings: the voltage is low at `before` and again at `after`,
+// with at most two readings or ten minutes in between, and the page calls that a full charge.
+pub proof fn a_spike_is_never_full(log: Logbook, battery: Battery, before: Size, after: Size) {
+  require before < after < log.readings.size
+  require log.readings[before].millivolts < battery.full_millivolts
+  require log.readings[after].millivolts < battery.full_millivolts
+  require after - before <= 3 or log.readings[after].at - log.readings[before].at <= 600
+  claim every i in before..=after { find_marks(log, battery)[i] != :full }
+}
