@@ -29,3 +29,11 @@ pub fn log_in_stretches(stretches: [(Int, F64, F64)]) -> Logbook {
 
   log_of(rows)
 }
+
+// Stretches that tests put together. The last reading of `charged` is a full point, the first of
+// `flat` is an empty one, and each reading of `draining` takes one amp-hour.
+pub const charged = (4, 14.4, 0.0)
+pub const flat = (2, 11.5, 0.0)
+pub const gap = (3, 0.0, 0.0)
+
+pub fn draining(amp_hours: Int) -> (Int, F64, F64) { (amp_hours, 12.2, -6.0) }

@@ -1,0 +1,63 @@
+// Estimates the usable capacity from each run down from full to empty.
+import ./battery { Battery, is_unbroken }
+import ./logbook { Logbook }
+import ./marks { Mark }
+
+// `full` and `empty` are indexes of readings, and `charge` is what was drawn between them.
+pub data Run { full: Size, empty: Size, charge: Int } where full < empty and charge > 0
+
+// An unbroken record that starts at a full point, ends at an empty one and has neither in between.
+pub spec fn runs_down(
+  log: Logbook,
+  battery: Battery,
+  marks: [Mark],
+  full: Int,
+  empty: Int,
+) -> Bool {
+  is_unbroken(log, battery, full, empty)
+    and marks[full] == :full
+    and marks[empty] == :empty
+    and every i in full + 1..empty { marks[i] == :plain }
+}
+
+pub fn find_runs(log: Logbook, battery: Battery, marks: [Mark], counts: [Int]) -> List<Run> {
+  require marks.size == log.size() and counts.size == log.size()
+  claim every run in result {
+    runs_down(log, battery, marks, run.full, run.empty)
+      and run.charge == counts[run.full] - counts[run.empty]
+  }
+
+  // No run is missed, unless by the count nothing came out of the battery.
+  claim every empty in 0..marks.size {
+    every full in 0..empty {
+      if runs_down(log, battery, marks, full, empty) and counts[full] > counts[empty] {
+        any run in result { run.full == full and run.empty == empty }
+      }
+    }
+  }
+
+  var runs = List<Run>()
+  for empty in 0..marks.size {
+    full = start_of_run(log, battery, marks, empty) else continue
+    charge = counts[full] - counts[empty]
+    if charge > 0 { runs.push(Run { full, empty, charge }) }
+  }
+
+  runs
+}
+
+fn start_of_run(log: Logbook, battery: Battery, marks: [Mark], empty: Size) -> Size? {
+  require empty < marks.size and marks.size == log.size()
+  claim if result is some(full) { full < empty and runs_down(log, battery, marks, full, empty) }
+  claim every full in 0..empty {
+    if runs_down(log, battery, marks, full, empty) { result == full }
+  }
+
+  if marks[empty] != :empty { return none }
+  for index in reverse 0..empty {
+    if battery.has_gap_before(log, index + 1) or marks[index] == :empty { return none }
+    if marks[index] == :full { return index }
+  }
+
+  none
+}
