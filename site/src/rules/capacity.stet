@@ -1,5 +1,6 @@
 // Estimates the usable capacity from each run down from full to empty.
 import ./battery { Battery, is_unbroken }
+import ./count { amp_hour }
 import ./logbook { Logbook }
 import ./marks { Mark }
 
@@ -60,4 +61,11 @@ fn start_of_run(log: Logbook, battery: Battery, marks: [Mark], empty: Size) -> S
   }
 
   none
+}
+
+// Capacity changes with age and cold, so a reading is judged by the run that ended nearest to it.
+// Without any run, the label is all there is to go by.
+pub fn capacity_near(log: Logbook, battery: Battery, runs: [Run], time: Int) -> Int {
+  nearest = runs.min_by(run => (log.readings[run.empty].at - time).abs())
+  nearest?.charge else battery.label_amp_hours * amp_hour
 }

@@ -1,4 +1,4 @@
-import ./count { amp_hour, running_count }
+import ./count { running_count }
 import ./helpers { charged, draining, flat, gap, log_in_stretches }
 import ./marks { find_marks }
 

@@ -1,3 +1,5 @@
+import ./battery { Battery }
+import ./history { History }
 import ./logbook { Logbook, Milliamps, Millivolts, Reading, Time }
 
 // Midnight at the start of 1 January 2026.
@@ -37,3 +39,8 @@ pub const flat = (2, 11.5, 0.0)
 pub const gap = (3, 0.0, 0.0)
 
 pub fn draining(amp_hours: Int) -> (Int, F64, F64) { (amp_hours, 12.2, -6.0) }
+
+// The history of a lossless battery that's labeled 100 Ah, so that an amp-hour is one percent.
+pub fn history_of(stretches: [(Int, F64, F64)]) -> History {
+  History.of(log_in_stretches(stretches), Battery { label_amp_hours: 100, efficiency: 100 })
+}

@@ -1,0 +1,59 @@
+// Puts the rules together. The page draws only what's in a History, and the claims here say what
+// the brief's rules mean for it, in terms of the readings themselves.
+import ./battery { Battery, is_unbroken }
+import ./capacity { Run, find_runs }
+import ./certainty { find_uncertain, follows_full }
+import ./count { running_count }
+import ./levels { Estimate, find_levels }
+import ./logbook { Logbook }
+import ./marks { Mark, ends_held_taper, find_marks, is_empty_point }
+
+// Each list but `runs` has one item for each reading.
+pub type History {
+  pub readonly log: Logbook,
+  pub readonly battery: Battery,
+  pub readonly marks: List<Mark>,
+  pub readonly estimates: List<Estimate>,
+  pub readonly uncertain: List<Bool>,
+  pub readonly runs: List<Run>,
+}
+  claim @marks.size == @log.readings.size
+  claim @estimates.size == @marks.size and @uncertain.size == @marks.size
+  // A reading is full exactly when it ends a held taper, so a brief spike never is.
+  claim every i, mark in @marks { (mark == :full) == ends_held_taper(@log, @battery, i) }
+  // Capacity is estimated only from an unbroken record that runs from full to empty.
+  claim every run in @runs {
+    is_unbroken(@log, @battery, run.full, run.empty)
+      and ends_held_taper(@log, @battery, run.full)
+      and is_empty_point(@log, @battery, run.empty)
+  }
+  // The charge is uncertain exactly when no unbroken record leads to it from a full point.
+  claim every i, is_uncertain in @uncertain {
+    is_uncertain != follows_full(@log, @battery, @marks, i)
+  }
+  claim every i, estimate in @estimates {
+    (if @marks[i] == :full { estimate.level == 10_000 })
+      and (if @marks[i] == :empty { estimate.level == 0 })
+  }
+
+pub fn History.of(take log: Logbook, battery: Battery) -> History {
+  claim result.log == log and result.battery == battery
+
+  marks = find_marks(log, battery)
+  counts = running_count(log, battery, marks)
+  runs = find_runs(log, battery, marks, counts)
+  estimates = find_levels(log, battery, marks, counts, runs)
+  uncertain = find_uncertain(log, battery, marks)
+  History { log, battery, marks, estimates, uncertain, runs }
+}
+
+pub fn History.has_gap_before(self, index: Size) -> Bool { @battery.has_gap_before(@log, index) }
+
+// The harm to rule out: a charge that looks trustworthy, though readings are missing before it and
+// the battery hasn't been seen full since.
+pub proof fn a_gap_is_not_forgotten(history: History, after_gap: Size, later: Size) {
+  require 0 < after_gap <= later < history.log.readings.size
+  require history.has_gap_before(after_gap)
+  require every i in after_gap..=later { history.marks[i] != :full }
+  claim history.uncertain[later]
+}

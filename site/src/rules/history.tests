@@ -1,0 +1,58 @@
+import ./helpers { charged, draining, flat, gap, history_of }
+
+fn percents(history: History, indexes: [Int]) -> List<F64> {
+  indexes.map(index => F64(history.estimates[index].level) / 100.0)
+}
+
+// One letter for each reading: a question mark if it's uncertain, and otherwise a dot.
+fn doubts(history: History) -> Text {
+  history.uncertain.map(is_uncertain => if is_uncertain { "?" } else { "." }).join("")
+}
+
+test "after the last full point, the count runs on against the label" {
+  history = history_of([charged, draining(30)])
+  expect percents(history, [3, 4, 33]) == [100.0, 99.5, 70.5]
+}
+
+test "drift between two full points is spread over the time between them" {
+  // 20 Ah go out and 25 come back over 50 steps, so each step is corrected by a tenth of an Ah.
+  history = history_of([charged, draining(20), (25, 13.0, 6.0), (1, 13.0, 0.0), charged])
+  expect percents(history, [3, 13, 23, 43, 53]) == [100.0, 89.5, 78.5, 95.5, 100.0]
+  expect history.estimates[23].correction == -200
+}
+
+test "a count that falls short is corrected upward" {
+  history = history_of([charged, draining(25), (20, 13.0, 6.0), (1, 13.0, 0.0), charged])
+  expect percents(history, [28, 53]) == [78.0, 100.0]
+}
+
+test "a run to empty is scaled by its own capacity, and other readings by the nearest run" {
+  history =
+    history_of([charged, draining(50), flat, charged, draining(200), flat, charged, draining(10)])
+  expect percents(history, [28, 54, 159, 260, 275]) == [51.0, 0.0, 50.25, 0.0, 95.25]
+}
+
+test "after a gap, the charge is counted backward from the next full point" {
+  history = history_of([charged, gap, (1, 12.4, 0.0), (30, 13.0, 6.0), charged])
+  expect percents(history, [4]) == [70.0]
+}
+
+test "with neither a full point nor an empty one, the voltage at rest is the best guess" {
+  history = history_of([(1, 12.185, 0.0), draining(10)])
+  expect percents(history, [0, 10]) == [50.0, 40.5]
+  expect history.uncertain.all(is_uncertain => is_uncertain)
+}
+
+test "the charge is uncertain from the start, and after a gap, until a full point" {
+  history = history_of([charged, draining(2), gap, draining(2), charged, draining(2)])
+  expect doubts(history) == "???...?????..."
+}
+
+test "neither a spike nor an empty point ends the uncertainty" {
+  history = history_of([charged, gap, draining(1), (2, 15.0, 1.0), flat, draining(1)])
+  expect doubts(history) == "???.??????"
+}
+
+test "any readings have a history" (log: Logbook, battery: Battery) {
+  expect History.of(log, battery).estimates.size == log.size()
+}
