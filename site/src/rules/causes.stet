@@ -1,0 +1,65 @@
+// Says what led to a blackout.
+import ./blackouts { Blackout }
+import ./count { amp_hour }
+import ./energy { Pace, pace }
+import ./history { History }
+import ./logbook { Level, day }
+import ./span { Span }
+
+// Paces are in watt-hours a day, and `peak` is the most charge that the battery got back.
+pub type Cause =
+  | missing_readings
+  | not_recovered(peak: Level)
+  | heavy_use(pace: Int, usual: Int)
+  | weak_charging(pace: Int, usual: Int)
+  | long_slide(days: Int)
+  | small_capacity(percent_of_label: Int)
+
+const long_slide_days = 5
+
+// The causes that apply, with the most telling first. `previous` is the blackout before this one.
+pub fn find_causes(
+  history: History,
+  blackout: Blackout,
+  previous: Blackout?,
+  usual: Pace?,
+) -> List<Cause> {
+  var causes = List<Cause>()
+  if previous is some(earlier) and earlier.empty >= blackout.since {
+    peak = history.estimates[earlier.empty..blackout.empty].map(it => it.level).max() else 0
+    causes.push(:not_recovered(peak))
+  }
+
+  if blackout.origin != :full_point { causes.push(:missing_readings) }
+
+  lead_up = blackout.lead_up(history)
+  if usual is some(normal) and pace(history, last_days(lead_up)) is some(recent) {
+    causes.append(unusual_paces(recent, normal))
+  }
+
+  days = lead_up.length() / day
+  if blackout.origin == :full_point and days >= long_slide_days { causes.push(:long_slide(days)) }
+
+  if blackout.run(history) is some(run) {
+    percent = F64(run.charge) * 100.0 / F64(history.battery.label_amp_hours * amp_hour)
+    if percent < 85.0 {
+      causes.push(:small_capacity(percent.round().to_int_clamped(0, 100)))
+    }
+  }
+
+  causes
+}
+
+// The lead-up's last week at most. It's in whole days, so that nights and days weigh the same.
+pub fn last_days(lead_up: Span) -> Span {
+  Span.between(lead_up.to - (lead_up.length() / day).clamp(1, 7) * day, lead_up.to)
+}
+
+// The one that cost more energy comes first.
+fn unusual_paces(recent: Pace, usual: Pace) -> List<Cause> {
+  var causes = List<Cause>()
+  if recent.out * 100 > usual.out * 160 { causes.push(:heavy_use(recent.out, usual.out)) }
+  if recent.into * 100 < usual.into * 60 { causes.push(:weak_charging(recent.into, usual.into)) }
+  if usual.into - recent.into > recent.out - usual.out { causes.reverse() }
+  causes
+}
