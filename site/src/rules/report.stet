@@ -1,0 +1,117 @@
+// All that the page shows of one log, worked out once.
+import ./blackouts { Blackout, find_blackouts }
+import ./causes { Cause, find_causes }
+import ./count { amp_hour }
+import ./energy { Pace, usual_pace }
+import ./history { History }
+import ./logbook { Level, full_level, minute }
+import ./span { Span, midnight_before }
+
+pub data Report {
+  history: History,
+  // Whether the log has the gauge's readings. If not, `gauge` is what a plain counter would show.
+  has_gauge: Bool,
+  gauge: List<Level?>,
+  blackouts: List<Blackout>,
+  usual: Pace?,
+  gaps: List<Span>,
+  // Each runs from the start of a gap, or of the log, to the next full point.
+  doubts: List<Span>,
+  // The first reading of each rise in voltage that was too brief to count.
+  spikes: List<Size>,
+  // The first full point of each day that had one.
+  full_days: List<Size>,
+}
+
+pub fn Report.of(take history: History) -> Report {
+  has_gauge = history.log.readings.any(reading => reading.gauge is not none)
+  gauge = if has_gauge { history.log.readings.map(it => it.gauge) } else { plain_count(history) }
+  Report {
+    has_gauge,
+    gauge,
+    blackouts: find_blackouts(history),
+    usual: usual_pace(history),
+    gaps: find_gaps(history),
+    doubts: find_doubts(history),
+    spikes: find_spikes(history),
+    full_days: find_full_days(history),
+    history,
+  }
+}
+
+pub fn Report.time_of(self, index: Size) -> Int { @history.log.readings[index].at }
+
+pub fn Report.causes(self, blackout: Blackout) -> List<Cause> {
+  previous = @blackouts.last_where(other => other.empty < blackout.empty)
+  find_causes(@history, blackout, previous, @usual)
+}
+
+// A simple gauge starts at full, believes the label, and never corrects itself.
+fn plain_count(history: History) -> List<Level?> {
+  readings = history.log.readings
+  capacity = history.battery.label_amp_hours * amp_hour
+  var levels = List<Level?>(), charge = capacity
+  for index, reading in readings {
+    if index > 0 and not history.has_gap_before(index) {
+      previous = readings[index - 1]
+      flow = (previous.milliamps + reading.milliamps) * (reading.at - previous.at) / 2
+      charge = (charge + flow).clamp(0, capacity)
+    }
+
+    levels.push(Level(charge * full_level / capacity))
+  }
+
+  levels
+}
+
+fn find_gaps(history: History) -> List<Span> {
+  readings = history.log.readings
+  var gaps = List<Span>()
+  for index, reading in readings {
+    if history.has_gap_before(index) { gaps.push(Span.between(readings[index - 1].at, reading.at)) }
+  }
+
+  gaps
+}
+
+fn find_doubts(history: History) -> List<Span> {
+  readings = history.log.readings
+  var doubts = List<Span>(), from: Int? = none
+  for index, is_uncertain in history.uncertain {
+    if is_uncertain and from is none { from = readings[max(index - 1, 0)].at }
+    if not is_uncertain and from.take() is some(start) {
+      doubts.push(Span.between(start, readings[index].at))
+    }
+  }
+
+  if from is some(start) { doubts.push(Span.between(start, history.log.end())) }
+  doubts
+}
+
+fn find_spikes(history: History) -> List<Size> {
+  (readings, battery) = (history.log.readings, history.battery)
+  var spikes = List<Size>(), rise: Size? = none
+  for index, reading in readings {
+    if reading.millivolts >= battery.full_millivolts {
+      rise = rise else index
+    } else if rise.take() is some(first) {
+      seconds = readings[index - 1].at - readings[first].at
+      if index - first < 3 or seconds < battery.hold_minutes * minute { spikes.push(first) }
+    }
+  }
+
+  spikes
+}
+
+fn find_full_days(history: History) -> List<Size> {
+  var firsts = List<Size>(), last_day: Int? = none
+  for index, mark in history.marks {
+    today = midnight_before(history.log.readings[index].at)
+    if mark == :full and last_day != today {
+      firsts.push(index)
+      last_day = today
+    }
+  }
+
+  firsts
+}

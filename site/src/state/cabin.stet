@@ -1,0 +1,7 @@
+// The readings that are open, and what's made of them.
+import ../rules/battery { Battery }
+import ../rules/history { History }
+import ../rules/report { Report }
+import ../sample/sample { sample_year }
+
+pub var report = Report.of(History.of(sample_year(), Battery {}))

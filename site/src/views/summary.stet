@@ -1,0 +1,57 @@
+// The year's findings, in a sentence and four figures.
+import ../rules/report { Report }
+import ../rules/span { Span }
+import ../words
+
+pub view Summary(report: Report) {
+  history = report.history
+  span = Span.of_log(history.log)
+
+  <div class="summary">
+    <hgroup>
+      <h1>{headline(report)}</h1>
+      <p>
+        "{words.date(span.from)} to {words.date(span.to)}, from "
+        {history.log.size().with_noun("reading", "readings")}
+      </p>
+    </hgroup>
+    <dl class="figures">
+      <div>
+        <dt>"Usable capacity"</dt>
+        if history.runs.last() is some(run) {
+          <dd>{words.capacity(run.charge)}</dd>
+          <dd>"at the last run, of {history.battery.label_amp_hours} on the label"</dd>
+        } else {
+          <dd>"Unknown"</dd>
+          <dd>"no unbroken run from full to empty"</dd>
+        }
+      </div>
+      <div>
+        <dt>"Reached full on"</dt>
+        <dd>{report.full_days.size.with_noun("day", "days")}</dd>
+        <dd>"{report.spikes.size.with_noun("brief spike", "brief spikes")} ignored"</dd>
+      </div>
+      <div>
+        <dt>"In the dark"</dt>
+        <dd>{words.duration(report.blackouts.sum(it => it.dark(history).length()))}</dd>
+        <dd>"from empty until charging resumed"</dd>
+      </div>
+      <div>
+        <dt>"Uncertain for"</dt>
+        <dd>{words.duration(report.doubts.sum(doubt => doubt.length()))}</dd>
+        <dd>"{report.gaps.size.with_noun("gap", "gaps")} in the readings"</dd>
+      </div>
+    </dl>
+  </div>
+}
+
+fn headline(report: Report) -> Text {
+  count = report.blackouts.size
+  if count == 0 { return "These readings show no blackout." }
+  failed = "The lights failed {if count == 1 { "once" } else { "{count} times" }}"
+  shown = report.blackouts.filter_map(blackout => report.gauge[blackout.empty]).map(it => Int(it))
+  (some(low), some(high)) = (shown.min(), shown.max()) else return "{failed}."
+  if not report.has_gauge { return "{failed}." }
+  (least, most) = (words.percent(low), words.percent(high))
+  "{failed}, with the gauge reading {if least == most { least } else { "{least} to {most}" }}."
+}

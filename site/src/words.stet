@@ -1,0 +1,48 @@
+// How times and amounts are written. Times are on the logger's clock, so no zone is applied.
+import zone
+import ./rules/count { amp_hour }
+import ./rules/logbook { day, hour, minute }
+
+pub fn written(pattern: Str, time: Int) -> Text {
+  zone.format(pattern, Moment.from_ms(time * 1000))
+}
+
+pub fn date(time: Int) -> Text { written("%-d %b %Y", time) }
+pub fn moment(time: Int) -> Text { written("%a %-d %b %Y, %H:%M", time) }
+pub fn short_moment(time: Int) -> Text { written("%-d %b, %H:%M", time) }
+
+pub fn duration(seconds: Int) -> Text {
+  minutes = (seconds + minute / 2) / minute
+  if minutes < 60 { return "{minutes} min" }
+  if minutes >= 48 * 60 {
+    return "{(F64(seconds) / F64(day)).to_fixed(1)} days".replace(".0", "")
+  }
+
+  if minutes % 60 == 0 { "{minutes / 60} h" } else { "{minutes / 60} h {minutes % 60} min" }
+}
+
+pub fn percent(level: Int) -> Text { "{(level + 50) / 100}%" }
+
+// For a charge in milliamp-seconds.
+pub fn capacity(charge: Int) -> Text { amp_hours(F64(charge) / F64(amp_hour)) }
+
+pub fn amp_hours(amount: F64) -> Text { "{number(amount, if amount < 9.95 { 1 } else { 0 })} Ah" }
+
+pub fn energy(watt_hours: F64) -> Text {
+  if watt_hours.abs() < 999.5 { return "{number(watt_hours, 0)} Wh" }
+  "{number(watt_hours / 1000.0, if watt_hours.abs() < 99_950.0 { 2 } else { 0 })} kWh"
+}
+
+// This has a real minus sign, and none for what rounds to zero.
+pub fn number(value: F64, places: Size) -> Text {
+  digits = value.abs().to_fixed(places)
+  if value < 0.0 and digits.to_float() != 0.0 { "−{digits}" } else { digits }
+}
+
+expect [0, 89, 3599, 5400, 47 * hour, 2 * day, 60 * hour].map(duration)
+  == ["0 min", "1 min", "1 h", "1 h 30 min", "47 h", "2 days", "2.5 days"]
+
+expect [-0.2, 999.4, 999.6, -1234.0, 456_700.0].map(energy)
+  == ["0 Wh", "999 Wh", "1.00 kWh", "−1.23 kWh", "457 kWh"]
+
+expect moment(1_767_225_600 + 19 * hour) == "Thu 1 Jan 2026, 19:00"
