@@ -1,6 +1,6 @@
 @import "stet/look";
 
-@palette { color: #f0a92e; gray: warm }
+@palette { color: #f0a92e; gray: cool }
 
 /* Each thing has one color wherever it's drawn. */
 :root {
@@ -15,8 +15,9 @@
   --hatch: repeating-linear-gradient(135deg, #8b8f9a66 0 1px, transparent 1px 6px);
 }
 
-body {
-  background: light-dark(#f6f2ea, #11141b);
+.page {
+  min-height: 100dvh;
+  background: light-dark(#f6f2ea, #0d111a);
 }
 
 .night {
@@ -45,3 +46,43 @@ body {
 .wordmark img {
   width: 2rem;
 }
+
+main {
+  display: grid;
+  gap: 1rem;
+  padding: 1rem var(--gutter) 3rem;
+}
+
+.panel {
+  min-width: 0;
+  padding: 0.9rem clamp(0.6rem, 2vw, 1.1rem);
+  border: 1px solid var(--border);
+  border-radius: 12px;
+  background: var(--card);
+}
+
+.panel h2 {
+  margin-block: 0;
+  font-size: 1.15rem;
+  font-weight: 600;
+}
+
+/* A sample of a color, as in a legend. */
+.key {
+  display: inline-block;
+  width: 0.7rem;
+  height: 0.7rem;
+  margin-inline-end: 0.35rem;
+  border-radius: 2px;
+  vertical-align: -0.05rem;
+}
+
+.key.charge, .key.gauge { height: 3px; vertical-align: 0.2rem }
+.key.charge { background: var(--charge) }
+.key.gauge { background: var(--gauge) }
+.key.full { border-radius: 50%; background: var(--into) }
+.key.spike { border: 1.5px solid var(--foreground); border-radius: 50% }
+.key.doubt { border: 1px solid #8b8f9a; background: var(--hatch) }
+.key.outage { background: var(--blackout) }
+.key.into { background: var(--into) }
+.key.out { background: var(--out) }

@@ -1,0 +1,10 @@
+// What the owner is looking at.
+import ../chart/viewport { Period, Viewport }
+import ./cabin
+
+pub var viewport = Viewport.of(cabin.report.history.log)
+pub live shown = @viewport.shown
+
+pub fn show_period(period: Period) { @viewport.show_period(period, @shown.middle()) }
+pub fn step(direction: Int) { @viewport.step(direction) }
+pub fn zoom(scale: F64, across: F64 = 0.5) { @viewport.zoom(scale, across: across) }

@@ -1,0 +1,96 @@
+// The chart, with the controls that move it.
+import icons { Icon }
+import ../chart/ticks { across, time_ticks }
+import ../chart/viewport { Period, Viewport }
+import ../rules/logbook { day }
+import ../rules/report { Report }
+import ../state/looking
+import ../words
+import ./lanes { ChargeLane, CurrentLane, Shading, VoltageLane }
+
+pub view Timeline(report: Report) {
+  <section class="panel timeline" id="timeline" aria-label="Chart">
+    <header>
+      <Stepper/>
+      <Zoomer/>
+    </header>
+    <div class="plot">
+      <Shading report={report} span={looking.shown}/>
+      <ChargeLane report={report} span={looking.shown}/>
+      <VoltageLane report={report} span={looking.shown}/>
+      <CurrentLane report={report} span={looking.shown}/>
+    </div>
+    <div class="ticks" aria-hidden="true">
+      for tick in time_ticks(looking.shown) {
+        <span style.left="{across(looking.shown, tick.at)}%">{tick.label}</span>
+      }
+    </div>
+    <Legend report={report}/>
+  </section>
+}
+
+view Stepper() {
+  <div class="stepper">
+    <button
+      class="ghost icon"
+      aria-label="Earlier"
+      disabled={not looking.viewport.can_step(-1)}
+      on.click={looking.step(-1)}
+    >
+      <Icon name={icons.chevron_left}/>
+    </button>
+    <button
+      class="ghost icon"
+      aria-label="Later"
+      disabled={not looking.viewport.can_step(1)}
+      on.click={looking.step(1)}
+    >
+      <Icon name={icons.chevron_right}/>
+    </button>
+    <h2>{title(looking.viewport)}</h2>
+  </div>
+}
+
+view Zoomer() {
+  current = looking.viewport.period()
+
+  <div class="zoomer">
+    <div class="segmented" role="group" aria-label="Period">
+      for period in Period.all {
+        <button aria-pressed={current == period} on.click={looking.show_period(period)}>
+          {period.label}
+        </button>
+      }
+    </div>
+    <button class="ghost icon wide-only" aria-label="Zoom out" on.click={looking.zoom(0.5)}>
+      <Icon name={icons.zoom_out}/>
+    </button>
+    <button class="ghost icon wide-only" aria-label="Zoom in" on.click={looking.zoom(2.0)}>
+      <Icon name={icons.zoom_in}/>
+    </button>
+  </div>
+}
+
+fn title(viewport: Viewport) -> Text {
+  (from, to) = (viewport.shown.from, viewport.shown.to)
+  match viewport.period() {
+    some(:evening) => words.written("Evening of %a %-d %b %Y", from)
+    some(:day) => words.written("%A %-d %B %Y", from)
+    some(:month) => words.written("%B %Y", from)
+    _ if to - from < 2 * day => "{words.short_moment(from)} to {words.short_moment(to)}"
+    _ => "{words.date(from)} to {words.date(to - 1)}"
+  }
+}
+
+view Legend(report: Report) {
+  <ul class="legend" aria-label="Legend">
+    <li><i class="key charge"></i>"True charge"</li>
+    <li>
+      <i class="key gauge"></i>if report.has_gauge { "Gauge" } else { "Plain count" }
+    </li>
+    <li><i class="key full"></i>"Full point"</li>
+    <li><i class="key spike"></i>"Spike, ignored"</li>
+    <li><i class="key doubt"></i>"Uncertain"</li>
+    <li><i class="key outage"></i>"Blackout"</li>
+  </ul>
+}
