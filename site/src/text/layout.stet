@@ -1,0 +1,90 @@
+// Works out how a pasted log is laid out.
+import csv
+
+// Each number is a column's position. `clock` is for a time of day that's apart from its date.
+pub data Layout {
+  // It's none if the cells have only spaces between them.
+  separator: Separator?,
+  header_line: Size? = none,
+  width: Size,
+  date: Size,
+  clock: Size?,
+  volts: Size,
+  amps: Size,
+  gauge: Size?,
+  has_millivolts: Bool = false,
+  has_milliamps: Bool = false,
+}
+
+pub table Separator | mark: csv.Separator {
+  tab               | '\t'
+  semicolon         | ';'
+  comma             | ','
+}
+
+// Loggers often put a few lines about themselves above the header.
+const lines_to_search = 30
+
+pub fn find_layout(lines: [Str]) -> Layout {
+  top = lines[..min(lines.size, lines_to_search)]
+  for index, line in top {
+    if named_layout(line, index) is some(layout) { return layout }
+  }
+
+  plain_layout(top.first_where(line => line.trim().bytes.first() is some('0'..='9' | '"')) else "")
+}
+
+// With no header, the columns are the time, the volts, the amps and perhaps the gauge.
+fn plain_layout(line: Str) -> Layout {
+  separator = separator_of(line)
+  has_clock = split(line, separator).get(1)?.has(':') else false
+  volts = if has_clock { 2 } else { 1 }
+  clock: Size? = if has_clock { 1 } else { none }
+  Layout { separator, width: volts + 3, date: 0, clock, volts, amps: volts + 1, gauge: volts + 2 }
+}
+
+fn named_layout(line: Str, index: Size) -> Layout? {
+  separator = try separator_of(line)
+  names = split(line, separator).map(words_of)
+  volts = try column(names, ["voltage", "volts", "volt", "v", "mv"])
+  amps = try column(names, ["current", "amps", "amp", "amperes", "a", "i", "ma"])
+  if volts == amps { return none }
+  clock = column(names, ["time", "timestamp", "datetime"])
+  date = column(names, ["date", "day"]) else clock else 0
+  Layout {
+    separator,
+    header_line: index,
+    width: names.size,
+    date,
+    clock: if clock == date { none } else { clock },
+    volts,
+    amps,
+    gauge: column(names, ["gauge", "soc"])
+      else names.find_where(it => it.has("state") and it.has("of")),
+    has_millivolts: names[volts].has("mv"),
+    has_milliamps: names[amps].has("ma"),
+  }
+}
+
+// The first column that has one of these words. A charger's log has its panels' voltage too, so a
+// column that names the battery comes before the others.
+fn column(names: [List<Text>], words: [Str]) -> Size? {
+  names.find_where(name => has_any(name, words) and has_any(name, ["battery", "batt", "bat"]))
+    else names.find_where(name => has_any(name, words))
+}
+
+fn has_any(name: [Text], words: [Str]) -> Bool { name.any(word => words.any(it => it == word)) }
+
+fn words_of(name: Str) -> List<Text> {
+  spaced = name.lower_ascii().bytes.map(byte => if byte is 'a'..='z' { byte } else { ' ' })
+  spaced.words().list().map(word => word.utf8_lossy())
+}
+
+fn separator_of(line: Str) -> Separator? { Separator.all.first_where(it => line.has(it.mark)) }
+
+// A line whose quotes don't match has no cells.
+pub fn split(line: Str, separator: Separator?) -> List<Text> {
+  known = separator else return line.words().list().map(word => Text(word))
+  rows = csv.rows(line, known.mark) catch _ { return [] }
+  rows.flat_map(row => row.map(cell => Text(cell.trim())))
+}

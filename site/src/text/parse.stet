@@ -1,0 +1,85 @@
+// Reads a pasted log. A line that can't be read is reported and left out, and never guessed at.
+import ../rules/logbook { Level, Logbook, Milliamps, Millivolts, Reading }
+import ./cells { has_two_readings, read_amount, read_stamp }
+import ./layout { Layout, find_layout, split }
+
+pub data Options { is_discharge_positive: Bool = false, is_month_first: Bool = false }
+
+pub table Problem | message: Str {
+  wrong_cells     | "it has too few cells or too many"
+  bad_time        | "its date and time can't be read"
+  bad_volts       | "its voltage isn't a number from 1 to 500"
+  bad_amps        | "its current isn't a number from −2000 to 2000"
+}
+
+pub data Skipped { key line: Int, problem: Problem }
+
+pub data Parsed {
+  log: Logbook? = none,
+  skipped: List<Skipped> = [],
+  // The number of readings left out because an earlier line had the same time.
+  repeats: Int = 0,
+  has_unclear_dates: Bool = false,
+}
+
+pub fn parse(text: Str, options: Options = Options {}) -> Parsed {
+  lines = (text.strip_prefix("\u{feff}") else text).lines()
+  layout = find_layout(lines)
+  var parsed = Parsed {}, readings = List<Reading>(), offset: Int? = none
+  for index, line in lines {
+    if line.is_blank() or layout.header_line is some(header) and index <= header { continue }
+    row = split(line, layout.separator)
+    if row.get(layout.date) is some(date) and has_two_readings(date) {
+      parsed.has_unclear_dates = true
+    }
+
+    reading = read_row(row, layout, options, edit offset) catch problem {
+      parsed.skipped.push(Skipped { line: index + 1, problem })
+      continue
+    }
+
+    readings.push(reading)
+  }
+
+  count = readings.size
+  parsed.log = Logbook.of(readings)
+  parsed.repeats = count - (parsed.log?.size() else 0)
+  parsed
+}
+
+// The first row that gives its offset from UTC sets the clock for the rest.
+fn read_row(row: [Text], layout: Layout, options: Options, edit offset: Int?) -> Reading {
+  needed = max(max(layout.date, layout.clock else 0), max(layout.volts, layout.amps)) + 1
+  if not (needed <= row.size <= layout.width) { fail Problem.wrong_cells }
+
+  time = if layout.clock is some(clock) {
+    "{row[layout.date]} {row[clock]}"
+  } else {
+    row[layout.date]
+  }
+
+  stamp = read_stamp(time, options.is_month_first) else fail Problem.bad_time
+  offset = offset else stamp.offset
+  Reading {
+    at: stamp.on_clock(offset) else fail Problem.bad_time,
+    millivolts: read_volts(row, layout) else fail Problem.bad_volts,
+    milliamps: read_amps(row, layout, options) else fail Problem.bad_amps,
+    gauge: read_gauge(row, layout),
+  }
+}
+
+fn read_volts(row: [Text], layout: Layout) -> Millivolts? {
+  parts = if layout.has_millivolts { 1.0 } else { 1000.0 }
+  Millivolts.of(try read_amount(row[layout.volts], "V", parts))
+}
+
+fn read_amps(row: [Text], layout: Layout, options: Options) -> Milliamps? {
+  parts = if layout.has_milliamps { 1.0 } else { 1000.0 }
+  sign = if options.is_discharge_positive { -1.0 } else { 1.0 }
+  Milliamps.of(try read_amount(row[layout.amps], "A", parts * sign))
+}
+
+// The gauge is only for comparison, so a reading is still good without it.
+fn read_gauge(row: [Text], layout: Layout) -> Level? {
+  Level.of(try read_amount(try row.get(try layout.gauge), "%", 100.0))
+}
