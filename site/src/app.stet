@@ -1,13 +1,12 @@
 import ./state/cabin
+import ./views/bar { Bar }
 import ./views/summary { Summary }
 import ./views/timeline { Timeline }
 
 view Page() {
   <div class="page">
     <div class="night dark">
-      <header class="bar">
-        <span class="wordmark"><img src="/cabin.svg" alt=""/>"Cabin Battery Year"</span>
-      </header>
+      <Bar/>
       <Summary report={cabin.report}/>
     </div>
     <main>

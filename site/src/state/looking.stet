@@ -1,9 +1,12 @@
 // What the owner is looking at.
 import ../chart/viewport { Period, Viewport }
+import ../rules/logbook { Logbook }
 import ./cabin
 
 pub var viewport = Viewport.of(cabin.report.history.log)
 pub live shown = @viewport.shown
+
+pub fn start_over(log: Logbook) { @viewport = Viewport.of(log) }
 
 pub fn show_period(period: Period) { @viewport.show_period(period, @shown.middle()) }
 pub fn step(direction: Int) { @viewport.step(direction) }

@@ -1,0 +1,35 @@
+// Notices when a log and the settings don't belong together.
+import ./battery { Battery }
+import ./logbook { Logbook, Millivolts, median, minute }
+
+const system_volts = [6, 12, 24, 36, 48]
+
+// The kind of system that this voltage is most like. A "12 V" battery sits at about 12.8.
+fn system_of(millivolts: Int) -> Int {
+  system_volts.min_by(volts => (millivolts * 1000 / (volts * 1067) - 1000).abs()) else 12
+}
+
+fn usual_millivolts(log: Logbook) -> Int {
+  median(log.readings.map(reading => Int(reading.millivolts))) else panic("a log has readings")
+}
+
+// The settings for a new log. With a 12 V system's voltages, every quiet hour of a 24 V one would
+// look full, so they're scaled. The gap is set so that one missing reading makes one.
+pub fn fitted(battery: Battery, log: Logbook) -> Battery {
+  gap_minutes =
+    log.usual_step().map(step => (step * 3 / 2).ceil_div(minute)) else battery.gap_minutes
+  paced = Battery { ..battery, gap_minutes: gap_minutes.clamp(2, 180) }
+  wanted = system_of(usual_millivolts(log))
+  current = system_of((battery.full_millivolts + battery.empty_millivolts) / 2)
+  full = Millivolts.of(battery.full_millivolts * wanted / current) else return paced
+  empty = Millivolts.of(battery.empty_millivolts * wanted / current) else return paced
+  if empty >= full { return paced }
+  Battery { ..paced, full_millivolts: full, empty_millivolts: empty }
+}
+
+// Charging raises the voltage. If the two move against each other, the current's sign is wrong.
+pub fn seems_reversed(log: Logbook) -> Bool {
+  mean = log.readings.sum(reading => F64(reading.millivolts)) / F64(log.size())
+  log.size() >= 10
+    and log.readings.sum(it => (F64(it.millivolts) - mean) * F64(it.milliamps)) < -1.0
+}

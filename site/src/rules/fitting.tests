@@ -1,0 +1,20 @@
+import ./helpers { log_in_stretches, log_of }
+
+test "the voltages are scaled to the log's system, and otherwise left as she set them" {
+  mine = Battery { full_millivolts: 14_000, empty_millivolts: 12_000 }
+  expect fitted(mine, log_in_stretches([(5, 11.4, 0.0)])) == mine
+  doubled = fitted(mine, log_in_stretches([(5, 25.0, 0.0)]))
+  expect (doubled.full_millivolts, doubled.empty_millivolts) == (28_000, 24_000)
+  expect fitted(doubled, log_in_stretches([(5, 53.0, 0.0)])).full_millivolts == 56_000
+}
+
+test "the gap follows the logger's pace, up to three hours" {
+  gaps = [1, 60, 1440].map(step => fitted(Battery {}, log_of([(0, 12.0, 0.0), (step, 12.0, 0.0)])))
+  expect gaps.map(battery => Int(battery.gap_minutes)) == [2, 90, 180]
+}
+
+test "a current that's positive at night seems reversed" {
+  expect seems_reversed(log_in_stretches([(9, 12.2, 4.0), (9, 14.0, -9.0)]))
+  expect not seems_reversed(log_in_stretches([(9, 12.2, -4.0), (9, 14.0, 9.0)]))
+  expect not seems_reversed(log_in_stretches([(12, 12.2, -4.0)]))
+}

@@ -1,0 +1,95 @@
+import test_tabs { css, open_tab }
+import ../rules/helpers { charged, draining, flat, gap }
+import ./pasting { csv_of, tab_with }
+
+with test_tabs
+
+const monday = "2026-01-05 18:00,12.4,-6\n2026-01-05 18:10,12.4,-6"
+const tuesday = "2026-01-06 18:00,12.4,-6"
+
+test "pasted readings are summed up" {
+  // The flat stretch is dark for 20 minutes. Doubt lasts 30 minutes at first, and 70 at the gap.
+  stretches = [
+    charged,
+    (1, 12.7, 0.0),
+    (2, 14.9, 0.0),
+    draining(80),
+    flat,
+    (1, 13.0, 9.0),
+    gap,
+    charged,
+  ]
+  tab = tab_with(csv_of(stretches, gauge: "47"))
+  expect tab.texts(css("h1")) == ["The lights failed once, with the gauge reading 47%."]
+  expect tab.texts(css(".figures dd")) == [
+    "80 Ah", "at the last run, of 400 on the label",
+    "1 day", "1 brief spike ignored",
+    "20 min", "from empty until charging resumed",
+    "1 h 40 min", "1 gap in the readings",
+  ]
+}
+
+test "a single reading opens, and claims nothing" {
+  tab = tab_with(tuesday)
+  expect tab.texts(css("h1")) == ["These readings show no blackout."]
+  expect tab.is_visible("Unknown")
+}
+
+test "text with no readings can't be opened, and bad lines are named" {
+  tab = open_tab("/")
+  tab.click("Paste readings")
+  expect tab.is_disabled("Open")
+  tab.type("Lines of readings", "milk, eggs, flour")
+  expect tab.is_disabled("Open") and tab.has_text(css(".preview"), "No readings were found")
+  tab.type("Lines of readings", "{monday}\n2026-01-05 18:20,low,-6\n{monday}")
+  expect tab.texts(css(".preview p, .preview li")) == [
+    "2 readings, usually 10 min apart, from 5 Jan 2026 to 5 Jan 2026.",
+    "Left out for repeating an earlier time: 2 lines.",
+    "Left out as unreadable: 1 line.",
+    "Line 3: its voltage isn't a number from 1 to 500.",
+  ]
+  tab.click("Cancel")
+  expect tab.has_text(css("h1"), "9 times")
+}
+
+test "a reversed current is noticed, and can be turned round" {
+  tab = open_tab("/")
+  tab.click("Paste readings")
+  tab.paste("Lines of readings", csv_of([charged, (50, 12.2, 6.0), flat]))
+  expect tab.has_text(css(".preview"), "Try switching")
+  tab.click("Discharge is positive")
+  expect not tab.has_text(css(".preview"), "Try switching")
+  tab.click("Open")
+  expect tab.is_visible("50 Ah")
+}
+
+test "a long paste stays out of the field, and a dropped file takes its place" {
+  tab = open_tab("/")
+  tab.click("Paste readings")
+  tab.paste("Lines of readings", csv_of([draining(1000)]))
+  expect tab.is_visible("Pasted text") and tab.has_text(css(".found"), "1,000 readings")
+  tab.add_file("january.csv", "text/csv", monday.bytes)
+  tab.drop_files(css(".drop-zone"), ["january.csv"])
+  expect tab.is_visible("january.csv") and tab.has_text(css(".found"), "2 readings")
+  tab.click("Remove")
+  expect tab.value("Lines of readings") == "" and tab.is_disabled("Open")
+}
+
+test "more readings are added to hers or replace them, and the sample leaves them alone" {
+  tab = tab_with(monday)
+  tab.click("Sample year")
+  expect tab.has_text(css("h1"), "9 times")
+  tab.click("Paste readings")
+  tab.type("Lines of readings", "{monday}\n{tuesday}")
+  tab.click("Add to mine")
+  expect tab.is_visible("5 Jan 2026 to 6 Jan 2026, from 3 readings")
+  tab.click("Paste readings")
+  tab.type("Lines of readings", tuesday)
+  tab.click("Replace mine")
+  expect tab.is_visible("6 Jan 2026 to 6 Jan 2026, from 1 reading")
+}
+
+test "a 24 V log isn't taken to be full all night" {
+  tab = tab_with(csv_of([(4, 28.8, 0.0), (10, 25.0, 0.0), (30, 24.4, -6.0), (144, 23.0, 0.0)]))
+  expect tab.is_visible("30 Ah") and tab.is_visible("1 day")
+}
