@@ -1,16 +1,30 @@
+import widgets/dialog
+import widgets/toasts
+import ./rules/report { Report }
 import ./state/cabin
+import ./state/shelf
 import ./views/bar { Bar }
 import ./views/summary { Summary }
 import ./views/timeline { Timeline }
 
 view Page() {
   <div class="page">
-    <div class="night dark">
-      <Bar/>
-      <Summary report={cabin.report}/>
-    </div>
-    <main>
-      <Timeline report={cabin.report}/>
-    </main>
+    if shelf.is_loading {
+      <p class="empty" role="status">"Opening your readings…"</p>
+    } else {
+      <Findings report={cabin.report}/>
+    }
+    <dialog.ConfirmDialog/>
+    <toasts.ToastList/>
   </div>
+}
+
+view Findings(report: Report) {
+  <div class="night dark">
+    <Bar/>
+    <Summary report={report}/>
+  </div>
+  <main>
+    <Timeline report={report}/>
+  </main>
 }

@@ -1,38 +1,105 @@
-// The logs that there are to open: the owner's and the sample.
+// The logs that there are to open: the sample, and the owner's, which is kept in the browser.
+import browser
+import json { Json }
+import storage
+import widgets/toasts
 import ../rules/battery { Battery }
 import ../rules/fitting { fitted }
 import ../rules/logbook { Logbook }
 import ../sample/sample { sample_year }
+import ../text/parse { parse }
+import ../text/write { write_log }
 import ./cabin
 import ./looking
 
-pub var is_sample = true
+// The readings are too large for a slot, so they're in a file. `edition` counts the times that it
+// has been written, which tells other tabs to read it again, and is 0 if there's none.
+data Saved { battery: Battery = Battery {}, edition: Int = 0 }
+Saved is Json
 
-// The owner's readings and settings, which the sample leaves alone.
+const file_key = "readings"
+
+live saved = storage.slot("cabin", Saved {}, on.outside_change: load())
+
 pub var own: Logbook? = none
-var own_battery = Battery {}
+pub var is_sample = true
+pub var is_loading = @saved.value.edition > 0
+var own_battery = @saved.value.battery
+
+task start { load() }
 
 fn open(log: Logbook, battery: Battery, is_the_sample: Bool) {
   cabin.analyze(log, battery)
-  @is_sample = is_the_sample
   looking.start_over(log)
+  @is_sample = is_the_sample
 }
 
-pub fn open_sample() { open(sample_year(), Battery {}, true) }
+pub fn open_sample() {
+  if not @is_sample { open(sample_year(), Battery {}, true) }
+}
 
 pub fn open_own() {
   if @own is some(log) { open(log, @own_battery, false) }
 }
 
-pub fn replace_own(log: Logbook) {
+pub fn replace_own(take log: Logbook) {
   @own_battery = fitted(@own_battery, log)
-  @own = log
-  open_own()
+  keep(log)
 }
 
 // Where both have a reading for the same time, the new one is kept.
 pub fn add_to_own(log: Logbook) {
   earlier = @own else return replace_own(log)
-  @own = Logbook.of(log.readings + earlier.readings)
-  open_own()
+  keep(Logbook.of(log.readings + earlier.readings) else panic("both logs have readings"))
+}
+
+pub fn forget_own() { keep(none) }
+
+fn keep(take log: Logbook?) {
+  load.stop()
+  @own = log
+  if log is none { open_sample() } else { open_own() }
+  save(log, @own_battery)
+}
+
+action save(log: Logbook?, battery: Battery) {
+  queue if running
+
+  file = log.map(it => File([write_log(it)], "readings.csv"))
+  if await Storage.set_file(file_key, file) {
+    @saved.change(it => it = Saved {
+      battery,
+      edition: if log is none { 0 } else { it.edition + 1 },
+    })
+  } else {
+    toasts.show(
+      "This browser wouldn't save that, so a reload will undo it.",
+      kind: :error,
+      duration: 0s,
+    )
+  }
+}
+
+action load() {
+  restart if running
+
+  @own = if @saved.value.edition > 0 { await read_saved_log() } else { none }
+  @own_battery = @saved.value.battery
+  @is_loading = false
+  if @own is none { open_sample() } else { open_own() }
+}
+
+fn read_saved_log() -> Logbook? {
+  if await Storage.get_file(file_key) is :found(file)
+      and await Files.read_text(file) is some(text)
+      and parse(text).log is some(log) {
+    return log
+  }
+
+  toasts.show(
+    "Your saved readings couldn't be opened. Reload to try again.",
+    kind: :error,
+    duration: 0s,
+  )
+  none
 }

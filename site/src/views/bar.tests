@@ -1,0 +1,68 @@
+import test_tabs { css, open_tab, wait }
+import ../rules/helpers { charged, flat }
+import ./pasting { csv_of, tab_with }
+
+with test_tabs
+
+const monday = "2026-01-05 18:00,12.4,-6\n2026-01-05 18:10,12.4,-6"
+const dates = ".summary hgroup p"
+
+test "her readings are there after a reload, until she has them forgotten" {
+  tab = tab_with(monday)
+  wait(1s)
+  tab.reload()
+  expect tab.has_text(css(dates), "from 2 readings")
+  for answer in ["Cancel", "Forget"] {
+    expect tab.is_visible("My readings")
+    tab.click("More")
+    tab.click("Forget my readings")
+    tab.click(answer)
+  }
+
+  wait(1s)
+  tab.reload()
+  expect not tab.is_visible("My readings") and tab.stored_file("readings") is none
+}
+
+test "two tabs that add readings in turn both keep them all" {
+  first = tab_with(monday)
+  second = open_tab("/")
+  for (tab, line) in [(first, "2026-01-06 9:00,13,5"), (second, "2026-01-07 9:00,13,5")] {
+    tab.click("Paste readings")
+    tab.paste("Lines of readings", line)
+    tab.click("Add to mine")
+    wait(1s)
+  }
+
+  expect first.texts(css(dates)) == ["5 Jan 2026 to 7 Jan 2026, from 4 readings"]
+  expect second.texts(css(dates)) == first.texts(css(dates))
+}
+
+test "she's told if the browser won't save, and the readings still open" {
+  tab = open_tab("/")
+  tab.set_storage_full(true)
+  tab.click("Paste readings")
+  tab.paste("Lines of readings", monday)
+  tab.click("Open")
+  expect tab.has_text(css(".toast"), "wouldn't save") and tab.has_text(css(dates), "2 readings")
+}
+
+test "she's told if what was saved has been damaged" {
+  tab = tab_with(monday)
+  wait(1s)
+  tab.store_file("readings", "scrambled".bytes)
+  tab.reload()
+  expect tab.has_text(css(".toast"), "couldn't be opened") and tab.has_text(css("h1"), "9 times")
+}
+
+test "the download has each reading's true charge" {
+  tab = tab_with(csv_of([charged, (1, 12.2, -6.0), flat], gauge: "50"))
+  tab.click("More")
+  tab.click("Download with the true charge")
+  expect tab.downloads()[0].text().lines()[3..7] == [
+    "2026-01-01 00:20:00,14.400,0.000,50.00,100.00,true,",
+    "2026-01-01 00:30:00,14.400,0.000,50.00,100.00,false,full",
+    "2026-01-01 00:40:00,12.200,-6.000,50.00,50.00,false,",
+    "2026-01-01 00:50:00,11.500,0.000,50.00,0.00,false,empty",
+  ]
+}
