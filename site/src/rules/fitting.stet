@@ -5,7 +5,7 @@ import ./logbook { Logbook, Millivolts, median, minute }
 const system_volts = [6, 12, 24, 36, 48]
 
 // The kind of system that this voltage is most like. A "12 V" battery sits at about 12.8.
-fn system_of(millivolts: Int) -> Int {
+pub fn system_of(millivolts: Int) -> Int {
   system_volts.min_by(volts => (millivolts * 1000 / (volts * 1067) - 1000).abs()) else 12
 }
 

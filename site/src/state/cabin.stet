@@ -8,3 +8,7 @@ import ../sample/sample { sample_year }
 pub var report = Report.of(History.of(sample_year(), Battery {}))
 
 pub fn analyze(log: Logbook, battery: Battery) { @report = Report.of(History.of(log, battery)) }
+
+pub fn reconsider(battery: Battery) {
+  @report = Report.of(History.of(@report.history.log, battery))
+}

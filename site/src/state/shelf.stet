@@ -53,20 +53,29 @@ pub fn add_to_own(log: Logbook) {
   keep(Logbook.of(log.readings + earlier.readings) else panic("both logs have readings"))
 }
 
+// A change to the sample's settings lasts only while it's open.
+pub fn set_battery(battery: Battery) {
+  cabin.reconsider(battery)
+  if @is_sample { return }
+  @own_battery = battery
+  @saved.change(it => it.battery = battery)
+}
+
 pub fn forget_own() { keep(none) }
 
 fn keep(take log: Logbook?) {
   load.stop()
   @own = log
   if log is none { open_sample() } else { open_own() }
-  save(log, @own_battery)
+  save(log)
 }
 
-action save(log: Logbook?, battery: Battery) {
+action save(log: Logbook?) {
   queue if running
 
   file = log.map(it => File([write_log(it)], "readings.csv"))
   if await Storage.set_file(file_key, file) {
+    battery = copy @own_battery
     @saved.change(it => it = Saved {
       battery,
       edition: if log is none { 0 } else { it.edition + 1 },

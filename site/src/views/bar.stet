@@ -7,13 +7,18 @@ import ../state/cabin
 import ../state/shelf
 import ../text/write { write_history }
 import ./paste { PasteDialog }
+import ./settings { SettingsDialog }
 
 pub view Bar() {
   var is_pasting = false
+  var is_adjusting = false
 
   <header class="bar">
     <span class="wordmark"><img src="/cabin.svg" alt=""/>"Cabin Battery Year"</span>
     <Source/>
+    <button class="ghost" on.click={@is_adjusting = true}>
+      <Icon name={icons.sliders_horizontal}/>"Battery"
+    </button>
     <button class="primary" on.click={@is_pasting = true}>
       <Icon name={icons.clipboard_paste}/>"Paste readings"
     </button>
@@ -26,6 +31,9 @@ pub view Bar() {
     </menus.Menu>
   </header>
   if @is_pasting { <PasteDialog on.close={@is_pasting = false}/> }
+  if @is_adjusting {
+    <SettingsDialog battery={cabin.report.history.battery} on.close={@is_adjusting = false}/>
+  }
 }
 
 view Source() {

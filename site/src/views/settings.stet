@@ -1,0 +1,137 @@
+// The form for the battery's settings. Nothing changes until all of it is valid and applied.
+import widgets/dialog
+import ../rules/battery { AmpHours, Battery, Efficiency, GapMinutes, HoldMinutes, SmallCurrent }
+import ../rules/fitting { system_of }
+import ../rules/logbook { Millivolts }
+import ../state/shelf
+
+type Hundredths = Decimal(2)
+type Volts = Hundredths where 1 <= it <= 500, "Enter a voltage from 1 to 500."
+type Amps = Hundredths where 0 <= it <= 500, "Enter a current from 0 to 500."
+
+// Usual values for a 12 V bank. The tail is in milliamps for each amp-hour on the label.
+table Chemistry | label: Str          | full: Int | empty: Int | tail: Int | efficiency: Efficiency {
+  lead_acid     | "Lead-acid"         | 14_200    | 11_600     | 15        | 94
+  lithium       | "Lithium (LiFePO₄)" | 14_000    | 12_000     | 40        | 99
+}
+
+// A field is none while it's blank or invalid.
+data Draft {
+  label: AmpHours?,
+  efficiency: Efficiency?,
+  full: Volts?,
+  tail: Amps?,
+  hold: HoldMinutes?,
+  empty: Volts?,
+  idle: Amps?,
+  gap: GapMinutes?,
+}
+
+fn from_milli(amount: Int) -> Hundredths { Hundredths.units(amount / 10) }
+
+fn Draft.of(battery: Battery) -> Draft {
+  Draft {
+    label: battery.label_amp_hours,
+    efficiency: battery.efficiency,
+    full: Volts.of(from_milli(battery.full_millivolts)),
+    tail: Amps.of(from_milli(battery.tail_milliamps)),
+    hold: battery.hold_minutes,
+    empty: Volts.of(from_milli(battery.empty_millivolts)),
+    idle: Amps.of(from_milli(battery.idle_milliamps)),
+    gap: battery.gap_minutes,
+  }
+}
+
+fn Draft.is_upside_down(self) -> Bool {
+  @empty is some(empty) and @full is some(full) and empty >= full
+}
+
+fn Draft.battery(self) -> Battery? {
+  if @is_upside_down() { return none }
+  Battery {
+    label_amp_hours: try @label,
+    efficiency: try @efficiency,
+    full_millivolts: Millivolts((try @full).units * 10),
+    tail_milliamps: SmallCurrent((try @tail).units * 10),
+    hold_minutes: try @hold,
+    empty_millivolts: Millivolts((try @empty).units * 10),
+    idle_milliamps: SmallCurrent((try @idle).units * 10),
+    gap_minutes: try @gap,
+  }
+}
+
+fn Draft.fill_in(edit self, chemistry: Chemistry, battery: Battery) {
+  system = system_of((battery.full_millivolts + battery.empty_millivolts) / 2)
+  @full = Volts.of(from_milli(chemistry.full * system / 12))
+  @empty = Volts.of(from_milli(chemistry.empty * system / 12))
+  @tail = Amps.of(from_milli(chemistry.tail * (@label else battery.label_amp_hours)))
+  @efficiency = chemistry.efficiency
+}
+
+pub view SettingsDialog(battery: Battery, on.close) {
+  var draft = Draft.of(battery)
+
+  <dialog.Dialog aria-label="Battery settings" class="settings" on.close={on.close()}>
+    <form
+      on.submit={
+        shelf.set_battery(@draft.battery() else return)
+        on.close()
+      }
+    >
+      <h2>"Battery settings"</h2>
+      <div class="fields">
+        <label>
+          "Label capacity (Ah)" <input inputmode="numeric" required value={edit @draft.label}/>
+        </label>
+        <label>
+          "Charge kept (%)" <input inputmode="numeric" required value={edit @draft.efficiency}/>
+        </label>
+        <label>
+          "Gap after (min)" <input inputmode="numeric" required value={edit @draft.gap}/>
+        </label>
+      </div>
+      <div class="row">
+        <span class="muted">"Fill in usual values for"</span>
+        for chemistry in Chemistry.all {
+          <button type="button" class="small" on.click={@draft.fill_in(chemistry, battery)}>
+            {chemistry.label}
+          </button>
+        }
+      </div>
+      <h3>"Full"</h3>
+      <p class="muted">
+        "The voltage stays high while the current tapers. Under 10 minutes is always a spike."
+      </p>
+      <div class="fields">
+        <label>
+          "Full at or above (V)" <input inputmode="decimal" required value={edit @draft.full}/>
+        </label>
+        <label>
+          "Tapered to (A)" <input inputmode="decimal" required value={edit @draft.tail}/>
+        </label>
+        <label>
+          "Held for (min)" <input inputmode="numeric" required value={edit @draft.hold}/>
+        </label>
+      </div>
+      <h3>"Empty"</h3>
+      <p class="muted">
+        "Set this a little above your inverter's cut-off, so that a reading catches it."
+      </p>
+      <div class="fields">
+        <label>
+          "Empty at or below (V)" <input inputmode="decimal" required value={edit @draft.empty}/>
+        </label>
+        <label>
+          "Draw when cut off (A)" <input inputmode="decimal" required value={edit @draft.idle}/>
+        </label>
+      </div>
+      if @draft.is_upside_down() {
+        <p class="alert danger" role="alert">"The empty voltage has to be below the full one."</p>
+      }
+      <footer>
+        <button type="button" class="ghost" on.click={on.close()}>"Cancel"</button>
+        <button class="primary">"Apply"</button>
+      </footer>
+    </form>
+  </dialog.Dialog>
+}

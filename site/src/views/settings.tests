@@ -1,0 +1,49 @@
+import test_tabs { css, wait }
+import ../rules/helpers { charged, draining, flat }
+import ./pasting { csv_of, tab_with }
+
+with test_tabs
+
+// It passes 11.9 V after 60 Ah, and 11.5 V after 80.
+fn one_run() -> Text { csv_of([charged, draining(60), (20, 11.9, -6.0), flat]) }
+
+test "a new empty voltage changes the estimate, and outlasts the sample and a reload" {
+  tab = tab_with(one_run())
+  expect tab.is_visible("80 Ah")
+  tab.click("Battery")
+  tab.type("Empty at or below (V)", "11.9")
+  tab.type("Label capacity (Ah)", "100")
+  tab.click("Apply")
+  tab.click("Sample year")
+  expect tab.is_visible("at the last run, of 400 on the label")
+  tab.click("Battery")
+  tab.type("Label capacity (Ah)", "7")
+  tab.click("Apply")
+  wait(1s)
+  tab.reload()
+  expect tab.texts(css(".figures dd"))[..2] == ["61 Ah", "at the last run, of 100 on the label"]
+}
+
+test "settings that are blank, upside down or would let a spike through aren't applied" {
+  (field, text) =
+    each(("Held for (min)", "9"), ("Tapered to (A)", ""), ("Empty at or below (V)", "14.2"))
+  tab = tab_with(one_run())
+  tab.click("Battery")
+  before = tab.value(field)
+  tab.type(field, text)
+  tab.click("Apply")
+  expect tab.is_visible("Apply")
+  expect tab.is_visible("The empty voltage has to be below the full one.") == (text == "14.2")
+  tab.click("Cancel")
+  tab.click("Battery")
+  expect tab.value(field) == before
+}
+
+test "the usual values suit the system's voltage and size" {
+  tab = tab_with(csv_of([(3, 26.0, 0.0)]))
+  tab.click("Battery")
+  tab.type("Label capacity (Ah)", "200")
+  tab.click("Lithium (LiFePO₄)")
+  fields = ["Full at or above (V)", "Empty at or below (V)", "Tapered to (A)", "Charge kept (%)"]
+  expect fields.map(field => tab.value(field)) == ["28.00", "24.00", "8.00", "99"]
+}
