@@ -5,7 +5,7 @@ import ./capacity { Run, find_runs }
 import ./certainty { find_uncertain, follows_full }
 import ./count { running_count }
 import ./levels { Estimate, find_levels }
-import ./logbook { Logbook }
+import ./logbook { Logbook, minute }
 import ./marks { Mark, ends_held_taper, find_marks, is_empty_point }
 
 // Each list but `runs` has one item for each reading.
@@ -56,4 +56,11 @@ pub proof fn a_gap_is_not_forgotten(history: History, after_gap: Size, later: Si
   require history.has_gap_before(after_gap)
   require every i in after_gap..=later { history.marks[i] != :full }
   claim history.uncertain[later]
+}
+
+// The reading that stands for this time. There's none in a gap, or beyond the ends of the log.
+pub fn History.reading_at(self, time: Int) -> Size? {
+  index = @log.nearest(time)
+  if (@log.readings[index].at - time).abs() * 2 > @battery.gap_minutes * minute { return none }
+  index
 }

@@ -11,3 +11,4 @@ pub fn start_over(log: Logbook) { @viewport = Viewport.of(log) }
 pub fn show_period(period: Period) { @viewport.show_period(period, @shown.middle()) }
 pub fn step(direction: Int) { @viewport.step(direction) }
 pub fn zoom(scale: F64, across: F64 = 0.5) { @viewport.zoom(scale, across: across) }
+pub fn pan(share: F64) { @viewport.pan(share) }

@@ -1,5 +1,5 @@
 // Short logs for the page's tests, with amounts that are easy to work out by hand.
-import test_tabs { BrowserTab, open_tab }
+import test_tabs { BrowserTab, css, open_tab }
 import ../rules/helpers { log_in_stretches }
 import ../words
 
@@ -18,4 +18,16 @@ pub fn tab_with(text: Str) -> BrowserTab {
   tab.paste("Lines of readings", text)
   tab.click("Open")
   tab
+}
+
+// Points at the chart, a percentage of the way across.
+pub fn point_across(tab: BrowserTab, percent: F64) {
+  tab.point_at(css(".plot"), tab.bounding_box(css(".plot")).width * percent / 100.0, 120.0)
+}
+
+// On 1 January, it's full from 00:30 to 06:00, and then gives 6 A until it's empty at 18:10. The
+// readings stop from 18:20 to 21:00, and it charges at 12 A until midnight.
+pub fn tab_with_one_day() -> BrowserTab {
+  stretches = [(37, 14.4, 0.0), (72, 12.0, -6.0), (2, 11.5, 0.0), (15, 0.0, 0.0), (19, 13.0, 12.0)]
+  tab_with(csv_of(stretches, gauge: "55"))
 }

@@ -23,12 +23,6 @@ header {
   margin-inline-end: 0.3rem;
 }
 
-.plot {
-  position: relative;
-  display: flow-root;
-  margin-left: var(--axis);
-}
-
 .ticks {
   position: relative;
   height: 1.4rem;

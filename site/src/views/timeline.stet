@@ -6,7 +6,8 @@ import ../rules/logbook { day }
 import ../rules/report { Report }
 import ../state/looking
 import ../words
-import ./lanes { ChargeLane, CurrentLane, Shading, VoltageLane }
+import ./plot { Plot }
+import ./readout { gauge_name }
 
 pub view Timeline(report: Report) {
   <section class="panel timeline" id="timeline" aria-label="Chart">
@@ -14,12 +15,7 @@ pub view Timeline(report: Report) {
       <Stepper/>
       <Zoomer/>
     </header>
-    <div class="plot">
-      <Shading report={report} span={looking.shown}/>
-      <ChargeLane report={report} span={looking.shown}/>
-      <VoltageLane report={report} span={looking.shown}/>
-      <CurrentLane report={report} span={looking.shown}/>
-    </div>
+    <Plot report={report}/>
     <div class="ticks" aria-hidden="true">
       for tick in time_ticks(looking.shown) {
         <span style.left="{across(looking.shown, tick.at)}%">{tick.label}</span>
@@ -86,7 +82,7 @@ view Legend(report: Report) {
   <ul class="legend" aria-label="Legend">
     <li><i class="key charge"></i>"True charge"</li>
     <li>
-      <i class="key gauge"></i>if report.has_gauge { "Gauge" } else { "Plain count" }
+      <i class="key gauge"></i>{gauge_name(report)}
     </li>
     <li><i class="key full"></i>"Full point"</li>
     <li><i class="key spike"></i>"Spike, ignored"</li>

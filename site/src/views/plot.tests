@@ -1,0 +1,76 @@
+import test_tabs { BrowserTab, css }
+import ./pasting { point_across, tab_with_one_day }
+
+with test_tabs
+
+fn heading(tab: BrowserTab) -> Text { tab.texts(css(".timeline h2")).join("") }
+fn readout(tab: BrowserTab) -> List<Text> { tab.texts(css(".readout :is(strong, dd, p)")) }
+fn path(tab: BrowserTab, name: Str) -> Text { tab.attribute(css("path.{name}"), "d") else "" }
+
+test "the lines are drawn where the readings are" {
+  // Across is the share of the day. In the top lane, 100% is 4.6 down and 0% is 97.2.
+  tab = tab_with_one_day()
+  expect path(tab, "charge").starts_with("M2.08,4.6 ")
+    and path(tab, "charge").ends_with(" 76.39,97.2h0")
+  expect path(tab, "charge").contains(" 50.00,50.3 ")
+  expect path(tab, "charge-guess").contains("2.08,4.6h0M87.50,")
+  expect path(tab, "gauge").starts_with("M0.00,46.3 ")
+  expect path(tab, "fulls") == "M2.08,4.6h0"
+
+  // The voltage runs from 14.4 at 6.9 down to 11.5 at 93.1, and the current from 12 to −6.
+  expect path(tab, "volts").contains(" 25.00,6.9 25.69,78.2 ")
+  expect path(tab, "into").contains(" 100.00,6.9 ") and path(tab, "out").contains(" 50.00,93.1 ")
+}
+
+test "the shading covers the doubts, the gap and the blackout" {
+  tab = tab_with_one_day()
+  plot = tab.bounding_box(css(".plot"))
+  for (band, from, to) in [
+    (".doubt + .doubt", 1100, 1440), (".gap", 1100, 1260), (".outage", 1090, 1100),
+  ] {
+    box = tab.bounding_box(css(".band{band}"))
+    minutes = [box.x, box.x + box.width].map(x => ((x - plot.x) / plot.width * 1440.0).round())
+    expect minutes == [F64(from), F64(to)]
+  }
+}
+
+test "the pointer reads out a reading, a gap and an uncertain charge" {
+  tab = tab_with_one_day()
+  point_across(tab, 50.0)
+  expect readout(tab) == ["Thu 1 Jan 2026, 12:00", "51%", "55%", "12.00 V", "−6.0 A"]
+  point_across(tab, 82.0)
+  expect readout(tab)[1..] == ["No readings"]
+  point_across(tab, 95.0)
+  expect readout(tab)[1].ends_with("%?")
+    and readout(tab)[5] == "Uncertain until the next full point"
+  tab.hover(css("h1"))
+  expect readout(tab).is_empty()
+}
+
+test "the keys zoom and move the chart, and a drag moves it until it's let go" {
+  tab = tab_with_one_day()
+  tab.click("Zoom in")
+  tab.press_in(css(".plot"), "right")
+  expect heading(tab) == "1 Jan, 07:12 to 1 Jan, 19:12"
+  tab.press("0")
+  expect heading(tab) == "1 Jan, 00:00 to 2 Jan, 00:00"
+  tab.click("Zoom in")
+  point_across(tab, 20.0)
+  tab.pointer_down()
+  point_across(tab, 99.0)
+  tab.pointer_up()
+  point_across(tab, 10.0)
+  expect heading(tab) == "1 Jan, 00:00 to 1 Jan, 12:00"
+}
+
+test "a pinch zooms, and an interrupted one leaves no finger behind" {
+  tab = tab_with_one_day()
+  tab.finger_down(css(".plot"), 300.0, 100.0)
+  tab.finger_down(css(".plot"), 350.0, 100.0, finger: 2)
+  tab.finger_move(css(".plot"), 500.0, 100.0, finger: 2)
+  tab.cancel_touch()
+  zoomed = heading(tab)
+  expect zoomed != "1 Jan, 00:00 to 2 Jan, 00:00"
+  point_across(tab, 70.0)
+  expect heading(tab) == zoomed
+}

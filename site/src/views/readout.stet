@@ -1,0 +1,59 @@
+// The reading under the pointer.
+import ../chart/ticks { across }
+import ../rules/report { Report }
+import ../rules/span { Span }
+import ../words
+
+pub view Readout(report: Report, span: Span, at: Int) {
+  index = report.history.reading_at(at)
+  time = index.map(it => report.time_of(it)) else at
+  left = across(span, time).clamp(0.0, 100.0)
+
+  <div class="cursor" style.left="{left}%"></div>
+  <div class="readout" class.flipped={left > 50.0} style.--at="{left}%" role="status">
+    <strong>{words.moment(time)}</strong>
+    if index is some(found) {
+      <Values report={report} index={found}/>
+    } else {
+      <p>"No readings"</p>
+    }
+  </div>
+}
+
+view Values(report: Report, index: Size) {
+  reading = report.history.log.readings[index]
+
+  <dl>
+    <dt><i class="key charge"></i>"True charge"</dt>
+    <dd>{charge_at(report, index)}</dd>
+    if report.gauge[index] is some(level) {
+      <dt><i class="key gauge"></i>{gauge_name(report)}</dt>
+      <dd>{words.percent(level)}</dd>
+    }
+    <dt>"Voltage"</dt>
+    <dd>"{words.number(F64(reading.millivolts) / 1000.0, 2)} V"</dd>
+    <dt>"Current"</dt>
+    <dd>"{words.number(F64(reading.milliamps) / 1000.0, 1)} A"</dd>
+  </dl>
+  if remark(report, index) is some(text) { <p>{text}</p> }
+}
+
+pub fn gauge_name(report: Report) -> Str {
+  if report.has_gauge { "Gauge" } else { "Plain count" }
+}
+
+pub fn charge_at(report: Report, index: Size) -> Text {
+  percent = words.percent(report.history.estimates[index].level)
+  if report.history.uncertain[index] { "{percent}?" } else { percent }
+}
+
+fn remark(report: Report, index: Size) -> Text? {
+  history = report.history
+  if history.uncertain[index] { return "Uncertain until the next full point" }
+  if history.marks[index] == :full { return "Full: the voltage held as the current tapered" }
+  if history.marks[index] == :empty { return "Empty" }
+  if report.spikes.has(index) { return "A spike, too brief to count as full" }
+  points = F64(history.estimates[index].correction) / 100.0
+  if points.abs() < 0.05 { return none }
+  "Count corrected {if points > 0.0 { "up" } else { "down" }} by {points.abs().to_fixed(1)} points"
+}
