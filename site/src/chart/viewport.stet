@@ -1,6 +1,6 @@
 // Which part of the log the chart shows.
 import time
-import ../rules/logbook { Logbook, day, hour }
+import ../rules/logbook { Logbook, day, hour, minute }
 import ../rules/span { Span, midnight_before }
 
 const shortest = 2 * hour
@@ -38,6 +38,12 @@ pub fn Viewport.pan(edit self, share: F64) {
 
 pub fn time_across(span: Span, share: F64) -> Int {
   span.from + whole(F64(span.length()) * share.clamp(0.0, 1.0))
+}
+
+// The same, but to the nearest round time that can be picked out at this zoom.
+pub fn round_time_across(span: Span, share: F64) -> Int {
+  step = [day, hour, 10 * minute].first_where(it => span.length() >= 40 * it) else minute
+  (time_across(span, share) + step / 2) / step * step
 }
 
 fn whole(seconds: F64) -> Int {

@@ -1,12 +1,27 @@
 // The lanes, and the pointer and keys that act on them.
 import extra/gestures { Motion }
-import ../chart/viewport { time_across }
+import ../chart/paths { bands }
+import ../chart/viewport { round_time_across, time_across }
 import ../rules/report { Report }
+import ../rules/span { Span }
 import ../state/looking
 import ./lanes { ChargeLane, CurrentLane, Shading, VoltageLane }
 import ./readout { Readout }
 
-pub view Plot(report: Report) {
+// What a drag does.
+pub table Tool | label: Str {
+  move         | "Move"
+  measure      | "Measure"
+}
+
+// A measurement that's being dragged out. It's kept only if the drag ends with the pointer lifted.
+pub data Ruler { start: Int, end: Int }
+
+pub fn Ruler.span(self) -> Span? {
+  if @start == @end { none } else { Span.between(@start, @end) }
+}
+
+pub view Plot(report: Report, tool: Tool, edit ruler: Ruler?) {
   var pointers = gestures.Pointers.new()
   var taps = gestures.Taps.new()
 
@@ -17,22 +32,38 @@ pub view Plot(report: Report) {
     if event.button != 0 { return }
     @pointers.press(event)
     @cursor = event.x / event.width
+    at = round_time_across(looking.shown, event.x / event.width)
+    is_measuring = @pointers.count() == 1 and (tool == :measure or event.shift)
+    @ruler = if is_measuring { Ruler { start: at, end: at } } else { none }
   }
 
   fn move(event: PointerEvent) {
     @cursor = event.x / event.width
     motion = @pointers.move(event) else return
     @cursor = none
-    follow(motion, event.width)
+    start = @ruler?.start else return follow(motion, event.width)
+    @ruler = Ruler { start, end: round_time_across(looking.shown, event.x / event.width) }
   }
 
   fn lift(event: PointerEvent) {
+    if @ruler.take() is some(dragged) { looking.measure(dragged.span()) }
     if @pointers.lift(event) and @taps.is_double(event) {
       looking.zoom(3.0, across: event.x / event.width)
     }
   }
 
+  fn abandon() {
+    @pointers = gestures.Pointers.new()
+    @ruler = none
+    @cursor = none
+  }
+
   fn type_key(event: KeyEvent) {
+    if event.key == "Escape" {
+      if @ruler is none { looking.measure(none) }
+      return abandon()
+    }
+
     motion = gestures.key(event, 1.0, 1.0) else return
     if motion.dy != 0.0 { return }
     event.prevent_default()
@@ -42,16 +73,14 @@ pub view Plot(report: Report) {
 
   <div
     class="plot"
+    class.measuring={tool == :measure}
     role="application"
     aria-label="Charge, voltage and current. The arrow keys move it, and plus and minus zoom."
     tabindex="0"
     on.pointerdown={press(event)}
     on.pointermove={move(event)}
     on.pointerup={lift(event)}
-    on.pointercancel={
-      @pointers.cancel(event)
-      @cursor = none
-    }
+    on.pointercancel={abandon()}
     on.pointerleave={if not event.touch { @cursor = none }}
     on.blur={@cursor = none}
     on.wheel={turn_wheel(event)}
@@ -61,6 +90,11 @@ pub view Plot(report: Report) {
     <ChargeLane report={report} span={looking.shown}/>
     <VoltageLane report={report} span={looking.shown}/>
     <CurrentLane report={report} span={looking.shown}/>
+    if (@ruler?.span() else looking.measured) is some(span) {
+      for i, band in bands([span], looking.shown) key i {
+        <div class="ruler" style.left="{band.left}%" style.width="{band.width}%"></div>
+      }
+    }
     if @cursor is some(share) {
       <Readout report={report} span={looking.shown} at={time_across(looking.shown, share)}/>
     }

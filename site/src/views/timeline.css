@@ -3,16 +3,22 @@
 }
 
 header,
+footer,
 .stepper,
 .zoomer {
   display: flex;
   align-items: center;
 }
 
-header {
+header,
+footer {
   flex-wrap: wrap;
   justify-content: space-between;
   gap: 0.5rem;
+}
+
+footer {
+  margin-block: 0.3rem 0.6rem;
 }
 
 .stepper h2 {
@@ -43,7 +49,7 @@ header {
   display: flex;
   flex-wrap: wrap;
   gap: 0.1rem 1rem;
-  margin: 0.5rem 0 0;
+  margin: 0;
   padding: 0;
   color: var(--muted-foreground);
   font-size: 0.78rem;

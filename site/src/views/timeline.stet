@@ -6,22 +6,36 @@ import ../rules/logbook { day }
 import ../rules/report { Report }
 import ../state/looking
 import ../words
-import ./plot { Plot }
+import ./meter { Meter }
+import ./plot { Plot, Ruler, Tool }
 import ./readout { gauge_name }
 
 pub view Timeline(report: Report) {
+  var tool = Tool.move
+  var ruler: Ruler? = none
+
   <section class="panel timeline" id="timeline" aria-label="Chart">
     <header>
       <Stepper/>
       <Zoomer/>
     </header>
-    <Plot report={report}/>
+    <Plot report={report} tool={@tool} ruler={edit @ruler}/>
     <div class="ticks" aria-hidden="true">
       for tick in time_ticks(looking.shown) {
         <span style.left="{across(looking.shown, tick.at)}%">{tick.label}</span>
       }
     </div>
-    <Legend report={report}/>
+    <footer>
+      <Legend report={report}/>
+      <div class="segmented" role="group" aria-label="What a drag does">
+        for choice in Tool.all {
+          <button class="small" aria-pressed={@tool == choice} on.click={@tool = choice}>
+            <Icon name={if choice == :move { icons.hand } else { icons.ruler }}/>{choice.label}
+          </button>
+        }
+      </div>
+    </footer>
+    <Meter report={report} measured={@ruler?.span() else looking.measured} tool={@tool}/>
   </section>
 }
 

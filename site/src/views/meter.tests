@@ -1,0 +1,53 @@
+import test_tabs { BrowserTab, css }
+import ./pasting { point_across, tab_with_one_day }
+
+with test_tabs
+
+fn meter(tab: BrowserTab) -> Text { tab.texts(css(".meter dd")).join(" | ") }
+
+fn drag(tab: BrowserTab, from: F64, to: F64) {
+  point_across(tab, from)
+  tab.pointer_down()
+  point_across(tab, to)
+}
+
+// 12 hours at 12 V and 6 A, and 3 at 13 V and 12 A.
+const whole_day = "468 Wh | 36 Ah | 864 Wh | 72 Ah | −396 Wh | 2 h 40 min not logged"
+
+const six_hours =
+  "6 h | 1 Jan, 09:00 to 1 Jan, 15:00 | 0 Wh | 0.0 Ah | 432 Wh | 36 Ah | −432 Wh | Charge 76% → 26%"
+
+test "the meter adds up what's in view, and owns up to the gap" {
+  tab = tab_with_one_day()
+  expect meter(tab) == "24 h | Choose Measure for a part of it | {whole_day}"
+  tab.click("Evening")
+  expect meter(tab).ends_with("468 Wh | 36 Ah | 150 Wh | 13 Ah | +318 Wh | 2 h 40 min not logged")
+}
+
+test "a drag measures, in either direction, and the measurement outlasts a zoom" {
+  tab = tab_with_one_day()
+  tab.click("Measure")
+  drag(tab, 62.5, 37.5)
+  expect meter(tab) == six_hours
+  tab.pointer_up()
+  tab.click("Zoom in")
+  expect meter(tab) == six_hours and tab.is_visible(css(".ruler"))
+  tab.click("Clear")
+  expect meter(tab).starts_with("12 h | Drag across the chart")
+    and not tab.is_visible(css(".ruler"))
+}
+
+test "Escape abandons a drag and keeps the last measurement, and other readings clear it" {
+  tab = tab_with_one_day()
+  tab.key_down("shift")
+  drag(tab, 37.5, 62.5)
+  tab.pointer_up()
+  drag(tab, 10.0, 20.0)
+  tab.key_up("shift")
+  tab.press("escape")
+  point_across(tab, 30.0)
+  tab.pointer_up()
+  expect meter(tab) == six_hours
+  tab.click("Sample year")
+  expect meter(tab).starts_with("365 days")
+}
