@@ -33,6 +33,10 @@ main {
   padding: 1rem var(--gutter) 3rem;
 }
 
+@media (width >= 62rem) {
+  main { grid-template-columns: minmax(0, 1fr) 21.5rem }
+}
+
 .panel {
   min-width: 0;
   padding: 0.9rem clamp(0.6rem, 2vw, 1.1rem);

@@ -1,9 +1,11 @@
 import widgets/dialog
 import widgets/toasts
+import widgets/tooltips
 import ./rules/report { Report }
 import ./state/cabin
 import ./state/shelf
 import ./views/bar { Bar }
+import ./views/blackouts { Blackouts }
 import ./views/summary { Summary }
 import ./views/timeline { Timeline }
 
@@ -16,6 +18,7 @@ view Page() {
     }
     <dialog.ConfirmDialog/>
     <toasts.ToastList/>
+    <tooltips.Tooltips/>
   </div>
 }
 
@@ -26,5 +29,6 @@ view Findings(report: Report) {
   </div>
   <main>
     <Timeline report={report}/>
+    <Blackouts report={report}/>
   </main>
 }

@@ -1,6 +1,7 @@
 // What the owner is looking at.
 import ../chart/viewport { Period, Viewport }
-import ../rules/logbook { Logbook }
+import ../rules/blackouts { Blackout }
+import ../rules/logbook { Logbook, hour }
 import ../rules/span { Span }
 import ./cabin
 
@@ -10,14 +11,41 @@ pub live shown = @viewport.shown
 // The stretch that she has dragged across, to measure it.
 pub var measured: Span? = none
 
+// The blackout whose story is open is known by its time, since new settings may change the list.
+var chosen_time: Int? = none
+pub live chosen = cabin.report.blackouts.find_where(it => cabin.report.time_of(it.empty) == @chosen_time)
+
 pub fn start_over(log: Logbook) {
   @viewport = Viewport.of(log)
   @measured = none
+  @chosen_time = none
 }
 
 pub fn measure(span: Span?) { @measured = span }
 
-pub fn show_period(period: Period) { @viewport.show_period(period, @shown.middle()) }
+// Opens a blackout's story, and shows all that led up to it.
+pub fn choose(position: Size) {
+  blackout = cabin.report.blackouts.get(position) else return
+  lead_up = blackout.lead_up(cabin.report.history)
+  margin = lead_up.length() / 12 + 2 * hour
+  @chosen_time = lead_up.to
+  @viewport.show(Span.between(lead_up.from - margin, lead_up.to + 2 * margin))
+}
+
+pub fn close_story() { @chosen_time = none }
+
+pub fn show_last_hours(blackout: Blackout) {
+  at = cabin.report.time_of(blackout.empty)
+  @viewport.show(Span.between(at - 6 * hour, at + 2 * hour))
+}
+
+// A period closes in on the measurement or the blackout if one is in view, or else on the middle.
+pub fn show_period(period: Period) {
+  focus = [@measured?.middle(), @chosen_time].filter_map(it => it).first_where(at => @shown.has(at))
+  at = focus else @shown.middle()
+  @viewport.show_period(period, at)
+}
+
 pub fn step(direction: Int) { @viewport.step(direction) }
 pub fn zoom(scale: F64, across: F64 = 0.5) { @viewport.zoom(scale, across: across) }
 pub fn pan(share: F64) { @viewport.pan(share) }

@@ -1,0 +1,62 @@
+// Tells a blackout's story in sentences.
+import ./rules/blackouts { Blackout }
+import ./rules/causes { Cause, last_days }
+import ./rules/energy { measure }
+import ./rules/logbook { day }
+import ./rules/report { Report }
+import ./words
+
+table title(cause: Cause) -> Str {
+  :missing_readings => "Readings are missing"
+  :not_recovered(_) => "Never recovered"
+  :heavy_use(_, _) => "Heavy use"
+  :weak_charging(_, _) => "Little sun"
+  :long_slide(_) => "A long slide"
+  :small_capacity(_) => "Smaller than its label"
+}
+
+pub fn verdict(report: Report, blackout: Blackout) -> Text {
+  report.causes(blackout).first().map(cause => Text(title(cause))) else "More went out than came in"
+}
+
+pub fn opening(report: Report, blackout: Blackout) -> Text {
+  lead_up = blackout.lead_up(report.history)
+  flow = measure(report.history, lead_up)
+  start = match blackout.origin {
+    :full_point => "It was last full"
+    :gap => "The readings resumed"
+    :start_of_log => "The readings began"
+  }
+
+  "{start} {words.duration(lead_up.length())} earlier. "
+    + "From then, {words.energy(flow.into.watt_hours)} went in and {words.energy(flow.out.watt_hours)} came out."
+}
+
+pub data Reason { title: Text, detail: Text }
+
+pub fn reasons(report: Report, blackout: Blackout) -> List<Reason> {
+  days = last_days(blackout.lead_up(report.history)).length() / day
+  recently = if days == 1 { "the last 24 hours" } else { "the last {days} days" }
+  report.causes(blackout).map(cause => Reason { title: title(cause), detail: detail(cause, recently) })
+}
+
+fn detail(cause: Cause, recently: Str) -> Text {
+  match cause {
+    :missing_readings => "There's no unbroken record back to a full charge, so this gives no capacity."
+    :not_recovered(peak) => "After the last blackout it got back to only about {words.percent(peak)}."
+    :heavy_use(pace, usual) => "Over {recently} it gave {compared(pace, usual)}."
+    :weak_charging(pace, usual) => "Over {recently} it got {compared(pace, usual)}."
+    :long_slide(days) => "It went {days} days without a full charge."
+    :small_capacity(percent) => "It was empty after giving {percent}% of what the label says."
+  }
+}
+
+fn compared(pace: Int, usual: Int) -> Text {
+  "{words.energy(F64(pace))} a day, against the usual {words.energy(F64(usual))}"
+}
+
+pub fn ending(report: Report, blackout: Blackout) -> Text {
+  length = words.duration(blackout.dark(report.history).length())
+  if blackout.is_over { return "Charging resumed {length} later." }
+  "The readings stop before charging resumed, so its length isn't known."
+}

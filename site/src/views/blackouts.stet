@@ -1,0 +1,106 @@
+// The list of blackouts, and the story of the one that's chosen.
+import icons { Icon }
+import ../rules/blackouts { Blackout }
+import ../rules/report { Report }
+import ../state/looking
+import ../story
+import ../words
+import ./days { DayBars }
+import ./readout { gauge_name }
+
+pub view Blackouts(report: Report) {
+  <aside class="panel" id="blackouts" aria-label="Blackouts" tabindex="-1">
+    <div class="scroller">
+      if looking.chosen is some(position) {
+        <Story report={report} position={position}/>
+      } else {
+        <BlackoutList report={report}/>
+      }
+    </div>
+  </aside>
+}
+
+view BlackoutList(report: Report) {
+  <h2>"Blackouts"</h2>
+  if report.blackouts.is_empty() {
+    volts = words.number(F64(report.history.battery.empty_millivolts) / 1000.0, 2)
+    <p class="muted">
+      "None were found. If the lights did fail, raise the empty voltage from {volts} V under Battery."
+    </p>
+  } else {
+    <p class="muted">"Choose one to see what led to it."</p>
+    <ol>
+      for position, blackout in report.blackouts {
+        at = words.moment(report.time_of(blackout.empty))
+        <li>
+          <button class="plain" aria-label="Blackout of {at}" on.click={looking.choose(position)}>
+            <span><b>{story.verdict(report, blackout)}</b><small>{at}</small></span>
+            if report.gauge[blackout.empty] is some(level) {
+              <span class="shown">
+                <b>{words.percent(level)}</b><small>{gauge_name(report).lower_ascii()}</small>
+              </span>
+            }
+          </button>
+        </li>
+      }
+    </ol>
+  }
+}
+
+view Story(report: Report, position: Size) {
+  blackout = report.blackouts[position]
+
+  <nav aria-label="Other blackouts">
+    <button class="ghost small" on.click={looking.close_story()}>
+      <Icon name={icons.list}/>"All blackouts"
+    </button>
+    <small class="end muted">"{position + 1} of {report.blackouts.size}"</small>
+    <button
+      class="ghost icon small"
+      aria-label="Previous blackout"
+      disabled={position == 0}
+      on.click={looking.choose(position - 1)}
+    >
+      <Icon name={icons.chevron_left}/>
+    </button>
+    <button
+      class="ghost icon small"
+      aria-label="Next blackout"
+      disabled={position + 1 == report.blackouts.size}
+      on.click={looking.choose(position + 1)}
+    >
+      <Icon name={icons.chevron_right}/>
+    </button>
+  </nav>
+  <article class="story">
+    <h2>{words.moment(report.time_of(blackout.empty))}</h2>
+    <Cells report={report} blackout={blackout}/>
+    <p>{story.opening(report, blackout)}</p>
+    <ul>
+      for reason in story.reasons(report, blackout) key reason.title {
+        <li><b>"{reason.title}. "</b>{reason.detail}</li>
+      }
+    </ul>
+    <p>{story.ending(report, blackout)}</p>
+    <DayBars history={report.history} lead_up={blackout.lead_up(report.history)}/>
+    <div class="row">
+      <button class="small" on.click={looking.choose(position)}>"Show the lead-up"</button>
+      <button class="small" on.click={looking.show_last_hours(blackout)}>
+        "Show the last hours"
+      </button>
+    </div>
+  </article>
+}
+
+// What the gauge said, beside the truth.
+view Cells(report: Report, blackout: Blackout) {
+  <div class="cells">
+    if report.gauge[blackout.empty] is some(level) {
+      <span>
+        <i class="cell" style.--level={F64(level) / 10_000.0}></i>
+        "{gauge_name(report)} {words.percent(level)}"
+      </span>
+    }
+    <span><i class="cell flat"></i>"Really empty"</span>
+  </div>
+}

@@ -1,0 +1,74 @@
+import test_tabs { BrowserTab, css, open_tab }
+import ../rules/helpers { charged, draining, flat, gap }
+import ./pasting { csv_of, tab_with }
+
+with test_tabs
+
+fn story_of(tab: BrowserTab) -> List<Text> {
+  tab.texts(css(".story :is(h2, p, li, .cells > span)"))
+}
+
+// It's empty at 17:20 after 100 Ah, gets 20 back, and is empty again at 00:20. Then there's a gap.
+fn tab_with_three() -> BrowserTab {
+  second = [(20, 13.0, 6.0), draining(20), flat]
+  tab_with(
+    csv_of([charged, draining(100), flat][..] + second + [gap, draining(6), flat], gauge: "48")
+  )
+}
+
+test "each blackout is listed with its main cause and what the gauge read" {
+  tab = tab_with_three()
+  expect tab.texts(css("aside li :is(b, small)")).chunks(4).map(it => it[..3].join(" | ")).list()
+    == [
+      "Smaller than its label | Thu 1 Jan 2026, 17:20 | 48%",
+      "Never recovered | Fri 2 Jan 2026, 00:20 | 48%",
+      "Readings are missing | Fri 2 Jan 2026, 02:10 | 48%",
+    ]
+}
+
+test "a story says what led up to it, and the chart follows" {
+  tab = tab_with_three()
+  tab.click("Blackout of Thu 1 Jan 2026, 17:20")
+  expect story_of(tab) == [
+    "Thu 1 Jan 2026, 17:20",
+    "Gauge 48%",
+    "Really empty",
+    "It was last full 16 h 50 min earlier. From then, 0 Wh went in and 1.22 kWh came out.",
+    "Smaller than its label. It was empty after giving 25% of what the label says.",
+    "Charging resumed 20 min later.",
+  ]
+  expect tab.is_disabled("Previous blackout")
+  tab.click("Show the last hours")
+  expect tab.texts(css(".timeline h2")) == ["1 Jan, 11:20 to 1 Jan, 19:20"]
+
+  tab.click("Next blackout")
+  expect tab.name_of(css(".day:first-child")) == "Thu 1: 260 Wh in, 1.45 kWh out"
+  expect tab.attribute(css(".day:first-child .into"), "style")?.contains("18%") == true
+  tab.click("Next blackout")
+  expect story_of(tab)[3..] == [
+    "The readings resumed 1 h earlier. From then, 0 Wh went in and 67 Wh came out.",
+    "Readings are missing. There's no unbroken record back to a full charge, so this gives no capacity.",
+    "The readings stop before charging resumed, so its length isn't known.",
+  ]
+  expect tab.is_disabled("Next blackout")
+}
+
+test "a story closes if new settings do away with its blackout" {
+  tab = tab_with_three()
+  tab.click("Blackout of Fri 2 Jan 2026, 02:10")
+  tab.click("Battery")
+  tab.type("Empty at or below (V)", "11")
+  tab.click("Apply")
+  expect story_of(tab).is_empty() and tab.has_text(css("aside"), "None were found")
+}
+
+test "the sample's blackouts are put down to what the simulation did" {
+  tab = open_tab("/")
+  expect tab.texts(css("aside li span:first-child b")) == [
+    "Heavy use", "Little sun", "Never recovered", "A long slide", "Heavy use", "Never recovered",
+    "Little sun", "Readings are missing", "Heavy use",
+  ]
+  tab.click("Blackout of Thu 25 Dec 2025, 20:40")
+  tab.click("Evening")
+  expect tab.texts(css(".timeline h2")) == ["Evening of Thu 25 Dec 2025"]
+}
