@@ -21,7 +21,7 @@
 }
 
 .night {
-  padding: 0 var(--gutter) 1.25rem;
+  padding: 0 var(--gutter) 0.8rem;
   background: linear-gradient(#0c1222, #1a2640);
   color: #f3ecdc;
   --muted-foreground: #a9b3c9;

@@ -6,6 +6,7 @@ import ./state/cabin
 import ./state/shelf
 import ./views/bar { Bar }
 import ./views/blackouts { Blackouts }
+import ./views/overview { Overview }
 import ./views/summary { Summary }
 import ./views/timeline { Timeline }
 
@@ -26,6 +27,7 @@ view Findings(report: Report) {
   <div class="night dark">
     <Bar/>
     <Summary report={report}/>
+    <Overview report={report}/>
   </div>
   <main>
     <Timeline report={report}/>

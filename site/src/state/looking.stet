@@ -1,7 +1,7 @@
 // What the owner is looking at.
 import ../chart/viewport { Period, Viewport }
 import ../rules/blackouts { Blackout }
-import ../rules/logbook { Logbook, hour }
+import ../rules/logbook { Logbook, day, hour }
 import ../rules/span { Span }
 import ./cabin
 
@@ -44,6 +44,18 @@ pub fn show_period(period: Period) {
   focus = [@measured?.middle(), @chosen_time].filter_map(it => it).first_where(at => @shown.has(at))
   at = focus else @shown.middle()
   @viewport.show_period(period, at)
+}
+
+pub fn show(span: Span) { @viewport.show(span) }
+
+// Goes to another day without changing the zoom, unless there's nowhere to go but closer in.
+pub fn show_around(at: Int) {
+  half = @shown.length() / 2
+  match @viewport.period() {
+    some(:everything) => @viewport.show_period(if half > 7 * day { :week } else { :day }, at)
+    some(period) => @viewport.show_period(period, at)
+    none => @viewport.show(Span.between(at - half, at + half))
+  }
 }
 
 pub fn step(direction: Int) { @viewport.step(direction) }

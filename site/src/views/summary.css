@@ -3,7 +3,7 @@
   flex-wrap: wrap;
   align-items: end;
   gap: 1rem 3rem;
-  padding-block: 0.5rem 1rem;
+  padding-block: 0.3rem 0.7rem;
 }
 
 hgroup {
