@@ -6,7 +6,9 @@ import ./state/cabin
 import ./state/shelf
 import ./views/bar { Bar }
 import ./views/blackouts { Blackouts }
+import ./views/method { Method }
 import ./views/overview { Overview }
+import ./views/runs { Runs }
 import ./views/summary { Summary }
 import ./views/timeline { Timeline }
 
@@ -32,5 +34,7 @@ view Findings(report: Report) {
   <main>
     <Timeline report={report}/>
     <Blackouts report={report}/>
+    <Runs report={report}/>
+    <Method battery={report.history.battery}/>
   </main>
 }

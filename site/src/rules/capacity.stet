@@ -7,6 +7,11 @@ import ./marks { Mark }
 // `full` and `empty` are indexes of readings, and `charge` is what was drawn between them.
 pub data Run { full: Size, empty: Size, charge: Int } where full < empty and charge > 0
 
+pub fn Run.percent_of_label(self, battery: Battery) -> Int {
+  one_percent = battery.label_amp_hours * amp_hour / 100
+  (@charge + one_percent / 2) / one_percent
+}
+
 // An unbroken record that starts at a full point, ends at an empty one and has neither in between.
 pub spec fn runs_down(
   log: Logbook,

@@ -1,6 +1,5 @@
 // Says what led to a blackout.
 import ./blackouts { Blackout }
-import ./count { amp_hour }
 import ./energy { Pace, pace }
 import ./history { History }
 import ./logbook { Level, day }
@@ -41,10 +40,8 @@ pub fn find_causes(
   if blackout.origin == :full_point and days >= long_slide_days { causes.push(:long_slide(days)) }
 
   if blackout.run(history) is some(run) {
-    percent = F64(run.charge) * 100.0 / F64(history.battery.label_amp_hours * amp_hour)
-    if percent < 85.0 {
-      causes.push(:small_capacity(percent.round().to_int_clamped(0, 100)))
-    }
+    percent = run.percent_of_label(history.battery)
+    if percent < 85 { causes.push(:small_capacity(percent)) }
   }
 
   causes

@@ -1,0 +1,31 @@
+// The rules, in the terms of her own settings.
+import ../rules/battery { Battery }
+import ../words
+
+fn thousandths(amount: Int) -> Text { words.number(F64(amount) / 1000.0, 2) }
+
+pub view Method(battery: Battery) {
+  <section class="panel method" aria-label="How it's worked out">
+    <h2>"How it's worked out"</h2>
+    <p>
+      <b>"Full "</b>
+      "is {thousandths(battery.full_millivolts)} V or more, with the current tapered to "
+      "{thousandths(battery.tail_milliamps)} A or less, for {battery.hold_minutes} minutes. "
+      "A brief spike never counts."
+    </p>
+    <p>
+      <b>"Empty "</b>
+      "is {thousandths(battery.empty_millivolts)} V or less, unless it's a dip that passes."
+    </p>
+    <p>
+      <b>"In between, "</b>
+      "the charge is counted in and out. Whatever the count has missed by at the next full point is "
+      "spread back over the time since the last."
+    </p>
+    <p>
+      <b>"After a gap "</b>
+      "of more than {battery.gap_minutes.with_noun("minute", "minutes")}, the charge is uncertain "
+      "until the next full point. It's dotted, and has a question mark."
+    </p>
+  </section>
+}
