@@ -15,6 +15,16 @@
   --hatch: repeating-linear-gradient(135deg, #8b8f9a66 0 1px, transparent 1px 6px);
 }
 
+:root,
+.dark {
+  --background: light-dark(#fff, #151b29);
+  --card: var(--background);
+  --popover: light-dark(#fff, #1b2334);
+  --muted: light-dark(#f7f4ee, #1d2536);
+  --secondary: light-dark(#f1ede4, #263047);
+  --selected: light-dark(#fdf1d8, #342f28);
+}
+
 .page {
   min-height: 100dvh;
   background: light-dark(#f6f2ea, #0d111a);

@@ -7,12 +7,12 @@ import ./rules/report { Report }
 import ./words
 
 table title(cause: Cause) -> Str {
-  :missing_readings => "Readings are missing"
-  :not_recovered(_) => "Never recovered"
-  :heavy_use(_, _) => "Heavy use"
+  :missing_readings    => "Readings are missing"
+  :not_recovered(_)    => "Never recovered"
+  :heavy_use(_, _)     => "Heavy use"
   :weak_charging(_, _) => "Little sun"
-  :long_slide(_) => "A long slide"
-  :small_capacity(_) => "Smaller than its label"
+  :long_slide(_)       => "A long slide"
+  :small_capacity(_)   => "Smaller than its label"
 }
 
 pub fn verdict(report: Report, blackout: Blackout) -> Text {
@@ -37,13 +37,16 @@ pub data Reason { title: Text, detail: Text }
 pub fn reasons(report: Report, blackout: Blackout) -> List<Reason> {
   days = last_days(blackout.lead_up(report.history)).length() / day
   recently = if days == 1 { "the last 24 hours" } else { "the last {days} days" }
-  report.causes(blackout).map(cause => Reason { title: title(cause), detail: detail(cause, recently) })
+  report.causes(blackout)
+    .map(cause => Reason { title: title(cause), detail: detail(cause, recently) })
 }
 
 fn detail(cause: Cause, recently: Str) -> Text {
   match cause {
-    :missing_readings => "There's no unbroken record back to a full charge, so this gives no capacity."
-    :not_recovered(peak) => "After the last blackout it got back to only about {words.percent(peak)}."
+    :missing_readings =>
+      "There's no unbroken record back to a full charge, so this gives no capacity."
+    :not_recovered(peak) =>
+      "After the last blackout it got back to only about {words.percent(peak)}."
     :heavy_use(pace, usual) => "Over {recently} it gave {compared(pace, usual)}."
     :weak_charging(pace, usual) => "Over {recently} it got {compared(pace, usual)}."
     :long_slide(days) => "It went {days} days without a full charge."
@@ -53,6 +56,12 @@ fn detail(cause: Cause, recently: Str) -> Text {
 
 fn compared(pace: Int, usual: Int) -> Text {
   "{words.energy(F64(pace))} a day, against the usual {words.energy(F64(usual))}"
+}
+
+pub fn spike_note(report: Report, blackout: Blackout) -> Text? {
+  count = report.spikes.count(index => blackout.since < index < blackout.empty)
+  if count == 0 { return none }
+  "The voltage spiked {words.times(count)} on the way down, which a gauge can mistake for a full battery."
 }
 
 pub fn ending(report: Report, blackout: Blackout) -> Text {

@@ -21,16 +21,23 @@ pub fn duration(seconds: Int) -> Text {
   if minutes % 60 == 0 { "{minutes / 60} h" } else { "{minutes / 60} h {minutes % 60} min" }
 }
 
+pub fn times(count: Int) -> Text {
+  if count == 1 { "once" } else { "{count} times" }
+}
+
 pub fn percent(level: Int) -> Text { "{(level + 50) / 100}%" }
 
 // For a charge in milliamp-seconds.
 pub fn capacity(charge: Int) -> Text { amp_hours(F64(charge) / F64(amp_hour)) }
 
-pub fn amp_hours(amount: F64) -> Text { "{number(amount, if amount < 9.95 { 1 } else { 0 })} Ah" }
+pub fn amp_hours(amount: F64) -> Text {
+  if amount < 9.95 { return "{number(amount, 1)} Ah" }
+  "{amount.round().to_int_clamped(0, Int.max_value()).with_commas()} Ah"
+}
 
 pub fn energy(watt_hours: F64) -> Text {
   if watt_hours.abs() < 999.5 { return "{number(watt_hours, 0)} Wh" }
-  "{number(watt_hours / 1000.0, if watt_hours.abs() < 99_950.0 { 2 } else { 0 })} kWh"
+  "{number(watt_hours / 1000.0, if watt_hours.abs() < 9995.0 { 2 } else { 1 })} kWh"
 }
 
 // This has a real minus sign, and none for what rounds to zero.
@@ -43,6 +50,6 @@ expect [0, 89, 3599, 5400, 47 * hour, 2 * day, 60 * hour].map(duration)
   == ["0 min", "1 min", "1 h", "1 h 30 min", "47 h", "2 days", "2.5 days"]
 
 expect [-0.2, 999.4, 999.6, -1234.0, 456_700.0].map(energy)
-  == ["0 Wh", "999 Wh", "1.00 kWh", "−1.23 kWh", "457 kWh"]
+  == ["0 Wh", "999 Wh", "1.00 kWh", "−1.23 kWh", "456.7 kWh"]
 
 expect moment(1_767_225_600 + 19 * hour) == "Thu 1 Jan 2026, 19:00"

@@ -13,7 +13,9 @@ pub var measured: Span? = none
 
 // The blackout whose story is open is known by its time, since new settings may change the list.
 var chosen_time: Int? = none
-pub live chosen = cabin.report.blackouts.find_where(it => cabin.report.time_of(it.empty) == @chosen_time)
+
+pub live chosen =
+  cabin.report.blackouts.find_where(it => cabin.report.time_of(it.empty) == @chosen_time)
 
 pub fn start_over(log: Logbook) {
   @viewport = Viewport.of(log)
@@ -29,7 +31,10 @@ pub fn choose(position: Size) {
   lead_up = blackout.lead_up(cabin.report.history)
   margin = lead_up.length() / 12 + 2 * hour
   @chosen_time = lead_up.to
-  @viewport.show(Span.between(lead_up.from - margin, lead_up.to + 2 * margin))
+
+  // The days before a gap are part of the story too.
+  context = if blackout.origin == :gap { 3 * day } else { margin }
+  @viewport.show(Span.between(lead_up.from - context, lead_up.to + 2 * margin))
 }
 
 pub fn close_story() { @chosen_time = none }

@@ -81,16 +81,34 @@ view Story(report: Report, position: Size) {
         <li><b>"{reason.title}. "</b>{reason.detail}</li>
       }
     </ul>
+    if story.spike_note(report, blackout) is some(note) { <p>{note}</p> }
     <p>{story.ending(report, blackout)}</p>
     <DayBars history={report.history} lead_up={blackout.lead_up(report.history)}/>
     <div class="row">
-      <button class="small" on.click={looking.choose(position)}>"Show the lead-up"</button>
-      <button class="small" on.click={looking.show_last_hours(blackout)}>
+      <button
+        class="small"
+        on.click={
+          looking.choose(position)
+          show_chart()
+        }
+      >
+        "Show the lead-up"
+      </button>
+      <button
+        class="small"
+        on.click={
+          looking.show_last_hours(blackout)
+          show_chart()
+        }
+      >
         "Show the last hours"
       </button>
     </div>
   </article>
 }
+
+// On a phone, the chart is above the story and out of sight.
+fn show_chart() { Window.scroll_into_view("timeline") }
 
 // What the gauge said, beside the truth.
 view Cells(report: Report, blackout: Blackout) {

@@ -72,3 +72,18 @@ test "the sample's blackouts are put down to what the simulation did" {
   tab.click("Evening")
   expect tab.texts(css(".timeline h2")) == ["Evening of Thu 25 Dec 2025"]
 }
+
+test "a story counts the spikes on the way down, and gives the paces it compares" {
+  // Eight days of 144 Wh each way, and then a day that takes 1,728 Wh.
+  usual: List<(Int, F64, F64)> = [(72, 12.0, -1.0), (72, 12.0, 1.0)]
+  last_day = [charged, (1, 12.0, 0.0), (1, 15.0, 0.0), (145, 12.0, -6.0), flat]
+  tab = tab_with(csv_of(List.filled(8, usual).flat_map(it => it) + last_day))
+  tab.click(css("aside li button"))
+  expect story_of(tab)[1] == "Plain count 64%"
+  expect story_of(tab)[4..8] == [
+    "Heavy use. Over the last 24 hours it gave 1.72 kWh a day, against the usual 144 Wh.",
+    "Little sun. Over the last 24 hours it got 0 Wh a day, against the usual 144 Wh.",
+    "Smaller than its label. It was empty after giving 36% of what the label says.",
+    "The voltage spiked once on the way down, which a gauge can mistake for a full battery.",
+  ]
+}

@@ -5,7 +5,7 @@
 }
 
 .lane.tall {
-  height: clamp(11rem, 27vh, 18rem);
+  height: var(--charge-height);
 }
 
 .lane-title {
@@ -79,8 +79,8 @@ path {
   white-space: nowrap;
 }
 
-.doubt { background: var(--hatch) }
+.doubt { height: var(--charge-height); background: var(--hatch) }
 .gap { background: #8b8f9a30 }
-.gap span { top: 45% }
+.gap span { top: 30% }
 .outage { background: color-mix(in srgb, var(--blackout) 18%, transparent); border-left: 1px solid var(--blackout) }
 .outage span { top: 2.6rem; color: var(--blackout) }

@@ -32,7 +32,7 @@ test "pasted readings are summed up" {
 test "a single reading opens, and claims nothing" {
   tab = tab_with(tuesday)
   expect tab.texts(css("h1")) == ["These readings show no blackout."]
-  expect tab.is_visible("Unknown")
+  expect tab.is_visible("Unknown") and tab.has_text(css(".alert"), "No full charge was found")
 }
 
 test "text with no readings can't be opened, and bad lines are named" {

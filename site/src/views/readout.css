@@ -10,7 +10,7 @@
   --width: 12.5rem;
   position: absolute;
   z-index: 2;
-  top: 28%;
+  top: calc(var(--charge-height) + 1.6rem);
   left: min(var(--at) + 0.75rem, 100% - var(--width));
   width: var(--width);
   padding: 0.55rem 0.7rem;

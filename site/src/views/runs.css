@@ -1,7 +1,3 @@
-.runs {
-  --background: var(--card);
-}
-
 p {
   margin: 0.2rem 0 0.7rem;
 }

@@ -48,7 +48,7 @@ pub view Summary(report: Report) {
 fn headline(report: Report) -> Text {
   count = report.blackouts.size
   if count == 0 { return "These readings show no blackout." }
-  failed = "The lights failed {if count == 1 { "once" } else { "{count} times" }}"
+  failed = "The lights failed {words.times(count)}"
   shown = report.blackouts.filter_map(blackout => report.gauge[blackout.empty]).map(it => Int(it))
   (some(low), some(high)) = (shown.min(), shown.max()) else return "{failed}."
   if not report.has_gauge { return "{failed}." }

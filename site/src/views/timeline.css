@@ -1,5 +1,6 @@
 .timeline {
   --axis: 2.6rem;
+  --charge-height: clamp(11rem, 26vh, 18rem);
 }
 
 header,
@@ -19,6 +20,10 @@ footer {
 
 footer {
   margin-block: 0.3rem 0.6rem;
+}
+
+.alert {
+  margin-block: 0.6rem 0.3rem;
 }
 
 .stepper h2 {

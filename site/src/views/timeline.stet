@@ -19,9 +19,15 @@ pub view Timeline(report: Report) {
       <Stepper/>
       <Zoomer/>
     </header>
+    if report.full_days.is_empty() {
+      <p class="alert warning">
+        "No full charge was found, so the charge is only a guess. If the battery did fill up, "
+        "check the full voltage and the tapered current under Battery."
+      </p>
+    }
     <Plot report={report} tool={@tool} ruler={edit @ruler}/>
     <div class="ticks" aria-hidden="true">
-      for tick in time_ticks(looking.shown) {
+      for tick in time_ticks(looking.shown) if across(looking.shown, tick.at) < 96.0 {
         <span style.left="{across(looking.shown, tick.at)}%">{tick.label}</span>
       }
     </div>
