@@ -1,6 +1,7 @@
 import widgets/dialog
 import widgets/toasts
 import widgets/tooltips
+import ./rules/logbook { day }
 import ./rules/report { Report }
 import ./state/cabin
 import ./state/shelf
@@ -29,7 +30,9 @@ view Findings(report: Report) {
   <div class="night dark">
     <Bar/>
     <Summary report={report}/>
-    <Overview report={report}/>
+    if report.history.log.end() - report.history.log.start() > 2 * day {
+      <Overview report={report}/>
+    }
   </div>
   <main>
     <Timeline report={report}/>

@@ -8,6 +8,11 @@ pub fn written(pattern: Str, time: Int) -> Text {
 }
 
 pub fn date(time: Int) -> Text { written("%-d %b %Y", time) }
+
+pub fn dates(from: Int, to: Int) -> Text {
+  if date(from) == date(to) { date(from) } else { "{date(from)} to {date(to)}" }
+}
+
 pub fn moment(time: Int) -> Text { written("%a %-d %b %Y, %H:%M", time) }
 pub fn short_moment(time: Int) -> Text { written("%-d %b, %H:%M", time) }
 

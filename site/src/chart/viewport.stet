@@ -13,7 +13,11 @@ pub type Viewport { pub readonly bounds: Span, pub readonly shown: Span }
 pub fn Viewport.of(log: Logbook) -> Viewport {
   from = midnight_before(log.start())
   bounds = Span { from, to: max(midnight_before(log.end() - 1), from) + day }
-  Viewport { bounds, shown: bounds }
+  var viewport = Viewport { bounds, shown: bounds }
+
+  // A few hours of readings would be lost in a whole day.
+  if log.end() - log.start() < 12 * hour { viewport.show(Span.of_log(log)) }
+  viewport
 }
 
 // Shows a span of this length, or the nearest that's allowed.

@@ -43,6 +43,13 @@ pub fn open_own() {
 }
 
 pub fn replace_own(take log: Logbook) {
+  if @own is none {
+    toasts.show(
+      "This assumes a label of {@own_battery.label_amp_hours} Ah. Set your own under Battery.",
+      duration: 10s,
+    )
+  }
+
   @own_battery = fitted(@own_battery, log)
   keep(log)
 }

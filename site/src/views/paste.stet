@@ -136,7 +136,7 @@ view Preview(parsed: Parsed) {
 fn found(log: Logbook) -> Text {
   step = log.usual_step() else return "1 reading, on {words.moment(log.start())}."
   pace = if step < 60 { "{step} s" } else { words.duration(step) }
-  "{log.size().with_commas()} readings, usually {pace} apart, from {words.date(log.start())} to {words.date(log.end())}."
+  "{log.size().with_commas()} readings, usually {pace} apart: {words.dates(log.start(), log.end())}."
 }
 
 view Buttons(log: Logbook?, on.close) {

@@ -32,6 +32,8 @@ test "pasted readings are summed up" {
 test "a single reading opens, and claims nothing" {
   tab = tab_with(tuesday)
   expect tab.texts(css("h1")) == ["These readings show no blackout."]
+  expect tab.texts(css(".timeline h2")) == ["6 Jan, 17:00 to 6 Jan, 19:00"]
+  expect tab.has_text(css(".toast"), "assumes a label of 400 Ah")
   expect tab.is_visible("Unknown") and tab.has_text(css(".alert"), "No full charge was found")
 }
 
@@ -43,7 +45,7 @@ test "text with no readings can't be opened, and bad lines are named" {
   expect tab.is_disabled("Open") and tab.has_text(css(".preview"), "No readings were found")
   tab.type("Lines of readings", "{monday}\n2026-01-05 18:20,low,-6\n{monday}")
   expect tab.texts(css(".preview p, .preview li")) == [
-    "2 readings, usually 10 min apart, from 5 Jan 2026 to 5 Jan 2026.",
+    "2 readings, usually 10 min apart: 5 Jan 2026.",
     "Left out for repeating an earlier time: 2 lines.",
     "Left out as unreadable: 1 line.",
     "Line 3: its voltage isn't a number from 1 to 500.",
@@ -86,7 +88,7 @@ test "more readings are added to hers or replace them, and the sample leaves the
   tab.click("Paste readings")
   tab.type("Lines of readings", tuesday)
   tab.click("Replace mine")
-  expect tab.is_visible("6 Jan 2026 to 6 Jan 2026, from 1 reading")
+  expect tab.is_visible("6 Jan 2026, from 1 reading")
 }
 
 test "a 24 V log isn't taken to be full all night" {

@@ -11,7 +11,7 @@ pub view Summary(report: Report) {
     <hgroup>
       <h1>{headline(report)}</h1>
       <p>
-        "{words.date(span.from)} to {words.date(span.to)}, from "
+        "{words.dates(span.from, span.to)}, from "
         {history.log.size().with_noun("reading", "readings")}
       </p>
     </hgroup>

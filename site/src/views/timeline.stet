@@ -94,7 +94,7 @@ fn title(viewport: Viewport) -> Text {
     some(:day) => words.written("%A %-d %B %Y", from)
     some(:month) => words.written("%B %Y", from)
     _ if to - from < 2 * day => "{words.short_moment(from)} to {words.short_moment(to)}"
-    _ => "{words.date(from)} to {words.date(to - 1)}"
+    _ => words.dates(from, to - 1)
   }
 }
 
