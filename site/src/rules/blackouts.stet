@@ -30,7 +30,9 @@ pub fn find_blackouts(history: History) -> List<Blackout> {
 fn end_of_blackout(history: History, empty: Size) -> (Size, Bool) {
   for index in empty + 1..history.log.size() {
     if history.has_gap_before(index) { return (index - 1, false) }
-    is_charging = history.log.readings[index].milliamps > history.battery.idle_milliamps
+    reading = history.log.readings[index]
+    is_charging = reading.milliamps > history.battery.idle_milliamps
+      and reading.millivolts > history.battery.empty_millivolts
     if is_charging or history.marks[index] == :full { return (index, true) }
   }
 

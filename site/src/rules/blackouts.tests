@@ -24,3 +24,8 @@ test "a blackout's end isn't known if the readings stop" {
 test "a battery that never runs down has no blackouts" {
   expect find_blackouts(history_of([charged, draining(90), charged])).is_empty()
 }
+
+test "a flicker of sun that doesn't lift the voltage doesn't end a blackout" {
+  history = history_of([charged, draining(10), flat, (1, 11.6, 1.0), flat, sunshine])
+  expect find_blackouts(history).map(it => (it.empty, it.end)) == [(14, 19)]
+}

@@ -26,6 +26,7 @@ pub type History {
     is_unbroken(@log, @battery, run.full, run.empty)
       and ends_held_taper(@log, @battery, run.full)
       and is_empty_point(@log, @battery, run.empty)
+      and @log.readings[run.empty].millivolts <= @battery.empty_millivolts
   }
   // The charge is uncertain exactly when no unbroken record leads to it from a full point.
   claim every i, is_uncertain in @uncertain {

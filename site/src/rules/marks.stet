@@ -45,13 +45,22 @@ fn is_full_point(log: Logbook, battery: Battery, index: Size) -> Bool {
 // it stays low, or the load is cut off, or the readings stop.
 pub fn is_empty_point(log: Logbook, battery: Battery, index: Size) -> Bool {
   require index < log.size()
+  claim if result { log.readings[index].millivolts <= battery.empty_millivolts }
 
   reading = log.readings[index]
   if reading.millivolts > battery.empty_millivolts or reading.milliamps > 0 { return false }
   next = log.readings.get(index + 1) else return true
   battery.has_gap_before(log, index + 1)
     or next.millivolts <= battery.empty_millivolts
-    or next.milliamps.abs() <= battery.idle_milliamps
+    or is_cut_off(next, battery)
+}
+
+// An empty battery's voltage rebounds a little when its load is cut. If it comes a long way back,
+// the load has only finished.
+fn is_cut_off(reading: Reading, battery: Battery) -> Bool {
+  rebound = reading.millivolts - battery.empty_millivolts
+  reading.milliamps.abs() <= battery.idle_milliamps
+    and rebound * 10 <= (battery.full_millivolts - battery.empty_millivolts) * 3
 }
 
 // One mark for each reading.

@@ -52,3 +52,8 @@ test "a dip that the battery recovers from isn't empty" {
   expect spelled(log_in_stretches([(1, 12.4, -3.0), (1, 11.2, -90.0), (1, 12.4, -3.0)])) == "..."
   expect spelled(log_in_stretches([(1, 11.2, -90.0), (1, 13.2, 12.0)])) == ".."
 }
+
+test "a pump's dip in a quiet cabin isn't taken for the inverter cutting out" {
+  expect spelled(log_in_stretches([(1, 11.2, -90.0), (1, 12.39, -0.2)])) == ".."
+  expect spelled(log_in_stretches([(1, 11.2, -90.0), (1, 12.38, -0.2)])) == "E."
+}
