@@ -1,5 +1,7 @@
 import test_tabs { css, open_tab }
 import ../rules/helpers { charged, draining, flat, gap }
+import ../sample/sample { sample_year }
+import ../text/write { write_log }
 import ./pasting { csv_of, tab_with }
 
 with test_tabs
@@ -94,4 +96,19 @@ test "more readings are added to hers or replace them, and the sample leaves the
 test "a 24 V log isn't taken to be full all night" {
   tab = tab_with(csv_of([(4, 28.8, 0.0), (10, 25.0, 0.0), (30, 24.4, -6.0), (144, 23.0, 0.0)]))
   expect tab.is_visible("30 Ah") and tab.is_visible("1 day")
+}
+
+test "an added reading takes the place of one with the same time" {
+  tab = tab_with(monday)
+  tab.click("Paste readings")
+  tab.paste("Lines of readings", "2026-01-05 18:10,11.4,-6")
+  tab.click("Add to mine")
+  expect tab.texts(css("h1")) == ["The lights failed once."]
+}
+
+test "a whole year that's pasted gives what the sample does" {
+  set_time_limit(2m)
+  tab = tab_with(write_log(sample_year()))
+  expect tab.is_visible("My readings") and tab.has_text(css("h1"), "9 times")
+  expect tab.texts(css(".figures dd"))[0] == "234 Ah"
 }

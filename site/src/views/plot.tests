@@ -1,5 +1,6 @@
 import test_tabs { BrowserTab, css }
-import ./pasting { point_across, tab_with_one_day }
+import ../rules/helpers { charged, draining }
+import ./pasting { csv_of, point_across, tab_with, tab_with_one_day }
 
 with test_tabs
 
@@ -73,4 +74,18 @@ test "a pinch zooms, and an interrupted one leaves no finger behind" {
   expect zoomed != "1 Jan, 00:00 to 2 Jan, 00:00"
   point_across(tab, 70.0)
   expect heading(tab) == zoomed
+}
+
+test "the readout says how the count was corrected" {
+  // 20 Ah go out and 23.5 are kept of what comes back, which is 0.875% of the label too much.
+  // Four fifths of that is taken off at 07:10.
+  tab = tab_with(csv_of([charged, draining(20), (25, 13.0, 6.0), (1, 13.0, 0.0), charged]))
+  point_across(tab, 81.0)
+  expect readout(tab)[0] == "Thu 1 Jan 2026, 07:10"
+  expect readout(tab)[5] == "Count corrected down by 0.7 points"
+}
+
+test "a spike is ringed on the voltage, and gets no full point" {
+  tab = tab_with(csv_of([draining(6), (1, 15.0, 1.0), draining(6)]))
+  expect path(tab, "spikes") == "M50.00,6.9h0" and path(tab, "fulls") == ""
 }

@@ -47,3 +47,26 @@ test "the usual values suit the system's voltage and size" {
   fields = ["Full at or above (V)", "Empty at or below (V)", "Tapered to (A)", "Charge kept (%)"]
   expect fields.map(field => tab.value(field)) == ["28.00", "24.00", "8.00", "99"]
 }
+
+test "each field reaches the rules, and is there when the form is opened again" {
+  entries = [
+    ("Label capacity (Ah)", "210"), ("Charge kept (%)", "88"), ("Gap after (min)", "25"),
+    ("Full at or above (V)", "13.95"), ("Tapered to (A)", "3.50"), ("Held for (min)", "45"),
+    ("Empty at or below (V)", "11.85"), ("Draw when cut off (A)", "0.25"),
+  ]
+  tab = tab_with(one_run())
+  tab.click("Battery")
+  for (field, text) in entries { tab.type(field, text) }
+  tab.click("Apply")
+  for phrase in [
+    "13.95 V or more",
+    "3.50 A or less, for 45 minutes",
+    "11.85 V or less",
+    "than 25 minutes",
+  ] {
+    expect tab.has_text(css(".method"), phrase)
+  }
+
+  tab.click("Battery")
+  for (field, text) in entries { expect tab.value(field) == text }
+}
