@@ -39,6 +39,9 @@ pub type History {
 
 pub fn History.of(take log: Logbook, battery: Battery) -> History {
   claim result.log == log and result.battery == battery
+  claim result.marks == find_marks(log, battery)
+  claim result.runs
+    == find_runs(log, battery, result.marks, running_count(log, battery, result.marks))
 
   marks = find_marks(log, battery)
   counts = running_count(log, battery, marks)
