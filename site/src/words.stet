@@ -27,7 +27,11 @@ pub fn duration(seconds: Int) -> Text {
 }
 
 pub fn times(count: Int) -> Text {
-  if count == 1 { "once" } else { "{count} times" }
+  match count {
+    1 => "once"
+    2 => "twice"
+    else => "{count} times"
+  }
 }
 
 pub fn percent(level: Int) -> Text { "{(level + 50) / 100}%" }
@@ -58,3 +62,4 @@ expect [-0.2, 999.4, 999.6, -1234.0, 456_700.0].map(energy)
   == ["0 Wh", "999 Wh", "1.00 kWh", "−1.23 kWh", "456.7 kWh"]
 
 expect moment(1_767_225_600 + 19 * hour) == "Thu 1 Jan 2026, 19:00"
+expect [1, 2, 3].map(times) == ["once", "twice", "3 times"]
