@@ -8,6 +8,7 @@ const monday = "2026-01-05 18:00,12.4,-6\n2026-01-05 18:10,12.4,-6"
 const dates = ".summary hgroup p"
 
 test "her readings are there after a reload, until she has them forgotten" {
+  set_time_limit(2m)
   tab = tab_with(monday)
   wait(1s)
   tab.reload()

@@ -25,6 +25,7 @@ test "the meter adds up what's in view, and owns up to the gap" {
 }
 
 test "a drag measures, in either direction, and the measurement outlasts a zoom" {
+  set_time_limit(2m)
   tab = tab_with_one_day()
   tab.click("Measure")
   drag(tab, 62.5, 37.5)

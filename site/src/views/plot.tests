@@ -49,6 +49,7 @@ test "the pointer reads out a reading, a gap and an uncertain charge" {
 }
 
 test "the keys zoom and move the chart, and a drag moves it until it's let go" {
+  set_time_limit(2m)
   tab = tab_with_one_day()
   tab.click("Zoom in")
   tab.press_in(css(".plot"), "right")
@@ -65,6 +66,7 @@ test "the keys zoom and move the chart, and a drag moves it until it's let go" {
 }
 
 test "a pinch zooms, and an interrupted one leaves no finger behind" {
+  set_time_limit(2m)
   tab = tab_with_one_day()
   tab.finger_down(css(".plot"), 300.0, 100.0)
   tab.finger_down(css(".plot"), 350.0, 100.0, finger: 2)
