@@ -56,3 +56,9 @@ test "neither a spike nor an empty point ends the uncertainty" {
 test "any readings have a history" (log: Logbook, battery: Battery) {
   expect History.of(log, battery).estimates.size == log.size()
 }
+
+test "the guess from the voltage doesn't go by a dip, though it's the quietest moment" {
+  readings = each(1, 2)
+  history = history_of([(readings, 11.5, -6.0), (1, 12.185, 12.0)])
+  expect percents(history, [readings - 1, readings]) == [49.5, 50.0]
+}

@@ -1,6 +1,7 @@
 // Short logs for the page's tests, with amounts that are easy to work out by hand.
 import test_tabs { BrowserTab, css, open_tab }
-import ../rules/helpers { log_in_stretches }
+import ../rules/helpers { log_in_stretches, log_of }
+import ../text/write { write_log }
 import ../words
 
 // The stretches are as for `log_in_stretches`. A gauge is logged if it's given a percentage.
@@ -31,3 +32,34 @@ pub fn tab_with_one_day() -> BrowserTab {
   stretches = [(37, 14.4, 0.0), (72, 12.0, -6.0), (2, 11.5, 0.0), (15, 0.0, 0.0), (19, 13.0, 12.0)]
   tab_with(csv_of(stretches, gauge: "55"))
 }
+
+// Each row has a reading a minute from one time to another, both included, with their volts and
+// amps. Times are on 5 January 2026, and go on past "24:00" into the 6th. They follow a day on
+// which the battery is full at 09:59, and gives 5 A until 17:59.
+pub fn tab_with_evening(evening: [(Str, Str, F64, F64)]) -> BrowserTab {
+  var rows = List<(Int, F64, F64)>()
+  daytime: List<(Str, Str, F64, F64)> = [("09:00", "09:59", 14.4, 2.0), ("10:00", "17:59", 12.5, -5.0)]
+  for (from, to, volts, amps) in daytime + evening {
+    for minutes in minutes_at(from)..=minutes_at(to) { rows.push((minutes, volts, amps)) }
+  }
+
+  tab_with(write_log(log_of(rows)))
+}
+
+fn minutes_at(time: Str) -> Int {
+  (some(hours), some(minutes)) = (time[..2].to_int(), time[3..].to_int()) else panic("not a time")
+  (4 * 24 + hours) * 60 + minutes
+}
+
+// The figure that has this title at the top of the page, and the line beneath it.
+pub fn figure(tab: BrowserTab, title: Str) -> List<Text> {
+  position = tab.texts(css(".figures dt")).find(title) else panic("there's no such figure")
+  tab.texts(css(".figures div:nth-child({position + 1}) dd"))
+}
+
+pub fn blackout_times(tab: BrowserTab) -> List<Text> {
+  tab.texts(css("aside li span:first-child small"))
+}
+
+// What each run gave, and its share of the label.
+pub fn run_sizes(tab: BrowserTab) -> List<Text> { tab.texts(css(".runs td :is(b, .share)")) }

@@ -1,0 +1,61 @@
+// What the whole page makes of a heavy load that pulls the voltage down for a while.
+import test_tabs { css, open_tab }
+import ./pasting { blackout_times, figure, run_sizes, tab_with_evening }
+
+with test_tabs
+
+const kettle = ("18:00", "18:02", 11.5, -90.0)
+
+test "a kettle that several readings catch isn't a blackout" {
+  tab = tab_with_evening([kettle, ("18:03", "23:02", 12.4, -5.0)])
+  expect tab.texts(css("h1")) == ["These readings show no blackout."]
+  expect figure(tab, "Usable capacity")[0] == "Unknown"
+  expect figure(tab, "In the dark") == ["0 min", "from empty until charging resumed"]
+
+  // 69.5 Ah of the 400 have gone, and 4.5 of them went to the kettle.
+  tab.click("More")
+  tab.click("Download with the true charge")
+  lines = tab.downloads()[0].text().lines()
+  expect lines.last() == "2026-01-05 23:02:00,12.400,-5.000,,82.63,false,"
+  expect lines.has("2026-01-05 18:01:00,11.500,-90.000,,89.44,false,")
+  expect lines[1..].all(line => line.ends_with(",") or line.ends_with(",full"))
+}
+
+test "a run goes on through a kettle, to the real blackout" {
+  tab = tab_with_evening([
+    kettle,
+    ("18:03", "22:59", 12.2, -20.0),
+    ("23:00", "23:00", 11.5, -20.0),
+    ("23:01", "23:59", 11.9, -0.1),
+    ("24:00", "24:09", 13.0, 10.0),
+  ])
+  expect blackout_times(tab) == ["Mon 5 Jan 2026, 23:00"]
+  expect run_sizes(tab) == ["144 Ah", "36%"]
+  expect figure(tab, "In the dark") == ["1 h", "from empty until charging resumed"]
+}
+
+test "a dip of 29 minutes passes" {
+  tab = tab_with_evening([("18:00", "18:29", 11.5, -90.0), ("18:30", "19:29", 12.4, -5.0)])
+  expect blackout_times(tab).is_empty() and run_sizes(tab).is_empty()
+}
+
+test "a low voltage that lasts 30 minutes is a blackout" {
+  tab = tab_with_evening([("18:00", "18:30", 11.5, -90.0), ("18:31", "19:30", 12.4, -5.0)])
+  expect blackout_times(tab) == ["Mon 5 Jan 2026, 18:00"]
+  expect run_sizes(tab) == ["41 Ah", "10%"]
+}
+
+test "a kettle that ends with the load cut off is a blackout" {
+  tab = tab_with_evening([kettle, ("18:03", "18:59", 11.9, -0.1), ("19:00", "19:09", 13.0, 10.0)])
+  expect blackout_times(tab) == ["Mon 5 Jan 2026, 18:00"]
+  expect run_sizes(tab) == ["41 Ah", "10%"]
+  expect figure(tab, "In the dark") == ["1 h", "from empty until charging resumed"]
+}
+
+test "none of the sample year's blackouts is taken for a dip" {
+  tab = open_tab("/")
+  expect blackout_times(tab).size == 9
+  expect figure(tab, "In the dark") == ["3.3 days", "from empty until charging resumed"]
+  expect tab.texts(css(".runs td b"))
+    == ["283 Ah", "243 Ah", "228 Ah", "233 Ah", "231 Ah", "234 Ah"]
+}
