@@ -11,6 +11,10 @@ pub type Origin = full_point | gap | start_of_log
 pub data Blackout { key empty: Size, end: Size, is_over: Bool, since: Size, origin: Origin }
 
 pub fn find_blackouts(history: History) -> List<Blackout> {
+  claim every blackout in result {
+    blackout.empty < history.marks.size and history.marks[blackout.empty] == :empty
+  }
+
   var blackouts = List<Blackout>(), since = 0, origin = Origin.start_of_log
   for index, mark in history.marks {
     if history.has_gap_before(index) { (since, origin) = (index, :gap) }

@@ -1,4 +1,5 @@
-import ./helpers { charged, draining, flat, gap, history_of }
+import ./helpers { charged, draining, flat, gap, history_of, new_year }
+import ./logbook { Reading }
 
 fn percents(history: History, indexes: [Int]) -> List<F64> {
   indexes.map(index => F64(history.estimates[index].level) / 100.0)
@@ -61,4 +62,36 @@ test "the guess from the voltage doesn't go by a dip, though it's the quietest m
   readings = each(1, 2)
   history = history_of([(readings, 11.5, -6.0), (1, 12.185, 12.0)])
   expect percents(history, [readings - 1, readings]) == [49.5, 50.0]
+}
+
+type StepSeconds = Int where 1 <= it <= 600
+type DipSeconds = Int where 0 <= it < 1800
+type Draw = Int where 401 <= it <= 100_000
+type Flow = Int where -100_000 <= it <= 100_000
+data Dip { seconds: DipSeconds, draw: Draw, after: Flow }
+type Dips = List<Dip> where 1 <= it.size <= 3
+
+// The battery is full or half full, and so large that nothing here takes a tenth of its charge.
+test "dips leave a healthy battery's charge alone, however often the logger writes" (
+  step: StepSeconds,
+  starts_full: Bool,
+  dips: Dips,
+) {
+  var rows = List<(Int, Int)>()
+  if starts_full { rows.append(List.filled(1800 / step + 3, (14_400, 0))) }
+  for dip in dips {
+    rows.append(List.filled(dip.seconds / step + 1, (11_500, -dip.draw)))
+    rows.push((12_400, dip.after))
+  }
+
+  readings = List.filled_by(rows.size, i => Reading {
+    at: new_year + i * step,
+    millivolts: rows[i].0,
+    milliamps: rows[i].1,
+  })
+
+  history =
+    History.of(Logbook.of(readings) else panic("no rows"), Battery { label_amp_hours: 4000 })
+  expect not history.marks.has(:empty) and history.runs.is_empty()
+  expect history.estimates.all(estimate => estimate.level > 5000)
 }

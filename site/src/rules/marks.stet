@@ -20,6 +20,29 @@ pub spec fn is_held_taper(log: Logbook, battery: Battery, first: Int, last: Int)
     }
 }
 
+// A passing dip is a whole stretch of low readings that lasts less than 30 minutes, and is under
+// load all through. The next reading follows with no gap, and doesn't show the load cut off.
+pub spec fn is_in_passing_dip(log: Logbook, battery: Battery, index: Int) -> Bool {
+  any first in 0..=index {
+    any last in index..log.readings.size { is_passing_dip(log, battery, first, last) }
+  }
+}
+
+pub spec fn is_passing_dip(log: Logbook, battery: Battery, first: Int, last: Int) -> Bool {
+  first <= last
+    and is_unbroken(log, battery, first, last + 1)
+    and (if is_unbroken(log, battery, first - 1, first) {
+      log.readings[first - 1].millivolts > battery.empty_millivolts
+    })
+    and log.readings[last + 1].millivolts > battery.empty_millivolts
+    and not is_cut_off(log.readings[last + 1], battery)
+    and log.readings[last].at - log.readings[first].at < 1800
+    and every i in first..=last {
+      log.readings[i].millivolts <= battery.empty_millivolts
+        and -log.readings[i].milliamps > battery.idle_milliamps
+    }
+}
+
 // Whether this reading, taken alone, looks like a full battery.
 pub fn looks_full(reading: Reading, battery: Battery) -> Bool {
   reading.millivolts >= battery.full_millivolts and 0 <= reading.milliamps <= battery.tail_milliamps
@@ -87,4 +110,26 @@ pub proof fn a_spike_is_never_full(log: Logbook, battery: Battery, before: Size,
   require log.readings[after].millivolts < battery.full_millivolts
   require after - before <= 3 or log.readings[after].at - log.readings[before].at <= 600
   claim every i in before..=after { find_marks(log, battery)[i] != :full }
+}
+
+// The harm to rule out, however often the logger writes: the voltage is good at `before` and again
+// at `after`, within half an hour, the lights draw current all through, and the page calls it empty.
+pub proof fn a_kettle_is_never_empty(log: Logbook, battery: Battery, before: Size, after: Size) {
+  require is_unbroken(log, battery, before, after)
+  require log.readings[before].millivolts > battery.empty_millivolts
+  require log.readings[after].millivolts > battery.empty_millivolts
+  require log.readings[after].at - log.readings[before].at <= 1800
+  require every i in before..=after { -log.readings[i].milliamps > battery.idle_milliamps }
+  claim every i in before..=after { find_marks(log, battery)[i] != :empty }
+}
+
+// The opposite harm: the voltage is low from `first` to `last`, and then the load is cut off or the
+// readings stop, and the page says that all was well.
+pub proof fn a_cut_off_is_never_missed(log: Logbook, battery: Battery, first: Size, last: Size) {
+  require is_unbroken(log, battery, first, last)
+  require every i in first..=last {
+    log.readings[i].millivolts <= battery.empty_millivolts and log.readings[i].milliamps <= 0
+  }
+  require not is_unbroken(log, battery, last, last + 1) or is_cut_off(log.readings[last + 1], battery)
+  claim every i in first..=last { find_marks(log, battery)[i] == :empty }
 }
