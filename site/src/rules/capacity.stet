@@ -23,7 +23,7 @@ pub spec fn runs_down(
   is_unbroken(log, battery, full, empty)
     and marks[full] == :full
     and marks[empty] == :empty
-    and every i in full + 1..empty { marks[i] == :plain }
+    and every i in full + 1..empty { marks[i] is :plain | :dip }
 }
 
 pub fn find_runs(log: Logbook, battery: Battery, marks: [Mark], counts: [Int]) -> List<Run> {

@@ -6,7 +6,7 @@ import ./certainty { find_uncertain, follows_full }
 import ./count { running_count }
 import ./levels { Estimate, find_levels }
 import ./logbook { Logbook, minute }
-import ./marks { Mark, ends_held_taper, find_marks, is_empty_point, is_in_passing_dip }
+import ./marks { Mark, ends_held_taper, find_marks, is_in_passing_dip, looks_empty }
 
 // Each list but `runs` has one item for each reading.
 pub type History {
@@ -24,13 +24,13 @@ pub type History {
   // No reading of a passing dip is empty, and every other one is if it looks so.
   claim every i, mark in @marks {
     (mark == :empty)
-      == (is_empty_point(@log, @battery, i) and not is_in_passing_dip(@log, @battery, i))
+      == (looks_empty(@log, @battery, i) and not is_in_passing_dip(@log, @battery, i))
   }
   // Capacity is estimated only from an unbroken record that runs from full to empty.
   claim every run in @runs {
     is_unbroken(@log, @battery, run.full, run.empty)
       and ends_held_taper(@log, @battery, run.full)
-      and is_empty_point(@log, @battery, run.empty)
+      and looks_empty(@log, @battery, run.empty)
       and not is_in_passing_dip(@log, @battery, run.empty)
       and @log.readings[run.empty].millivolts <= @battery.empty_millivolts
   }

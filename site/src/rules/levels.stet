@@ -10,9 +10,9 @@ pub data Estimate { level: Level, correction: Int = 0 }
 // A reading whose level is known, or has to be taken as known.
 data Anchor { at: Int, count: Int, level: Int }
 
-// How to turn counts into levels along one leg, which is a stretch with no gap or mark inside it.
-// If there's an anchor at each end, the count from one misses the other by some amount. That's the
-// drift, and it's taken to have built up evenly over the time between them.
+// How to turn counts into levels along one leg, which is a stretch with no gap or known level in
+// it. If there's an anchor at each end, the count from one misses the other by some amount. That's
+// the drift, and it's taken to have built up evenly over the time between them.
 data Scale { from: Anchor, to: Anchor?, capacity: Int }
 
 // This is a float, since a long leg and a tiny capacity could overflow an Int.
@@ -34,9 +34,9 @@ fn Scale.estimate(self, at: Int, count: Int) -> Estimate {
 }
 
 table known_level(mark: Mark) -> Level? {
-  :full  => some(full_level)
-  :empty => some(0)
-  :plain => none
+  :full          => some(full_level)
+  :empty         => some(0)
+  :plain or :dip => none
 }
 
 // One estimate for each reading.
@@ -80,14 +80,14 @@ fn scale_of_leg(
   first: Size,
 ) -> Scale {
   var end = first + 1
-  while is_joined(log, battery, end) and marks[end] == :plain { end += 1 }
+  while is_joined(log, battery, end) and known_level(marks[end]) is none { end += 1 }
   before = if is_joined(log, battery, first) { anchor(log, marks, counts, first - 1) } else { none }
   after = if is_joined(log, battery, end) { anchor(log, marks, counts, end) } else { none }
   capacity = capacity_near(log, battery, runs, after?.at else log.readings[end - 1].at)
   if before is some(from) { return Scale { from, to: after, capacity } }
 
   // After a gap there's nothing to count on from, so count backward from the end of the leg.
-  from = after else guess(log.readings[first..end], counts[first..end], battery)
+  from = after else guess(log.readings[first..end], marks[first..end], counts[first..end], battery)
   Scale { from, to: none, capacity }
 }
 
@@ -100,11 +100,12 @@ fn anchor(log: Logbook, marks: [Mark], counts: [Int], index: Size) -> Anchor? {
   Anchor { at: log.readings[index].at, count: counts[index], level: try known_level(marks[index]) }
 }
 
-// With no anchor at all, go by the voltage at the quietest moment. A full battery at rest is
-// about 45% of the way up from its empty voltage to its charging voltage.
-fn guess(readings: [Reading], counts: [Int], battery: Battery) -> Anchor {
-  var quietest = 0
+// With no anchor at all, go by the voltage at the quietest moment outside a dip. A full battery at
+// rest is about 45% of the way up from its empty voltage to its charging voltage.
+fn guess(readings: [Reading], marks: [Mark], counts: [Int], battery: Battery) -> Anchor {
+  var quietest = marks.find(:plain) else panic("a reading follows every dip")
   for index, reading in readings {
+    if marks[index] == :dip { continue }
     if reading.milliamps.abs() < readings[quietest].milliamps.abs() { quietest = index }
   }
 

@@ -2,7 +2,11 @@
 import ./battery { Battery, is_unbroken }
 import ./logbook { Logbook, Reading, minute }
 
-pub type Mark = plain | full | empty
+// A `dip` is low only because of a load that passes, so its voltage says nothing about the charge.
+pub type Mark = plain | dip | full | empty
+
+// A low voltage that lasts this long isn't a passing dip.
+pub const dip_minutes = 30
 
 // A full point ends a stretch of three readings or more, with no gap, that lasts for the hold time.
 // All through it the voltage is high and the current is a trickle, which hasn't risen by the end.
@@ -64,9 +68,9 @@ fn is_full_point(log: Logbook, battery: Battery, index: Size) -> Bool {
   false
 }
 
-// A pump that starts can pull the voltage down for a moment. So a low voltage means empty only if
-// it stays low, or the load is cut off, or the readings stop.
-pub fn is_empty_point(log: Logbook, battery: Battery, index: Size) -> Bool {
+// Whether this reading is empty, unless it's in a passing dip. A low voltage looks empty if it
+// stays low, or the load is cut off, or the readings stop.
+pub fn looks_empty(log: Logbook, battery: Battery, index: Size) -> Bool {
   require index < log.size()
   claim if result { log.readings[index].millivolts <= battery.empty_millivolts }
 
@@ -86,20 +90,68 @@ fn is_cut_off(reading: Reading, battery: Battery) -> Bool {
     and rebound * 10 <= (battery.full_millivolts - battery.empty_millivolts) * 3
 }
 
+// For each reading, whether it's in a passing dip. Each stretch of low readings is judged once, at
+// the reading that follows it, since a fast logger can write thousands in one dip.
+fn find_dips(log: Logbook, battery: Battery) -> List<Bool> {
+  claim result.size == log.readings.size
+  claim every i, is_dip in result { is_dip == is_in_passing_dip(log, battery, i) }
+
+  var dips = List.filled(log.size(), false), first = 0
+  for index, reading in log.readings {
+    // The readings from `first` up to this one are low, and are all of their stretch so far.
+    invariant first <= index and dips.size == log.readings.size
+    invariant every i in first..index { log.readings[i].millivolts <= battery.empty_millivolts }
+    invariant first == index or is_unbroken(log, battery, first, index - 1)
+    invariant if is_unbroken(log, battery, first - 1, first) {
+      log.readings[first - 1].millivolts > battery.empty_millivolts
+    }
+
+    invariant every i, is_dip in dips {
+      is_dip == (i < first and is_in_passing_dip(log, battery, i))
+    }
+
+    if battery.has_gap_before(log, index) { first = index }
+    if reading.millivolts <= battery.empty_millivolts { continue }
+    if first < index and has_passed(log.readings[first..index], reading, battery) {
+      dips[first..index].fill(true)
+    }
+
+    first = index + 1
+  }
+
+  dips
+}
+
+fn has_passed(lows: [Reading], next: Reading, battery: Battery) -> Bool {
+  require lows.size > 0
+
+  lows[lows.size - 1].at - lows[0].at < dip_minutes * minute
+    and lows.all(low => -low.milliamps > battery.idle_milliamps)
+    and not is_cut_off(next, battery)
+}
+
 // One mark for each reading.
 pub fn find_marks(log: Logbook, battery: Battery) -> List<Mark> {
   claim result.size == log.readings.size
   claim every i, mark in result { (mark == :full) == ends_held_taper(log, battery, i) }
-  claim every i, mark in result { (mark == :empty) == is_empty_point(log, battery, i) }
+  claim every i, mark in result { (mark == :dip) == is_in_passing_dip(log, battery, i) }
+  claim every i, mark in result {
+    (mark == :empty) == (looks_empty(log, battery, i) and not is_in_passing_dip(log, battery, i))
+  }
 
-  List.filled_by(log.size(), index => mark_at(log, battery, index))
+  dips = find_dips(log, battery)
+  List.filled_by(log.size(), index => if dips[index] {
+    Mark.dip
+  } else {
+    mark_at(log, battery, index)
+  })
 }
 
 fn mark_at(log: Logbook, battery: Battery, index: Size) -> Mark {
   require index < log.size()
 
   if is_full_point(log, battery, index) { return :full }
-  if is_empty_point(log, battery, index) { :empty } else { :plain }
+  if looks_empty(log, battery, index) { :empty } else { :plain }
 }
 
 // The harm to rule out, whatever the settings: the voltage is low at `before` and again at `after`,
@@ -113,7 +165,8 @@ pub proof fn a_spike_is_never_full(log: Logbook, battery: Battery, before: Size,
 }
 
 // The harm to rule out, however often the logger writes: the voltage is good at `before` and again
-// at `after`, within half an hour, the lights draw current all through, and the page calls it empty.
+// at `after`, within half an hour, the lights draw current all through, and the page calls it
+// empty.
 pub proof fn a_kettle_is_never_empty(log: Logbook, battery: Battery, before: Size, after: Size) {
   require is_unbroken(log, battery, before, after)
   require log.readings[before].millivolts > battery.empty_millivolts
@@ -121,6 +174,41 @@ pub proof fn a_kettle_is_never_empty(log: Logbook, battery: Battery, before: Siz
   require log.readings[after].at - log.readings[before].at <= 1800
   require every i in before..=after { -log.readings[i].milliamps > battery.idle_milliamps }
   claim every i in before..=after { find_marks(log, battery)[i] != :empty }
+
+  prove every i in before..=after {
+    if log.readings[i].millivolts <= battery.empty_millivolts { is_in_passing_dip(log, battery, i) }
+  } by {
+    if log.readings[i].millivolts <= battery.empty_millivolts {
+      widens_to_a_dip(log, battery, before, i, i, after)
+    }
+  }
+}
+
+// The low readings from `first` to `last` are widened until they're a whole stretch.
+proof fn widens_to_a_dip(
+  log: Logbook,
+  battery: Battery,
+  before: Int,
+  first: Int,
+  last: Int,
+  after: Int,
+) {
+  require before < first <= last < after and is_unbroken(log, battery, before, after)
+  require log.readings[before].millivolts > battery.empty_millivolts
+  require log.readings[after].millivolts > battery.empty_millivolts
+  require log.readings[after].at - log.readings[before].at <= 1800
+  require every i in before..=after { -log.readings[i].milliamps > battery.idle_milliamps }
+  require every i in first..=last { log.readings[i].millivolts <= battery.empty_millivolts }
+  claim every i in first..=last { is_in_passing_dip(log, battery, i) }
+  decreases (first - before) + (after - last)
+
+  if log.readings[first - 1].millivolts <= battery.empty_millivolts {
+    widens_to_a_dip(log, battery, before, first - 1, last, after)
+  } else if log.readings[last + 1].millivolts <= battery.empty_millivolts {
+    widens_to_a_dip(log, battery, before, first, last + 1, after)
+  } else {
+    prove is_passing_dip(log, battery, first, last)
+  }
 }
 
 // The opposite harm: the voltage is low from `first` to `last`, and then the load is cut off or the
@@ -130,6 +218,8 @@ pub proof fn a_cut_off_is_never_missed(log: Logbook, battery: Battery, first: Si
   require every i in first..=last {
     log.readings[i].millivolts <= battery.empty_millivolts and log.readings[i].milliamps <= 0
   }
-  require not is_unbroken(log, battery, last, last + 1) or is_cut_off(log.readings[last + 1], battery)
+
+  require not is_unbroken(log, battery, last, last + 1)
+    or is_cut_off(log.readings[last + 1], battery)
   claim every i in first..=last { find_marks(log, battery)[i] == :empty }
 }

@@ -15,7 +15,7 @@ pub fn write_history(history: History) -> Text {
   var text = "{header},true_percent,uncertain,point\n"
   for index, reading in history.log.readings {
     level = Hundredths.units(history.estimates[index].level)
-    point = if history.marks[index] == :plain { "" } else { history.marks[index].name }
+    point = if history.marks[index] is :full | :empty { history.marks[index].name } else { "" }
     text.add("{cells(reading)},{level},{history.uncertain[index]},{point}\n")
   }
 

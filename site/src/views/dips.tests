@@ -12,11 +12,11 @@ test "a kettle that several readings catch isn't a blackout" {
   expect figure(tab, "Usable capacity")[0] == "Unknown"
   expect figure(tab, "In the dark") == ["0 min", "from empty until charging resumed"]
 
-  // 69.5 Ah of the 400 have gone, and 4.5 of them went to the kettle.
+  // 69.44 Ah of the 400 have gone, and 4.5 of them went to the kettle.
   tab.click("More")
   tab.click("Download with the true charge")
   lines = tab.downloads()[0].text().lines()
-  expect lines.last() == "2026-01-05 23:02:00,12.400,-5.000,,82.63,false,"
+  expect lines.last() == "2026-01-05 23:02:00,12.400,-5.000,,82.64,false,"
   expect lines.has("2026-01-05 18:01:00,11.500,-90.000,,89.44,false,")
   expect lines[1..].all(line => line.ends_with(",") or line.ends_with(",full"))
 }
@@ -58,4 +58,11 @@ test "none of the sample year's blackouts is taken for a dip" {
   expect figure(tab, "In the dark") == ["3.3 days", "from empty until charging resumed"]
   expect tab.texts(css(".runs td b"))
     == ["283 Ah", "243 Ah", "228 Ah", "233 Ah", "231 Ah", "234 Ah"]
+}
+
+test "the method says what a passing dip is" {
+  expect open_tab("/").texts(css(".method p"))[1]
+    == "Empty is 11.60 V or less, unless it's a dip that passes. That's one that lasts less than "
+      + "30 minutes, draws more than 0.40 A throughout, and doesn't end with the load cut off or the "
+      + "readings stopping."
 }

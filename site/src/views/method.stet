@@ -1,5 +1,6 @@
 // The rules, in the terms of her own settings.
 import ../rules/battery { Battery }
+import ../rules/marks { dip_minutes }
 import ../words
 
 fn thousandths(amount: Int) -> Text { words.number(F64(amount) / 1000.0, 2) }
@@ -15,7 +16,10 @@ pub view Method(battery: Battery) {
     </p>
     <p>
       <b>"Empty "</b>
-      "is {thousandths(battery.empty_millivolts)} V or less, unless it's a dip that passes."
+      "is {thousandths(battery.empty_millivolts)} V or less, unless it's a dip that passes. "
+      "That's one that lasts less than {dip_minutes} minutes, draws more than "
+      "{thousandths(battery.idle_milliamps)} A throughout, and doesn't end with the load cut off "
+      "or the readings stopping."
     </p>
     <p>
       <b>"In between, "</b>

@@ -38,7 +38,9 @@ pub fn tab_with_one_day() -> BrowserTab {
 // which the battery is full at 09:59, and gives 5 A until 17:59.
 pub fn tab_with_evening(evening: [(Str, Str, F64, F64)]) -> BrowserTab {
   var rows = List<(Int, F64, F64)>()
-  daytime: List<(Str, Str, F64, F64)> = [("09:00", "09:59", 14.4, 2.0), ("10:00", "17:59", 12.5, -5.0)]
+  daytime: List<(Str, Str, F64, F64)> = [
+    ("09:00", "09:59", 14.4, 2.0), ("10:00", "17:59", 12.5, -5.0),
+  ]
   for (from, to, volts, amps) in daytime + evening {
     for minutes in minutes_at(from)..=minutes_at(to) { rows.push((minutes, volts, amps)) }
   }
