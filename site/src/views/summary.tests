@@ -1,5 +1,8 @@
-import test_tabs
-import ./pasting { blackout_times, figure, tab_with_evening }
+import test_tabs { css }
+import ../rules/helpers { new_year }
+import ../rules/logbook { Logbook, Reading, hour }
+import ../text/write { write_log }
+import ./pasting { blackout_times, figure, tab_with, tab_with_evening }
 
 with test_tabs
 
@@ -28,4 +31,69 @@ test "every blackout adds to the time in the dark, but only those of unknown len
   ])
   expect blackout_times(tab) == ["Mon 5 Jan 2026, 18:00", "Mon 5 Jan 2026, 20:00"]
   expect figure(tab, "In the dark") == ["At least 1 h 10 min", stops_once]
+}
+
+type StepSeconds = Int where 1 <= it <= 600
+type DarkReadings = Int where 0 <= it <= 5
+data Night { dark_readings: DarkReadings, is_seen_to_end: Bool }
+type Nights = List<Night> where it.size <= 3
+
+// Each night has a good voltage, a low one, and some readings with the load cut off. Then either
+// charging resumes or the readings stop.
+fn log_of_nights(step: Int, nights: [Night]) -> Logbook {
+  var readings = List<Reading>(), at = new_year
+  readings.push(Reading { at, millivolts: 12_400, milliamps: -5000 })
+  for night in nights {
+    var rows = List.filled(3, (12_400, -5000))
+    rows.push((11_500, -5000))
+    rows.append(List.filled(night.dark_readings, (11_900, -100)))
+    if night.is_seen_to_end { rows.push((13_000, 10_000)) }
+    for (millivolts, milliamps) in rows {
+      at += step
+      readings.push(Reading { at, millivolts, milliamps })
+    }
+
+    if not night.is_seen_to_end { at += 4 * hour }
+  }
+
+  Logbook.of(readings) else panic("there are no readings")
+}
+
+fn Night.logged_seconds(self, step: Int) -> Int {
+  step * (@dark_readings + if @is_seen_to_end { 1 } else { 0 })
+}
+
+test "a time in the dark is given as exact just when every end was logged" (
+  step: StepSeconds,
+  nights: Nights,
+) {
+  set_time_limit(2m)
+  tab = tab_with(write_log(log_of_nights(step, nights)))
+  seconds = nights.sum(night => night.logged_seconds(step))
+  stops = match nights.count(night => not night.is_seen_to_end) {
+    0 => none
+    1 => some(Text(stops_once))
+    count => some("the readings stop during {count} blackouts")
+  }
+
+  if stops is some(reason) {
+    shown = if seconds < 30 { "Unknown" } else { "At least {words.duration(seconds)}" }
+    expect figure(tab, "In the dark") == [shown, reason]
+  } else {
+    expect figure(tab, "In the dark")
+      == [words.duration(seconds), "from empty until charging resumed"]
+  }
+
+  expect blackout_times(tab).size == nights.size
+  for position, night in nights {
+    tab.click(css("aside li:nth-child({position + 1}) button"))
+    expect tab.texts(css(".story > p")).last()
+      == if night.is_seen_to_end {
+        "Charging resumed {words.duration(night.logged_seconds(step))} later."
+      } else {
+        "The readings stop before charging resumed, so its length isn't known."
+      }
+
+    tab.click("All blackouts")
+  }
 }
