@@ -6,6 +6,7 @@ import ../words
 pub view Summary(report: Report) {
   history = report.history
   span = Span.of_log(history.log)
+  (dark_total, dark_note) = time_in_the_dark(report)
 
   <div class="summary">
     <hgroup>
@@ -33,8 +34,8 @@ pub view Summary(report: Report) {
       </div>
       <div>
         <dt>"In the dark"</dt>
-        <dd>{words.duration(report.blackouts.sum(it => it.dark(history).length()))}</dd>
-        <dd>"from empty until charging resumed"</dd>
+        <dd>{dark_total}</dd>
+        <dd>{dark_note}</dd>
       </div>
       <div>
         <dt>"Uncertain for"</dt>
@@ -54,4 +55,14 @@ fn headline(report: Report) -> Text {
   if not report.has_gauge { return "{failed}." }
   (least, most) = (words.percent(low), words.percent(high))
   "{failed}, with the gauge reading {if least == most { least } else { "{least} to {most}" }}."
+}
+
+// The figure and the line beneath it. If the readings stop during a blackout, the total has only
+// the part of it that was logged.
+fn time_in_the_dark(report: Report) -> (Text, Text) {
+  total = words.duration(report.blackouts.sum(it => it.dark(report.history).length()))
+  unknown = report.blackouts.count(blackout => not blackout.is_over)
+  if unknown == 0 { return (total, "from empty until charging resumed") }
+  least = if total == words.duration(0) { "Unknown" } else { "At least {total}" }
+  (least, "the readings stop during {unknown.with_noun("blackout", "blackouts")}")
 }

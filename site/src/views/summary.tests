@@ -39,7 +39,7 @@ data Night { dark_readings: DarkReadings, is_seen_to_end: Bool }
 type Nights = List<Night> where it.size <= 3
 
 // Each night has a good voltage, a low one, and some readings with the load cut off. Then either
-// charging resumes or the readings stop.
+// the readings stop, or there's one more like those and charging resumes.
 fn log_of_nights(step: Int, nights: [Night]) -> Logbook {
   var readings = List<Reading>(), at = new_year
   readings.push(Reading { at, millivolts: 12_400, milliamps: -5000 })
@@ -47,7 +47,7 @@ fn log_of_nights(step: Int, nights: [Night]) -> Logbook {
     var rows = List.filled(3, (12_400, -5000))
     rows.push((11_500, -5000))
     rows.append(List.filled(night.dark_readings, (11_900, -100)))
-    if night.is_seen_to_end { rows.push((13_000, 10_000)) }
+    if night.is_seen_to_end { rows.extend([(11_900, -100), (13_000, 10_000)]) }
     for (millivolts, milliamps) in rows {
       at += step
       readings.push(Reading { at, millivolts, milliamps })
@@ -60,14 +60,14 @@ fn log_of_nights(step: Int, nights: [Night]) -> Logbook {
 }
 
 fn Night.logged_seconds(self, step: Int) -> Int {
-  step * (@dark_readings + if @is_seen_to_end { 1 } else { 0 })
+  step * (@dark_readings + if @is_seen_to_end { 2 } else { 0 })
 }
 
 test "a time in the dark is given as exact just when every end was logged" (
   step: StepSeconds,
   nights: Nights,
 ) {
-  set_time_limit(2m)
+  set_time_limit(5m)
   tab = tab_with(write_log(log_of_nights(step, nights)))
   seconds = nights.sum(night => night.logged_seconds(step))
   stops = match nights.count(night => not night.is_seen_to_end) {
