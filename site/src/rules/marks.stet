@@ -207,6 +207,7 @@ proof fn widens_to_a_dip(
   } else if log.readings[last + 1].millivolts <= battery.empty_millivolts {
     widens_to_a_dip(log, battery, before, first, last + 1, after)
   } else {
+    // The stretch is whole, and since it lies between `before` and `after`, it passes.
     prove is_passing_dip(log, battery, first, last)
   }
 }
