@@ -6,7 +6,7 @@ import ./certainty { find_uncertain, follows_full }
 import ./count { running_count }
 import ./levels { Estimate, find_levels }
 import ./logbook { Logbook, minute }
-import ./marks { Mark, ends_held_taper, find_marks, is_in_passing_dip, looks_empty }
+import ./marks { Mark, ends_held_taper, find_marks, is_in_passing_dip, stays_down }
 
 // Each list but `runs` has one item for each reading.
 pub type History {
@@ -21,16 +21,17 @@ pub type History {
   claim @estimates.size == @marks.size and @uncertain.size == @marks.size
   // A reading is full exactly when it ends a held taper, so a brief spike never is.
   claim every i, mark in @marks { (mark == :full) == ends_held_taper(@log, @battery, i) }
-  // No reading of a passing dip is empty, and every other one is if it looks so.
+  // No reading of a passing dip is empty, and every other one is if it's low and stays down.
+  claim every i, mark in @marks { (mark == :dip) == is_in_passing_dip(@log, @battery, i) }
   claim every i, mark in @marks {
     (mark == :empty)
-      == (looks_empty(@log, @battery, i) and not is_in_passing_dip(@log, @battery, i))
+      == (stays_down(@log, @battery, i) and not is_in_passing_dip(@log, @battery, i))
   }
   // Capacity is estimated only from an unbroken record that runs from full to empty.
   claim every run in @runs {
     is_unbroken(@log, @battery, run.full, run.empty)
       and ends_held_taper(@log, @battery, run.full)
-      and looks_empty(@log, @battery, run.empty)
+      and stays_down(@log, @battery, run.empty)
       and not is_in_passing_dip(@log, @battery, run.empty)
       and @log.readings[run.empty].millivolts <= @battery.empty_millivolts
   }
@@ -63,7 +64,7 @@ pub fn History.has_gap_before(self, index: Size) -> Bool { @battery.has_gap_befo
 // the battery hasn't been seen full since.
 pub proof fn a_gap_is_not_forgotten(history: History, after_gap: Size, later: Size) {
   require 0 < after_gap <= later < history.log.readings.size
-  require history.has_gap_before(after_gap)
+  require not is_unbroken(history.log, history.battery, after_gap - 1, after_gap)
   require every i in after_gap..=later { history.marks[i] != :full }
   claim history.uncertain[later]
 }

@@ -39,11 +39,29 @@ pub spec fn is_passing_dip(log: Logbook, battery: Battery, first: Int, last: Int
       log.readings[first - 1].millivolts > battery.empty_millivolts
     })
     and log.readings[last + 1].millivolts > battery.empty_millivolts
-    and not is_cut_off(log.readings[last + 1], battery)
+    and not shows_cut_off(log.readings[last + 1], battery)
     and log.readings[last].at - log.readings[first].at < 1800
     and every i in first..=last {
       log.readings[i].millivolts <= battery.empty_millivolts
         and -log.readings[i].milliamps > battery.idle_milliamps
+    }
+}
+
+// No more flows, either way, than with the lights out, and the voltage is at most three tenths of
+// the way back from empty to full.
+pub spec fn shows_cut_off(reading: Reading, battery: Battery) -> Bool {
+  -battery.idle_milliamps <= reading.milliamps <= battery.idle_milliamps
+    and 10 * reading.millivolts <= 7 * battery.empty_millivolts + 3 * battery.full_millivolts
+}
+
+// A low reading that isn't charging, where the next is missing, is low too or shows a cut-off.
+pub spec fn stays_down(log: Logbook, battery: Battery, index: Int) -> Bool {
+  0 <= index < log.readings.size
+    and log.readings[index].millivolts <= battery.empty_millivolts
+    and log.readings[index].milliamps <= 0
+    and if is_unbroken(log, battery, index, index + 1) {
+      log.readings[index + 1].millivolts <= battery.empty_millivolts
+        or shows_cut_off(log.readings[index + 1], battery)
     }
 }
 
@@ -70,9 +88,9 @@ fn is_full_point(log: Logbook, battery: Battery, index: Size) -> Bool {
 
 // Whether this reading is empty, unless it's in a passing dip. A low voltage looks empty if it
 // stays low, or the load is cut off, or the readings stop.
-pub fn looks_empty(log: Logbook, battery: Battery, index: Size) -> Bool {
+fn looks_empty(log: Logbook, battery: Battery, index: Size) -> Bool {
   require index < log.size()
-  claim if result { log.readings[index].millivolts <= battery.empty_millivolts }
+  claim result == stays_down(log, battery, index)
 
   reading = log.readings[index]
   if reading.millivolts > battery.empty_millivolts or reading.milliamps > 0 { return false }
@@ -85,6 +103,8 @@ pub fn looks_empty(log: Logbook, battery: Battery, index: Size) -> Bool {
 // An empty battery's voltage rebounds a little when its load is cut. If it comes a long way back,
 // the load has only finished.
 fn is_cut_off(reading: Reading, battery: Battery) -> Bool {
+  claim result == shows_cut_off(reading, battery)
+
   rebound = reading.millivolts - battery.empty_millivolts
   reading.milliamps.abs() <= battery.idle_milliamps
     and rebound * 10 <= (battery.full_millivolts - battery.empty_millivolts) * 3
@@ -136,7 +156,7 @@ pub fn find_marks(log: Logbook, battery: Battery) -> List<Mark> {
   claim every i, mark in result { (mark == :full) == ends_held_taper(log, battery, i) }
   claim every i, mark in result { (mark == :dip) == is_in_passing_dip(log, battery, i) }
   claim every i, mark in result {
-    (mark == :empty) == (looks_empty(log, battery, i) and not is_in_passing_dip(log, battery, i))
+    (mark == :empty) == (stays_down(log, battery, i) and not is_in_passing_dip(log, battery, i))
   }
 
   dips = find_dips(log, battery)
@@ -221,6 +241,28 @@ pub proof fn a_cut_off_is_never_missed(log: Logbook, battery: Battery, first: Si
   }
 
   require not is_unbroken(log, battery, last, last + 1)
-    or is_cut_off(log.readings[last + 1], battery)
+    or shows_cut_off(log.readings[last + 1], battery)
   claim every i in first..=last { find_marks(log, battery)[i] == :empty }
+}
+
+// Another that's said without the rule's own words: the voltage is low for half an hour with
+// nothing coming in, and the page puts that down to a load. Only the last low reading may be let
+// off.
+pub proof fn a_long_low_is_never_missed(log: Logbook, battery: Battery, first: Size, last: Size) {
+  require is_unbroken(log, battery, first, last)
+  require log.readings[last].at - log.readings[first].at >= 1800
+  require every i in first..=last {
+    log.readings[i].millivolts <= battery.empty_millivolts and log.readings[i].milliamps <= 0
+  }
+
+  claim every i in first..last { find_marks(log, battery)[i] == :empty }
+}
+
+// And its opposite, in a cabin so quiet that it could pass for cut off: the voltage is low just
+// once, and comes straight back a third of the way to full, and the page calls it empty.
+pub proof fn a_pump_is_never_empty(log: Logbook, battery: Battery, low: Size) {
+  require is_unbroken(log, battery, low, low + 1)
+  require 3 * (log.readings[low + 1].millivolts - battery.empty_millivolts)
+    >= battery.full_millivolts - battery.empty_millivolts
+  claim find_marks(log, battery)[low] != :empty
 }
