@@ -8,6 +8,10 @@ import ./marks { Mark }
 pub data Run { full: Size, empty: Size, charge: Int } where full < empty and charge > 0
 
 pub fn Run.percent_of_label(self, battery: Battery) -> Int {
+  // It's the nearest whole percentage.
+  spec label = battery.label_amp_hours * 3_600_000
+  claim -label < 2 * (result * label - 100 * @charge) <= label
+
   one_percent = battery.label_amp_hours * amp_hour / 100
   (@charge + one_percent / 2) / one_percent
 }

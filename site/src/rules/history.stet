@@ -1,9 +1,9 @@
 // Puts the rules together. The page draws only what's in a History, and the claims here say what
 // the brief's rules mean for it, in terms of the readings themselves.
 import ./battery { Battery, is_unbroken }
-import ./capacity { Run, find_runs }
+import ./capacity { Run, find_runs, runs_down }
 import ./certainty { find_uncertain, follows_full }
-import ./count { running_count }
+import ./count { gained, gains_add_up, loses_at_least, loses_at_most, running_count }
 import ./levels { Estimate, find_levels }
 import ./logbook { Logbook, minute }
 import ./marks { Mark, ends_held_taper, find_marks, is_in_passing_dip, stays_down }
@@ -24,8 +24,7 @@ pub type History {
   // No reading of a passing dip is empty, and every other one is if it's low and stays down.
   claim every i, mark in @marks { (mark == :dip) == is_in_passing_dip(@log, @battery, i) }
   claim every i, mark in @marks {
-    (mark == :empty)
-      == (stays_down(@log, @battery, i) and not is_in_passing_dip(@log, @battery, i))
+    (mark == :empty) == (stays_down(@log, @battery, i) and not is_in_passing_dip(@log, @battery, i))
   }
   // Capacity is estimated only from an unbroken record that runs from full to empty.
   claim every run in @runs {
@@ -34,6 +33,20 @@ pub type History {
       and stays_down(@log, @battery, run.empty)
       and not is_in_passing_dip(@log, @battery, run.empty)
       and @log.readings[run.empty].millivolts <= @battery.empty_millivolts
+  }
+  // Each estimate is what the battery lost from the last full point to the first empty one.
+  claim every run in @runs {
+    runs_down(@log, @battery, @marks, run.full, run.empty)
+      and run.charge == -gained(@log, @battery, @marks, run.full, run.empty)
+  }
+  // Every such record gives an estimate, unless the battery lost nothing.
+  claim every empty in 0..@marks.size {
+    every full in 0..empty {
+      if runs_down(@log, @battery, @marks, full, empty)
+          and gained(@log, @battery, @marks, full, empty) < 0 {
+        any run in @runs { run.full == full and run.empty == empty }
+      }
+    }
   }
   // The charge is uncertain exactly when no unbroken record leads to it from a full point.
   claim every i, is_uncertain in @uncertain {
@@ -52,6 +65,14 @@ pub fn History.of(take log: Logbook, battery: Battery) -> History {
 
   marks = find_marks(log, battery)
   counts = running_count(log, battery, marks)
+  prove every last in 0..counts.size {
+    every first in 0..=last {
+      gained(log, battery, marks, first, last) == counts[last] - counts[first]
+    }
+  } by {
+    gains_add_up(log, battery, marks, first, last)
+  }
+
   runs = find_runs(log, battery, marks, counts)
   estimates = find_levels(log, battery, marks, counts, runs)
   uncertain = find_uncertain(log, battery, marks)
@@ -67,6 +88,34 @@ pub proof fn a_gap_is_not_forgotten(history: History, after_gap: Size, later: Si
   require not is_unbroken(history.log, history.battery, after_gap - 1, after_gap)
   require every i in after_gap..=later { history.marks[i] != :full }
   claim history.uncertain[later]
+}
+
+// The harm to rule out: she trusts a capacity that's more than her heaviest load could have drawn
+// in the time.
+pub proof fn capacity_is_never_overstated(history: History, run: Run, heaviest: Size) {
+  spec readings = history.log.readings
+
+  require history.runs.has(run)
+  require every i in run.full..=run.empty { -readings[i].milliamps <= heaviest }
+
+  claim run.charge <= heaviest * (readings[run.empty].at - readings[run.full].at)
+
+  loses_at_most(history.log, history.battery, history.marks, run.full, run.empty, heaviest)
+}
+
+// And the opposite: she replaces a good battery, because the estimate is less than her lightest
+// load must have drawn. This is for a load that's on all the way down, and outweighs the last
+// trickle.
+pub proof fn capacity_is_never_understated(history: History, run: Run, lightest: Size) {
+  spec readings = history.log.readings
+
+  require history.runs.has(run)
+  require lightest > 0 and lightest >= readings[run.full].milliamps
+  require every i in run.full + 1..=run.empty { -readings[i].milliamps >= lightest }
+
+  claim run.charge >= lightest * (readings[run.empty].at - readings[run.full + 1].at)
+
+  loses_at_least(history.log, history.battery, history.marks, run.full, run.empty, lightest)
 }
 
 // The reading that stands for this time. There's none in a gap, or beyond the ends of the log.
