@@ -1,4 +1,5 @@
 // Finds each blackout, and traces the record back from it.
+import ./battery { is_unbroken }
 import ./capacity { Run }
 import ./history { History }
 import ./span { Span }
@@ -10,13 +11,81 @@ pub type Origin = full_point | gap | start_of_log
 // charging resumes. If the readings stop first, it ends at the last of them and isn't `is_over`.
 pub data Blackout { key empty: Size, end: Size, is_over: Bool, since: Size, origin: Origin }
 
+// More flows in than could with the lights out, and it lifts the voltage. Or the battery is full.
+pub spec fn has_resumed(history: History, index: Int) -> Bool {
+  0 <= index < history.marks.size
+    and (history.marks[index] == :full
+      or history.log.readings[index].milliamps > history.battery.idle_milliamps
+        and history.log.readings[index].millivolts > history.battery.empty_millivolts)
+}
+
+// An unbroken record leads from an empty point to `end`, which is where charging first resumes, or
+// else where the readings stop.
+pub spec fn lasts_until(history: History, empty: Int, end: Int, is_over: Bool) -> Bool {
+  is_unbroken(history.log, history.battery, empty, end)
+    and history.marks[empty] == :empty
+    and (every i in empty..end { not has_resumed(history, i) })
+    and is_over == has_resumed(history, end)
+    and (is_over or not is_unbroken(history.log, history.battery, end, end + 1))
+}
+
+// The record is unbroken from `since`, which is the last full point, or else as far back as it
+// goes.
+pub spec fn leads_up(history: History, since: Int, origin: Origin, index: Int) -> Bool {
+  is_unbroken(history.log, history.battery, since, index)
+    and (every i in since + 1..=index { history.marks[i] != :full })
+    and (origin == :full_point) == (history.marks[since] == :full)
+    and match origin {
+      :full_point => true
+      :gap => since > 0 and not is_unbroken(history.log, history.battery, since - 1, since)
+      :start_of_log => since == 0
+    }
+}
+
+// Each is a blackout with its lead-up, they're in order with no overlap, and no empty point is left
+// out.
+pub spec fn are_the_blackouts(history: History, blackouts: [Blackout]) -> Bool {
+  (every it in blackouts {
+    lasts_until(history, it.empty, it.end, it.is_over)
+      and leads_up(history, it.since, it.origin, it.empty)
+  })
+    and (every later in 0..blackouts.size {
+      every earlier in 0..later { blackouts[earlier].end < blackouts[later].empty }
+    })
+    and every i, mark in history.marks {
+      if mark == :empty {
+        any it in blackouts { it.empty <= i <= it.end }
+      }
+    }
+}
+
 pub fn find_blackouts(history: History) -> List<Blackout> {
-  claim every blackout in result {
-    blackout.empty < history.marks.size and history.marks[blackout.empty] == :empty
-  }
+  claim are_the_blackouts(history, result)
 
   var blackouts = List<Blackout>(), since = 0, origin = Origin.start_of_log
   for index, mark in history.marks {
+    invariant if index == 0 {
+      since == 0 and origin == :start_of_log
+    } else {
+      leads_up(history, since, origin, index - 1)
+    }
+
+    invariant every it in blackouts {
+      it.empty < index
+        and lasts_until(history, it.empty, it.end, it.is_over)
+        and leads_up(history, it.since, it.origin, it.empty)
+    }
+
+    invariant every later in 0..blackouts.size {
+      every earlier in 0..later { blackouts[earlier].end < blackouts[later].empty }
+    }
+
+    invariant every i in 0..index {
+      if history.marks[i] == :empty {
+        any it in blackouts { it.empty <= i <= it.end }
+      }
+    }
+
     if history.has_gap_before(index) { (since, origin) = (index, :gap) }
     if mark == :full { (since, origin) = (index, :full_point) }
 
@@ -32,6 +101,9 @@ pub fn find_blackouts(history: History) -> List<Blackout> {
 }
 
 fn end_of_blackout(history: History, empty: Size) -> (Size, Bool) {
+  proved require empty < history.marks.size and history.marks[empty] == :empty
+  claim lasts_until(history, empty, result.0, result.1)
+
   for index in empty + 1..history.log.size() {
     if history.has_gap_before(index) { return (index - 1, false) }
     reading = history.log.readings[index]
@@ -44,6 +116,10 @@ fn end_of_blackout(history: History, empty: Size) -> (Size, Bool) {
 }
 
 pub fn Blackout.dark(self, history: History) -> Span {
+  claim if @empty <= @end < history.log.readings.size {
+    result.from == history.log.readings[@empty].at and result.to == history.log.readings[@end].at
+  }
+
   Span.between(history.log.readings[@empty].at, history.log.readings[@end].at)
 }
 

@@ -1,5 +1,6 @@
 // All that the page shows of one log, worked out once.
-import ./blackouts { Blackout, find_blackouts }
+import ./blackouts { Blackout, are_the_blackouts, find_blackouts }
+import ./capacity { Run }
 import ./causes { Cause, find_causes }
 import ./count { amp_hour }
 import ./energy { Pace, usual_pace }
@@ -7,23 +8,26 @@ import ./history { History }
 import ./logbook { Level, full_level, minute }
 import ./span { Span, midnight_before }
 
-pub data Report {
-  history: History,
+pub type Report {
+  pub readonly history: History,
   // Whether the log has the gauge's readings. If not, `gauge` is what a plain counter would show.
-  has_gauge: Bool,
-  gauge: List<Level?>,
-  blackouts: List<Blackout>,
-  usual: Pace?,
-  gaps: List<Span>,
+  pub readonly has_gauge: Bool,
+  pub readonly gauge: List<Level?>,
+  pub readonly blackouts: List<Blackout>,
+  pub readonly usual: Pace?,
+  pub readonly gaps: List<Span>,
   // Each runs from the start of a gap, or of the log, to the next full point.
-  doubts: List<Span>,
+  pub readonly doubts: List<Span>,
   // The first reading of each rise in voltage that was too brief to count.
-  spikes: List<Size>,
+  pub readonly spikes: List<Size>,
   // The first full point of each day that had one.
-  full_days: List<Size>,
+  pub readonly full_days: List<Size>,
 }
+  claim are_the_blackouts(@history, @blackouts)
 
 pub fn Report.of(take history: History) -> Report {
+  claim result.history == history
+
   has_gauge = history.log.readings.any(reading => reading.gauge is not none)
   gauge = if has_gauge { history.log.readings.map(it => it.gauge) } else { plain_count(history) }
   Report {
@@ -36,6 +40,27 @@ pub fn Report.of(take history: History) -> Report {
     spikes: find_spikes(history),
     full_days: find_full_days(history),
     history,
+  }
+}
+
+// The harm to rule out: a night in the dark that isn't listed, or is counted twice.
+pub proof fn an_empty_point_is_in_one_blackout(report: Report, index: Size) {
+  require index < report.history.marks.size and report.history.marks[index] == :empty
+  claim report.blackouts.count(it => it.empty <= index <= it.end) == 1
+}
+
+// Another: a blackout's story tells of a full charge that the record doesn't lead back to, or
+// blames missing readings when none are.
+pub proof fn a_story_starts_full_just_when_certain(report: Report, blackout: Blackout) {
+  require report.blackouts.has(blackout)
+  claim (blackout.origin == :full_point) == not report.history.uncertain[blackout.empty]
+}
+
+// And an estimate of capacity with no story to show for it.
+pub proof fn a_run_ends_where_a_blackout_begins(report: Report, run: Run) {
+  require report.history.runs.has(run)
+  claim any blackout in report.blackouts {
+    blackout.empty == run.empty and blackout.since == run.full
   }
 }
 
