@@ -1,7 +1,7 @@
 // Estimates the usable capacity from each run down from full to empty.
 import ./battery { Battery, is_unbroken }
 import ./count { amp_hour }
-import ./logbook { Logbook }
+import ./logbook { Logbook, Time }
 import ./marks { Mark }
 
 // `full` and `empty` are indexes of readings, and `charge` is what was drawn between them.
@@ -74,7 +74,19 @@ fn start_of_run(log: Logbook, battery: Battery, marks: [Mark], empty: Size) -> S
 
 // Capacity changes with age and cold, so a reading is judged by the run that ended nearest to it.
 // Without any run, the label is all there is to go by.
-pub fn capacity_near(log: Logbook, battery: Battery, runs: [Run], time: Int) -> Int {
+pub fn capacity_near(log: Logbook, battery: Battery, runs: [Run], time: Time) -> Int {
+  proved require every run in runs { run.empty < log.readings.size }
+  claim result > 0
+  claim if runs.is_empty() {
+    result == battery.label_amp_hours * 3_600_000
+  } else {
+    any run in runs {
+      result == run.charge and every other in runs {
+        (log.readings[run.empty].at - time).abs() <= (log.readings[other.empty].at - time).abs()
+      }
+    }
+  }
+
   nearest = runs.min_by(run => (log.readings[run.empty].at - time).abs())
   nearest?.charge else battery.label_amp_hours * amp_hour
 }

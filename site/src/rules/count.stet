@@ -19,6 +19,7 @@ pub spec fn is_still_full(log: Logbook, battery: Battery, marks: [Mark], index: 
 // All of a current that flows out, and the battery's share of one that flows in.
 pub spec fn kept_milliamps(log: Logbook, battery: Battery, index: Int) -> Int {
   require 0 <= index < log.readings.size
+  claim result.abs() <= 2_000_000
 
   milliamps = log.readings[index].milliamps
   min(milliamps, 0) + max(milliamps, 0) * battery.efficiency / 100
@@ -26,6 +27,10 @@ pub spec fn kept_milliamps(log: Logbook, battery: Battery, index: Int) -> Int {
 
 // What the battery gained since the reading before, at the mean of the two currents.
 pub spec fn gained_at(log: Logbook, battery: Battery, marks: [Mark], index: Int) -> Int {
+  claim if 0 < index < log.readings.size {
+    result.abs() <= 2_000_000 * (log.readings[index].at - log.readings[index - 1].at)
+  }
+
   if not is_unbroken(log, battery, index - 1, index) { return 0 }
   if is_still_full(log, battery, marks, index) { return 0 }
   seconds = log.readings[index].at - log.readings[index - 1].at
@@ -34,6 +39,10 @@ pub spec fn gained_at(log: Logbook, battery: Battery, marks: [Mark], index: Int)
 
 // What it gained from one reading to a later one.
 pub spec fn gained(log: Logbook, battery: Battery, marks: [Mark], first: Int, last: Int) -> Int {
+  claim if 0 <= first <= last < log.readings.size {
+    result.abs() <= 2_000_000 * (log.readings[last].at - log.readings[first].at)
+  }
+
   decreases max(last - first, 0)
 
   if last <= first { return 0 }

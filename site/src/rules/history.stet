@@ -1,10 +1,12 @@
 // Puts the rules together. The page draws only what's in a History, and the claims here say what
 // the brief's rules mean for it, in terms of the readings themselves.
 import ./battery { Battery, is_unbroken }
-import ./capacity { Run, find_runs, runs_down }
+import ./capacity { Run, capacity_near, find_runs, runs_down }
 import ./certainty { find_uncertain, follows_full }
 import ./count { gained, gains_add_up, loses_at_least, loses_at_most, running_count }
-import ./levels { Estimate, find_levels }
+import ./levels {
+  Estimate, a_run_has_no_drift, find_levels, is_estimate_at, is_estimate_on_leg, is_leg,
+}
 import ./logbook { Logbook, minute }
 import ./marks { Mark, ends_held_taper, find_marks, is_in_passing_dip, stays_down }
 
@@ -55,6 +57,10 @@ pub type History {
   claim every i, estimate in @estimates {
     (if @marks[i] == :full { estimate.level == 10_000 })
       and (if @marks[i] == :empty { estimate.level == 0 })
+  }
+  // In between, it's the count, corrected by its share of the drift.
+  claim every i, estimate in @estimates {
+    is_estimate_at(@log, @battery, @marks, @runs, i, estimate)
   }
 
 pub fn History.of(take log: Logbook, battery: Battery) -> History {
@@ -116,6 +122,43 @@ pub proof fn capacity_is_never_understated(history: History, run: Run, lightest:
   claim run.charge >= lightest * (readings[run.empty].at - readings[run.full + 1].at)
 
   loses_at_least(history.log, history.battery, history.marks, run.full, run.empty, lightest)
+}
+
+// The harm that the page is for: it shows half full on the way down, and then the lights fail. On a
+// run, the charge is the share of it that's still to come out, to a hundredth of a point.
+pub proof fn a_run_shows_what_is_left(history: History, run: Run, index: Size) {
+  spec left = -gained(history.log, history.battery, history.marks, index, run.empty)
+
+  require history.runs.has(run) and run.full < index < run.empty
+  require 0 <= left <= run.charge
+
+  claim (F64(history.estimates[index].level) - F64(left) / F64(run.charge) * 10_000.0).abs() <= 1.0
+
+  (log, battery, marks) = (history.log, history.battery, history.marks)
+  gains_add_up(log, battery, marks, run.full, run.empty)
+  gains_add_up(log, battery, marks, index, run.empty)
+
+  // The run is one leg, and is scaled by its own capacity.
+  prove is_leg(log, battery, marks, run.full + 1, run.empty - 1)
+  prove capacity_near(log, battery, history.runs, log.readings[run.empty].at) == run.charge
+  prove is_estimate_on_leg(
+    log,
+    battery,
+    marks,
+    history.runs,
+    run.full + 1,
+    run.empty - 1,
+    index,
+    history.estimates[index],
+  )
+  start = log.readings[run.full].at
+  a_run_has_no_drift(
+    run.charge,
+    left,
+    log.readings[index].at - start,
+    log.readings[run.empty].at - start,
+    history.estimates[index],
+  )
 }
 
 // The reading that stands for this time. There's none in a gap, or beyond the ends of the log.

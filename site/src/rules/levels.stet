@@ -1,14 +1,17 @@
 // Works out the charge between the points at which it's known.
-import ./battery { Battery }
+import ./battery { Battery, is_unbroken }
 import ./capacity { Run, capacity_near }
-import ./logbook { Level, Logbook, Reading, full_level }
+import ./count { gained }
+import ./logbook { Level, Logbook, Reading, Time, full_level }
 import ./marks { Mark }
+
+part lemmas/levels
 
 // `correction` is what was added to the running count to get `level`, in the same units.
 pub data Estimate { level: Level, correction: Int = 0 }
 
 // A reading whose level is known, or has to be taken as known.
-data Anchor { at: Int, count: Int, level: Int }
+data Anchor { at: Time, count: Int, level: Int }
 
 // How to turn counts into levels along one leg, which is a stretch with no gap or known level in
 // it. If there's an anchor at each end, the count from one misses the other by some amount. That's
@@ -39,6 +42,94 @@ table known_level(mark: Mark) -> Level? {
   :plain or :dip => none
 }
 
+// A leg is a whole stretch of readings with no gap, full point or empty point in it.
+pub spec fn is_leg(log: Logbook, battery: Battery, marks: [Mark], first: Int, last: Int) -> Bool {
+  marks.size == log.readings.size
+    and is_unbroken(log, battery, first, last)
+    and (every i in first..=last { marks[i] is :plain | :dip })
+    and (if is_unbroken(log, battery, first - 1, first) { marks[first - 1] is :full | :empty })
+    and if is_unbroken(log, battery, last, last + 1) { marks[last + 1] is :full | :empty }
+}
+
+// The level at a reading by the count alone, from a full or empty point before it or after it.
+pub spec fn counted_from(
+  log: Logbook,
+  battery: Battery,
+  marks: [Mark],
+  known: Int,
+  index: Int,
+  capacity: Int,
+) -> F64 {
+  require 0 < capacity <= Int.max_value()
+  require marks.size == log.readings.size and 0 <= known < marks.size and 0 <= index < marks.size
+
+  change = gained(log, battery, marks, 0, index) - gained(log, battery, marks, 0, known)
+  F64(if marks[known] == :full { 10_000 } else { 0 }) + F64(change) * 10_000.0 / F64(capacity)
+}
+
+pub spec fn is_rounded(estimate: Estimate, counted: F64, correction: F64) -> Bool {
+  estimate.level == (counted + correction).round().to_int_clamped(0, 10_000)
+    and estimate.correction == correction.round().to_int_clamped(-10_000, 10_000)
+}
+
+// What the estimate for a reading on this leg has to be. With a known point at each end, what the
+// count misses by is spread over the time between them. With one, it's counted from there. With
+// none it's a guess, of which this says nothing.
+pub spec fn is_estimate_on_leg(
+  log: Logbook,
+  battery: Battery,
+  marks: [Mark],
+  runs: [Run],
+  first: Int,
+  last: Int,
+  index: Int,
+  estimate: Estimate,
+) -> Bool {
+  require is_leg(log, battery, marks, first, last)
+  require first <= index <= last
+  require every run in runs { run.empty < log.readings.size }
+
+  (before, after) = (first - 1, last + 1)
+  has_before = is_unbroken(log, battery, before, first)
+  has_after = is_unbroken(log, battery, last, after)
+  capacity =
+    capacity_near(log, battery, runs, log.readings[if has_after { after } else { last }].at)
+  if has_before and has_after {
+    missed = F64(if marks[after] == :full { 10_000 } else { 0 })
+      - counted_from(log, battery, marks, before, after, capacity)
+    start = log.readings[before].at
+    correction = missed * F64(log.readings[index].at - start) / F64(log.readings[after].at - start)
+    return is_rounded(
+      estimate,
+      counted_from(log, battery, marks, before, index, capacity),
+      correction,
+    )
+  }
+
+  if not has_before and not has_after { return true }
+  known = if has_before { before } else { after }
+  is_rounded(estimate, counted_from(log, battery, marks, known, index, capacity), 0.0)
+}
+
+pub spec fn is_estimate_at(
+  log: Logbook,
+  battery: Battery,
+  marks: [Mark],
+  runs: [Run],
+  index: Int,
+  estimate: Estimate,
+) -> Bool {
+  require every run in runs { run.empty < log.readings.size }
+
+  every first in 0..=index {
+    every last in index..log.readings.size {
+      if is_leg(log, battery, marks, first, last) {
+        is_estimate_on_leg(log, battery, marks, runs, first, last, index, estimate)
+      }
+    }
+  }
+}
+
 // One estimate for each reading.
 pub fn find_levels(
   log: Logbook,
@@ -48,14 +139,33 @@ pub fn find_levels(
   runs: [Run],
 ) -> List<Estimate> {
   require marks.size == log.size() and counts.size == log.size()
+  proved require every run in runs { run.empty < log.readings.size }
+  proved require every i, count in counts { count == gained(log, battery, marks, 0, i) }
   claim result.size == marks.size
+  claim every i, estimate in result { is_estimate_at(log, battery, marks, runs, i, estimate) }
   claim every i, estimate in result {
     (if marks[i] == :full { estimate.level == 10_000 })
       and (if marks[i] == :empty { estimate.level == 0 })
   }
 
   var estimates = List<Estimate>(), scale: Scale? = none
+  spec var first = 0
   for index, reading in log.readings {
+    invariant estimates.size == index
+    invariant every i, estimate in estimates {
+      is_estimate_at(log, battery, marks, runs, i, estimate)
+    }
+
+    invariant if scale is some(it) {
+      0 <= first < index
+        and is_unbroken(log, battery, first, index - 1)
+        and (every i in first..index { marks[i] is :plain | :dip })
+        and (if is_unbroken(log, battery, first - 1, first) { marks[first - 1] is :full | :empty })
+        and is_scale_from(log, battery, marks, counts, runs, first, it)
+    } else {
+      index == 0 or marks[index - 1] is :full | :empty
+    }
+
     if known_level(marks[index]) is some(level) {
       estimates.push(Estimate { level })
       scale = none
@@ -63,6 +173,7 @@ pub fn find_levels(
     }
 
     if battery.has_gap_before(log, index) { scale = none }
+    spec first = if scale is none { index } else { first }
     current = scale else scale_of_leg(log, battery, marks, counts, runs, index)
     estimates.push(current.estimate(reading.at, counts[index]))
     scale = current
@@ -79,6 +190,12 @@ fn scale_of_leg(
   runs: [Run],
   first: Size,
 ) -> Scale {
+  proved require first < log.readings.size
+    and marks.size == log.readings.size
+    and counts.size == marks.size
+  proved require every run in runs { run.empty < log.readings.size }
+  claim is_scale_from(log, battery, marks, counts, runs, first, result)
+
   var end = first + 1
   while is_joined(log, battery, end) and known_level(marks[end]) is none { end += 1 }
   before = if is_joined(log, battery, first) { anchor(log, marks, counts, first - 1) } else { none }
