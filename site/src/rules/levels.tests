@@ -1,0 +1,99 @@
+// The claims follow the code's own sum, so that its floats can be followed. This model comes at the
+// charge another way, from README.md: it counts from each side, and blends the two by time.
+import ./battery { Efficiency }
+import ./episodes { Episodes, StepSeconds, log_of_episodes }
+import ./history { History }
+
+// The amp-hours that the battery gained from one reading to another, earlier or later. Each step is
+// in whole milliamp-seconds, which shows when a run is only a minute long.
+fn amp_hours_gained(history: History, from: Int, to: Int) -> F64 {
+  if to < from { return -amp_hours_gained(history, to, from) }
+  readings = history.log.readings
+  var total = 0
+  for i in from + 1..=to {
+    if is_floating(history, i) { continue }
+    both = readings[i - 1..=i].sum(
+      it => it.milliamps * (if it.milliamps > 0 { Int(history.battery.efficiency) } else { 100 })
+        / 100
+    )
+    total += both * (readings[i].at - readings[i - 1].at) / 2
+  }
+
+  F64(total) / 3.6e6
+}
+
+// Whether nothing has come out since a full point.
+fn is_floating(history: History, index: Int) -> Bool {
+  if history.log.readings[index].milliamps < 0 or not follows_on(history, index) { return false }
+  history.marks[index - 1] == :full or is_floating(history, index - 1)
+}
+
+fn follows_on(history: History, index: Int) -> Bool {
+  readings = history.log.readings
+  0 < index < readings.size and readings[index].at - readings[index - 1].at <= 900
+}
+
+fn known_percent(history: History, index: Int) -> F64? {
+  match history.marks[index] {
+    :full => 100.0
+    :empty => 0.0
+    else => none
+  }
+}
+
+fn amp_hours_usable(history: History, index: Int) -> F64 {
+  readings = history.log.readings
+  nearest = history.runs.sorted_by(run => (readings[run.empty].at - readings[index].at).abs())
+  run = nearest.first() else return F64(history.battery.label_amp_hours)
+  -amp_hours_gained(history, run.full, run.empty)
+}
+
+// The percentage at a reading, and how much of that is a correction.
+fn modeled(history: History, index: Int) -> (F64, F64) {
+  if known_percent(history, index) is some(percent) { return (percent, 0.0) }
+  readings = history.log.readings
+  var first = index, last = index
+  while known_percent(history, first) is none and follows_on(history, first) { first -= 1 }
+  while known_percent(history, last) is none and follows_on(history, last + 1) { last += 1 }
+  per_amp_hour = 100.0 / amp_hours_usable(history, last)
+  forward = known_percent(history, first)
+    .map(it => it + amp_hours_gained(history, first, index) * per_amp_hour)
+  backward = known_percent(history, last)
+    .map(it => it + amp_hours_gained(history, last, index) * per_amp_hour)
+  if forward is some(early) and backward is some(late) {
+    weight =
+      F64(readings[index].at - readings[first].at) / F64(readings[last].at - readings[first].at)
+    blend = early * (1.0 - weight) + late * weight
+    return (blend, blend - early)
+  }
+
+  if (forward else backward) is some(percent) { return (percent, 0.0) }
+
+  // At rest, the default battery is empty at 11.6 V and full at 12.77.
+  others = List.filled_by(last - first + 1, i => first + i).filter(i => history.marks[i] != :dip)
+  quietest = others.min_by(i => readings[i].milliamps.abs()) else panic("it's all one dip")
+  guessed = (F64(readings[quietest].millivolts - 11_600) / 11.7).clamp(0.0, 100.0)
+  (guessed + amp_hours_gained(history, quietest, index) * per_amp_hour, 0.0)
+}
+
+type Label = Int where 20 <= it <= 400
+
+test "the charge and the capacities agree with a plain model" (
+  step: StepSeconds,
+  episodes: Episodes,
+  label: Label,
+  efficiency: Efficiency,
+) {
+  battery = Battery { label_amp_hours: label, efficiency }
+  history = History.of(log_of_episodes(step, episodes), battery)
+  for run in history.runs {
+    expect (F64(run.charge) / 3.6e6 + amp_hours_gained(history, run.full, run.empty)).abs() < 1e-6
+  }
+
+  // Levels are in hundredths, and a guess is cut to one before it's counted from.
+  for index, estimate in history.estimates {
+    (percent, correction) = modeled(history, index)
+    expect (F64(estimate.level) / 100.0 - percent.clamp(0.0, 100.0)).abs() <= 0.0151
+    expect (F64(estimate.correction) / 100.0 - correction.clamp(-100.0, 100.0)).abs() <= 0.0051
+  }
+}
