@@ -29,7 +29,7 @@ pub fn opening(report: Report, blackout: Blackout) -> Text {
   }
 
   "{start} {words.duration(lead_up.length())} earlier. "
-    + "From then, {words.energy(flow.into.watt_hours)} went in and {words.energy(flow.out.watt_hours)} came out."
+    + "From then, {words.energy(flow.into.watt_hours())} went in and {words.energy(flow.out.watt_hours())} came out."
 }
 
 pub data Reason { title: Text, detail: Text }

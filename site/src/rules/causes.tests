@@ -35,8 +35,9 @@ test "a second blackout with no full charge between is put down to the first" {
     == [:not_recovered(1900)]
 
   // With a full charge between, all that's left to say is that 137.5 Ah went out in the last day.
+  // At 12.2 V that's 1,677.5 Wh, which rounds up.
   expect causes([charged, draining(90), flat, charged, draining(90), flat])
-    == [:heavy_use(1677, 500), :weak_charging(0, 500)]
+    == [:heavy_use(1678, 500), :weak_charging(0, 500)]
 }
 
 test "a gap on the way down is owned up to" {

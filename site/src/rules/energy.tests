@@ -4,7 +4,7 @@ import ./helpers { gap, history_of, log_of, new_year }
 fn minutes(from: Int, to: Int) -> Span { Span.between(new_year + from * 60, new_year + to * 60) }
 
 fn rounded(flow: Flow) -> List<Text> {
-  [flow.into.watt_hours, flow.into.amp_hours, flow.out.watt_hours, flow.out.amp_hours].map(
+  [flow.into.watt_hours(), flow.into.amp_hours(), flow.out.watt_hours(), flow.out.amp_hours()].map(
     amount => amount.to_fixed(1)
   )
 }
@@ -25,6 +25,15 @@ test "a gap, and the time beyond the log, add nothing" {
   flow = measure(history_of([(2, 12.0, -6.0), gap, (2, 12.0, -6.0)]), minutes(-60, 600))
   expect rounded(flow) == ["0.0", "0.0", "24.0", "2.0"]
   expect flow.seconds == 20 * 60
+}
+
+test "the largest current and voltage can be added up for 68 years" {
+  amps = each(2000.0, -2000.0)
+  log = log_of(List.filled_by(200_001, i => (i * 180, 500.0, amps)))
+  flow = measure(History.of(log, Battery { gap_minutes: 180 }), Span.of_log(log))
+
+  // That's a megawatt for 600,000 hours.
+  expect (flow.net_watt_hours() * amps.abs() / amps - 6e11).abs() < 1.0
 }
 
 type Step = Int where 1 <= it <= 10
@@ -50,7 +59,8 @@ test "a measurement agrees with adding up each minute" (
   }
 
   flow = measure(History.of(log_of(points), Battery {}), minutes(a, b))
-  expect (flow.into.watt_hours - into).abs() < 0.001 and (flow.out.watt_hours - out).abs() < 0.001
+  expect (flow.into.watt_hours() - into).abs() < 0.001
+    and (flow.out.watt_hours() - out).abs() < 0.001
 }
 
 test "the usual day isn't swayed by one wild one, and needs a week of readings" {

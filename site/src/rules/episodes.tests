@@ -23,8 +23,10 @@ pub type Episodes = List<Episode> where it.size <= 14
 fn Episode.rows(self, step: Int) -> List<(Int, Int)> {
   match self {
     :filling => List.filled_by(1800 / step + 3, i => (14_400, 4000 - 50 * i))
-    :sunshine(length, amps) => List.filled_by(length, i => (12_600 + 10 * amps, 1000 * amps + 70 * i))
-    :evening(length, amps) => List.filled_by(length, i => (12_500 - 10 * amps, -1000 * amps - 30 * i))
+    :sunshine(length, amps) =>
+      List.filled_by(length, i => (12_600 + 10 * amps, 1000 * amps + 70 * i))
+    :evening(length, amps) =>
+      List.filled_by(length, i => (12_500 - 10 * amps, -1000 * amps - 30 * i))
     :kettle => [(11_300, -90_000), (11_250, -91_000), (12_400, -5000)]
     :spike => [(12_500, 2000), (15_000, 1000), (12_500, 2000)]
     :blackout(length) => [(11_500, -8000)][..] + List.filled(length, (11_850, -100))

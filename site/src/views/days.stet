@@ -17,7 +17,7 @@ pub view DayBars(history: History, lead_up: Span) {
     Span.between(first, lead_up.to).days().map(it => Span.between(it.from, min(it.to, lead_up.to)))
   flows = days.map(span => measure(history, span))
   tallest =
-    flows.map(flow => max(flow.into.watt_hours, flow.out.watt_hours)).max_by(it => it) else 0.0
+    flows.map(flow => max(flow.into.watt_hours(), flow.out.watt_hours())).max_by(it => it) else 0.0
 
   <figure>
     <figcaption>
@@ -25,7 +25,7 @@ pub view DayBars(history: History, lead_up: Span) {
     </figcaption>
     <div class="days">
       for i, flow in flows key i {
-        (into, out) = (flow.into.watt_hours, flow.out.watt_hours)
+        (into, out) = (flow.into.watt_hours(), flow.out.watt_hours())
         name = words.written("%a %-d", days[i].from)
         is_partial = flow.seconds * 10 < days[i].length() * 9
         label = "{name}: {words.energy(into)} in, {words.energy(out)} out{if is_partial { ", partly logged" } else { "" }}"

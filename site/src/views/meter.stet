@@ -45,8 +45,8 @@ pub view Meter(report: Report, measured: Span?, tool: Tool) {
 view Side(amount: Amount, label: Str, kind: Literal) {
   <div>
     <dt><i class="key {kind}"></i>{label}</dt>
-    <dd>{words.energy(amount.watt_hours)}</dd>
-    <dd>{words.amp_hours(amount.amp_hours)}</dd>
+    <dd>{words.energy(amount.watt_hours())}</dd>
+    <dd>{words.amp_hours(amount.amp_hours())}</dd>
   </div>
 }
 
