@@ -1,4 +1,5 @@
 // All that the page shows of one log, worked out once.
+import ./battery { is_unbroken }
 import ./blackouts { Blackout, are_the_blackouts, find_blackouts }
 import ./capacity { Run }
 import ./causes { Cause, find_causes }
@@ -24,6 +25,70 @@ pub type Report {
   pub readonly full_days: List<Size>,
 }
   claim are_the_blackouts(@history, @blackouts)
+  claim are_the_gaps(@history, @gaps) and are_the_doubts(@history, @doubts)
+  claim are_never_full(@history, @spikes) and are_the_full_days(@history, @full_days)
+
+// One span for each pair of neighbors that are too far apart.
+pub spec fn are_the_gaps(history: History, gaps: [Span]) -> Bool {
+  (log, battery) = (history.log, history.battery)
+  gaps.size == range_list(1, log.readings.size).count(i => not is_unbroken(log, battery, i - 1, i))
+    and every i in 1..log.readings.size {
+      is_unbroken(log, battery, i - 1, i) or any gap in gaps {
+        gap.from == log.readings[i - 1].at and gap.to == log.readings[i].at
+      }
+    }
+}
+
+// The step to a reading from the one before is in doubt if the charge is uncertain at either end.
+pub spec fn is_doubtful_step(history: History, index: Int) -> Bool {
+  0 < index < history.uncertain.size and (history.uncertain[index - 1] or history.uncertain[index])
+}
+
+pub spec fn doubtful_seconds(history: History, index: Int) -> Int {
+  if not is_doubtful_step(history, index) { return 0 }
+  history.log.readings[index].at - history.log.readings[index - 1].at
+}
+
+// The spans cover every such step, and come to no more time than those do.
+pub spec fn are_the_doubts(history: History, doubts: [Span]) -> Bool {
+  readings = history.log.readings
+  doubts.sum(it => it.to - it.from)
+      == range_list(0, readings.size).sum(i => doubtful_seconds(history, i))
+    and every i in 1..readings.size {
+      if is_doubtful_step(history, i) {
+        any it in doubts { it.from <= readings[i - 1].at and readings[i].at <= it.to }
+      }
+    }
+}
+
+// Each begins a rise to the full voltage that has no full point in it.
+pub spec fn are_never_full(history: History, spikes: [Size]) -> Bool {
+  readings = history.log.readings
+  every first in spikes {
+    first < readings.size
+      and readings[first].millivolts >= history.battery.full_millivolts
+      and any after in first + 1..readings.size {
+        readings[after].millivolts < history.battery.full_millivolts
+          and every i in first..after { history.marks[i] != :full }
+      }
+  }
+}
+
+// One full point for each calendar day that has any.
+pub spec fn are_the_full_days(history: History, firsts: [Size]) -> Bool {
+  readings = history.log.readings
+  (every first in firsts { first < readings.size and history.marks[first] == :full })
+    and (every later in 0..firsts.size {
+      every earlier in 0..later {
+        readings[firsts[earlier]].at / 86_400 < readings[firsts[later]].at / 86_400
+      }
+    })
+    and every i, mark in history.marks {
+      if mark == :full {
+        any first in firsts { readings[first].at / 86_400 == readings[i].at / 86_400 }
+      }
+    }
+}
 
 pub fn Report.of(take history: History) -> Report {
   claim result.history == history
@@ -90,6 +155,8 @@ fn plain_count(history: History) -> List<Level?> {
 }
 
 fn find_gaps(history: History) -> List<Span> {
+  claim are_the_gaps(history, result)
+
   readings = history.log.readings
   var gaps = List<Span>()
   for index, reading in readings {
@@ -100,9 +167,23 @@ fn find_gaps(history: History) -> List<Span> {
 }
 
 fn find_doubts(history: History) -> List<Span> {
+  claim are_the_doubts(history, result)
+
   readings = history.log.readings
   var doubts = List<Span>(), from: Int? = none
   for index, is_uncertain in history.uncertain {
+    invariant (from is not none) == (index > 0 and history.uncertain[index - 1])
+    invariant if from is some(start) { 0 <= start <= readings[index - 1].at }
+    invariant doubts.sum(it => it.to - it.from)
+        + (if from is some(start) { readings[index - 1].at - start } else { 0 })
+      == range_list(0, index).sum(i => doubtful_seconds(history, i))
+    invariant every i in 1..index {
+      if is_doubtful_step(history, i) {
+        (from is some(start) and start <= readings[i - 1].at)
+          or any it in doubts { it.from <= readings[i - 1].at and readings[i].at <= it.to }
+      }
+    }
+
     if is_uncertain and from is none { from = readings[max(index - 1, 0)].at }
     if not is_uncertain and from.take() is some(start) {
       doubts.push(Span.between(start, readings[index].at))
@@ -114,9 +195,20 @@ fn find_doubts(history: History) -> List<Span> {
 }
 
 fn find_spikes(history: History) -> List<Size> {
+  claim are_never_full(history, result)
+
   (readings, battery) = (history.log.readings, history.battery)
   var spikes = List<Size>(), rise: Size? = none
   for index, reading in readings {
+    invariant are_never_full(history, spikes)
+    invariant if rise is some(first) {
+      first < index
+        and readings[first].millivolts >= battery.full_millivolts
+        and (first == 0 or readings[first - 1].millivolts < battery.full_millivolts)
+    } else {
+      index == 0 or readings[index - 1].millivolts < battery.full_millivolts
+    }
+
     if reading.millivolts >= battery.full_millivolts {
       rise = rise else index
     } else if rise.take() is some(first) {
@@ -129,9 +221,26 @@ fn find_spikes(history: History) -> List<Size> {
 }
 
 fn find_full_days(history: History) -> List<Size> {
+  claim are_the_full_days(history, result)
+
+  readings = history.log.readings
   var firsts = List<Size>(), last_day: Int? = none
   for index, mark in history.marks {
-    today = midnight_before(history.log.readings[index].at)
+    invariant every first in firsts { first < index and history.marks[first] == :full }
+    invariant last_day == firsts.last().map(first => readings[first].at / 86_400 * 86_400)
+    invariant every later in 0..firsts.size {
+      every earlier in 0..later {
+        readings[firsts[earlier]].at / 86_400 < readings[firsts[later]].at / 86_400
+      }
+    }
+
+    invariant every i in 0..index {
+      if history.marks[i] == :full {
+        any first in firsts { readings[first].at / 86_400 == readings[i].at / 86_400 }
+      }
+    }
+
+    today = midnight_before(readings[index].at)
     if mark == :full and last_day != today {
       firsts.push(index)
       last_day = today
