@@ -37,6 +37,8 @@ pub fn find_runs(log: Logbook, battery: Battery, marks: [Mark], counts: [Int]) -
       and run.charge == counts[run.full] - counts[run.empty]
   }
 
+  claim every i in 1..result.size { result[i - 1].empty < result[i].empty }
+
   // No run is missed, unless by the count nothing came out of the battery.
   claim every empty in 0..marks.size {
     every full in 0..empty {

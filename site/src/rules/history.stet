@@ -41,6 +41,7 @@ pub type History {
     runs_down(@log, @battery, @marks, run.full, run.empty)
       and run.charge == -gained(@log, @battery, @marks, run.full, run.empty)
   }
+  claim every i in 1..@runs.size { @runs[i - 1].empty < @runs[i].empty }
   // Every such record gives an estimate, unless the battery lost nothing.
   claim every empty in 0..@marks.size {
     every full in 0..empty {
