@@ -37,16 +37,21 @@ pub data Reason { title: Text, detail: Text }
 pub fn reasons(report: Report, blackout: Blackout) -> List<Reason> {
   days = last_days(blackout.lead_up(report.history)).length() / day
   recently = if days == 1 { "the last 24 hours" } else { "the last {days} days" }
+
+  // No gap or full point lies inside a lead-up, so it's all as certain as its end.
+  is_uncertain = report.history.uncertain[blackout.empty]
   report.causes(blackout)
-    .map(cause => Reason { title: title(cause), detail: detail(cause, recently) })
+    .map(cause => Reason { title: title(cause), detail: detail(cause, recently, is_uncertain) })
 }
 
-fn detail(cause: Cause, recently: Str) -> Text {
+fn detail(cause: Cause, recently: Str, is_uncertain: Bool) -> Text {
   match cause {
     :missing_readings =>
       "There's no unbroken record back to a full charge, so this gives no capacity."
-    :not_recovered(peak) =>
-      "After the last blackout it got back to only about {words.percent(peak)}."
+    :not_recovered(peak) => {
+      caveat = if is_uncertain { ", though that's uncertain" } else { "" }
+      "After the last blackout it got back to only about {words.percent(peak)}{caveat}."
+    }
     :heavy_use(pace, usual) => "Over {recently} it gave {compared(pace, usual)}."
     :weak_charging(pace, usual) => "Over {recently} it got {compared(pace, usual)}."
     :long_slide(days) => "It went {days} days without a full charge."

@@ -87,3 +87,13 @@ test "a story counts the spikes on the way down, and gives the paces it compares
     "The voltage spiked once on the way down, which a gauge can mistake for a full battery.",
   ]
 }
+
+test "a story doesn't give an uncertain charge as if it were known" {
+  // Less the drift, it gets 17.9 Ah back, of the 400 on the label or of the 100 that a run gave.
+  (before, peak) = each((gap, "4%, though that's uncertain"), (draining(0), "18%"))
+  again = [flat, (20, 13.0, 6.0), draining(18), flat]
+  tab = tab_with(csv_of([charged, draining(100), before][..] + again))
+  tab.click(css("aside li:nth-child(2) button"))
+  expect story_of(tab)
+    .has("Never recovered. After the last blackout it got back to only about {peak}.")
+}
