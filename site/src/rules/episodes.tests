@@ -1,5 +1,6 @@
 // Logs for tests to draw. Readings that are drawn one by one would hardly ever make a full point,
 // so these are put together from the things that happen in a cabin.
+import random
 import ./helpers { new_year }
 import ./logbook { Logbook, Reading, minute }
 
@@ -46,4 +47,23 @@ pub fn log_of_episodes(step: Int, episodes: [Episode]) -> Logbook {
   }
 
   Logbook.of(readings) else panic("there are no readings")
+}
+
+// Opening the page takes a second or two, so its tests draw many logs from one seed, for one tab.
+pub fn drawn_log(edit rng: random.Rng) -> Logbook {
+  var episodes = List<Episode>()
+  for _ in 0..4 + rng.below(10) {
+    (length, amps) = (Length(1 + rng.below(12)), Amps(1 + rng.below(60)))
+    episodes.push(match rng.below(9) {
+      0 | 1 => :filling
+      2 => :sunshine(length, amps)
+      3 | 4 => :evening(length, amps)
+      5 => :kettle
+      6 => :spike
+      7 => :blackout(length)
+      else => :gap(length)
+    })
+  }
+
+  log_of_episodes(60 + rng.below(541), episodes)
 }

@@ -1,6 +1,6 @@
 import test_tabs { css, open_tab, wait }
 import ../rules/helpers { charged, flat }
-import ./pasting { csv_of, tab_with }
+import ./pasting { csv_of, downloaded, tab_with }
 
 with test_tabs
 
@@ -58,9 +58,7 @@ test "she's told if what was saved has been damaged" {
 
 test "the download has each reading's true charge" {
   tab = tab_with(csv_of([charged, (1, 12.2, -6.0), flat], gauge: "50"))
-  tab.click("More")
-  tab.click("Download with the true charge")
-  expect tab.downloads()[0].text().lines()[3..7] == [
+  expect downloaded(tab).lines()[3..7] == [
     "2026-01-01 00:20:00,14.400,0.000,50.00,100.00,true,",
     "2026-01-01 00:30:00,14.400,0.000,50.00,100.00,false,full",
     "2026-01-01 00:40:00,12.200,-6.000,50.00,50.00,false,",

@@ -1,6 +1,6 @@
 // What the whole page makes of a heavy load that pulls the voltage down for a while.
 import test_tabs { css, open_tab }
-import ./pasting { blackout_times, figure, run_sizes, tab_with_evening }
+import ./pasting { blackout_times, downloaded, figure, run_sizes, tab_with_evening }
 
 with test_tabs
 
@@ -13,9 +13,7 @@ test "a kettle that several readings catch isn't a blackout" {
   expect figure(tab, "In the dark") == ["0 min", "from empty until charging resumed"]
 
   // 69.44 Ah of the 400 have gone, and 4.5 of them went to the kettle.
-  tab.click("More")
-  tab.click("Download with the true charge")
-  lines = tab.downloads()[0].text().lines()
+  lines = downloaded(tab).lines()
   expect lines.last() == "2026-01-05 23:02:00,12.400,-5.000,,82.64,false,"
   expect lines.has("2026-01-05 18:01:00,11.500,-90.000,,89.44,false,")
   expect lines[1..].all(line => line.ends_with(",") or line.ends_with(",full"))

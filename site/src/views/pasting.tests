@@ -1,5 +1,5 @@
 // Short logs for the page's tests, with amounts that are easy to work out by hand.
-import test_tabs { BrowserTab, css, open_tab }
+import test_tabs { BrowserTab, becomes_true, css, open_tab }
 import ../rules/helpers { log_in_stretches, log_of }
 import ../text/write { write_log }
 import ../words
@@ -15,10 +15,23 @@ pub fn csv_of(stretches: [(Int, F64, F64)], gauge: Str = "") -> Text {
 
 pub fn tab_with(text: Str) -> BrowserTab {
   tab = open_tab("/")
+  paste(tab, text, "Open")
+  tab
+}
+
+pub fn paste(tab: BrowserTab, text: Str, button: Str) {
   tab.click("Paste readings")
   tab.paste("Lines of readings", text)
-  tab.click("Open")
-  tab
+  tab.click(button)
+}
+
+// The file can arrive a moment after the click.
+pub fn downloaded(tab: BrowserTab) -> Text {
+  earlier = tab.downloads().size
+  tab.click("More")
+  tab.click("Download with the true charge")
+  expect becomes_true(30s, () => tab.downloads().size > earlier)
+  tab.downloads()[earlier].text()
 }
 
 // Points at the chart, a percentage of the way across.
