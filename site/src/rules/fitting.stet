@@ -16,6 +16,14 @@ fn usual_millivolts(log: Logbook) -> Int {
 // The settings for a new log. With a 12 V system's voltages, every quiet hour of a 24 V one would
 // look full, so they're scaled. The gap is set so that one missing reading makes one.
 pub fn fitted(battery: Battery, log: Logbook) -> Battery {
+  // Nothing else of hers is touched.
+  claim result == Battery {
+    ..battery,
+    gap_minutes: result.gap_minutes,
+    full_millivolts: result.full_millivolts,
+    empty_millivolts: result.empty_millivolts,
+  }
+
   gap_minutes =
     log.usual_step().map(step => (step * 3 / 2).ceil_div(minute)) else battery.gap_minutes
   paced = Battery { ..battery, gap_minutes: gap_minutes.clamp(2, 180) }
@@ -25,6 +33,20 @@ pub fn fitted(battery: Battery, log: Logbook) -> Battery {
   empty = Millivolts.of(battery.empty_millivolts * wanted / current) else return paced
   if empty >= full { return paced }
   Battery { ..paced, full_millivolts: full, empty_millivolts: empty }
+}
+
+// The settings once readings have been added to the `earlier` log. A short first part may have
+// misled the fit, so whatever still fits that is fitted to the whole. The rest she has set herself.
+pub fn refitted(battery: Battery, earlier: Logbook, whole: Logbook) -> Battery {
+  (before, after) = (fitted(battery, earlier), fitted(battery, whole))
+  gap_minutes = if before.gap_minutes == battery.gap_minutes {
+    after.gap_minutes
+  } else {
+    battery.gap_minutes
+  }
+
+  scaled = if before.full_millivolts == battery.full_millivolts { after } else { battery }
+  Battery { ..scaled, gap_minutes }
 }
 
 // Charging raises the voltage. If the two move against each other, the current's sign is wrong.

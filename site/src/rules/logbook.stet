@@ -26,18 +26,87 @@ pub type Logbook { pub readonly readings: List<Reading> }
     every earlier in 0..later { @readings[earlier].at < @readings[later].at }
   }
 
+// The log has the first reading of each time, and nothing else.
+pub spec fn keeps_firsts(log: Logbook, readings: [Reading]) -> Bool {
+  (every kept in log.readings { readings.first_where(it => it.at == kept.at) == kept })
+    and every given in readings {
+      any kept in log.readings { kept.at == given.at }
+    }
+}
+
 // Sorts the readings. Of several with the same time, the first is kept.
 pub fn Logbook.of(take readings: List<Reading>) -> Logbook? {
   claim (result is none) == readings.is_empty()
+  claim if result is some(log) { keeps_firsts(log, readings) }
 
+  spec given = readings
   var sorted = readings
   sorted.sort_by(reading => reading.at)
   var kept: List<Reading> = [try sorted.first()]
-  for reading in sorted {
+  prove every i, reading in sorted {
+    if i == 0 or sorted[i - 1].at < reading.at {
+      given.first_where(it => it.at == reading.at) == reading
+    }
+  } by {
+    if i == 0 or sorted[i - 1].at < reading.at { first_stays_first(sorted, given, i) }
+  }
+
+  for index, reading in sorted {
+    invariant kept.size > 0 and kept[kept.size - 1].at == sorted[max(index - 1, 0)].at
+    invariant every one in kept { given.first_where(it => it.at == one.at) == one }
+    invariant every i in 0..index {
+      any one in kept { one.at == sorted[i].at }
+    }
+
     if reading.at > kept[kept.size - 1].at { kept.push(reading) }
   }
 
   Logbook { readings: kept }
+}
+
+// The sort is stable, so the first reading of a time was the first before it too.
+proof fn first_stays_first(sorted: [Reading], readings: [Reading], index: Int) {
+  require keeps_ties(sorted, readings, (a, b) => a.at < b.at)
+  require 0 <= index < sorted.size and every i in 0..index { sorted[i].at < sorted[index].at }
+  claim readings.first_where(it => it.at == sorted[index].at) == sorted[index]
+
+  if readings.first_where(it => it.at == sorted[index].at) is some(first)
+      and sorted.find(first) is some(place)
+      and index < place {
+    tied_items_kept_order(sorted, readings, index, place, (a, b) => a.at < b.at)
+  }
+}
+
+// Where both have a reading for the same time, the added one is kept.
+pub fn Logbook.with_added(self, added: Logbook) -> Logbook {
+  claim every it in added.readings { result.readings.has(it) }
+  claim every it in @readings {
+    result.readings.has(it) or any other in added.readings { other.at == it.at }
+  }
+
+  claim every it in result.readings { added.readings.has(it) or @readings.has(it) }
+
+  Logbook.of(added.readings + @readings) else panic("both logs have readings")
+}
+
+// Adding one part to another gives the log of both at once, unless they disagree about a time.
+pub proof fn parts_make_the_whole(
+  first: List<Reading>,
+  second: List<Reading>,
+  both: List<Reading>,
+  early: Logbook,
+  late: Logbook,
+  whole: Logbook,
+) {
+  require both == first + second
+  require Logbook.of(first) == early and Logbook.of(second) == late and Logbook.of(both) == whole
+  require every a in first {
+    every b in second { a.at != b.at or a == b }
+  }
+
+  claim early.with_added(late) == whole
+
+  same_members_sorted(early.with_added(late).readings, whole.readings, (a, b) => a.at < b.at)
 }
 
 pub fn Logbook.size(self) -> Size { @readings.size }

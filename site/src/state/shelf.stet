@@ -4,7 +4,7 @@ import json { Json }
 import storage
 import widgets/toasts
 import ../rules/battery { Battery }
-import ../rules/fitting { fitted }
+import ../rules/fitting { fitted, refitted }
 import ../rules/logbook { Logbook }
 import ../sample/sample { sample_year }
 import ../text/parse { parse }
@@ -54,10 +54,11 @@ pub fn replace_own(take log: Logbook) {
   keep(log)
 }
 
-// Where both have a reading for the same time, the new one is kept.
 pub fn add_to_own(log: Logbook) {
   earlier = @own else return replace_own(log)
-  keep(Logbook.of(log.readings + earlier.readings) else panic("both logs have readings"))
+  whole = earlier.with_added(log)
+  @own_battery = refitted(@own_battery, earlier, whole)
+  keep(whole)
 }
 
 // A change to the sample's settings lasts only while it's open.

@@ -1,0 +1,78 @@
+// A log that's added in parts has to give what pasting it whole does.
+import random
+import test_tabs { BrowserTab, css, open_tab }
+import ../rules/episodes { drawn_log }
+import ../rules/helpers { charged, draining, flat, log_of }
+import ../text/write { write_log }
+import ./pasting { csv_of, downloaded, figure, paste, tab_with }
+
+with test_tabs
+
+// Each reading with what was made of it, and the findings and settings that the page shows.
+fn outcome(tab: BrowserTab) -> List<Text> {
+  tab.texts(css("h1, .figures dd, .runs td, aside li, .method p"))
+    + downloaded(tab).lines().map(line => Text(line))
+}
+
+// Each way starts from the same settings, in a browser of its own.
+fn tab_in(browser: Str, text: Str) -> BrowserTab {
+  tab = open_tab("/", browser: browser)
+  paste(tab, text, "Open")
+  tab
+}
+
+test "drawn logs give the same in three parts, in any order, and overlapping or not" {
+  set_time_limit(5m)
+  (whole, parts) = (tab_in("whole", csv_of([charged])), tab_in("parts", csv_of([charged])))
+  var rng = random.new(3)
+  for _ in 0..20 {
+    lines = write_log(drawn_log(edit rng)).lines()[1..]
+    paste(whole, lines.join("\n"), "Replace mine")
+
+    // The first part is often a reading or two, which say little about the logger's pace.
+    first_cut = 1 + rng.below(if rng.chance(0.5) { 2 } else { lines.size - 2 })
+    second_cut = first_cut + rng.below(lines.size - first_cut)
+    var pieces = [
+      lines[..first_cut],
+      lines[first_cut - rng.below(2)..=second_cut],
+      lines[second_cut..],
+    ]
+    if rng.chance(0.5) { rng.shuffle(edit pieces) }
+    for i, piece in pieces {
+      paste(parts, piece.join("\n"), if i == 0 { "Replace mine" } else { "Add to mine" })
+    }
+
+    expect outcome(parts) == outcome(whole)
+  }
+}
+
+test "an hourly log that began with one reading isn't all gaps" {
+  tab = tab_with("2026-01-01 09:00,14.4,0")
+  paste(
+    tab,
+    write_log(log_of([(600, 14.4, 0.0), (660, 14.4, 0.0), (720, 12.2, -50.0), (780, 11.5, 0.0)])),
+    "Add to mine",
+  )
+  expect figure(tab, "Usable capacity")[0] == "50 Ah"
+  expect figure(tab, "Uncertain for") == ["2 h", "0 gaps in the readings"]
+}
+
+test "a 48 V log that began in a blackout isn't left with a 36 V system's voltages" {
+  tab = tab_with("2025-12-31 23:50,42,0")
+  paste(tab, csv_of([(4, 57.6, 0.0), (30, 49.0, -6.0), (2, 46.0, 0.0)]), "Add to mine")
+  expect tab.has_text(css(".method"), "56.80 V or more")
+    and figure(tab, "Usable capacity")[0] == "30 Ah"
+}
+
+test "what she has set herself outlasts an added part" {
+  tab = tab_with(csv_of([charged]))
+  tab.click("Battery")
+  tab.type("Gap after (min)", "45")
+  tab.type("Full at or above (V)", "13.9")
+  tab.type("Label capacity (Ah)", "100")
+  tab.click("Apply")
+  paste(tab, csv_of([charged, draining(50), flat]), "Add to mine")
+  expect tab.has_text(css(".method"), "than 45 minutes")
+    and tab.has_text(css(".method"), "13.90 V or more")
+  expect figure(tab, "Usable capacity") == ["50 Ah", "at the last run, of 100 on the label"]
+}
