@@ -14,7 +14,8 @@ import ./looking
 
 // The readings are too large for a slot, so they're in a file. `edition` counts the times that it
 // has been written, which tells other tabs to read it again, and is 0 if there's none.
-data Saved { battery: Battery = Battery {}, edition: Int = 0 }
+// `offset` is how many seconds their clock is ahead of UTC, if they said.
+data Saved { battery: Battery = Battery {}, edition: Int = 0, offset: Int? = none }
 Saved is Json
 
 const file_key = "readings"
@@ -25,6 +26,7 @@ pub var own: Logbook? = none
 pub var is_sample = true
 pub var is_loading = @saved.value.edition > 0
 var own_battery = @saved.value.battery
+pub var own_offset = @saved.value.offset
 
 task start { load() }
 
@@ -42,7 +44,7 @@ pub fn open_own() {
   if @own is some(log) { open(log, @own_battery, false) }
 }
 
-pub fn replace_own(take log: Logbook) {
+pub fn replace_own(take log: Logbook, offset: Int?) {
   if @own is none {
     toasts.show(
       "This assumes a label of {@own_battery.label_amp_hours} Ah. Set your own under Battery.",
@@ -51,14 +53,15 @@ pub fn replace_own(take log: Logbook) {
   }
 
   @own_battery = fitted(@own_battery, log)
-  keep(log)
+  keep(log, offset)
 }
 
-pub fn add_to_own(log: Logbook) {
-  earlier = @own else return replace_own(log)
+// The log has to be on her clock, if both know theirs.
+pub fn add_to_own(log: Logbook, offset: Int?) {
+  earlier = @own else return replace_own(log, offset)
   whole = earlier.with_added(log)
   @own_battery = refitted(@own_battery, earlier, whole)
-  keep(whole)
+  keep(whole, @own_offset else offset)
 }
 
 // A change to the sample's settings lasts only while it's open.
@@ -69,16 +72,17 @@ pub fn set_battery(battery: Battery) {
   @saved.change(it => it.battery = battery)
 }
 
-pub fn forget_own() { keep(none) }
+pub fn forget_own() { keep(none, none) }
 
-fn keep(take log: Logbook?) {
+fn keep(take log: Logbook?, offset: Int?) {
   load.stop()
   @own = log
+  @own_offset = offset
   if log is none { open_sample() } else { open_own() }
-  save(log)
+  save(log, offset)
 }
 
-action save(log: Logbook?) {
+action save(log: Logbook?, offset: Int?) {
   queue if running
 
   file = log.map(it => File([write_log(it)], "readings.csv"))
@@ -87,6 +91,7 @@ action save(log: Logbook?) {
     @saved.change(it => it = Saved {
       battery,
       edition: if log is none { 0 } else { it.edition + 1 },
+      offset,
     })
   } else {
     toasts.show(
@@ -102,6 +107,7 @@ action load() {
 
   @own = if @saved.value.edition > 0 { await read_saved_log() } else { none }
   @own_battery = @saved.value.battery
+  @own_offset = @saved.value.offset
   @is_loading = false
   if @own is none { open_sample() } else { open_own() }
 }

@@ -3,7 +3,12 @@ import ../rules/logbook { Level, Logbook, Milliamps, Millivolts, Reading }
 import ./cells { has_two_readings, read_amount, read_stamp }
 import ./layout { Layout, find_layout, split }
 
-pub data Options { is_discharge_positive: Bool = false, is_month_first: Bool = false }
+pub data Options {
+  is_discharge_positive: Bool = false,
+  is_month_first: Bool = false,
+  // The clock to put the times on, as seconds ahead of UTC. If it's none, the text's first is used.
+  offset: Int? = none,
+}
 
 pub table Problem | message: Str {
   wrong_cells     | "it has too few cells or too many"
@@ -20,12 +25,14 @@ pub data Parsed {
   // The number of readings left out because an earlier line had the same time.
   repeats: Int = 0,
   has_unclear_dates: Bool = false,
+  // The clock that the times are on, if the text or the options said.
+  offset: Int? = none,
 }
 
 pub fn parse(text: Str, options: Options = Options {}) -> Parsed {
   lines = (text.strip_prefix("\u{feff}") else text).lines()
   layout = find_layout(lines)
-  var parsed = Parsed {}, readings = List<Reading>(), offset: Int? = none
+  var parsed = Parsed {}, readings = List<Reading>(), offset = options.offset
   for index, line in lines {
     if line.is_blank() or layout.header_line is some(header) and index <= header { continue }
     row = split(line, layout.separator)
@@ -42,12 +49,13 @@ pub fn parse(text: Str, options: Options = Options {}) -> Parsed {
   }
 
   count = readings.size
+  parsed.offset = offset
   parsed.log = Logbook.of(readings)
   parsed.repeats = count - (parsed.log?.size() else 0)
   parsed
 }
 
-// The first row that gives its offset from UTC sets the clock for the rest.
+// Unless the clock is set already, the first row that gives its offset from UTC sets it.
 fn read_row(row: [Text], layout: Layout, options: Options, edit offset: Int?) -> Reading {
   needed = max(max(layout.date, layout.clock else 0), max(layout.volts, layout.amps)) + 1
   if not (needed <= row.size <= layout.width) { fail Problem.wrong_cells }

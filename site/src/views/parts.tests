@@ -1,6 +1,6 @@
 // A log that's added in parts has to give what pasting it whole does.
 import random
-import test_tabs { BrowserTab, css, open_tab }
+import test_tabs { BrowserTab, css, open_tab, wait }
 import ../rules/episodes { drawn_log }
 import ../rules/helpers { charged, draining, flat, log_of }
 import ../text/write { write_log }
@@ -75,4 +75,44 @@ test "what she has set herself outlasts an added part" {
   expect tab.has_text(css(".method"), "than 45 minutes")
     and tab.has_text(css(".method"), "13.90 V or more")
   expect figure(tab, "Usable capacity") == ["50 Ah", "at the last run, of 100 on the label"]
+}
+
+test "a part from after the clocks change goes on the first part's clock, even after a reload" {
+  // Either way, it's ten minutes from each reading to the next.
+  (early, late) = each(
+    (
+      "2026-03-29T01:40+01:00,12.4,-6\n2026-03-29T01:50+01:00,12.3,-6",
+      "2026-03-29T03:00+02:00,12.2,-6",
+    ),
+    (
+      "2026-10-25T02:40+02:00,12.4,-6\n2026-10-25T02:50+02:00,12.3,-6",
+      "2026-10-25T02:00+01:00,12.2,-6",
+    ),
+  )
+  parts = tab_in("parts", early)
+  wait(1s)
+  parts.reload()
+  paste(parts, late, "Add to mine")
+  expect figure(parts, "Uncertain for") == ["20 min", "0 gaps in the readings"]
+  expect outcome(parts) == outcome(tab_in("whole", "{early}\n{late}"))
+}
+
+test "a log that replaces hers is on its own clock, and so is what's added to it" {
+  tab = tab_with("2026-01-05T18:00+01:00,12.4,-6")
+  paste(tab, "2026-07-05T18:00+02:00,12.4,-6", "Replace mine")
+  paste(tab, "2026-07-05T16:10Z,12.4,-6", "Add to mine")
+  expect downloaded(tab).lines()[1..].map(line => line[..16])
+    == ["2026-07-05 18:00", "2026-07-05 18:10"]
+}
+
+test "what was saved before its clock was kept still opens, and takes the next part's clock" {
+  tab = tab_with("2026-01-05T18:00+01:00,12.4,-6")
+  wait(1s)
+  tab.store(:local, "cabin", `{"battery":{"label_amp_hours":123},"edition":1}`)
+  tab.reload()
+  paste(tab, "2026-01-05T18:10+01:00,12.4,-6", "Add to mine")
+  paste(tab, "2026-01-05T17:20Z,12.4,-6", "Add to mine")
+  expect downloaded(tab).lines()[1..].map(line => line[11..16]) == ["18:00", "18:10", "18:20"]
+  tab.click("Battery")
+  expect tab.value("Label capacity (Ah)") == "123"
 }

@@ -29,6 +29,27 @@ pub view PasteDialog(on.close) {
     Window.focus("detach")
   }
 
+  fn replace_own() {
+    shelf.replace_own(@parsed.log else return, @parsed.offset)
+    on.close()
+  }
+
+  // A part from after the clocks changed is read again, onto the clock that her log began with.
+  fn add_to_own() {
+    is_on_her_clock = shelf.own is none
+      or shelf.own_offset is none
+      or @parsed.offset is none
+      or @parsed.offset == shelf.own_offset
+    part = if is_on_her_clock {
+      @parsed
+    } else {
+      parse(@text, options: Options { ..@options, offset: shelf.own_offset })
+    }
+
+    shelf.add_to_own(part.log else return, part.offset)
+    on.close()
+  }
+
   action read_file(file: File) {
     restart if running
 
@@ -91,7 +112,12 @@ pub view PasteDialog(on.close) {
     <div class="preview" role="status">
       if not @text.is_blank() { <Preview parsed={@parsed}/> }
     </div>
-    <Buttons log={@parsed.log} on.close={on.close()}/>
+    <Buttons
+      has_log={@parsed.log is not none}
+      on.cancel={on.close()}
+      on.replace={replace_own()}
+      on.add={add_to_own()}
+    />
   </dialog.AlertDialog>
 }
 
@@ -139,28 +165,13 @@ fn found(log: Logbook) -> Text {
   "{log.size().with_commas()} readings, usually {pace} apart: {words.dates(log.start(), log.end())}."
 }
 
-view Buttons(log: Logbook?, on.close) {
+view Buttons(has_log: Bool, on.cancel, on.replace, on.add) {
   <footer>
-    <button class="ghost" on.click={on.close()}>"Cancel"</button>
+    <button class="ghost" on.click={on.cancel()}>"Cancel"</button>
     if shelf.own is not none {
-      <button
-        disabled={log is none}
-        on.click={
-          shelf.replace_own(log else return)
-          on.close()
-        }
-      >
-        "Replace mine"
-      </button>
+      <button disabled={not has_log} on.click={on.replace()}>"Replace mine"</button>
     }
-    <button
-      class="primary"
-      disabled={log is none}
-      on.click={
-        shelf.add_to_own(log else return)
-        on.close()
-      }
-    >
+    <button class="primary" disabled={not has_log} on.click={on.add()}>
       if shelf.own is none { "Open" } else { "Add to mine" }
     </button>
   </footer>
