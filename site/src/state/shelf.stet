@@ -30,6 +30,9 @@ pub var own_offset = @saved.value.offset
 
 task start { load() }
 
+// A tab that was frozen hears nothing of what the others saved, and would write over it.
+pub fn catch_up() { @saved.read_again() }
+
 fn open(log: Logbook, battery: Battery, is_the_sample: Bool) {
   cabin.analyze(log, battery)
   looking.start_over(log)

@@ -1,6 +1,6 @@
 import test_tabs { css, open_tab, wait }
 import ../rules/helpers { charged, flat }
-import ./pasting { csv_of, downloaded, tab_with }
+import ./pasting { csv_of, downloaded, paste, tab_with }
 
 with test_tabs
 
@@ -37,6 +37,36 @@ test "two tabs that add readings in turn both keep them all" {
 
   expect first.texts(css(dates)) == ["5 Jan 2026 to 7 Jan 2026, from 4 readings"]
   expect second.texts(css(dates)) == first.texts(css(dates))
+}
+
+test "tabs that have their dialogs open at once, and add with no pause, keep every reading" {
+  set_time_limit(2m)
+  first = tab_with(monday)
+  tabs = [first, open_tab("/"), open_tab("/")]
+  for i, tab in tabs {
+    tab.click("Paste readings")
+    tab.paste("Lines of readings", "2026-01-0{6 + i} 9:00,13,5")
+  }
+
+  for tab in tabs { tab.click("Add to mine") }
+  wait(1s)
+  first.reload()
+  for tab in tabs {
+    expect tab.texts(css(dates)) == ["5 Jan 2026 to 8 Jan 2026, from 5 readings"]
+  }
+}
+
+test "a tab that missed another's save while it was frozen doesn't write over it" {
+  tab = tab_with(monday)
+  wait(1s)
+  tab.hide()
+  tab.store_file("readings", "{monday}\n2026-01-06 9:00,13,5".bytes)
+  tab.store(:local, "cabin", `{"edition":2}`, is_heard: false)
+  tab.show()
+  paste(tab, "2026-01-07 9:00,13,5", "Add to mine")
+  wait(1s)
+  tab.reload()
+  expect tab.texts(css(dates)) == ["5 Jan 2026 to 7 Jan 2026, from 4 readings"]
 }
 
 test "she's told if the browser won't save, and the readings still open" {

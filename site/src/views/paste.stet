@@ -24,6 +24,8 @@ pub view PasteDialog(on.close) {
   var options = Options {}
   live parsed = parse(@text, options: @options)
 
+  task catch_up { shelf.catch_up() }
+
   fn attach(name: Str, contents: Str) {
     (@source, @text, @file_problem) = (name, contents, "")
     Window.focus("detach")
