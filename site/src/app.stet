@@ -13,6 +13,10 @@ import ./views/runs { Runs }
 import ./views/summary { Summary }
 import ./views/timeline { Timeline }
 
+// Her saved readings are erased only once she has said yes, and nothing goes around `save`.
+claim before shelf.save(log, _) { log is not none or dialog.confirm returned true }
+claim never uses Storage.set_file except [shelf.save]
+
 view Page() {
   <div class="page">
     if shelf.is_loading {
