@@ -49,11 +49,25 @@ pub fn find_causes(
 
 // The lead-up's last week at most. It's in whole days, so that nights and days weigh the same.
 pub fn last_days(lead_up: Span) -> Span {
+  claim result.to == lead_up.to
+  claim any days in 1..=7 {
+    result.length() == days * 86_400
+      and (days == 1 or days * 86_400 <= lead_up.length())
+      and (days == 7 or lead_up.length() < (days + 1) * 86_400)
+  }
+
   Span.between(lead_up.to - (lead_up.length() / day).clamp(1, 7) * day, lead_up.to)
 }
 
 // The one that cost more energy comes first.
 fn unusual_paces(recent: Pace, usual: Pace) -> List<Cause> {
+  // Over 160% of the usual use is heavy, and under 60% of the usual charging is little sun.
+  spec is_heavy = 5 * recent.out > 8 * usual.out
+  spec is_weak = 5 * recent.into < 3 * usual.into
+  claim result.has(:heavy_use(recent.out, usual.out)) == is_heavy
+  claim result.has(:weak_charging(recent.into, usual.into)) == is_weak
+  claim result.size == (if is_heavy { 1 } else { 0 }) + (if is_weak { 1 } else { 0 })
+
   var causes = List<Cause>()
   if recent.out * 100 > usual.out * 160 { causes.push(:heavy_use(recent.out, usual.out)) }
   if recent.into * 100 < usual.into * 60 { causes.push(:weak_charging(recent.into, usual.into)) }

@@ -43,3 +43,14 @@ test "a second blackout with no full charge between is put down to the first" {
 test "a gap on the way down is owned up to" {
   expect causes([charged, draining(20), gap, draining(20), flat]) == [:missing_readings]
 }
+
+test "a slide is long from five days, and a battery small under 85% of its label" {
+  (readings, is_long) = each((718, false), (719, true))
+  expect causes([charged, (readings, 12.2, -0.8), flat]).has(:long_slide(5)) == is_long
+  expect causes([charged, draining(84), flat]) == [:small_capacity(84)]
+}
+
+test "a blackout that was under way as the readings resumed is one that it never recovered from" {
+  expect causes([charged, gap, flat, (10, 13.0, 6.0), draining(9), flat]).first()
+    is some(:not_recovered(_))
+}

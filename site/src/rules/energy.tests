@@ -68,3 +68,10 @@ test "the usual day isn't swayed by one wild one, and needs a week of readings" 
     == Pace { into: 0, out: 288 }
   expect usual_pace(history_of([(144 * 6, 12.0, -1.0)])) is none
 }
+
+test "a week of readings is enough for a usual day, and nine tenths of a span for a pace" {
+  history = history_of([(144 * 7 + 1, 12.0, -1.0)])
+  expect usual_pace(history) == Pace { into: 0, out: 288 }
+  expect pace(history, minutes(-10, 90)) == Pace { into: 0, out: 288 }
+  expect pace(history, minutes(-11, 89)) is none
+}

@@ -1,4 +1,5 @@
 import ./helpers { log_in_stretches, log_of }
+import ./logbook { Reading }
 
 test "the voltages are scaled to the log's system, and otherwise left as she set them" {
   mine = Battery { full_millivolts: 14_000, empty_millivolts: 12_000 }
@@ -17,4 +18,20 @@ test "a current that's positive at night seems reversed" {
   expect seems_reversed(log_in_stretches([(9, 12.2, 4.0), (9, 14.0, -9.0)]))
   expect not seems_reversed(log_in_stretches([(9, 12.2, -4.0), (9, 14.0, 9.0)]))
   expect not seems_reversed(log_in_stretches([(12, 12.2, -4.0)]))
+}
+
+type StepSeconds = Int where 1 <= it <= 7200
+
+test "the gap is the first whole minute that has a step and a half in it, and at least two" (
+  step: StepSeconds,
+) {
+  readings = List.filled_by(3, i => Reading { at: i * step, millivolts: 12_400, milliamps: 0 })
+  seconds = fitted(Battery {}, Logbook.of(readings) else panic("no rows")).gap_minutes * 60
+  expect seconds >= max(step + step / 2, 120)
+  expect seconds == 120 or seconds - 60 < step + step / 2
+}
+
+test "each kind of system is known, from nearly empty to charging" {
+  (volts, share) = (each(6, 12, 24, 36, 48), each(950, 1067, 1200))
+  expect system_of(volts * share) == volts
 }
