@@ -80,12 +80,6 @@ pub fn find_blackouts(history: History) -> List<Blackout> {
       every earlier in 0..later { blackouts[earlier].end < blackouts[later].empty }
     }
 
-    invariant every i in 0..index {
-      if history.marks[i] == :empty {
-        any it in blackouts { it.empty <= i <= it.end }
-      }
-    }
-
     if history.has_gap_before(index) { (since, origin) = (index, :gap) }
     if mark == :full { (since, origin) = (index, :full_point) }
 

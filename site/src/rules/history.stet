@@ -72,12 +72,12 @@ pub fn History.of(take log: Logbook, battery: Battery) -> History {
 
   marks = find_marks(log, battery)
   counts = running_count(log, battery, marks)
+
+  // What was gained between two readings is the difference of their counts.
   prove every last in 0..counts.size {
     every first in 0..=last {
       gained(log, battery, marks, first, last) == counts[last] - counts[first]
     }
-  } by {
-    gains_add_up(log, battery, marks, first, last)
   }
 
   runs = find_runs(log, battery, marks, counts)

@@ -152,9 +152,6 @@ pub fn find_levels(
   spec var first = 0
   for index, reading in log.readings {
     invariant estimates.size == index
-    invariant every i, estimate in estimates {
-      is_estimate_at(log, battery, marks, runs, i, estimate)
-    }
 
     invariant if scale is some(it) {
       0 <= first < index

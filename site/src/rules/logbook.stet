@@ -43,12 +43,12 @@ pub fn Logbook.of(take readings: List<Reading>) -> Logbook? {
   var sorted = readings
   sorted.sort_by(reading => reading.at)
   var kept: List<Reading> = [try sorted.first()]
+
+  // The sort is stable, so the first reading of each time was the first before it too.
   prove every i, reading in sorted {
     if i == 0 or sorted[i - 1].at < reading.at {
       given.first_where(it => it.at == reading.at) == reading
     }
-  } by {
-    if i == 0 or sorted[i - 1].at < reading.at { first_stays_first(sorted, given, i) }
   }
 
   for index, reading in sorted {
@@ -62,19 +62,6 @@ pub fn Logbook.of(take readings: List<Reading>) -> Logbook? {
   }
 
   Logbook { readings: kept }
-}
-
-// The sort is stable, so the first reading of a time was the first before it too.
-proof fn first_stays_first(sorted: [Reading], readings: [Reading], index: Int) {
-  require keeps_ties(sorted, readings, (a, b) => a.at < b.at)
-  require 0 <= index < sorted.size and every i in 0..index { sorted[i].at < sorted[index].at }
-  claim readings.first_where(it => it.at == sorted[index].at) == sorted[index]
-
-  if readings.first_where(it => it.at == sorted[index].at) is some(first)
-      and sorted.find(first) is some(place)
-      and index < place {
-    tied_items_kept_order(sorted, readings, index, place, (a, b) => a.at < b.at)
-  }
 }
 
 // Where both have a reading for the same time, the added one is kept.

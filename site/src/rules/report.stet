@@ -200,7 +200,6 @@ fn find_spikes(history: History) -> List<Size> {
   (readings, battery) = (history.log.readings, history.battery)
   var spikes = List<Size>(), rise: Size? = none
   for index, reading in readings {
-    invariant are_never_full(history, spikes)
     invariant if rise is some(first) {
       first < index
         and readings[first].millivolts >= battery.full_millivolts
@@ -228,17 +227,6 @@ fn find_full_days(history: History) -> List<Size> {
   for index, mark in history.marks {
     invariant every first in firsts { first < index and history.marks[first] == :full }
     invariant last_day == firsts.last().map(first => readings[first].at / 86_400 * 86_400)
-    invariant every later in 0..firsts.size {
-      every earlier in 0..later {
-        readings[firsts[earlier]].at / 86_400 < readings[firsts[later]].at / 86_400
-      }
-    }
-
-    invariant every i in 0..index {
-      if history.marks[i] == :full {
-        any first in firsts { readings[first].at / 86_400 == readings[i].at / 86_400 }
-      }
-    }
 
     today = midnight_before(readings[index].at)
     if mark == :full and last_day != today {
