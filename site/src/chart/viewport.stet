@@ -11,6 +11,9 @@ pub type Viewport { pub readonly bounds: Span, pub readonly shown: Span }
   claim @shown.to - @shown.from >= shortest
 
 pub fn Viewport.of(log: Logbook) -> Viewport {
+  claim result.bounds.from == log.start() / 86_400 * 86_400 and result.bounds.to % 86_400 == 0
+  claim log.end() <= result.bounds.to <= log.end() + 86_400
+
   from = midnight_before(log.start())
   bounds = Span { from, to: max(midnight_before(log.end() - 1), from) + day }
   var viewport = Viewport { bounds, shown: bounds }
@@ -22,6 +25,8 @@ pub fn Viewport.of(log: Logbook) -> Viewport {
 
 // Shows a span of this length, or the nearest that's allowed.
 pub fn Viewport.show(edit self, span: Span) {
+  claim @bounds == old @bounds
+
   length = span.length().clamp(shortest, @bounds.length())
   from = (span.middle() - length / 2).clamp(@bounds.from, @bounds.to - length)
   @shown = Span { from, to: from + length }
@@ -29,6 +34,8 @@ pub fn Viewport.show(edit self, span: Span) {
 
 // `across` is a share of the chart's width, and the time that's there stays there.
 pub fn Viewport.zoom(edit self, scale: F64, across: F64 = 0.5) {
+  claim @bounds == old @bounds
+
   length = whole(F64(@shown.length()) / scale).clamp(shortest, @bounds.length())
   from = time_across(@shown, across) - whole(F64(length) * across)
   @show(Span { from, to: from + length })
@@ -36,6 +43,8 @@ pub fn Viewport.zoom(edit self, scale: F64, across: F64 = 0.5) {
 
 // Moves later by a share of the chart's width.
 pub fn Viewport.pan(edit self, share: F64) {
+  claim @bounds == old @bounds
+
   seconds = whole(F64(@shown.length()) * share)
   @show(Span { from: @shown.from + seconds, to: @shown.to + seconds })
 }
@@ -98,6 +107,8 @@ fn Viewport.within_bounds(self, span: Span) -> Span {
 }
 
 pub fn Viewport.show_period(edit self, period: Period, at: Int) {
+  claim @bounds == old @bounds
+
   // The log's first morning has no evening before it.
   earliest = @bounds.from + 12 * hour
   @show(@within_bounds(@period_at(period, at.clamp(earliest, @bounds.to - 1))))
@@ -117,6 +128,8 @@ pub fn Viewport.can_step(self, direction: Int) -> Bool {
 
 // Goes to the next period of the same kind, or with -1 to the one before.
 pub fn Viewport.step(edit self, direction: Int) {
+  claim @bounds == old @bounds
+
   period = @period() else return @pan(F64(direction))
   edge = if direction > 0 { @shown.to - hour } else { @shown.from + hour }
   @show_period(period, edge + direction * day)
