@@ -95,3 +95,21 @@ test "dips leave a healthy battery's charge alone, however often the logger writ
   expect not history.marks.has(:empty) and history.runs.is_empty()
   expect history.estimates.all(estimate => estimate.level > 5000)
 }
+
+// Each night takes 3 Ah. Each day the charger goes straight to its float, which gives no full
+// point, and trickles in 10.8.
+fn weeks_away() -> List<(Int, F64, F64)> {
+  one_day: List<(Int, F64, F64)> = [(90, 12.8, -0.2), (54, 13.5, 1.2)]
+  [charged][..] + List.filled(21, one_day).flat_map(it => it)
+}
+
+test "weeks on float take nothing off the capacity, or off what a run shows as drawn" {
+  history = history_of(weeks_away() + [draining(240), flat])
+  expect history.runs.map(run => (F64(run.charge) / 3.6e6).round()) == [240.0]
+  expect percents(history, [history.log.size() - 123]) == [50.21]
+}
+
+test "after weeks on float, the charge falls as soon as she draws on it" {
+  history = history_of(weeks_away() + [draining(60)])
+  expect percents(history, [history.log.size() - 1]) == [40.6]
+}
