@@ -125,13 +125,32 @@ pub proof fn capacity_is_never_understated(history: History, run: Run, lightest:
   loses_at_least(history.log, history.battery, history.marks, run.full, run.empty, lightest)
 }
 
+// The same harm, whatever went on before her last stay: the estimate is less than the battery was
+// seen to give on the last part of the run alone.
+pub proof fn capacity_covers_the_last_stretch(
+  history: History,
+  run: Run,
+  first: Size,
+  lightest: Size,
+) {
+  spec readings = history.log.readings
+
+  require history.runs.has(run) and run.full <= first < run.empty
+  require lightest > 0 and lightest >= readings[first].milliamps
+  require every i in first + 1..=run.empty { -readings[i].milliamps >= lightest }
+
+  claim run.charge >= lightest * (readings[run.empty].at - readings[first + 1].at)
+
+  loses_at_least(history.log, history.battery, history.marks, first, run.empty, lightest)
+}
+
 // The harm that the page is for: it shows half full on the way down, and then the lights fail. On a
 // run, the charge is the share of it that's still to come out, to a hundredth of a point.
 pub proof fn a_run_shows_what_is_left(history: History, run: Run, index: Size) {
   spec left = -gained(history.log, history.battery, history.marks, index, run.empty)
 
   require history.runs.has(run) and run.full < index < run.empty
-  require 0 <= left <= run.charge
+  require 0 <= left
 
   claim (F64(history.estimates[index].level) - F64(left) / F64(run.charge) * 10_000.0).abs() <= 1.0
 

@@ -22,6 +22,16 @@ fn amp_hours_gained(history: History, from: Int, to: Int) -> F64 {
   F64(total) / 3.6e6
 }
 
+// The same from the start of a leg to a reading on it. If the leg begins full and doesn't end so,
+// the battery was no more than full at its fullest, and has lost all that came out from then on.
+fn amp_hours_held(history: History, first: Int, last: Int, index: Int) -> F64 {
+  total = amp_hours_gained(history, first, index)
+  if history.marks[first] != :full or history.marks[last] == :full { return total }
+  var fullest = 0.0
+  for i in first..=index { fullest = max(fullest, amp_hours_gained(history, first, i)) }
+  total - fullest
+}
+
 // Whether nothing has come out since a full point.
 fn is_floating(history: History, index: Int) -> Bool {
   if history.log.readings[index].milliamps < 0 or not follows_on(history, index) { return false }
@@ -45,7 +55,7 @@ fn amp_hours_usable(history: History, index: Int) -> F64 {
   readings = history.log.readings
   nearest = history.runs.sorted_by(run => (readings[run.empty].at - readings[index].at).abs())
   run = nearest.first() else return F64(history.battery.label_amp_hours)
-  -amp_hours_gained(history, run.full, run.empty)
+  -amp_hours_held(history, run.full, run.empty, run.empty)
 }
 
 // The percentage at a reading, and how much of that is a correction.
@@ -56,10 +66,10 @@ fn modeled(history: History, index: Int) -> (F64, F64) {
   while known_percent(history, first) is none and follows_on(history, first) { first -= 1 }
   while known_percent(history, last) is none and follows_on(history, last + 1) { last += 1 }
   per_amp_hour = 100.0 / amp_hours_usable(history, last)
-  forward = known_percent(history, first)
-    .map(it => it + amp_hours_gained(history, first, index) * per_amp_hour)
-  backward = known_percent(history, last)
-    .map(it => it + amp_hours_gained(history, last, index) * per_amp_hour)
+  held = amp_hours_held(history, first, last, index)
+  held_at_end = amp_hours_held(history, first, last, last)
+  forward = known_percent(history, first).map(it => it + held * per_amp_hour)
+  backward = known_percent(history, last).map(it => it + (held - held_at_end) * per_amp_hour)
   if forward is some(early) and backward is some(late) {
     weight =
       F64(readings[index].at - readings[first].at) / F64(readings[last].at - readings[first].at)
@@ -87,7 +97,8 @@ test "the charge and the capacities agree with a plain model" (
   battery = Battery { label_amp_hours: label, efficiency }
   history = History.of(log_of_episodes(step, episodes), battery)
   for run in history.runs {
-    expect (F64(run.charge) / 3.6e6 + amp_hours_gained(history, run.full, run.empty)).abs() < 1e-6
+    held = amp_hours_held(history, run.full, run.empty, run.empty)
+    expect (F64(run.charge) / 3.6e6 + held).abs() < 1e-6
   }
 
   // Levels are in hundredths, and a guess is cut to one before it's counted from.

@@ -124,14 +124,8 @@ fn allowance(run: [Truth], instruments: Instruments) -> F64 {
   hours = F64(last.reading.at - first.reading.at) / F64(hour)
   step_hours = hours / F64(run.size - 1)
   amp_hours_in = run.sum(it => F64(max(it.reading.milliamps, 0))) / 1000.0 * step_hours
-
-  // Once something has been drawn, the count takes in the float charge too, which isn't stored.
-  drawn_on = run[run.find_where(it => it.reading.milliamps < 0) else 0..]
-  floated = drawn_on.filter(it => it.level == 1.0).sum(it => F64(max(it.reading.milliamps, 0)))
-    / 1000.0 * step_hours
   last_amps = if last.is_kettle { kettle_amps + 10.0 } else { 20.0 }
   0.01 * first.capacity
-    + floated
     + instruments.offset_amps * hours
     + (F64(instruments.efficiency) / 100.0 - 0.925) * amp_hours_in
     + last_amps
