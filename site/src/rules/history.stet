@@ -3,7 +3,9 @@
 import ./battery { Battery, is_unbroken }
 import ./capacity { Run, capacity_near, find_runs, runs_down }
 import ./certainty { find_uncertain, follows_full }
-import ./count { gained, gains_add_up, loses_at_least, loses_at_most, running_count }
+import ./count {
+  gained, gains_add_up, loses_at_least, loses_at_most, running_count, stays_below_full,
+}
 import ./levels {
   Estimate, a_run_has_no_drift, find_levels, is_estimate_at, is_estimate_on_leg, is_leg,
 }
@@ -111,23 +113,8 @@ pub proof fn capacity_is_never_overstated(history: History, run: Run, heaviest: 
 }
 
 // And the opposite: she replaces a good battery, because the estimate is less than her lightest
-// load must have drawn. This is for a load that's on all the way down, and outweighs the last
-// trickle.
-pub proof fn capacity_is_never_understated(history: History, run: Run, lightest: Size) {
-  spec readings = history.log.readings
-
-  require history.runs.has(run)
-  require lightest > 0 and lightest >= readings[run.full].milliamps
-  require every i in run.full + 1..=run.empty { -readings[i].milliamps >= lightest }
-
-  claim run.charge >= lightest * (readings[run.empty].at - readings[run.full + 1].at)
-
-  loses_at_least(history.log, history.battery, history.marks, run.full, run.empty, lightest)
-}
-
-// The same harm, whatever went on before her last stay: the estimate is less than the battery was
-// seen to give on the last part of the run alone.
-pub proof fn capacity_covers_the_last_stretch(
+// load must have drawn on some last stretch of the run, whatever went on before that.
+pub proof fn capacity_is_never_understated(
   history: History,
   run: Run,
   first: Size,
@@ -141,7 +128,12 @@ pub proof fn capacity_covers_the_last_stretch(
 
   claim run.charge >= lightest * (readings[run.empty].at - readings[first + 1].at)
 
-  loses_at_least(history.log, history.battery, history.marks, first, run.empty, lightest)
+  (log, battery, marks) = (history.log, history.battery, history.marks)
+  loses_at_least(log, battery, marks, first, run.empty, lightest)
+  stays_below_full(log, battery, marks, run.full, first, run.empty)
+  gains_add_up(log, battery, marks, run.full, first)
+  gains_add_up(log, battery, marks, first, run.empty)
+  gains_add_up(log, battery, marks, run.full, run.empty)
 }
 
 // The harm that the page is for: it shows half full on the way down, and then the lights fail. On a
@@ -157,6 +149,8 @@ pub proof fn a_run_shows_what_is_left(history: History, run: Run, index: Size) {
   (log, battery, marks) = (history.log, history.battery, history.marks)
   gains_add_up(log, battery, marks, run.full, run.empty)
   gains_add_up(log, battery, marks, index, run.empty)
+  gains_add_up(log, battery, marks, run.full, index)
+  stays_below_full(log, battery, marks, run.full, index, run.empty)
 
   // The run is one leg, and is scaled by its own capacity.
   prove is_leg(log, battery, marks, run.full + 1, run.empty - 1)

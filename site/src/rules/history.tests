@@ -106,7 +106,9 @@ fn weeks_away() -> List<(Int, F64, F64)> {
 test "weeks on float take nothing off the capacity, or off what a run shows as drawn" {
   history = history_of(weeks_away() + [draining(240), flat])
   expect history.runs.map(run => (F64(run.charge) / 3.6e6).round()) == [240.0]
-  expect percents(history, [history.log.size() - 123]) == [50.21]
+
+  // At the 120th reading on the way down, 120.5 Ah of 239.9 are still to come out.
+  expect percents(history, [history.log.size() - 123]) == [50.23]
 }
 
 test "after weeks on float, the charge falls as soon as she draws on it" {

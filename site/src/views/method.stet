@@ -24,7 +24,7 @@ pub view Method(battery: Battery) {
     <p>
       <b>"In between, "</b>
       "the charge is counted in and out. Whatever the count has missed by at the next full point is "
-      "spread back over the time since the last."
+      "spread back over the time since the last. With no next one, the count stops at full."
     </p>
     <p>
       <b>"After a gap "</b>
