@@ -69,6 +69,60 @@ test "a tab that missed another's save while it was frozen doesn't write over it
   expect tab.texts(css(dates)) == ["5 Jan 2026 to 7 Jan 2026, from 4 readings"]
 }
 
+test "a tab that missed another's save keeps it, though its dialog was open already" {
+  // If the other tab forgot the readings and began again, the slot is just as it was.
+  slot = each(`{"edition":2}`, "")
+  tab = tab_with(monday)
+  wait(1s)
+  tab.click("Paste readings")
+  tab.paste("Lines of readings", "2026-01-07 9:00,13,5")
+  tab.store_file("readings", "{monday}\n2026-01-06 9:00,13,5".bytes)
+  if slot != "" { tab.store(:local, "cabin", slot, is_heard: false) }
+  tab.click("Add to mine")
+  wait(1s)
+  tab.reload()
+  expect tab.texts(css(dates)) == ["5 Jan 2026 to 7 Jan 2026, from 4 readings"]
+}
+
+test "her readings still open if a crash took the settings that were saved with them" {
+  tab = tab_with("2026-01-05 18:00,24.8,-6\n2026-01-05 19:00,24.8,-6")
+  wait(1s)
+  tab.store(:local, "cabin", none, is_heard: false)
+  tab.reload()
+  expect tab.texts(css(dates)) == ["5 Jan 2026, from 2 readings"]
+  expect tab.has_text(css(".method"), "28.40 V") and tab.has_text(css(".method"), "90 minutes")
+}
+
+test "readings that couldn't be opened aren't written over by the next paste" {
+  tab = tab_with(monday)
+  wait(1s)
+  tab.store_file("readings", concat([monday, [u8(255)]]))
+  tab.reload()
+  paste(tab, "2026-01-07 9:00,13,5", "Open")
+  wait(1s)
+  expect tab.stored_file("readings")?.body == concat([monday, [u8(255)]])
+  expect tab.has_text(css(dates), "1 reading") and tab.has_text(css(".toast"), "weren't saved")
+
+  // Once they can be read again, nothing is lost from either.
+  tab.store_file("readings", monday.bytes)
+  paste(tab, "2026-01-08 9:00,13,5", "Add to mine")
+  wait(1s)
+  tab.reload()
+  expect tab.texts(css(dates)) == ["5 Jan 2026 to 8 Jan 2026, from 4 readings"]
+}
+
+test "she's asked before her readings are replaced, and a no keeps them and her paste" {
+  tab = tab_with(monday)
+  tab.click("Paste readings")
+  tab.paste("Lines of readings", "2026-01-07 9:00,13,5")
+  tab.click("Replace mine")
+  tab.click("Keep mine")
+  expect tab.value("Lines of readings") == "2026-01-07 9:00,13,5"
+  wait(1s)
+  tab.reload()
+  expect tab.texts(css(dates)) == ["5 Jan 2026, from 2 readings"]
+}
+
 test "she's told if the browser won't save, and the readings still open" {
   tab = open_tab("/")
   tab.set_storage_full(true)
