@@ -1,7 +1,7 @@
 import widgets/dialog
 import widgets/toasts
 import widgets/tooltips
-import ./rules/logbook { day }
+import ./rules/logbook { day, has_every_time }
 import ./rules/report { Report }
 import ./state/cabin
 import ./state/shelf
@@ -13,8 +13,14 @@ import ./views/runs { Runs }
 import ./views/summary { Summary }
 import ./views/timeline { Timeline }
 
-// Her saved readings are erased only once she has said yes, and nothing goes around `save`.
-claim before shelf.save(log, _) { log is not none or dialog.confirm returned true }
+// Unless she has said yes, what's saved has every time that the file has just been found to have.
+// Nothing goes around `save`.
+claim before shelf.save(log, _) {
+  dialog.confirm returned true or any shelf.read_saved_log returned saved {
+    if saved is some(earlier) { log is some(whole) and has_every_time(whole, earlier) }
+  }
+}
+
 claim never uses Storage.set_file except [shelf.save]
 
 view Page() {

@@ -64,6 +64,12 @@ pub fn Logbook.of(take readings: List<Reading>) -> Logbook? {
   Logbook { readings: kept }
 }
 
+pub spec fn has_every_time(whole: Logbook, part: Logbook) -> Bool {
+  every it in part.readings {
+    any kept in whole.readings { kept.at == it.at }
+  }
+}
+
 // Where both have a reading for the same time, the added one is kept.
 pub fn Logbook.with_added(self, added: Logbook) -> Logbook {
   claim every it in added.readings { result.readings.has(it) }
