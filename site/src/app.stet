@@ -14,14 +14,15 @@ import ./views/summary { Summary }
 import ./views/timeline { Timeline }
 
 // Unless she has said yes, what's saved has every time that the file has just been found to have.
-// Nothing goes around `save`.
 claim before shelf.save(log, _) {
-  dialog.confirm returned true or any shelf.read_saved_log returned saved {
-    if saved is some(earlier) { log is some(whole) and has_every_time(whole, earlier) }
+  dialog.confirm returned true or any shelf.read_file returned stored {
+    stored is :missing
+      or stored is :found(earlier) and log is some(whole) and has_every_time(whole, earlier)
   }
 }
 
-claim never uses Storage.set_file except [shelf.save]
+// Nothing goes around `save`. The browser's locks count as storage too, and `in_turn` only takes one.
+claim never uses Storage.set_file except [shelf.save, shelf.in_turn]
 
 view Page() {
   <div class="page">

@@ -30,7 +30,7 @@ pub var own_offset = @saved.value.offset
 
 task start { load() }
 
-// A tab that was frozen hears nothing of what the others saved, and would write over it.
+// A tab that was frozen hears nothing of the readings, settings and clock that the others saved.
 pub fn catch_up() { @saved.read_again() }
 
 fn open(log: Logbook, battery: Battery, is_the_sample: Bool) {
@@ -47,24 +47,49 @@ pub fn open_own() {
   if @own is some(log) { open(log, @own_battery, false) }
 }
 
-pub fn replace_own(take log: Logbook, offset: Int?) {
-  if @own is none {
+// The log has to be on her clock, if both know theirs.
+pub action add_to_own(log: Logbook, offset: Int?) {
+  queue if running
+
+  await in_turn(() => await add(log, offset))
+}
+
+// The file is read again, since it may have readings that this tab has never seen.
+fn add(log: Logbook, offset: Int?) {
+  stored = await read_file()
+  var earlier = copy @own
+  if stored is :found(it) { earlier = earlier?.with_added(it) else it }
+  whole = earlier?.with_added(log) else log
+  if earlier is some(before) {
+    @own_battery = refitted(@own_battery, before, whole)
+  } else {
+    @own_battery = fitted(@own_battery, whole)
     toasts.show(
       "This assumes a label of {@own_battery.label_amp_hours} Ah. Set your own under Battery.",
       duration: 10s,
     )
   }
 
-  @own_battery = fitted(@own_battery, log)
-  keep(log, offset)
+  take_up(whole, @own_offset else offset)
+  if stored is not :unreadable { return await save(whole, @own_offset) }
+  warn(
+    "These readings weren't saved, since what this browser has kept couldn't be opened. "
+      + "Reload to try again, or paste them and choose “Replace mine”."
+  )
 }
 
-// The log has to be on her clock, if both know theirs.
-pub fn add_to_own(log: Logbook, offset: Int?) {
-  earlier = @own else return replace_own(log, offset)
-  whole = earlier.with_added(log)
-  @own_battery = refitted(@own_battery, earlier, whole)
-  keep(whole, @own_offset else offset)
+pub fn replace_own(take log: Logbook, offset: Int?) {
+  @own_battery = fitted(@own_battery, log)
+  write_over(log, offset)
+}
+
+pub fn forget_own() { write_over(none, none) }
+
+action write_over(log: Logbook?, offset: Int?) {
+  queue if running
+
+  take_up(log, offset)
+  await in_turn(() => await save(log, offset))
 }
 
 // A change to the sample's settings lasts only while it's open.
@@ -75,57 +100,62 @@ pub fn set_battery(battery: Battery) {
   @saved.change(it => it.battery = battery)
 }
 
-pub fn forget_own() { keep(none, none) }
-
-fn keep(take log: Logbook?, offset: Int?) {
+fn take_up(take log: Logbook?, offset: Int?) {
   load.stop()
   @own = log
   @own_offset = offset
   if log is none { open_sample() } else { open_own() }
-  save(log, offset)
 }
 
-action save(log: Logbook?, offset: Int?) {
-  queue if running
+// Keeps other tabs from writing the file meanwhile. A browser has no locks on plain http, or where
+// it allows no storage.
+fn in_turn(work: fn()) {
+  if not window.is_secure_context { return await work() }
+  _ = await navigator.locks.request(file_key, _ => await work()) catch _ { await work() }
+}
 
+fn save(log: read Logbook?, offset: Int?) {
   file = log.map(it => File([write_log(it)], "readings.csv"))
-  if await Storage.set_file(file_key, file) {
-    battery = copy @own_battery
-    @saved.change(it => it = Saved {
-      battery,
-      edition: if log is none { 0 } else { it.edition + 1 },
-      offset,
-    })
-  } else {
-    toasts.show(
-      "This browser wouldn't save that, so a reload will undo it.",
-      kind: :error,
-      duration: 0s,
-    )
+  if not await Storage.set_file(file_key, file) {
+    return warn("This browser wouldn't save that, so a reload will undo it.")
   }
+
+  battery = copy @own_battery
+  @saved.change(it => it = Saved {
+    battery,
+    edition: if log is none { 0 } else { it.edition + 1 },
+    offset,
+  })
 }
 
 action load() {
   restart if running
 
-  @own = if @saved.value.edition > 0 { await read_saved_log() } else { none }
   @own_battery = @saved.value.battery
   @own_offset = @saved.value.offset
+  @own = if await read_file() is :found(log) { log } else { none }
+  if @own is none and @saved.value.edition > 0 {
+    warn("Your saved readings couldn't be opened. Reload to try again.")
+  }
+
+  // A crash can take the slot and leave the file.
+  if @saved.found is none and @own is some(log) { @own_battery = fitted(@own_battery, log) }
   @is_loading = false
   if @own is none { open_sample() } else { open_own() }
 }
 
-fn read_saved_log() -> Logbook? {
-  if await Storage.get_file(file_key) is :found(file)
-      and await Files.read_text(file) is some(text)
-      and parse(text).log is some(log) {
-    return log
-  }
+type Stored = found(Logbook) | missing | unreadable
 
-  toasts.show(
-    "Your saved readings couldn't be opened. Reload to try again.",
-    kind: :error,
-    duration: 0s,
-  )
-  none
+fn read_file() -> Stored {
+  // A file that can't be read may still be there, so it's never taken for a missing one.
+  claim if result is :missing { Storage.get_file returned :missing }
+
+  match await Storage.get_file(file_key) {
+    :found(file) if await Files.read_text(file) is some(text) and parse(text).log is some(log) =>
+      :found(log)
+    :missing => :missing
+    else => :unreadable
+  }
 }
+
+fn warn(message: Str) { toasts.show(message, kind: :error, duration: 0s) }

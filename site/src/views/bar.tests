@@ -84,6 +84,35 @@ test "a tab that missed another's save keeps it, though its dialog was open alre
   expect tab.texts(css(dates)) == ["5 Jan 2026 to 7 Jan 2026, from 4 readings"]
 }
 
+test "a tab that missed a replacement adds to the new readings, on their clock and settings" {
+  tab = tab_with("2026-01-05T18:00+01:00,12.4,-6")
+  wait(1s)
+  tab.click("Paste readings")
+  tab.paste("Lines of readings", "2026-07-05T16:10Z,12.4,-6")
+  tab.store_file("readings", "2026-07-05 18:00,12.4,-6".bytes)
+  slot = `{"battery":{"hold_minutes":45},"edition":2,"offset":7200}`
+  tab.store(:local, "cabin", slot, is_heard: false)
+  tab.click("Add to mine")
+  wait(1s)
+  tab.reload()
+  expect downloaded(tab).lines()[1..].map(line => line[..16])
+    == ["2026-07-05 18:00", "2026-07-05 18:10"]
+  expect tab.has_text(css(".method"), "for 45 minutes")
+}
+
+test "readings that the browser wouldn't save are saved with the next ones" {
+  tab = tab_with(monday)
+  for (is_full, line) in [(true, "2026-01-06 9:00,13,5"), (false, "2026-01-07 9:00,13,5")] {
+    wait(1s)
+    tab.set_storage_full(is_full)
+    paste(tab, line, "Add to mine")
+  }
+
+  wait(1s)
+  tab.reload()
+  expect tab.texts(css(dates)) == ["5 Jan 2026 to 7 Jan 2026, from 4 readings"]
+}
+
 test "her readings still open if a crash took the settings that were saved with them" {
   tab = tab_with("2026-01-05 18:00,24.8,-6\n2026-01-05 19:00,24.8,-6")
   wait(1s)

@@ -31,17 +31,26 @@ pub view PasteDialog(on.close) {
     Window.focus("detach")
   }
 
-  fn replace_own() {
-    shelf.replace_own(@parsed.log else return, @parsed.offset)
-    on.close()
+  action replace_own() {
+    skip if running
+
+    if await dialog.confirm(
+      "Replace your readings?",
+      detail: "The ones that you have now will be removed from this browser.",
+      accept: "Replace",
+      decline: "Keep mine",
+      is_destructive: true,
+    ) {
+      shelf.replace_own(@parsed.log else return, @parsed.offset)
+      await on.close()
+    }
   }
 
   // A part from after the clocks changed is read again, onto the clock that her log began with.
   fn add_to_own() {
-    is_on_her_clock = shelf.own is none
-      or shelf.own_offset is none
-      or @parsed.offset is none
-      or @parsed.offset == shelf.own_offset
+    shelf.catch_up()
+    is_on_her_clock =
+      shelf.own_offset is none or @parsed.offset is none or @parsed.offset == shelf.own_offset
     part = if is_on_her_clock {
       @parsed
     } else {

@@ -90,6 +90,7 @@ test "more readings are added to hers or replace them, and the sample leaves the
   tab.click("Paste readings")
   tab.type("Lines of readings", tuesday)
   tab.click("Replace mine")
+  tab.click("Replace")
   expect tab.is_visible("6 Jan 2026, from 1 reading")
 }
 

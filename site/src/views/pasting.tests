@@ -23,6 +23,7 @@ pub fn paste(tab: BrowserTab, text: Str, button: Str) {
   tab.click("Paste readings")
   tab.paste("Lines of readings", text)
   tab.click(button)
+  if button == "Replace mine" { tab.click("Replace") }
 }
 
 // The file can arrive a moment after the click.
