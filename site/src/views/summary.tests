@@ -33,6 +33,12 @@ test "every blackout adds to the time in the dark, but only those of unknown len
   expect figure(tab, "In the dark") == ["At least 1 h 10 min", stops_once]
 }
 
+test "the time in the dark isn't exact if the lights were out already when the readings resumed" {
+  tab = tab_with_evening([("23:00", "23:19", 11.5, -0.1), ("23:20", "23:29", 13.0, 10.0)])
+  expect figure(tab, "In the dark")
+    == ["At least 20 min", "the readings start or stop during 1 blackout"]
+}
+
 type StepSeconds = Int where 1 <= it <= 600
 type DarkReadings = Int where 0 <= it <= 5
 data Night { dark_readings: DarkReadings, is_seen_to_end: Bool }
