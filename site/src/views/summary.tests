@@ -41,16 +41,26 @@ test "the time in the dark isn't exact if the lights were out already when the r
 
 type StepSeconds = Int where 1 <= it <= 600
 type DarkReadings = Int where 0 <= it <= 5
-data Night { dark_readings: DarkReadings, is_seen_to_end: Bool }
+
+// How the readings come to the low voltage: with the lights on, or after a gap, straight away or
+// with the load cut off already.
+type Start = seen | low | cut_off
+data Night { start: Start, dark_readings: DarkReadings, is_seen_to_end: Bool }
 type Nights = List<Night> where it.size <= 3
 
-// Each night has a good voltage, a low one, and some readings with the load cut off. Then either
-// the readings stop, or there's one more like those and charging resumes.
+// Each night has its start, a low voltage, and some readings with the load cut off. Then either the
+// readings stop, or there's one more like those and charging resumes. The log ends with enough
+// ordinary readings to make `step` its usual one.
 fn log_of_nights(step: Int, nights: [Night]) -> Logbook {
   var readings = List<Reading>(), at = new_year
-  readings.push(Reading { at, millivolts: 12_400, milliamps: -5000 })
   for night in nights {
-    var rows = List.filled(3, (12_400, -5000))
+    if night.start != :seen { at += 4 * hour }
+    var rows = match night.start {
+      :seen => List.filled(3, (12_400, -5000))
+      :low => []
+      :cut_off => List.filled(2, (11_900, -100))
+    }
+
     rows.push((11_500, -5000))
     rows.append(List.filled(night.dark_readings, (11_900, -100)))
     if night.is_seen_to_end { rows.extend([(11_900, -100), (13_000, 10_000)]) }
@@ -62,6 +72,10 @@ fn log_of_nights(step: Int, nights: [Night]) -> Logbook {
     if not night.is_seen_to_end { at += 4 * hour }
   }
 
+  for i in 1..=6 {
+    readings.push(Reading { at: at + i * step, millivolts: 12_400, milliamps: -5000 })
+  }
+
   Logbook.of(readings) else panic("there are no readings")
 }
 
@@ -69,17 +83,18 @@ fn Night.logged_seconds(self, step: Int) -> Int {
   step * (@dark_readings + if @is_seen_to_end { 2 } else { 0 })
 }
 
-test "a time in the dark is given as exact just when every end was logged" (
+test "a time in the dark is given as exact just when every start and end was logged" (
   step: StepSeconds,
   nights: Nights,
 ) {
   set_time_limit(5m)
   tab = tab_with(write_log(log_of_nights(step, nights)))
   seconds = nights.sum(night => night.logged_seconds(step))
-  stops = match nights.count(night => not night.is_seen_to_end) {
+  verb = if nights.all(night => night.start == :seen) { "stop" } else { "start or stop" }
+  stops = match nights.count(night => night.start != :seen or not night.is_seen_to_end) {
     0 => none
-    1 => some(Text(stops_once))
-    count => some("the readings stop during {count} blackouts")
+    1 => some("the readings {verb} during 1 blackout")
+    count => some("the readings {verb} during {count} blackouts")
   }
 
   if stops is some(reason) {
@@ -93,11 +108,14 @@ test "a time in the dark is given as exact just when every end was logged" (
   expect blackout_times(tab).size == nights.size
   for position, night in nights {
     tab.click(css("aside li:nth-child({position + 1}) button"))
+    resumed = "Charging resumed {words.duration(night.logged_seconds(step))} later."
     expect tab.texts(css(".story > p")).last()
-      == if night.is_seen_to_end {
-        "Charging resumed {words.duration(night.logged_seconds(step))} later."
-      } else {
+      == if not night.is_seen_to_end {
         "The readings stop before charging resumed, so its length isn't known."
+      } else if night.start == :seen {
+        resumed
+      } else {
+        "{resumed} The lights may have been out already, so its length isn't known."
       }
 
     tab.click("All blackouts")
