@@ -71,6 +71,11 @@ pub fn spike_note(report: Report, blackout: Blackout) -> Text? {
 
 pub fn ending(report: Report, blackout: Blackout) -> Text {
   length = words.duration(blackout.dark(report.history).length())
-  if blackout.is_over { return "Charging resumed {length} later." }
-  "The readings stop before charging resumed, so its length isn't known."
+  if not blackout.is_over {
+    return "The readings stop before charging resumed, so its length isn't known."
+  }
+
+  resumed = "Charging resumed {length} later."
+  if blackout.is_start_logged(report.history) { return resumed }
+  "{resumed} The lights may have been out already, so its length isn't known."
 }

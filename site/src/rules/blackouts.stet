@@ -2,6 +2,7 @@
 import ./battery { is_unbroken }
 import ./capacity { Run }
 import ./history { History }
+import ./marks { is_cut_off }
 import ./span { Span }
 
 // Where the unbroken record that leads to a blackout begins.
@@ -115,6 +116,12 @@ pub fn Blackout.dark(self, history: History) -> Span {
   }
 
   Span.between(history.log.readings[@empty].at, history.log.readings[@end].at)
+}
+
+// If no reading since the gap or the start of the log shows the lights on, they may have gone out
+// long before.
+pub fn Blackout.is_start_logged(self, history: History) -> Bool {
+  history.log.readings[@since..@empty].any(reading => not is_cut_off(reading, history.battery))
 }
 
 pub fn Blackout.lead_up(self, history: History) -> Span {

@@ -102,7 +102,7 @@ fn looks_empty(log: Logbook, battery: Battery, index: Size) -> Bool {
 
 // An empty battery's voltage rebounds a little when its load is cut. If it comes a long way back,
 // the load has only finished.
-fn is_cut_off(reading: Reading, battery: Battery) -> Bool {
+pub fn is_cut_off(reading: Reading, battery: Battery) -> Bool {
   claim result == shows_cut_off(reading, battery)
 
   rebound = reading.millivolts - battery.empty_millivolts

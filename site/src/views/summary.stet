@@ -57,12 +57,14 @@ fn headline(report: Report) -> Text {
   "{failed}, with the gauge reading {if least == most { least } else { "{least} to {most}" }}."
 }
 
-// The figure and the line beneath it. If the readings stop during a blackout, the total has only
-// the part of it that was logged.
+// The figure and the line beneath it. If the readings start or stop during a blackout, the total
+// has only the part of it that was logged.
 fn time_in_the_dark(report: Report) -> (Text, Text) {
   total = words.duration(report.blackouts.sum(it => it.dark(report.history).length()))
-  unknown = report.blackouts.count(blackout => not blackout.is_over)
+  unknown = report.blackouts.count(it => not (it.is_start_logged(report.history) and it.is_over))
   if unknown == 0 { return (total, "from empty until charging resumed") }
   least = if total == words.duration(0) { "Unknown" } else { "At least {total}" }
-  (least, "the readings stop during {unknown.with_noun("blackout", "blackouts")}")
+  are_starts_logged = report.blackouts.all(it => it.is_start_logged(report.history))
+  verb = if are_starts_logged { "stop" } else { "start or stop" }
+  (least, "the readings {verb} during {unknown.with_noun("blackout", "blackouts")}")
 }
