@@ -40,6 +40,14 @@ test "a second blackout with no full charge between is put down to the first" {
     == [:heavy_use(1678, 500), :weak_charging(0, 500)]
 }
 
+test "a battery that came nearly all the way back isn't said to have never recovered" {
+  // It gave 100 Ah, and is refilled with half an amp-hour less than this, but has no full point.
+  (refill, expected) = each((90, [Cause.not_recovered(8950)][..]), (91, []), (101, []))
+  expect causes([charged, draining(100), flat, (refill, 13.8, 6.0), draining(refill), flat])
+      .filter(cause => cause is :not_recovered(_))
+    == expected
+}
+
 test "a gap on the way down is owned up to" {
   expect causes([charged, draining(20), gap, draining(20), flat]) == [:missing_readings]
 }
