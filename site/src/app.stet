@@ -21,7 +21,8 @@ claim before shelf.save(log, _) {
   }
 }
 
-// Nothing goes around `save`. The browser's locks count as storage too, and `in_turn` only takes one.
+// Nothing goes around `save`. The browser's locks count as storage too, and `in_turn` only takes
+// one.
 claim never uses Storage.set_file except [shelf.save, shelf.in_turn]
 
 view Page() {

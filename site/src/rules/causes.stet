@@ -23,6 +23,15 @@ pub fn find_causes(
   previous: Blackout?,
   usual: Pace?,
 ) -> List<Cause> {
+  // A battery never recovered only if its charge stayed under 90% since the blackout before.
+  claim every cause in result {
+    if cause is :not_recovered(peak) {
+      peak < 9000
+        and previous is some(earlier)
+        and every i in earlier.empty..blackout.empty { history.estimates[i].level <= peak }
+    }
+  }
+
   var causes = List<Cause>()
   if previous is some(earlier) and earlier.empty >= blackout.since {
     peak = history.estimates[earlier.empty..blackout.empty].map(it => it.level).max() else 0
