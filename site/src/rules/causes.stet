@@ -15,6 +15,7 @@ pub type Cause =
   | small_capacity(percent_of_label: Int)
 
 const long_slide_days = 5
+const recovered_level = 9000
 
 // The causes that apply, with the most telling first. `previous` is the blackout before this one.
 pub fn find_causes(
@@ -35,7 +36,7 @@ pub fn find_causes(
   var causes = List<Cause>()
   if previous is some(earlier) and earlier.empty >= blackout.since {
     peak = history.estimates[earlier.empty..blackout.empty].map(it => it.level).max() else 0
-    causes.push(:not_recovered(peak))
+    if peak < recovered_level { causes.push(:not_recovered(peak)) }
   }
 
   if blackout.origin != :full_point { causes.push(:missing_readings) }
