@@ -21,6 +21,17 @@ test "the usual layouts are read" {
   expect readings(text) == expected
 }
 
+test "a reading that has its units isn't taken for the header" {
+  text = "2026-01-01 18:00, 12.6 V, -3.25 A, 71%\n2026-01-01 18:10, 12.55 V, 4 A, 70%"
+  expect readings(text)
+    == [Reading { ..expected[0], gauge: 7100 }, Reading { ..expected[1], gauge: 7000 }]
+}
+
+test "a reading that comes before the header is reported" {
+  parsed = parse("Logger 7\n2026-01-01 17:50,12.6,1\ntime,volts,amps\n2026-01-01 18:00,12.6,-3.25")
+  expect parsed.log?.readings == [expected[0]] and parsed.skipped.map(it => it.line) == [2]
+}
+
 test "the gauge is read if it's there, and a bad one costs only itself" {
   header = each("", "time,v,a,SOC %\n", "time,v,a,State of charge\n")
   text = "{header}2026-01-01 18:00,12,1,54.5%\n2026-01-01 18:10,12,1,--\n2026-01-01 18:20,12,1"
