@@ -1,0 +1,60 @@
+// Drawn readings are written in drawn layouts, and have to be read back as they were.
+import ../rules/helpers { new_year }
+import ../rules/logbook { Level, Milliamps, Millivolts, Reading }
+import ../words
+import ./parse { parse }
+
+type Thousandths = Decimal(3)
+type Hundredths = Decimal(2)
+type Clock = joined | apart | unix
+
+data Line { millivolts: Millivolts, milliamps: Milliamps, gauge: Level, has_units: Bool }
+type Lines = List<Line> where 1 <= it.size <= 5
+
+fn reading_of(line: Line, index: Int) -> Reading {
+  Reading {
+    at: new_year + 600 * index,
+    millivolts: line.millivolts,
+    milliamps: line.milliamps,
+    gauge: line.gauge,
+  }
+}
+
+fn time_cells(at: Int, clock: Clock) -> List<Text> {
+  match clock {
+    :joined => [words.written("%F %R", at)]
+    :apart => [words.written("%F", at), words.written("%R", at)]
+    :unix => ["{at}"]
+  }
+}
+
+fn amount_cells(line: Line) -> List<Text> {
+  (volts, amps) = (Thousandths.units(line.millivolts), Thousandths.units(line.milliamps))
+  gauge = Hundredths.units(line.gauge)
+  if line.has_units { return ["{volts} V", "{amps}A", "{gauge}%"] }
+  ["{volts}", "{amps}", "{gauge}"]
+}
+
+fn joined(rows: [List<Text>], separator: Separator) -> Text {
+  rows.map(row => row.join("{Char(separator.mark)}")).join("\n")
+}
+
+test "each line is read as it was written, or else reported if it's above the header" (
+  lines: Lines,
+  separator: Separator,
+  clock: Clock,
+  header_at: u8?,
+) {
+  readings = List.filled_by(lines.size, i => reading_of(lines[i], i))
+  var rows =
+    List.filled_by(lines.size, i => time_cells(readings[i].at, clock) + amount_cells(lines[i]))
+  above = header_at.map(it => Int(it) % lines.size) else 0
+  if header_at is not none {
+    times: List<Text> = if clock == :apart { ["date", "time"] } else { ["time"] }
+    rows.insert(above, times + ["volts", "amps", "gauge"])
+  }
+
+  parsed = parse(joined(rows, separator))
+  expect (parsed.log?.readings else []) == readings[above..]
+  expect parsed.skipped.map(it => it.line) == List.filled_by(above, i => i + 1)
+}
