@@ -31,6 +31,11 @@ fn read_spreadsheet_time(text: Str, is_month_first: Bool) -> zone.ParsedTime? {
   none
 }
 
+// Whether this begins like a time, even one that can't be read.
+pub fn is_like_a_time(text: Str) -> Bool {
+  text.bytes.first() is some('0'..='9') and (text.has(':') or read_stamp(text, false) is not none)
+}
+
 // Whether this is a date such as 3/4/2026, which people read in two ways.
 pub fn has_two_readings(text: Str) -> Bool { text.find('/') is some(1 | 2) }
 

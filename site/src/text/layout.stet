@@ -1,5 +1,6 @@
 // Works out how a pasted log is laid out.
 import csv
+import ./cells { is_like_a_time }
 
 // Each number is a column's position. `clock` is for a time of day that's apart from its date.
 pub data Layout {
@@ -45,7 +46,11 @@ fn plain_layout(line: Str) -> Layout {
 
 fn named_layout(line: Str, index: Size) -> Layout? {
   separator = try separator_of(line)
-  names = split(line, separator).map(words_of)
+  row = split(line, separator)
+
+  // A reading's units would pass for the names of columns.
+  if row.any(is_like_a_time) { return none }
+  names = row.map(words_of)
   volts = try column(names, ["voltage", "volts", "volt", "v", "mv"])
   amps = try column(names, ["current", "amps", "amp", "amperes", "a", "i", "ma"])
   if volts == amps { return none }

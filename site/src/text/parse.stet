@@ -1,6 +1,6 @@
 // Reads a pasted log. A line that can't be read is reported and left out, and never guessed at.
 import ../rules/logbook { Level, Logbook, Milliamps, Millivolts, Reading }
-import ./cells { has_two_readings, read_amount, read_stamp }
+import ./cells { has_two_readings, is_like_a_time, read_amount, read_stamp }
 import ./layout { Layout, find_layout, split }
 
 pub data Options {
@@ -11,6 +11,7 @@ pub data Options {
 }
 
 pub table Problem | message: Str {
+  above_header    | "it comes before the header"
   wrong_cells     | "it has too few cells or too many"
   bad_time        | "its date and time can't be read"
   bad_volts       | "its voltage isn't a number from 1 to 500"
@@ -34,8 +35,16 @@ pub fn parse(text: Str, options: Options = Options {}) -> Parsed {
   layout = find_layout(lines)
   var parsed = Parsed {}, readings = List<Reading>(), offset = options.offset
   for index, line in lines {
-    if line.is_blank() or layout.header_line is some(header) and index <= header { continue }
+    if line.is_blank() { continue }
     row = split(line, layout.separator)
+    if layout.header_line is some(header) and index <= header {
+      if row.any(is_like_a_time) {
+        parsed.skipped.push(Skipped { line: index + 1, problem: :above_header })
+      }
+
+      continue
+    }
+
     if row.get(layout.date) is some(date) and has_two_readings(date) {
       parsed.has_unclear_dates = true
     }
