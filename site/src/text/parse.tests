@@ -1,4 +1,4 @@
-import ../rules/helpers { reading }
+import ../rules/helpers { new_year, reading }
 
 // Two readings, which each layout below has to give.
 const expected = [reading(18 * 60, 12.6, -3.25), reading(18 * 60 + 10, 12.55, 4.0)]
@@ -30,6 +30,17 @@ test "a reading that has its units isn't taken for the header" {
 test "a reading that comes before the header is reported" {
   parsed = parse("Logger 7\n2026-01-01 17:50,12.6,1\ntime,volts,amps\n2026-01-01 18:00,12.6,-3.25")
   expect parsed.log?.readings == [expected[0]] and parsed.skipped.map(it => it.line) == [2]
+}
+
+test "the battery's own voltage and current are read, among other columns like them" {
+  text = each(
+    "time,Voltage,Current,Starter battery voltage\n{new_year + 18 * 3600},12.6,-3.25,12.9",
+    "time,PV voltage,PV current,Voltage,Current\n{new_year + 18 * 3600},19.5,4,12.6,-3.25",
+    "time,Volts,Amp hours,Amps\n{new_year + 18 * 3600},12.6,-130,-3.25",
+    "time,Volts,Current (milliamps)\n{new_year + 18 * 3600},12.6,-3250",
+    "time,Volts,Amps,Battery time to go\n{new_year + 18 * 3600},12.6,-3.25,40",
+  )
+  expect readings(text) == [expected[0]]
 }
 
 test "the gauge is read if it's there, and a bad one costs only itself" {

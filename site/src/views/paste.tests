@@ -56,6 +56,21 @@ test "text with no readings can't be opened, and bad lines are named" {
   expect tab.has_text(css("h1"), "9 times")
 }
 
+test "she's shown which columns were read, and warned if they may be the wrong ones" {
+  (first, second, is_warned) = each(
+    ("Current", "Load current", false),
+    ("Load current", "Solar current", true),
+    ("Battery charge current", "Battery discharge current", true),
+    ("Shunt 1 current", "Shunt 2 current", true),
+  )
+  tab = open_tab("/")
+  tab.click("Paste readings")
+  tab.paste("Lines of readings", "time,Voltage,{first},{second}\n2026-01-05 18:00,12.4,-6,3")
+  expect tab.texts(css(".preview p"))[1]
+    == "The first is 12.40 V and −6.00 A, from “Voltage” and “{first}”."
+  expect tab.has_text(css(".preview"), "may not be the battery's own") == is_warned
+}
+
 test "a reversed current is noticed, and can be turned round" {
   tab = open_tab("/")
   tab.click("Paste readings")
