@@ -58,3 +58,54 @@ test "each line is read as it was written, or else reported if it's above the he
   expect (parsed.log?.readings else []) == readings[above..]
   expect parsed.skipped.map(it => it.line) == List.filled_by(above, i => i + 1)
 }
+
+// What chargers and monitors log beside the battery's own voltage and current.
+table Other     | title: Str {
+  panel_volts   | "PV Voltage (V)"
+  panel_amps    | "Solar current"
+  array_amps    | "Array Current (A)"
+  load_amps     | "Load current"
+  charge_amps   | "Battery charge current"
+  starter_volts | "Starter battery voltage"
+  aux_volts     | "Aux V"
+  lowest_volts  | "Battery voltage min"
+  cell_volts    | "Cell 1 mV"
+  mains_volts   | "AC out voltage"
+  amp_hours     | "Battery amp hours"
+  time_to_go    | "Battery time to go"
+  temperature   | "Battery temperature"
+}
+
+table Naming | volts: Str            | amps: Str             | is_milli: Bool {
+  short      | "V"                   | "I"                   | false
+  plain      | "Voltage"             | "Current"             | false
+  full       | "Battery voltage (V)" | "Battery current (A)" | false
+  shunt      | "Shunt volts"         | "Shunt amps"          | false
+  milli      | "Batt mV"             | "Batt mA"             | true
+  spelled    | "millivolts"          | "milliamps"           | true
+}
+
+type Others = List<(Other, u8)> where it.size <= 5
+
+test "the battery's columns are found, in either order and whatever others there are" (
+  line: Line,
+  naming: Naming,
+  is_current_first: Bool,
+  others: Others,
+) {
+  amounts = if naming.is_milli {
+    ["{line.millivolts}", "{line.milliamps}"]
+  } else {
+    amount_cells(line)
+  }
+
+  var columns: List<(Text, Text)> = [(naming.volts, amounts[0]), (naming.amps, amounts[1])]
+  if is_current_first { columns.reverse() }
+  for (other, place) in others {
+    columns.insert(Int(place) % (columns.size + 1), (other.title, "7"))
+  }
+
+  columns.insert(0, ("Timestamp", "{new_year}"))
+  parsed = parse(joined([columns.map(it => it.0), columns.map(it => it.1)], :comma))
+  expect parsed.log?.readings == [Reading { ..reading_of(line, 0), gauge: none }]
+}
