@@ -15,7 +15,11 @@ pub data Layout {
   gauge: Size?,
   has_millivolts: Bool = false,
   has_milliamps: Bool = false,
+  headings: Headings? = none,
 }
+
+// What the header calls the columns that are read, and whether either may be the wrong one.
+pub data Headings { volts: Text, amps: Text, is_doubtful: Bool }
 
 pub table Separator | mark: csv.Separator {
   tab               | '\t'
@@ -25,6 +29,15 @@ pub table Separator | mark: csv.Separator {
 
 // Loggers often put a few lines about themselves above the header.
 const lines_to_search = 30
+
+const volt_words = ["voltage", "volts", "volt", "v", "mv", "millivolts"]
+const amp_words = ["current", "amps", "amp", "amperes", "a", "i", "ma", "milliamps"]
+
+// A column with one of these words is about something else, or only a part of the battery's flow.
+const other_words = [
+  "pv", "solar", "panel", "panels", "array", "load", "inverter", "ac", "grid", "generator",
+  "starter", "aux", "cell", "min", "max", "charge", "discharge", "hour", "hours",
+]
 
 pub fn find_layout(lines: [Str]) -> Layout {
   top = lines[..min(lines.size, lines_to_search)]
@@ -51,8 +64,8 @@ fn named_layout(line: Str, index: Size) -> Layout? {
   // A reading's units would pass for the names of columns.
   if row.any(is_like_a_time) { return none }
   names = row.map(words_of)
-  volts = try column(names, ["voltage", "volts", "volt", "v", "mv"])
-  amps = try column(names, ["current", "amps", "amp", "amperes", "a", "i", "ma"])
+  (volts, are_volts_doubtful) = try battery_column(names, volt_words)
+  (amps, are_amps_doubtful) = try battery_column(names, amp_words)
   if volts == amps { return none }
   clock = column(names, ["time", "timestamp", "datetime"])
   date = column(names, ["date", "day"]) else clock else 0
@@ -64,18 +77,38 @@ fn named_layout(line: Str, index: Size) -> Layout? {
     clock: if clock == date { none } else { clock },
     volts,
     amps,
-    gauge: column(names, ["gauge", "soc"])
+    gauge: battery_column(names, ["gauge", "soc"]).map(it => it.0)
       else names.find_where(it => it.has("state") and it.has("of")),
-    has_millivolts: names[volts].has("mv"),
-    has_milliamps: names[amps].has("ma"),
+    has_millivolts: has_any(names[volts], ["mv", "millivolts"]),
+    has_milliamps: has_any(names[amps], ["ma", "milliamps"]),
+    headings: Headings {
+      volts: row[volts],
+      amps: row[amps],
+      is_doubtful: are_volts_doubtful or are_amps_doubtful,
+    },
   }
 }
 
-// The first column that has one of these words. A charger's log has its panels' voltage too, so a
-// column that names the battery comes before the others.
+// The first column that has one of these words.
 fn column(names: [List<Text>], words: [Str]) -> Size? {
-  names.find_where(name => has_any(name, words) and has_any(name, ["battery", "batt", "bat"]))
-    else names.find_where(name => has_any(name, words))
+  names.find_where(name => has_any(name, words))
+}
+
+// A charger's log has its panels' voltage too, so a column that names something else comes last,
+// and of the rest, one that names the battery comes first. Also returns whether the choice is
+// doubtful: it names something else, ties with another, or passes over all that name the battery.
+fn battery_column(names: [List<Text>], words: [Str]) -> (Size, Bool)? {
+  ranks = names.map(name => if has_any(name, words) { some(rank(name)) } else { none })
+  best = try ranks.filter_map(it => it).min()
+  (is_other, lacks_battery) = best
+  is_doubtful =
+    is_other or ranks.count(it => it == best) > 1 or lacks_battery and ranks.has((true, false))
+  (try ranks.find(best), is_doubtful)
+}
+
+// Whether it names something else, and whether it doesn't name the battery.
+fn rank(name: [Text]) -> (Bool, Bool) {
+  (has_any(name, other_words), not has_any(name, ["battery", "batt", "bat"]))
 }
 
 fn has_any(name: [Text], words: [Str]) -> Bool { name.any(word => words.any(it => it == word)) }

@@ -1,7 +1,7 @@
 // Reads a pasted log. A line that can't be read is reported and left out, and never guessed at.
 import ../rules/logbook { Level, Logbook, Milliamps, Millivolts, Reading }
 import ./cells { has_two_readings, is_like_a_time, read_amount, read_stamp }
-import ./layout { Layout, find_layout, split }
+import ./layout { Headings, Layout, find_layout, split }
 
 pub data Options {
   is_discharge_positive: Bool = false,
@@ -26,6 +26,7 @@ pub data Parsed {
   // The number of readings left out because an earlier line had the same time.
   repeats: Int = 0,
   has_unclear_dates: Bool = false,
+  headings: Headings? = none,
   // The clock that the times are on, if the text or the options said.
   offset: Int? = none,
 }
@@ -33,7 +34,9 @@ pub data Parsed {
 pub fn parse(text: Str, options: Options = Options {}) -> Parsed {
   lines = (text.strip_prefix("\u{feff}") else text).lines()
   layout = find_layout(lines)
-  var parsed = Parsed {}, readings = List<Reading>(), offset = options.offset
+  var parsed = Parsed { headings: layout.headings }
+  var readings = List<Reading>()
+  var offset = options.offset
   for index, line in lines {
     if line.is_blank() { continue }
     row = split(line, layout.separator)

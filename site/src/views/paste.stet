@@ -4,6 +4,7 @@ import widgets/dialog
 import ../rules/fitting { seems_reversed }
 import ../rules/logbook { Logbook }
 import ../state/shelf
+import ../text/layout { Headings }
 import ../text/parse { Options, Parsed, parse }
 import ../words
 
@@ -141,6 +142,13 @@ fn pasted_into(text: Str, event: TextEvent) -> Text {
 view Preview(parsed: Parsed) {
   if parsed.log is some(log) {
     <p class="found">{found(log)}</p>
+    <p class="muted">{first_reading(log, parsed.headings)}</p>
+    if parsed.headings?.is_doubtful == true {
+      <p class="warning">
+        "Those may not be the battery's own columns. If not, name the right ones “Battery voltage” "
+        "and “Battery current”."
+      </p>
+    }
     if seems_reversed(log) {
       <p class="warning">
         "The voltage falls when this says it's charging. Try switching “Discharge is positive”."
@@ -174,6 +182,14 @@ fn found(log: Logbook) -> Text {
   step = log.usual_step() else return "1 reading, on {words.moment(log.start())}."
   pace = if step < 60 { "{step} s" } else { words.duration(step) }
   "{log.size().with_commas()} readings, usually {pace} apart: {words.dates(log.start(), log.end())}."
+}
+
+// This lets her see that the right columns were read, in the right units.
+fn first_reading(log: Logbook, headings: Headings?) -> Text {
+  volts = words.number(F64(log.readings[0].millivolts) / 1000.0, 2)
+  amps = words.number(F64(log.readings[0].milliamps) / 1000.0, 2)
+  source = headings.map(it => ", from “{it.volts}” and “{it.amps}”") else ""
+  "The first is {volts} V and {amps} A{source}."
 }
 
 view Buttons(has_log: Bool, on.cancel, on.replace, on.add) {

@@ -48,6 +48,7 @@ test "text with no readings can't be opened, and bad lines are named" {
   tab.type("Lines of readings", "{monday}\n2026-01-05 18:20,low,-6\n{monday}")
   expect tab.texts(css(".preview p, .preview li")) == [
     "2 readings, usually 10 min apart: 5 Jan 2026.",
+    "The first is 12.40 V and −6.00 A.",
     "Left out for repeating an earlier time: 2 lines.",
     "Left out as unreadable: 1 line.",
     "Line 3: its voltage isn't a number from 1 to 500.",
@@ -61,6 +62,7 @@ test "she's shown which columns were read, and warned if they may be the wrong o
     ("Current", "Load current", false),
     ("Load current", "Solar current", true),
     ("Battery charge current", "Battery discharge current", true),
+    ("Wind current", "Battery charge/discharge current", true),
     ("Shunt 1 current", "Shunt 2 current", true),
   )
   tab = open_tab("/")
