@@ -52,3 +52,25 @@ test "Escape abandons a drag and keeps the last measurement, and other readings 
   tab.click("Sample year")
   expect meter(tab).starts_with("365 days")
 }
+
+// Moves the readout by this many steps, which are of ten minutes when a day is in view.
+fn key_along(tab: BrowserTab, steps: Int) {
+  for _ in 0..steps.abs() {
+    tab.press(if steps < 0 { "shift+left" } else { "shift+right" })
+  }
+}
+
+test "the keys alone measure a stretch, and one that's left unfinished is dropped" {
+  tab = tab_with_one_day()
+  tab.focus(css(".plot"))
+  key_along(tab, -18)
+  tab.press("enter")
+  key_along(tab, 36)
+  tab.press("enter")
+  expect meter(tab) == six_hours
+  tab.press("enter")
+  key_along(tab, 3)
+  expect meter(tab).starts_with("30 min | 1 Jan, 15:00 to 1 Jan, 15:30")
+  tab.press("tab")
+  expect meter(tab) == six_hours
+}
