@@ -1,3 +1,4 @@
+import random
 import test_tabs { BrowserTab, css }
 import ./pasting { point_across, tab_with_one_day }
 
@@ -73,4 +74,28 @@ test "the keys alone measure a stretch, and one that's left unfinished is droppe
   expect meter(tab).starts_with("30 min | 1 Jan, 15:00 to 1 Jan, 15:30")
   tab.press("tab")
   expect meter(tab) == six_hours
+}
+
+fn readout(tab: BrowserTab) -> List<Text> { tab.texts(css(".readout :is(strong, dd, p)")) }
+
+test "the keys read out and measure whatever the pointer does, right up to the edges" {
+  set_time_limit(3m)
+  tab = tab_with_one_day()
+  tab.click("Measure")
+  var rng = random.new(5)
+  for round in 0..5 {
+    (from, to) = if round == 0 { (1, 143) } else { (1 + rng.below(143), 1 + rng.below(143)) }
+    drag(tab, F64(from) / 1.44, F64(to) / 1.44)
+    tab.pointer_up()
+    point_across(tab, F64(to) / 1.44)
+    by_pointer = (meter(tab), readout(tab))
+
+    tab.hover(css("h1"))
+    tab.press_in(css(".plot"), "escape")
+    key_along(tab, from - 72)
+    tab.press("enter")
+    key_along(tab, to - from)
+    tab.press("enter")
+    expect (meter(tab), readout(tab)) == by_pointer
+  }
 }
