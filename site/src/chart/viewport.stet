@@ -55,8 +55,18 @@ pub fn time_across(span: Span, share: F64) -> Int {
 
 // The same, but to the nearest round time that can be picked out at this zoom.
 pub fn round_time_across(span: Span, share: F64) -> Int {
-  step = [day, hour, 10 * minute].first_where(it => span.length() >= 40 * it) else minute
+  step = round_step(span)
   (time_across(span, share) + step / 2) / step * step
+}
+
+// The share of the width at the next round time, or with -1 at the one before.
+pub fn step_across(span: Span, share: F64, direction: Int) -> F64 {
+  at = round_time_across(span, share) + direction * round_step(span)
+  (F64(at - span.from) / F64(span.length())).clamp(0.0, 1.0)
+}
+
+fn round_step(span: Span) -> Int {
+  [day, hour, 10 * minute].first_where(it => span.length() >= 40 * it) else minute
 }
 
 fn whole(seconds: F64) -> Int {

@@ -15,6 +15,23 @@
   cursor: col-resize;
 }
 
+.keys {
+  display: none;
+  position: absolute;
+  z-index: 2;
+  inset: 0 0 auto auto;
+  margin: 0;
+  padding-inline: 0.4rem;
+  background: var(--card);
+  color: var(--muted-foreground);
+  font-size: 0.78rem;
+  pointer-events: none;
+}
+
+.plot:focus-visible .keys {
+  display: block;
+}
+
 .ruler {
   position: absolute;
   inset-block: 1.35rem 0;

@@ -1,7 +1,7 @@
 // The lanes, and the pointer and keys that act on them.
 import extra/gestures { Motion }
 import ../chart/paths { bands }
-import ../chart/viewport { round_time_across, time_across }
+import ../chart/viewport { round_time_across, step_across, time_across }
 import ../rules/report { Report }
 import ../rules/span { Span }
 import ../state/looking
@@ -14,7 +14,7 @@ pub table Tool | label: Str {
   measure      | "Measure"
 }
 
-// A measurement that's being dragged out. It's kept only if the drag ends with the pointer lifted.
+// A measurement that's being made. It's kept only if it ends with the pointer lifted, or Enter.
 pub data Ruler { start: Int, end: Int }
 
 pub fn Ruler.span(self) -> Span? {
@@ -64,28 +64,52 @@ pub view Plot(report: Report, tool: Tool, edit ruler: Ruler?) {
       return abandon()
     }
 
+    if event.key == "Enter" and not event.repeat { return start_or_end_ruler() }
+    if event.shift and event.key is "ArrowLeft" | "ArrowRight" {
+      event.prevent_default()
+      direction = if event.key == "ArrowLeft" { -1 } else { 1 }
+      return key_to(step_across(looking.shown, @cursor else 0.5, direction))
+    }
+
     motion = gestures.key(event, 1.0, 1.0) else return
     if motion.dy != 0.0 { return }
     event.prevent_default()
     follow(motion, 1.0)
-    @cursor = 0.5
+    key_to(0.5)
+  }
+
+  fn key_to(share: F64) {
+    @cursor = share
+    start = @ruler?.start else return
+    @ruler = Ruler { start, end: round_time_across(looking.shown, share) }
+  }
+
+  fn start_or_end_ruler() {
+    if @ruler.take() is some(ruled) { return looking.measure(ruled.span()) }
+    share = @cursor else 0.5
+    at = round_time_across(looking.shown, share)
+    (@cursor, @ruler) = (share, Ruler { start: at, end: at })
   }
 
   <div
     class="plot"
     class.measuring={tool == :measure}
     role="application"
-    aria-label="Charge, voltage and current. The arrow keys move it, and plus and minus zoom."
+    aria-label="Charge, voltage and current"
+    aria-describedby="plot-keys"
     tabindex="0"
     on.pointerdown={press(event)}
     on.pointermove={move(event)}
     on.pointerup={lift(event)}
     on.pointercancel={abandon()}
     on.pointerleave={if not event.touch { @cursor = none }}
-    on.blur={@cursor = none}
+    on.blur={abandon()}
     on.wheel={turn_wheel(event)}
     on.keydown={type_key(event)}
   >
+    <p id="plot-keys" class="keys">
+      "Arrows move, + and − zoom, Shift+arrows read along, Enter starts or ends a measure"
+    </p>
     <Shading report={report} span={looking.shown}/>
     <ChargeLane report={report} span={looking.shown}/>
     <VoltageLane report={report} span={looking.shown}/>
