@@ -14,7 +14,8 @@ fn usual_millivolts(log: Logbook) -> Int {
 }
 
 // The settings for a new log. With a 12 V system's voltages, every quiet hour of a 24 V one would
-// look full, so they're scaled. The gap is set so that one missing reading makes one.
+// look full, so they're scaled. One missing reading makes a gap, unless they're a minute apart or
+// less.
 pub fn fitted(battery: Battery, log: Logbook) -> Battery {
   // Nothing else of hers is touched.
   claim result == Battery {

@@ -175,7 +175,7 @@ pub proof fn a_run_shows_what_is_left(history: History, run: Run, index: Size) {
   )
 }
 
-// The reading that stands for this time. There's none in a gap, or beyond the ends of the log.
+// The nearest reading, unless that's more than half of the gap's limit away.
 pub fn History.reading_at(self, time: Int) -> Size? {
   index = @log.nearest(time)
   if (@log.readings[index].at - time).abs() * 2 > @battery.gap_minutes * minute { return none }
