@@ -188,8 +188,6 @@ pub proof fn loses_at_most(
     // Neither end of the last step draws more than that.
     prove -flowed_at(log, battery, marks, last)
       <= heaviest * (log.readings[last].at - log.readings[last - 1].at)
-    prove -gained_at(log, battery, marks, last)
-      <= heaviest * (log.readings[last].at - log.readings[last - 1].at)
   }
 }
 
@@ -213,8 +211,6 @@ pub proof fn loses_at_least(
 
     // Both ends of the last step draw at least that much.
     prove -flowed_at(log, battery, marks, last)
-      >= lightest * (log.readings[last].at - log.readings[last - 1].at)
-    prove -gained_at(log, battery, marks, last)
       >= lightest * (log.readings[last].at - log.readings[last - 1].at)
   }
 }

@@ -132,7 +132,6 @@ pub proof fn capacity_is_never_understated(
   loses_at_least(log, battery, marks, first, run.empty, lightest)
   stays_below_full(log, battery, marks, run.full, first, run.empty)
   gains_add_up(log, battery, marks, run.full, first)
-  gains_add_up(log, battery, marks, first, run.empty)
   gains_add_up(log, battery, marks, run.full, run.empty)
 }
 
