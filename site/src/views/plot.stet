@@ -107,13 +107,13 @@ pub view Plot(report: Report, tool: Tool, edit ruler: Ruler?) {
     on.wheel={turn_wheel(event)}
     on.keydown={type_key(event)}
   >
-    <p id="plot-keys" class="keys">
-      "Arrows move, + and − zoom, Shift+arrows read along, Enter starts or ends a measure"
-    </p>
     <Shading report={report} span={looking.shown}/>
     <ChargeLane report={report} span={looking.shown}/>
     <VoltageLane report={report} span={looking.shown}/>
     <CurrentLane report={report} span={looking.shown}/>
+    <p id="plot-keys" class="keys">
+      "Arrows move, + and − zoom, Shift+arrows read along, Enter starts or ends a measure"
+    </p>
     if (@ruler?.span() else looking.measured) is some(span) {
       for i, band in bands([span], looking.shown) key i {
         <div class="ruler" style.left="{band.left}%" style.width="{band.width}%"></div>
