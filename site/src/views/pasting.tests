@@ -62,6 +62,27 @@ pub fn tab_with_evening(evening: [(Str, Str, F64, F64)]) -> BrowserTab {
   tab_with(write_log(log_of(rows)))
 }
 
+// `count` lines, `step` minutes apart, from a time that's as for `tab_with_evening`.
+pub fn lines_from(time: Str, count: Int, volts: F64, amps: F64, step: Int = 10) -> List<Text> {
+  rows = List.filled_by(count, i => (minutes_at(time) + i * step, volts, amps))
+  write_log(log_of(rows)).lines()[1..].map(line => Text(line))
+}
+
+// On 5 January 2026, it's full at 09:50, gives 81 Ah until 18:00, and is charging from 19:00 to
+// 21:00.
+pub fn plain_day() -> List<Text> {
+  lines_from("09:00", 6, 14.4, 2.0)
+    + lines_from("10:00", 48, 12.4, -10.0)
+    + lines_from("18:00", 1, 11.5, -10.0)
+    + lines_from("18:10", 5, 11.9, -0.1)
+    + lines_from("19:00", 13, 13.0, 10.0)
+}
+
+// Leaves out the lines from one time of day to another, both included.
+pub fn without(lines: [Text], from: Str, to: Str) -> List<Text> {
+  lines.filter(line => not (from <= line[11..16] <= to))
+}
+
 fn minutes_at(time: Str) -> Int {
   (some(hours), some(minutes)) = (time[..2].to_int(), time[3..].to_int()) else panic("not a time")
   (4 * 24 + hours) * 60 + minutes
@@ -71,6 +92,10 @@ fn minutes_at(time: Str) -> Int {
 pub fn figure(tab: BrowserTab, title: Str) -> List<Text> {
   position = tab.texts(css(".figures dt")).find(title) else panic("there's no such figure")
   tab.texts(css(".figures div:nth-child({position + 1}) dd"))
+}
+
+pub fn gaps_and_capacity(tab: BrowserTab) -> List<Text> {
+  [figure(tab, "Uncertain for")[1].replace(" in the readings", ""), figure(tab, "Usable capacity")[0]]
 }
 
 pub fn blackout_times(tab: BrowserTab) -> List<Text> {
