@@ -1,5 +1,5 @@
 // Notices when a log and the settings don't belong together.
-import ./battery { Battery }
+import ./battery { Battery, is_unbroken }
 import ./logbook { Logbook, Millivolts, median, minute }
 
 const system_volts = [6, 12, 24, 36, 48]
@@ -48,6 +48,35 @@ pub fn refitted(battery: Battery, earlier: Logbook, whole: Logbook) -> Battery {
 
   scaled = if before.full_millivolts == battery.full_millivolts { after } else { battery }
   Battery { ..scaled, gap_minutes }
+}
+
+// The harm to rule out, whatever the pace elsewhere: the logger writes every `pace` seconds or
+// sooner on both sides of a hole that's twice that and over three minutes, and no gap is marked.
+pub proof fn a_hole_is_always_a_gap(battery: Battery, log: Logbook, after_hole: Size, pace: Size) {
+  spec readings = log.readings
+
+  require 11 < after_hole < readings.size - 11
+  require every i in after_hole - 11..=after_hole + 11 {
+    i == after_hole or readings[i].at - readings[i - 1].at <= pace
+  }
+
+  require readings[after_hole].at - readings[after_hole - 1].at > max(2 * pace, 180)
+
+  claim not is_unbroken(log, fitted(battery, log), after_hole - 1, after_hole)
+}
+
+// And the opposite: the logger keeps a steady pace of three hours or less for 22 steps or more, and
+// one of those is called a gap.
+pub proof fn a_steady_pace_has_no_gap(
+  battery: Battery,
+  log: Logbook,
+  first: Size,
+  last: Size,
+  pace: Size,
+) {
+  require first + 22 <= last < log.readings.size and pace <= 10_800
+  require every i in first + 1..=last { log.readings[i].at - log.readings[i - 1].at == pace }
+  claim is_unbroken(log, fitted(battery, log), first, last)
 }
 
 // Charging raises the voltage. If the two move against each other, the current's sign is wrong.

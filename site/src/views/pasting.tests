@@ -95,7 +95,10 @@ pub fn figure(tab: BrowserTab, title: Str) -> List<Text> {
 }
 
 pub fn gaps_and_capacity(tab: BrowserTab) -> List<Text> {
-  [figure(tab, "Uncertain for")[1].replace(" in the readings", ""), figure(tab, "Usable capacity")[0]]
+  [
+    figure(tab, "Uncertain for")[1].replace(" in the readings", ""),
+    figure(tab, "Usable capacity")[0],
+  ]
 }
 
 pub fn blackout_times(tab: BrowserTab) -> List<Text> {
