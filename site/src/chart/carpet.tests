@@ -36,7 +36,7 @@ test "a half hour is shaded only if the reading in its middle is certain" (
   step: StepSeconds,
   episodes: Episodes,
 ) {
-  report = Report.of(History.of(log_of_episodes(step, episodes), Battery {}))
+  report = Report.of(History.of(log_of_episodes(step, episodes), Battery { gap_minutes: 15 }))
   (readings, indexes) =
     (report.history.log.readings, List.filled_by(report.history.log.size(), i => i))
   cells = cells_of(weave(report, Span.between(new_year, new_year + 3 * day)))

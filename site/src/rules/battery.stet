@@ -1,5 +1,7 @@
 // What the owner tells the page about her battery and her logger.
+import json { Json }
 import ./logbook { Logbook, Millivolts, minute }
+import ./pace { gap_minutes_for }
 
 pub type AmpHours = Int where 1 <= it <= 20_000, "Enter a whole number from 1 to 20,000."
 pub type Efficiency = Int where 50 <= it <= 100, "Enter a whole number from 50 to 100."
@@ -21,19 +23,72 @@ pub data Battery {
   empty_millivolts: Millivolts = 11_600,
   // With the lights out, no more than this flows.
   idle_milliamps: SmallCurrent = 400,
-  // Readings that are further apart than this have a gap between them.
-  gap_minutes: GapMinutes = 15,
+  // Readings that are further apart than this have a gap between them. Unless she has set it, the
+  // limit is automatic, and follows each step's own pace.
+  gap_minutes: GapMinutes? = none,
+  // A limit that version 1 saved, which may be hers or fitted. `settled` tells which, by the log.
+  old_gap_minutes: GapMinutes? = none,
 } where empty_millivolts < full_millivolts
+
+// The limit in seconds for a step at this pace.
+pub fn Battery.gap_limit(self, pace: Int) -> Int {
+  (@gap_minutes else gap_minutes_for(pace)) * minute
+}
 
 pub fn Battery.has_gap_before(self, log: Logbook, index: Size) -> Bool {
   require index < log.size()
+  claim result
+    == (index > 0
+      and log.readings[index].at - log.readings[index - 1].at > longest_step(log, self, index))
 
-  index > 0 and log.readings[index].at - log.readings[index - 1].at > @gap_minutes * minute
+  index > 0
+    and log.readings[index].at - log.readings[index - 1].at > @gap_limit(log.paces[index - 1])
 }
 
-// No two neighboring readings from `first` to `last` are further apart than the owner allows.
+// The longest that the step to this reading may be. It's her own limit, or else one and a half
+// times the step's pace, rounded up to a minute, from 2 minutes to 3 hours.
+pub spec fn longest_step(log: Logbook, battery: Battery, index: Int) -> Int {
+  opaque
+
+  require 0 < index < log.readings.size
+
+  60 * (battery.gap_minutes else min(max((log.paces[index - 1] * 3 / 2 + 59) / 60, 2), 180))
+}
+
+// No two neighboring readings from `first` to `last` are further apart than that.
 pub spec fn is_unbroken(log: Logbook, battery: Battery, first: Int, last: Int) -> Bool {
   0 <= first <= last < log.readings.size and every i in first + 1..=last {
-    log.readings[i].at - log.readings[i - 1].at <= battery.gap_minutes * 60
+    log.readings[i].at - log.readings[i - 1].at <= longest_step(log, battery, i)
   }
 }
+
+pub Battery is Json {
+  version = 2
+
+  fn upgrade(take old: BatteryV1) -> Battery {
+    Battery {
+      label_amp_hours: old.label_amp_hours,
+      efficiency: old.efficiency,
+      full_millivolts: old.full_millivolts,
+      tail_milliamps: old.tail_milliamps,
+      hold_minutes: old.hold_minutes,
+      empty_millivolts: old.empty_millivolts,
+      idle_milliamps: old.idle_milliamps,
+      old_gap_minutes: old.gap_minutes,
+    }
+  }
+}
+
+// The settings as they were saved when one limit served every log.
+data BatteryV1 {
+  label_amp_hours: AmpHours = 400,
+  efficiency: Efficiency = 94,
+  full_millivolts: Millivolts = 14_200,
+  tail_milliamps: SmallCurrent = 6000,
+  hold_minutes: HoldMinutes = 30,
+  empty_millivolts: Millivolts = 11_600,
+  idle_milliamps: SmallCurrent = 400,
+  gap_minutes: GapMinutes = 15,
+} where empty_millivolts < full_millivolts
+
+pub BatteryV1 is Json

@@ -18,6 +18,9 @@ pub fn find_uncertain(log: Logbook, battery: Battery, marks: [Mark]) -> List<Boo
 
   var uncertain = List<Bool>(), last_full: Size? = none
   for index, mark in marks {
+    invariant (last_full is not none)
+      == (index > 0 and follows_full(log, battery, marks, index - 1))
+
     if battery.has_gap_before(log, index) { last_full = none }
     if mark == :full { last_full = index }
     uncertain.push(last_full is none)

@@ -58,7 +58,7 @@ test "a measurement agrees with adding up each minute" (
     if amps > 0.0 { into += amps * 12.0 / 60.0 } else { out -= amps * 12.0 / 60.0 }
   }
 
-  flow = measure(History.of(log_of(points), Battery {}), minutes(a, b))
+  flow = measure(History.of(log_of(points), Battery { gap_minutes: 15 }), minutes(a, b))
   expect (flow.into.watt_hours() - into).abs() < 0.001
     and (flow.out.watt_hours() - out).abs() < 0.001
 }

@@ -1,6 +1,7 @@
 // Notices when a log and the settings don't belong together.
 import ./battery { Battery, is_unbroken }
-import ./logbook { Logbook, Millivolts, median, minute }
+import ./logbook { Logbook, Millivolts, median }
+import ./pace { gap_minutes_for, pace_of }
 
 const system_volts = [6, 12, 24, 36, 48]
 
@@ -14,20 +15,18 @@ fn usual_millivolts(log: Logbook) -> Int {
 }
 
 // The settings for a new log. With a 12 V system's voltages, every quiet hour of a 24 V one would
-// look full, so they're scaled. One missing reading makes a gap, unless they're a minute apart or
-// less.
+// look full, so they're scaled. The limit for a gap starts out automatic.
 pub fn fitted(battery: Battery, log: Logbook) -> Battery {
   // Nothing else of hers is touched.
   claim result == Battery {
     ..battery,
-    gap_minutes: result.gap_minutes,
+    gap_minutes: none,
+    old_gap_minutes: none,
     full_millivolts: result.full_millivolts,
     empty_millivolts: result.empty_millivolts,
   }
 
-  gap_minutes =
-    log.usual_step().map(step => (step * 3 / 2).ceil_div(minute)) else battery.gap_minutes
-  paced = Battery { ..battery, gap_minutes: gap_minutes.clamp(2, 180) }
+  paced = Battery { ..battery, gap_minutes: none, old_gap_minutes: none }
   wanted = system_of(usual_millivolts(log))
   current = system_of((battery.full_millivolts + battery.empty_millivolts) / 2)
   full = Millivolts.of(battery.full_millivolts * wanted / current) else return paced
@@ -37,17 +36,26 @@ pub fn fitted(battery: Battery, log: Logbook) -> Battery {
 }
 
 // The settings once readings have been added to the `earlier` log. A short first part may have
-// misled the fit, so whatever still fits that is fitted to the whole. The rest she has set herself.
+// misled the fit, so voltages that still fit that are fitted to the whole. Others are her own.
 pub fn refitted(battery: Battery, earlier: Logbook, whole: Logbook) -> Battery {
-  (before, after) = (fitted(battery, earlier), fitted(battery, whole))
-  gap_minutes = if before.gap_minutes == battery.gap_minutes {
-    after.gap_minutes
-  } else {
-    battery.gap_minutes
-  }
+  // Adding readings neither sets a limit for gaps nor takes hers away.
+  claim if battery.old_gap_minutes is none { result.gap_minutes == battery.gap_minutes }
 
-  scaled = if before.full_millivolts == battery.full_millivolts { after } else { battery }
-  Battery { ..scaled, gap_minutes }
+  hers = settled(battery, earlier)
+  if fitted(hers, earlier).full_millivolts != hers.full_millivolts { return hers }
+  Battery { ..fitted(hers, whole), gap_minutes: hers.gap_minutes }
+}
+
+// A limit that version 1 saved with this log is hers, unless it's just what fitted the usual step.
+// A single reading kept any limit of two minutes or more.
+pub fn settled(battery: Battery, log: Logbook) -> Battery {
+  minutes = battery.old_gap_minutes else return battery
+  fit = log.usual_step().map(gap_minutes_for) else max(minutes, 2)
+  Battery {
+    ..battery,
+    gap_minutes: if minutes == fit { none } else { minutes },
+    old_gap_minutes: none,
+  }
 }
 
 // The harm to rule out, whatever the pace elsewhere: the logger writes every `pace` seconds or
@@ -77,6 +85,10 @@ pub proof fn a_steady_pace_has_no_gap(
   require first + 22 <= last < log.readings.size and pace <= 10_800
   require every i in first + 1..=last { log.readings[i].at - log.readings[i - 1].at == pace }
   claim is_unbroken(log, fitted(battery, log), first, last)
+
+  prove every step in first..last { log.paces[step] >= pace } by {
+    unfold pace_of(log.readings, step)
+  }
 }
 
 // Charging raises the voltage. If the two move against each other, the current's sign is wrong.

@@ -9,9 +9,14 @@ test "the voltages are scaled to the log's system, and otherwise left as she set
   expect fitted(doubled, log_in_stretches([(5, 53.0, 0.0)])).full_millivolts == 56_000
 }
 
+// The longest step, in seconds, that a new log allows at its start.
+fn first_limit(log: Logbook) -> Int {
+  fitted(Battery { gap_minutes: 7 }, log).gap_limit(log.paces[0])
+}
+
 test "the gap follows the logger's pace, up to three hours" {
-  gaps = [1, 60, 1440].map(step => fitted(Battery {}, log_of([(0, 12.0, 0.0), (step, 12.0, 0.0)])))
-  expect gaps.map(battery => Int(battery.gap_minutes)) == [2, 90, 180]
+  gaps = [1, 60, 1440].map(step => first_limit(log_of([(0, 12.0, 0.0), (step, 12.0, 0.0)])))
+  expect gaps == [2 * 60, 90 * 60, 180 * 60]
 }
 
 test "a current that's positive at night seems reversed" {
@@ -26,7 +31,7 @@ test "the gap is the first whole minute that has a step and a half in it, and at
   step: StepSeconds,
 ) {
   readings = List.filled_by(3, i => Reading { at: i * step, millivolts: 12_400, milliamps: 0 })
-  seconds = fitted(Battery {}, Logbook.of(readings) else panic("no rows")).gap_minutes * 60
+  seconds = first_limit(Logbook.of(readings) else panic("no rows"))
   expect seconds >= max(step + step / 2, 120)
   expect seconds == 120 or seconds - 60 < step + step / 2
 }

@@ -2,6 +2,7 @@
 import ./battery { Battery }
 import ./fitting { fitted }
 import ./helpers { new_year }
+import ./history { History }
 import ./logbook { Logbook, Reading }
 
 type Count = Int where 1 <= it <= 25
@@ -44,4 +45,13 @@ test "each step is judged by the pace around it" (stretches: Stretches, is_ragge
   for index in 0..steps.size {
     expect battery.has_gap_before(log, index + 1) == is_modeled_gap(steps, index)
   }
+}
+
+test "a reading is shown for half of its own step's limit" {
+  // It's hourly until 12:00, and then by the minute until 12:24. The last is at 12:34.
+  history =
+    History.of(log_in_steps(List.filled(12, 3600) + List.filled(24, 60) + [600]), Battery {})
+  times = [-46, -45, 29, 12 * 60 + 25, 12 * 60 + 26, 12 * 60 + 35, 12 * 60 + 36]
+  expect times.map(minutes => history.reading_at(new_year + minutes * 60) else -1)
+    == [-1, 0, 0, 36, -1, 37, -1]
 }

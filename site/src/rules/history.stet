@@ -174,9 +174,11 @@ pub proof fn a_run_shows_what_is_left(history: History, run: Run, index: Size) {
   )
 }
 
-// The nearest reading, unless that's more than half of the gap's limit away.
+// The nearest reading, unless that's more than half of the gap's limit away. A lone reading has no
+// pace, and is shown as if it were a ten-minute logger's.
 pub fn History.reading_at(self, time: Int) -> Size? {
   index = @log.nearest(time)
-  if (@log.readings[index].at - time).abs() * 2 > @battery.gap_minutes * minute { return none }
+  limit = @battery.gap_limit(@log.pace_at(time) else (10 * minute))
+  if (@log.readings[index].at - time).abs() * 2 > limit { return none }
   index
 }

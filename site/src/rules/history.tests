@@ -54,7 +54,8 @@ test "neither a spike nor an empty point ends the uncertainty" {
   expect doubts(history) == "???.??????"
 }
 
-test "any readings have a history" (log: Logbook, battery: Battery) {
+test "any readings have a history" (readings: List<Reading>, battery: Battery) {
+  log = Logbook.of(readings) else return
   expect History.of(log, battery).estimates.size == log.size()
 }
 

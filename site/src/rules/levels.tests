@@ -94,7 +94,7 @@ test "the charge and the capacities agree with a plain model" (
   label: Label,
   efficiency: Efficiency,
 ) {
-  battery = Battery { label_amp_hours: label, efficiency }
+  battery = Battery { label_amp_hours: label, efficiency, gap_minutes: 15 }
   history = History.of(log_of_episodes(step, episodes), battery)
   for run in history.runs {
     held = amp_hours_held(history, run.full, run.empty, run.empty)

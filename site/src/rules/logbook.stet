@@ -1,4 +1,5 @@
 // The readings, in order of time. They're whole numbers, so that sums are exact and provable.
+import ./pace { find_paces, pace_of }
 
 pub const minute = 60
 pub const hour = 3600
@@ -20,8 +21,11 @@ pub const full_level = 10_000
 // `gauge` is what the cabin's own gauge showed, if that was logged.
 pub data Reading { at: Time, millivolts: Millivolts, milliamps: Milliamps, gauge: Level? = none }
 
-pub type Logbook { pub readonly readings: List<Reading> }
-  claim @readings.size > 0
+// `paces` has the logger's pace around the step from each reading to the next. Only the readings
+// decide it, so it's the same however they were pasted, added or saved.
+pub type Logbook { pub readonly readings: List<Reading>, pub readonly paces: List<Int> }
+  claim @readings.size > 0 and @paces.size == @readings.size - 1
+  claim every step, pace in @paces { pace == pace_of(@readings, step) }
   claim every later in 0..@readings.size {
     every earlier in 0..later { @readings[earlier].at < @readings[later].at }
   }
@@ -61,7 +65,7 @@ pub fn Logbook.of(take readings: List<Reading>) -> Logbook? {
     if reading.at > kept[kept.size - 1].at { kept.push(reading) }
   }
 
-  Logbook { readings: kept }
+  Logbook { paces: find_paces(kept), readings: kept }
 }
 
 pub spec fn has_every_time(whole: Logbook, part: Logbook) -> Bool {
@@ -116,6 +120,11 @@ pub fn Logbook.nearest(self, time: Int) -> Size {
   if after == 0 { return 0 }
   if after == @size() { return after - 1 }
   if time - @readings[after - 1].at <= @readings[after].at - time { after - 1 } else { after }
+}
+
+// The pace of the step that has this time in it, or else of the nearest. One reading has none.
+pub fn Logbook.pace_at(self, time: Int) -> Int? {
+  @paces.get(max(min(@count_before(time), @paces.size) - 1, 0))
 }
 
 // The middle value, or the higher of the middle two.

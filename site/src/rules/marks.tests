@@ -1,7 +1,7 @@
 import ./helpers { gap, log_in_stretches, log_of }
 
 // One letter for each reading: F for full, E for empty, d for a dip and a dot for the rest.
-fn spelled(log: Logbook, battery: Battery = Battery {}) -> Text {
+fn spelled(log: Logbook, battery: Battery = Battery { gap_minutes: 15 }) -> Text {
   find_marks(log, battery)
     .map(mark => match mark {
       :full => "F"

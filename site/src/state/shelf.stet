@@ -4,7 +4,7 @@ import json { Json }
 import storage
 import widgets/toasts
 import ../rules/battery { Battery }
-import ../rules/fitting { fitted, refitted }
+import ../rules/fitting { fitted, refitted, settled }
 import ../rules/logbook { Logbook }
 import ../sample/sample { sample_year }
 import ../text/parse { parse }
@@ -15,8 +15,13 @@ import ./looking
 // The readings are too large for a slot, so they're in a file. `edition` counts the times that it
 // has been written, which tells other tabs to read it again, and is 0 if there's none.
 // `offset` is how many seconds their clock is ahead of UTC, if they said.
-data Saved { battery: Battery = Battery {}, edition: Int = 0, offset: Int? = none }
-Saved is Json
+data Saved {
+  battery: Battery = Battery { old_gap_minutes: 15 },
+  edition: Int = 0,
+  offset: Int? = none,
+}
+
+Saved is Json { is_saved = true }
 
 const file_key = "readings"
 
@@ -138,8 +143,15 @@ action load() {
     warn("Your saved readings couldn't be opened. Reload to try again.")
   }
 
-  // A crash can take the slot and leave the file.
-  if @saved.found is none and @own is some(log) { @own_battery = fitted(@own_battery, log) }
+  if @own is some(log) {
+    // A crash can take the slot and leave the file.
+    @own_battery = if @saved.found is none {
+      fitted(@own_battery, log)
+    } else {
+      settled(@own_battery, log)
+    }
+  }
+
   @is_loading = false
   if @own is none { open_sample() } else { open_own() }
 }

@@ -1,8 +1,10 @@
 import ../rules/battery { Battery }
 import ../rules/episodes { Episodes, StepSeconds, log_of_episodes }
+import ../rules/logbook { Reading }
 import ./parse { parse }
 
-test "what's written reads back the same" (log: Logbook) {
+test "what's written reads back the same" (readings: List<Reading>) {
+  log = Logbook.of(readings) else return
   expect parse(write_log(log)).log == log
   expect parse(write_history(History.of(log, Battery {}))).log == log
 }

@@ -119,7 +119,7 @@ test "her readings still open if a crash took the settings that were saved with 
   tab.store(:local, "cabin", none, is_heard: false)
   tab.reload()
   expect tab.texts(css(dates)) == ["5 Jan 2026, from 2 readings"]
-  expect tab.has_text(css(".method"), "28.40 V") and tab.has_text(css(".method"), "90 minutes")
+  expect tab.has_text(css(".method"), "28.40 V") and tab.is_visible("0 gaps in the readings")
 }
 
 test "readings that couldn't be opened aren't written over by the next paste" {

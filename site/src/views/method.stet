@@ -5,6 +5,11 @@ import ../words
 
 fn thousandths(amount: Int) -> Text { words.number(F64(amount) / 1000.0, 2) }
 
+fn gap_limit(battery: Battery) -> Text {
+  battery.gap_minutes?.with_noun("minute", "minutes")
+    else "about one and a half of the logger's steps around it"
+}
+
 pub view Method(battery: Battery) {
   <section class="panel method" aria-label="How it's worked out">
     <h2>"How it's worked out"</h2>
@@ -28,7 +33,7 @@ pub view Method(battery: Battery) {
     </p>
     <p>
       <b>"After a gap "</b>
-      "of more than {battery.gap_minutes.with_noun("minute", "minutes")}, the charge is uncertain "
+      "of more than {gap_limit(battery)}, the charge is uncertain "
       "until the next full point. It's dotted, and has a question mark."
     </p>
   </section>

@@ -15,7 +15,7 @@ table Chemistry | label: Str          | full: Int | empty: Int | tail: Int | eff
   lithium       | "Lithium (LiFePO₄)" | 14_000    | 12_000     | 40        | 99
 }
 
-// A field is none while it's blank or invalid.
+// A field is none while it's blank or invalid. Only the gap may be blank, which makes it automatic.
 data Draft {
   label: AmpHours?,
   efficiency: Efficiency?,
@@ -56,7 +56,7 @@ fn Draft.battery(self) -> Battery? {
     hold_minutes: try @hold,
     empty_millivolts: Millivolts((try @empty).units * 10),
     idle_milliamps: SmallCurrent((try @idle).units * 10),
-    gap_minutes: try @gap,
+    gap_minutes: @gap,
   }
 }
 
@@ -87,7 +87,8 @@ pub view SettingsDialog(battery: Battery, on.close) {
           "Charge kept (%)" <input inputmode="numeric" required value={edit @draft.efficiency}/>
         </label>
         <label>
-          "Gap after (min)" <input inputmode="numeric" required value={edit @draft.gap}/>
+          "Gap after (min)"
+          <input inputmode="numeric" placeholder="Automatic" value={edit @draft.gap}/>
         </label>
       </div>
       <div class="row">
