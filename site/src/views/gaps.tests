@@ -1,5 +1,5 @@
 // Logs whose logger changes its pace.
-import test_tabs { css, wait }
+import test_tabs { BrowserTab, css, wait }
 import ./pasting {
   blackout_times, figure, gaps_and_capacity, lines_from, paste, plain_day, tab_with, without,
 }
@@ -48,4 +48,52 @@ test "a limit that the last version saved is hers, unless it's just what fitted"
   wait(1s)
   tab.reload()
   expect gaps_and_capacity(tab) == [gaps, capacity]
+}
+
+// What Battery says of the limit, and has in its field.
+fn limit_shown(tab: BrowserTab) -> List<Text> {
+  tab.click("Battery")
+  shown: List<Text> = [tab.texts(css(".settings [role=status]"))[0], tab.value("Gap after (min)")]
+  tab.click("Cancel")
+  shown
+}
+
+fn apply(tab: BrowserTab, field: Str, text: Str) {
+  tab.click("Battery")
+  tab.type(field, text)
+  tab.click("Apply")
+  wait(1s)
+}
+
+const automatic = "The limit is automatic, and follows the logger's pace along the log."
+const her_own = "Your own limit holds for the whole log."
+
+test "the limit is automatic until she sets one, and again when she goes back" {
+  set_time_limit(2m)
+  tab = tab_with(holed_day())
+  paste(tab, hourly(), "Add to mine")
+  apply(tab, "Label capacity (Ah)", "200")
+  expect gaps_and_capacity(tab) == ["1 gap", "Unknown"] and limit_shown(tab) == [automatic, ""]
+
+  // This is just what the log's usual step would fit, and is hers all the same.
+  apply(tab, "Gap after (min)", "90")
+  expect gaps_and_capacity(tab) == ["0 gaps", "81 Ah"]
+  tab.reload()
+  expect gaps_and_capacity(tab) == ["0 gaps", "81 Ah"] and limit_shown(tab) == [her_own, "90"]
+
+  tab.click("Battery")
+  tab.click("Use automatic")
+  tab.click("Apply")
+  expect gaps_and_capacity(tab) == ["1 gap", "Unknown"]
+  wait(1s)
+  tab.reload()
+  expect gaps_and_capacity(tab) == ["1 gap", "Unknown"] and limit_shown(tab) == [automatic, ""]
+  expect tab.has_text(css(".method"), "one and a half of the logger's steps")
+}
+
+test "a log that replaces hers starts with the automatic limit" {
+  tab = tab_with(hourly())
+  apply(tab, "Gap after (min)", "90")
+  paste(tab, holed_day(), "Replace mine")
+  expect gaps_and_capacity(tab) == ["1 gap", "Unknown"] and limit_shown(tab) == [automatic, ""]
 }

@@ -86,10 +86,6 @@ pub view SettingsDialog(battery: Battery, on.close) {
         <label>
           "Charge kept (%)" <input inputmode="numeric" required value={edit @draft.efficiency}/>
         </label>
-        <label>
-          "Gap after (min)"
-          <input inputmode="numeric" placeholder="Automatic" value={edit @draft.gap}/>
-        </label>
       </div>
       <div class="row">
         <span class="muted">"Fill in usual values for"</span>
@@ -129,10 +125,36 @@ pub view SettingsDialog(battery: Battery, on.close) {
       if @draft.is_upside_down() {
         <p class="alert danger" role="alert">"The empty voltage has to be below the full one."</p>
       }
+      <GapFields minutes={edit @draft.gap}/>
       <footer>
         <button type="button" class="ghost" on.click={on.close()}>"Cancel"</button>
         <button class="primary">"Apply"</button>
       </footer>
     </form>
   </dialog.Dialog>
+}
+
+view GapFields(edit minutes: GapMinutes?) {
+  fn make_automatic() {
+    @minutes = none
+    Window.focus("gap")
+  }
+
+  <h3>"Gaps"</h3>
+  <p class="muted" role="status">
+    if @minutes is none {
+      "The limit is automatic, and follows the logger's pace along the log."
+    } else {
+      "Your own limit holds for the whole log."
+    }
+  </p>
+  <div class="fields">
+    <label>
+      "Gap after (min)"
+      <input id="gap" inputmode="numeric" placeholder="Automatic" value={edit @minutes}/>
+    </label>
+    if @minutes is not none {
+      <button type="button" on.click={make_automatic()}>"Use automatic"</button>
+    }
+  </div>
 }

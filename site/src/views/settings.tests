@@ -25,8 +25,12 @@ test "a new empty voltage changes the estimate, and outlasts the sample and a re
 }
 
 test "settings that are blank, upside down or would let a spike through aren't applied" {
-  (field, text) =
-    each(("Held for (min)", "9"), ("Tapered to (A)", ""), ("Empty at or below (V)", "14.2"))
+  (field, text) = each(
+    ("Held for (min)", "9"),
+    ("Tapered to (A)", ""),
+    ("Empty at or below (V)", "14.2"),
+    ("Gap after (min)", "181"),
+  )
   tab = tab_with(one_run())
   tab.click("Battery")
   before = tab.value(field)
