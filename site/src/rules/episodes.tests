@@ -8,11 +8,13 @@ pub type StepSeconds = Int where 60 <= it <= 600
 pub type Length = Int where 1 <= it <= 12
 pub type Amps = Int where 1 <= it <= 60
 
-// A length is a number of readings, or for a gap, of times 20 minutes.
+// A length is a number of readings, or for a gap, of times 20 minutes. A float is at a tenth of its
+// amps.
 pub type Episode =
   | filling
   | sunshine(Length, Amps)
   | evening(Length, Amps)
+  | floating(Length, Amps)
   | kettle
   | spike
   | blackout(Length)
@@ -28,6 +30,7 @@ fn Episode.rows(self, step: Int) -> List<(Int, Int)> {
       List.filled_by(length, i => (12_600 + 10 * amps, 1000 * amps + 70 * i))
     :evening(length, amps) =>
       List.filled_by(length, i => (12_500 - 10 * amps, -1000 * amps - 30 * i))
+    :floating(length, amps) => List.filled(length, (13_600, 100 * amps))
     :kettle => [(11_300, -90_000), (11_250, -91_000), (12_400, -5000)]
     :spike => [(12_500, 2000), (15_000, 1000), (12_500, 2000)]
     :blackout(length) => [(11_500, -8000)][..] + List.filled(length, (11_850, -100))

@@ -116,3 +116,30 @@ test "after weeks on float, the charge falls as soon as she draws on it" {
   history = history_of(weeks_away() + [draining(60)])
   expect percents(history, [history.log.size() - 1]) == [40.6]
 }
+
+type Days = Int where 0 <= it <= 30
+type Trickle = Int where 1 <= it <= 60
+
+// What comes between the last full point and the float, which leaves the battery just full.
+type Before = nothing | light_use | blackout | outage
+
+test "however long a full battery floats, it's half full once half has come out" (
+  before: Before,
+  days: Days,
+  tenths: Trickle,
+  is_refilled: Bool,
+) {
+  start: List<(Int, F64, F64)> = match before {
+    :nothing => []
+    :light_use => [(1, 12.8, -0.6)]
+    :blackout => [draining(100), flat, (1, 13.0, 0.0), (50, 13.0, 12.0)]
+    :outage => [gap]
+  }
+
+  floating = (1 + 144 * days, 13.6, F64(tenths) / 10.0)
+  end: List<(Int, F64, F64)> = if is_refilled { [(25, 13.0, 12.0), charged] } else { [] }
+  history = history_of([charged][..] + start + [floating, (25, 12.3, -12.0), (1, 12.2, -6.1)] + end)
+  last_drawn =
+    history.log.readings.find_last_where(it => it.milliamps < 0) else panic("she drew on it")
+  expect (percents(history, [last_drawn])[0] - 50.0).abs() <= 1.0
+}

@@ -3,39 +3,61 @@
 import ./battery { Efficiency }
 import ./episodes { Episodes, StepSeconds, log_of_episodes }
 import ./history { History }
+import ./logbook { Reading }
 
-// The amp-hours that the battery gained from one reading to another, earlier or later. Each step is
-// in whole milliamp-seconds, which shows when a run is only a minute long.
+// The milliamp-seconds that the step to a reading brings in, from the ends that `counts`. They're
+// whole, which shows when a run is only a minute long.
+fn step_in(history: History, index: Int, counts: fn(Reading) -> Bool) -> Int {
+  if is_topped_up(history, index) { return 0 }
+  ends = history.log.readings[index - 1..=index]
+  both = ends.filter(counts).sum(
+    it => it.milliamps * (if it.milliamps > 0 { Int(history.battery.efficiency) } else { 100 })
+      / 100
+  )
+  both * (ends[1].at - ends[0].at) / 2
+}
+
+// The amp-hours that the battery gained from one reading to another, earlier or later.
 fn amp_hours_gained(history: History, from: Int, to: Int) -> F64 {
   if to < from { return -amp_hours_gained(history, to, from) }
-  readings = history.log.readings
+  F64(List.filled_by(to - from, i => step_in(history, from + 1 + i, _ => true)).sum()) / 3.6e6
+}
+
+// The same, counting on from a reading where the battery has `room` for that many amp-hours. Other
+// current always counts, and float only as far as full.
+fn amp_hours_kept(history: History, from: Int, to: Int, room: F64) -> F64 {
+  full = (room * 3.6e6).round().to_int() else panic("that's no room")
   var total = 0
   for i in from + 1..=to {
-    if is_floating(history, i) { continue }
-    both = readings[i - 1..=i].sum(
-      it => it.milliamps * (if it.milliamps > 0 { Int(history.battery.efficiency) } else { 100 })
-        / 100
-    )
-    total += both * (readings[i].at - readings[i - 1].at) / 2
+    with_float = total + step_in(history, i, _ => true)
+    without =
+      with_float - step_in(history, i, it => 0 < it.milliamps <= 6000 and it.millivolts < 14_200)
+    total = if total > full { without } else { max(without, min(with_float, full)) }
   }
 
   F64(total) / 3.6e6
 }
 
-// The same from the start of a leg to a reading on it. If the leg begins full and doesn't end so,
-// the battery was no more than full at its fullest, and has lost all that came out from then on.
+// What it has gained from the start of a leg to a reading on it. If the leg begins full and doesn't
+// end so, the battery was no more than full at its fullest, and has lost all that came out from
+// then on.
 fn amp_hours_held(history: History, first: Int, last: Int, index: Int) -> F64 {
   total = amp_hours_gained(history, first, index)
-  if history.marks[first] != :full or history.marks[last] == :full { return total }
+  if history.marks[first] == :empty {
+    return amp_hours_kept(history, first, index, amp_hours_usable(history, last))
+  }
+
+  if history.marks[first] != :full { return total }
+  if history.marks[last] == :full { return amp_hours_kept(history, first, index, 0.0) }
   var fullest = 0.0
   for i in first..=index { fullest = max(fullest, amp_hours_gained(history, first, i)) }
   total - fullest
 }
 
 // Whether nothing has come out since a full point.
-fn is_floating(history: History, index: Int) -> Bool {
+fn is_topped_up(history: History, index: Int) -> Bool {
   if history.log.readings[index].milliamps < 0 or not follows_on(history, index) { return false }
-  history.marks[index - 1] == :full or is_floating(history, index - 1)
+  history.marks[index - 1] == :full or is_topped_up(history, index - 1)
 }
 
 fn follows_on(history: History, index: Int) -> Bool {
@@ -83,7 +105,13 @@ fn modeled(history: History, index: Int) -> (F64, F64) {
   others = List.filled_by(last - first + 1, i => first + i).filter(i => history.marks[i] != :dip)
   quietest = others.min_by(i => readings[i].milliamps.abs()) else panic("it's all one dip")
   guessed = (F64(readings[quietest].millivolts - 11_600) / 11.7).clamp(0.0, 100.0)
-  (guessed + amp_hours_gained(history, quietest, index) * per_amp_hour, 0.0)
+  change = if index < quietest {
+    amp_hours_gained(history, quietest, index)
+  } else {
+    amp_hours_kept(history, quietest, index, (100.0 - guessed) / per_amp_hour)
+  }
+
+  (guessed + change * per_amp_hour, 0.0)
 }
 
 type Label = Int where 20 <= it <= 400
