@@ -137,7 +137,7 @@ fn is_filled_again(log: Logbook, battery: Battery, marks: [Mark], index: Size) -
   false
 }
 
-fn stored(milliamps: Int, battery: Battery) -> Int {
+pub fn stored(milliamps: Int, battery: Battery) -> Int {
   if milliamps > 0 { milliamps * battery.efficiency / 100 } else { milliamps }
 }
 

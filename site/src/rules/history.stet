@@ -6,6 +6,7 @@ import ./certainty { find_uncertain, follows_full }
 import ./count {
   gained, gains_add_up, loses_at_least, loses_at_most, running_count, stays_below_full,
 }
+import ./float { a_run_spills_nothing }
 import ./levels {
   Estimate, a_run_has_no_drift, find_levels, is_estimate_at, is_estimate_on_leg, is_leg,
 }
@@ -150,6 +151,8 @@ pub proof fn a_run_shows_what_is_left(history: History, run: Run, index: Size) {
   gains_add_up(log, battery, marks, index, run.empty)
   gains_add_up(log, battery, marks, run.full, index)
   stays_below_full(log, battery, marks, run.full, index, run.empty)
+  a_run_spills_nothing(log, battery, marks, run.full, index, run.empty)
+  a_run_spills_nothing(log, battery, marks, run.full, run.empty, run.empty)
 
   // The run is one leg, and is scaled by its own capacity.
   prove is_leg(log, battery, marks, run.full + 1, run.empty - 1)

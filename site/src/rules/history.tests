@@ -1,4 +1,4 @@
-import ./helpers { charged, draining, flat, gap, history_of, new_year }
+import ./helpers { charged, draining, flat, gap, history_of, log_in_stretches, new_year }
 import ./logbook { Reading }
 
 fn percents(history: History, indexes: [Int]) -> List<F64> {
@@ -15,11 +15,30 @@ test "after the last full point, the count runs on against the label" {
   expect percents(history, [3, 4, 33]) == [100.0, 99.5, 70.5]
 }
 
+// It's charged at 6 A, which is float if the tapered current is no less.
+fn overcharged(tail_milliamps: Int) -> History {
+  log = log_in_stretches([charged, draining(20), (25, 13.0, 6.0), (1, 13.0, 0.0), charged])
+  History.of(log, Battery { label_amp_hours: 100, efficiency: 100, tail_milliamps })
+}
+
 test "drift between two full points is spread over the time between them" {
   // 20 Ah go out and 25 come back over 50 steps, so each step is corrected by a tenth of an Ah.
-  history = history_of([charged, draining(20), (25, 13.0, 6.0), (1, 13.0, 0.0), charged])
+  history = overcharged(5999)
   expect percents(history, [3, 13, 23, 43, 53]) == [100.0, 89.5, 78.5, 95.5, 100.0]
   expect history.estimates[23].correction == -200
+}
+
+test "float fills the battery, and what it brings in after that isn't drift" {
+  history = overcharged(6000)
+  expect percents(history, [3, 13, 23, 43, 44, 53]) == [100.0, 90.5, 80.5, 99.5, 100.0, 100.0]
+  expect history.estimates.all(estimate => estimate.correction == 0)
+}
+
+test "float adds nothing to a count that's above full already, and takes nothing off it" {
+  // From empty it gets 110 Ah, and after the float 20.5 go out.
+  start = [charged, draining(100), flat, (55, 13.0, 12.0), (1, 13.0, 0.0)]
+  history = history_of(start[..] + [(50, 13.6, 1.0), (1, 13.0, 0.0), draining(21)])
+  expect percents(history, [history.log.size() - 1]) == [89.5]
 }
 
 test "a count that falls short is corrected upward" {

@@ -2,6 +2,7 @@
 import ./battery { Battery, is_unbroken }
 import ./capacity { Run, capacity_near }
 import ./count { gained }
+import ./float { spill_at, spilled }
 import ./logbook { Level, Logbook, Reading, Time, full_level }
 import ./marks { Mark }
 
@@ -17,6 +18,21 @@ data Anchor { at: Time, count: Int, level: Int }
 // it. If there's an anchor at each end, the count from one misses the other by some amount. That's
 // the drift, and it's taken to have built up evenly over the time between them.
 data Scale { from: Anchor, to: Anchor?, capacity: Int }
+
+// The float that the step to this reading spills, after `earlier` since the anchor. Nothing is
+// spilled where it's counted backward.
+fn Scale.spill(
+  self,
+  log: Logbook,
+  battery: Battery,
+  counts: [Int],
+  index: Size,
+  earlier: Int,
+) -> Int {
+  if log.readings[index].at <= @from.at { return 0 }
+  room = Int(i128(@capacity) * (full_level - @from.level) / full_level)
+  spill_at(log, battery, counts, index, @from.count + room + earlier)
+}
 
 // This is a float, since a long leg and a tiny capacity could overflow an Int.
 fn Scale.counted(self, count: Int) -> F64 {
@@ -52,6 +68,7 @@ pub spec fn is_leg(log: Logbook, battery: Battery, marks: [Mark], first: Int, la
 }
 
 // The level at a reading by the count alone, from a full or empty point before it or after it.
+// Counting on from one, the float that's spilled is left out.
 pub spec fn counted_from(
   log: Logbook,
   battery: Battery,
@@ -63,7 +80,10 @@ pub spec fn counted_from(
   require 0 < capacity <= Int.max_value()
   require marks.size == log.readings.size and 0 <= known < marks.size and 0 <= index < marks.size
 
-  change = gained(log, battery, marks, 0, index) - gained(log, battery, marks, 0, known)
+  room = if marks[known] == :full { 0 } else { capacity }
+  change = gained(log, battery, marks, 0, index)
+    - gained(log, battery, marks, 0, known)
+    - spilled(log, battery, marks, known, room, index)
   F64(if marks[known] == :full { 10_000 } else { 0 }) + F64(change) * 10_000.0 / F64(capacity)
 }
 
@@ -148,7 +168,7 @@ pub fn find_levels(
       and (if marks[i] == :empty { estimate.level == 0 })
   }
 
-  var estimates = List<Estimate>(), scale: Scale? = none
+  var estimates = List<Estimate>(), scale: Scale? = none, spill = 0
   spec var first = 0
   for index, reading in log.readings {
     invariant estimates.size == index
@@ -163,6 +183,14 @@ pub fn find_levels(
       index == 0 or marks[index - 1] is :full | :empty
     }
 
+    invariant if scale is some(it) {
+      if is_unbroken(log, battery, first - 1, first) {
+        spill == spilled_on_leg(log, battery, marks, first, it, index - 1)
+      } else {
+        it.from.at < log.readings[index - 1].at or spill == 0
+      }
+    }
+
     if known_level(marks[index]) is some(level) {
       estimates.push(Estimate { level })
       scale = none
@@ -171,8 +199,10 @@ pub fn find_levels(
 
     if battery.has_gap_before(log, index) { scale = none }
     spec first = if scale is none { index } else { first }
+    if scale is none { spill = 0 }
     current = scale else scale_of_leg(log, battery, marks, counts, runs, index)
-    estimates.push(current.estimate(reading.at, counts[index]))
+    spill += current.spill(log, battery, counts, index, spill)
+    estimates.push(current.estimate(reading.at, counts[index] - spill))
     scale = current
   }
 
@@ -191,6 +221,11 @@ fn scale_of_leg(
     and marks.size == log.readings.size
     and counts.size == marks.size
   proved require every run in runs { run.empty < log.readings.size }
+  proved require every i, count in counts { count == gained(log, battery, marks, 0, i) }
+  proved require if is_unbroken(log, battery, first - 1, first) {
+    marks[first - 1] is :full | :empty
+  }
+
   claim is_scale_from(log, battery, marks, counts, runs, first, result)
 
   var end = first + 1
@@ -198,7 +233,20 @@ fn scale_of_leg(
   before = if is_joined(log, battery, first) { anchor(log, marks, counts, first - 1) } else { none }
   after = if is_joined(log, battery, end) { anchor(log, marks, counts, end) } else { none }
   capacity = capacity_near(log, battery, runs, after?.at else log.readings[end - 1].at)
-  if before is some(from) { return Scale { from, to: after, capacity } }
+  if before is some(from) {
+    open = Scale { from, to: none, capacity }
+    to = after else return open
+
+    // What's spilled on the way isn't drift.
+    var spill = 0
+    for index in first..=end {
+      invariant spill == spilled_on_leg(log, battery, marks, first, open, index - 1)
+
+      spill += open.spill(log, battery, counts, index, spill)
+    }
+
+    return Scale { ..open, to: Anchor { ..to, count: to.count - spill } }
+  }
 
   // After a gap there's nothing to count on from, so count backward from the end of the leg.
   from = after else guess(log.readings[first..end], marks[first..end], counts[first..end], battery)

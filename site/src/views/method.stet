@@ -29,7 +29,8 @@ pub view Method(battery: Battery) {
     <p>
       <b>"In between, "</b>
       "the charge is counted in and out. Whatever the count has missed by at the next full point is "
-      "spread back over the time since the last. With no next one, the count stops at full."
+      "spread back over the time since the last. With no next one, the count stops at full. "
+      "A trickle below the full voltage never takes it above full."
     </p>
     <p>
       <b>"After a gap "</b>

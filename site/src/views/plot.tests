@@ -80,8 +80,8 @@ test "a pinch zooms, and an interrupted one leaves no finger behind" {
 
 test "the readout says how the count was corrected" {
   // 20 Ah go out and 23.5 are kept of what comes back, which is 0.875% of the label too much.
-  // Four fifths of that is taken off at 07:10.
-  tab = tab_with(csv_of([charged, draining(20), (25, 13.0, 6.0), (1, 13.0, 0.0), charged]))
+  // Four fifths of that is taken off at 07:10. The current is just too high to be float.
+  tab = tab_with(csv_of([charged, draining(20), (25, 13.0, 6.001), (1, 13.0, 0.0), charged]))
   point_across(tab, 81.0)
   expect readout(tab)[0] == "Thu 1 Jan 2026, 07:10"
   expect readout(tab)[5] == "Count corrected down by 0.7 points"

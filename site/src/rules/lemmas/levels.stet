@@ -1,13 +1,39 @@
 // What the proofs about the charge between known points need along the way.
 part of levels
 
-spec fn is_anchor(log: Logbook, marks: [Mark], counts: [Int], index: Int, it: Anchor) -> Bool {
+spec fn is_anchor(
+  log: Logbook,
+  marks: [Mark],
+  counts: [Int],
+  index: Int,
+  spill: Int,
+  it: Anchor,
+) -> Bool {
   0 <= index < log.readings.size
     and marks.size == log.readings.size
     and counts.size == marks.size
     and it.at == log.readings[index].at
-    and it.count == counts[index]
+    and it.count == counts[index] - spill
     and it.level == if marks[index] == :full { 10_000 } else { 0 }
+}
+
+// What has been spilled by this reading, if a known point comes just before `first`.
+spec fn spilled_on_leg(
+  log: Logbook,
+  battery: Battery,
+  marks: [Mark],
+  first: Int,
+  scale: Scale,
+  index: Int,
+) -> Int {
+  spilled(
+    log,
+    battery,
+    marks,
+    first - 1,
+    if scale.from.level == 10_000 { 0 } else { scale.capacity },
+    index,
+  )
 }
 
 // The scale has the known points at the ends of the leg that begins at `first`, and its capacity.
@@ -22,26 +48,38 @@ spec fn is_scale_from(
 ) -> Bool {
   require every run in runs { run.empty < log.readings.size }
 
-  every last in first..log.readings.size {
-    if is_leg(log, battery, marks, first, last) {
-      has_before = is_unbroken(log, battery, first - 1, first)
-      has_after = is_unbroken(log, battery, last, last + 1)
-      scale.capacity == capacity_near(
-        log,
-        battery,
-        runs,
-        log.readings[if has_after { last + 1 } else { last }].at,
-      )
-        and (if has_before or has_after {
-          is_anchor(log, marks, counts, if has_before { first - 1 } else { last + 1 }, scale.from)
-        })
-        and if scale.to is some(to) {
-          has_before and has_after and is_anchor(log, marks, counts, last + 1, to)
-        } else {
-          not (has_before and has_after)
-        }
+  (if is_unbroken(log, battery, first - 1, first) {
+    is_anchor(log, marks, counts, first - 1, 0, scale.from)
+  })
+    and every last in first..log.readings.size {
+      if is_leg(log, battery, marks, first, last) {
+        has_before = is_unbroken(log, battery, first - 1, first)
+        has_after = is_unbroken(log, battery, last, last + 1)
+        scale.capacity == capacity_near(
+          log,
+          battery,
+          runs,
+          log.readings[if has_after { last + 1 } else { last }].at,
+        )
+          and (if has_after and not has_before {
+            is_anchor(log, marks, counts, last + 1, 0, scale.from)
+          })
+          and if scale.to is some(to) {
+            has_before
+              and has_after
+              and is_anchor(
+                log,
+                marks,
+                counts,
+                last + 1,
+                spilled_on_leg(log, battery, marks, first, scale, last + 1),
+                to,
+              )
+          } else {
+            not (has_before and has_after)
+          }
+      }
     }
-  }
 }
 
 // The arithmetic on a leg that runs from full to empty, where only rounding makes the count miss.
