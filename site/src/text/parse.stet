@@ -1,5 +1,6 @@
 // Reads a pasted log. A line that can't be read is reported and left out, and never guessed at.
 import ../rules/logbook { Level, Logbook, Milliamps, Millivolts, Reading }
+import ./autumn { find_repeated_hours, hour_of }
 import ./cells { has_two_readings, is_like_a_time, read_amount, read_stamp }
 import ./layout { Headings, Layout, find_layout, split }
 
@@ -20,11 +21,15 @@ pub table Problem | message: Str {
 
 pub data Skipped { key line: Int, problem: Problem }
 
+// An hour that happened twice, and how many lines were left out for being in either pass.
+pub data RepeatedHour { key from: Int, lines: Int }
+
 pub data Parsed {
   log: Logbook? = none,
   skipped: List<Skipped> = [],
   // The number of readings left out because an earlier line had the same time.
   repeats: Int = 0,
+  repeated_hours: List<RepeatedHour> = [],
   has_unclear_dates: Bool = false,
   headings: Headings? = none,
   // The clock that the times are on, if the text or the options said.
@@ -60,10 +65,21 @@ pub fn parse(text: Str, options: Options = Options {}) -> Parsed {
     readings.push(reading)
   }
 
-  count = readings.size
   parsed.offset = offset
   parsed.log = Logbook.of(readings)
-  parsed.repeats = count - (parsed.log?.size() else 0)
+  if offset is none and parsed.log is some(log) {
+    for from in find_repeated_hours(readings, log) {
+      parsed.repeated_hours.push(RepeatedHour {
+        from,
+        lines: readings.count(it => hour_of(it) == from),
+      })
+
+      readings.retain(it => hour_of(it) != from)
+    }
+  }
+
+  if not parsed.repeated_hours.is_empty() { parsed.log = Logbook.of(readings) }
+  parsed.repeats = readings.size - (parsed.log?.size() else 0)
   parsed
 }
 

@@ -160,6 +160,14 @@ view Preview(parsed: Parsed) {
     </p>
   }
 
+  for repeated in parsed.repeated_hours {
+    <p class="warning">
+      "The clock went back on {words.written("%a %-d %b %Y", repeated.from)}, so both passes of the "
+      "hour from {words.written("%R", repeated.from)} are left out: "
+      "{repeated.lines.with_noun("line", "lines")}."
+    </p>
+  }
+
   if parsed.repeats > 0 {
     <p class="warning">
       "Left out for repeating an earlier time: {parsed.repeats.with_noun("line", "lines")}."
