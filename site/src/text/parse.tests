@@ -21,6 +21,15 @@ test "the usual layouts are read" {
   expect readings(text) == expected
 }
 
+test "a comma marks thousands in millivolts and milliamps, and decimals in volts and amps" {
+  text = each(
+    "time,mV,mA\n2026-01-05 18:00,\"12,400\",\"-3,250\"",
+    "time;volts;mA\n2026-01-05 18:00;12,400;-3,250",
+    "time;volts;amps\n2026-01-05 18:00;12,400;-3,250",
+  )
+  expect readings(text) == [reading(4 * 1440 + 18 * 60, 12.4, -3.25)]
+}
+
 test "a reading that has its units isn't taken for the header" {
   text = "2026-01-01 18:00, 12.6 V, -3.25 A, 71%\n2026-01-01 18:10, 12.55 V, 4 A, 70%"
   expect readings(text)
