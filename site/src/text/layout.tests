@@ -109,3 +109,29 @@ test "the battery's columns are found, in either order and whatever others there
   parsed = parse(joined([columns.map(it => it.0), columns.map(it => it.1)], :comma))
   expect parsed.log?.readings == [Reading { ..reading_of(line, 0), gauge: none }]
 }
+
+type Fraction = absent | point | one_place | two_places | four_places
+
+// A whole number of millivolts or milliamps, as a spreadsheet may show it.
+fn in_milli(amount: Int, is_grouped: Bool, fraction: Fraction) -> Text {
+  whole = if is_grouped { amount.with_commas() } else { "{amount}" }
+  match fraction {
+    :absent => whole
+    :point => "{whole}.250"
+    :one_place => "{whole},2"
+    :two_places => "{whole},25"
+    :four_places => "{whole},2500"
+  }
+}
+
+test "millivolts and milliamps are read back, with or without thousands and a fraction" (
+  line: Line,
+  separator: Separator,
+  is_grouped: Bool,
+  fraction: Fraction,
+) {
+  amounts =
+    [Int(line.millivolts), line.milliamps].map(it => "\"{in_milli(it, is_grouped, fraction)}\"")
+  parsed = parse(joined([["time", "mV", "mA"], ["{new_year}", amounts[0], amounts[1]]], separator))
+  expect parsed.log?.readings == [Reading { ..reading_of(line, 0), gauge: none }]
+}
