@@ -51,3 +51,21 @@ pub fn read_amount(text: Str, unit: Str, parts: F64) -> Int? {
   digits = text.strip_suffix(unit) else text
   (try digits.trim().replace(",", ".").replace("−", "-").to_float() * parts).round().to_int()
 }
+
+const digit = ascii_set("0123456789")
+
+// For a cell in millivolts or milliamps, where a comma before exactly three digits marks thousands.
+// One that comes after the decimal mark stays, so that the cell is refused.
+pub fn without_thousands(text: Str) -> Text {
+  var plain = ""
+  for index, part in text.split(',').list() {
+    is_whole = not plain.has('.') and not plain.has(',')
+    if index > 0 and not (is_whole and part.bytes.skip(0, digit) == 3) { plain.push(',') }
+    plain.add(part)
+  }
+
+  plain
+}
+
+expect ["-1,234,567", "12,400.5", "3,25", "1.234,567"].map(without_thousands)
+  == ["-1234567", "12400.5", "3,25", "1.234,567"]

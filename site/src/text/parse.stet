@@ -1,7 +1,7 @@
 // Reads a pasted log. A line that can't be read is reported and left out, and never guessed at.
 import ../rules/logbook { Level, Logbook, Milliamps, Millivolts, Reading }
 import ./autumn { find_repeated_hours, hour_of }
-import ./cells { has_two_readings, is_like_a_time, read_amount, read_stamp }
+import ./cells { has_two_readings, is_like_a_time, read_amount, read_stamp, without_thousands }
 import ./layout { Headings, Layout, find_layout, split }
 
 pub data Options {
@@ -105,14 +105,18 @@ fn read_row(row: [Text], layout: Layout, options: Options, edit offset: Int?) ->
 }
 
 fn read_volts(row: [Text], layout: Layout) -> Millivolts? {
-  parts = if layout.has_millivolts { 1.0 } else { 1000.0 }
-  Millivolts.of(try read_amount(row[layout.volts], "V", parts))
+  Millivolts.of(try read_milli(row[layout.volts], "V", layout.has_millivolts))
 }
 
 fn read_amps(row: [Text], layout: Layout, options: Options) -> Milliamps? {
-  parts = if layout.has_milliamps { 1.0 } else { 1000.0 }
   sign = if options.is_discharge_positive { -1.0 } else { 1.0 }
-  Milliamps.of(try read_amount(row[layout.amps], "A", parts * sign))
+  Milliamps.of(try read_milli(row[layout.amps], "A", layout.has_milliamps, sign: sign))
+}
+
+// The thousandths of a unit, from a column that may count in those already.
+fn read_milli(cell: Str, unit: Str, is_milli: Bool, sign: F64 = 1.0) -> Int? {
+  if is_milli { return read_amount(without_thousands(cell), unit, sign) }
+  read_amount(cell, unit, 1000.0 * sign)
 }
 
 // The gauge is only for comparison, so a reading is still good without it.
