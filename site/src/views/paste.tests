@@ -73,6 +73,15 @@ test "she's shown which columns were read, and warned if they may be the wrong o
   expect tab.has_text(css(".preview"), "may not be the battery's own") == is_warned
 }
 
+test "a header that isn't recognized leaves the default order, and she's warned" {
+  (above, is_warned) = each(("Zeit;Strom;Spannung\n", true), ("", false), ("Logger 7\n", false))
+  tab = open_tab("/")
+  tab.click("Paste readings")
+  tab.paste("Lines of readings", "{above}2026-01-05 12:00;6,0;13,2")
+  expect tab.has_text(css(".preview"), "The first is 6.00 V and 13.20 A")
+  expect tab.has_text(css(".preview"), "may not be the battery's own") == is_warned
+}
+
 test "a reversed current is noticed, and can be turned round" {
   tab = open_tab("/")
   tab.click("Paste readings")
