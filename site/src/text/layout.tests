@@ -135,3 +135,42 @@ test "millivolts and milliamps are read back, with or without thousands and a fr
   parsed = parse(joined([["time", "mV", "mA"], ["{new_year}", amounts[0], amounts[1]]], separator))
   expect parsed.log?.readings == [Reading { ..reading_of(line, 0), gauge: none }]
 }
+
+table Language | time: Str | volts: Str | amps: Str {
+  english      | "time"    | "volts"    | "amps"
+  german       | "Zeit"    | "Spannung" | "Strom"
+  french       | "Heure"   | "Tension"  | "Courant (A)"
+  ukrainian    | "Час"     | "Напруга"  | "Струм"
+  channels     | "t"       | "ch1"      | "ch2"
+}
+
+// Either amount would pass for the other. With no separator, there are spaces between the cells.
+test "under any header, the right columns are read or she's warned, and with none she isn't" (
+  language: Language?,
+  is_current_first: Bool,
+  separator: Separator?,
+  clock: Clock,
+  is_quoted: Bool,
+) {
+  var amounts: List<Text> = ["13.2", "6"], rows = List<List<Text>>()
+  var names: List<Text> = [language?.volts else "", language?.amps else ""]
+  if is_current_first {
+    amounts.reverse()
+    names.reverse()
+  }
+
+  if language is some(it) {
+    times: List<Text> = if clock == :apart { ["date", it.time] } else { [it.time] }
+    rows.push((times + names).map(name => if is_quoted { "\"{name}\"" } else { name }))
+  }
+
+  rows.push(time_cells(new_year, clock) + amounts)
+  parsed =
+    parse(separator.map(it => joined(rows, it)) else rows.map(row => row.join(" ")).join("\n"))
+  first = (parsed.log else panic("nothing was read")).readings[0]
+  if parsed.headings?.is_doubtful == true {
+    expect language is not none and first.millivolts == if is_current_first { 6000 } else { 13_200 }
+  } else {
+    expect first.millivolts == if is_current_first and language is none { 6000 } else { 13_200 }
+  }
+}
