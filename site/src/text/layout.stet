@@ -1,6 +1,6 @@
 // Works out how a pasted log is laid out.
 import csv
-import ./cells { is_like_a_time }
+import ./cells { is_like_a_time, read_amount }
 
 // Each number is a column's position. `clock` is for a time of day that's apart from its date.
 pub data Layout {
@@ -45,10 +45,35 @@ pub fn find_layout(lines: [Str]) -> Layout {
     if named_layout(line, index) is some(layout) { return layout }
   }
 
-  plain_layout(top.first_where(line => line.trim().bytes.first() is some('0'..='9' | '"')) else "")
+  first = top.find_where(starts_with_a_digit) else return plain_layout("")
+  layout = plain_layout(top[first])
+  headings = top[..first].filter_map(line => unknown_headings(line, top[first], layout))
+  Layout { ..layout, headings: headings.last() }
 }
 
-// With no header, the columns are the time, the volts, the amps and perhaps the gauge.
+fn starts_with_a_digit(line: Str) -> Bool {
+  (line.trim().strip_prefix("\"") else line.trim()).bytes.first() is some('0'..='9')
+}
+
+// A line of names above the first reading is a header that wasn't recognized, so it may give the
+// columns another order.
+fn unknown_headings(line: Str, reading: Str, layout: Layout) -> Headings? {
+  row = split(line, separator_of(line) else layout.separator)
+  names = row.count(cell => not cell.is_empty() and read_amount(cell, "", 1.0) is none)
+  if row.size < 3 or names < 2 or row.any(is_like_a_time) { return none }
+
+  // The date and the time of day may have one name between them.
+  is_short = layout.clock is not none and row.size < split(reading, layout.separator).size
+  shift = if is_short { 1 } else { 0 }
+  Headings {
+    volts: try row.get(layout.volts - shift),
+    amps: try row.get(layout.amps - shift),
+    is_doubtful: true,
+  }
+}
+
+// With no header that's recognized, the columns are the time, the volts, the amps and perhaps the
+// gauge.
 fn plain_layout(line: Str) -> Layout {
   separator = separator_of(line)
   has_clock = split(line, separator).get(1)?.has(':') else false
