@@ -15,6 +15,11 @@ test "the time in the dark is unknown if the logger stops with the lights" {
   expect figure(tab, "In the dark") == [shown, stops_once]
 }
 
+test "a line can't break between the time in the dark and its unit" {
+  tab = tab_with_evening([("18:00", "18:10", 11.5, -90.0)])
+  expect tab.screen().contains("At least 10\u{a0}min")
+}
+
 test "a blackout that outlasts the log gives only the least time in the dark" {
   tab = tab_with_evening([("18:00", "18:30", 11.5, -90.0), ("18:31", "19:30", 12.4, -5.0)])
   expect figure(tab, "In the dark") == ["At least 1 h 30 min", stops_once]
