@@ -36,7 +36,11 @@ pub data Reason { title: Text, detail: Text }
 
 pub fn reasons(report: Report, blackout: Blackout) -> List<Reason> {
   days = last_days(blackout.lead_up(report.history)).length() / day
-  recently = if days == 1 { "the last 24 hours" } else { "the last {days} days" }
+  recently = if days == 1 {
+    "the last {words.tied("24 hours")}"
+  } else {
+    "the last {words.days(days)}"
+  }
 
   // No gap or full point lies inside a lead-up, so it's all as certain as its end.
   is_uncertain = report.history.uncertain[blackout.empty]
@@ -54,7 +58,7 @@ fn detail(cause: Cause, recently: Str, is_uncertain: Bool) -> Text {
     }
     :heavy_use(pace, usual) => "Over {recently} it gave {compared(pace, usual)}."
     :weak_charging(pace, usual) => "Over {recently} it got {compared(pace, usual)}."
-    :long_slide(days) => "It went {days} days without a full charge."
+    :long_slide(days) => "It went {words.days(days)} without a full charge."
     :small_capacity(percent) => "It was empty after giving {percent}% of what the label says."
   }
 }

@@ -16,14 +16,18 @@ pub fn dates(from: Int, to: Int) -> Text {
 pub fn moment(time: Int) -> Text { written("%a %-d %b %Y, %H:%M", time) }
 pub fn short_moment(time: Int) -> Text { written("%-d %b, %H:%M", time) }
 
+// Keeps a number with its unit, where a line would otherwise break between them.
+pub fn tied(amount: Str) -> Text { amount.replace(" ", "\u{a0}") }
+
 pub fn duration(seconds: Int) -> Text {
-  minutes = (seconds + minute / 2) / minute
-  if minutes < 60 { return "{minutes} min" }
-  if minutes >= 48 * 60 {
-    return "{(F64(seconds) / F64(day)).to_fixed(1)} days".replace(".0", "")
+  total = (seconds + minute / 2) / minute
+  if total < 60 { return tied("{total} min") }
+  if total >= 48 * 60 {
+    return tied("{(F64(seconds) / F64(day)).to_fixed(1)} days".replace(".0", ""))
   }
 
-  if minutes % 60 == 0 { "{minutes / 60} h" } else { "{minutes / 60} h {minutes % 60} min" }
+  hours = tied("{total / 60} h")
+  if total % 60 == 0 { hours } else { "{hours} {tied("{total % 60} min")}" }
 }
 
 pub fn times(count: Int) -> Text {
@@ -40,14 +44,23 @@ pub fn percent(level: Int) -> Text { "{(level + 50) / 100}%" }
 pub fn capacity(charge: Int) -> Text { amp_hours(F64(charge) / F64(amp_hour)) }
 
 pub fn amp_hours(amount: F64) -> Text {
-  if amount < 9.95 { return "{number(amount, 1)} Ah" }
-  "{amount.round().to_int_clamped(0, Int.max_value()).with_commas()} Ah"
+  if amount < 9.95 { return tied("{number(amount, 1)} Ah") }
+  tied("{amount.round().to_int_clamped(0, Int.max_value()).with_commas()} Ah")
 }
 
 pub fn energy(watt_hours: F64) -> Text {
-  if watt_hours.abs() < 999.5 { return "{number(watt_hours, 0)} Wh" }
-  "{number(watt_hours / 1000.0, if watt_hours.abs() < 9995.0 { 2 } else { 1 })} kWh"
+  if watt_hours.abs() < 999.5 { return tied("{number(watt_hours, 0)} Wh") }
+  tied("{number(watt_hours / 1000.0, if watt_hours.abs() < 9995.0 { 2 } else { 1 })} kWh")
 }
+
+pub fn volts(millivolts: Int) -> Text { tied("{number(F64(millivolts) / 1000.0, 2)} V") }
+
+pub fn amps(milliamps: Int, places: Size = 2) -> Text {
+  tied("{number(F64(milliamps) / 1000.0, places)} A")
+}
+
+pub fn minutes(count: Int) -> Text { tied(count.with_noun("minute", "minutes")) }
+pub fn days(count: Int) -> Text { tied(count.with_noun("day", "days")) }
 
 // This has a real minus sign, and none for what rounds to zero.
 pub fn number(value: F64, places: Size) -> Text {
@@ -56,10 +69,12 @@ pub fn number(value: F64, places: Size) -> Text {
 }
 
 expect [0, 89, 3599, 5400, 47 * hour, 2 * day, 60 * hour].map(duration)
-  == ["0 min", "1 min", "1 h", "1 h 30 min", "47 h", "2 days", "2.5 days"]
+  == ["0_min", "1_min", "1_h", "1_h 30_min", "47_h", "2_days", "2.5_days"].map(
+    it => it.replace("_", "\u{a0}")
+  )
 
 expect [-0.2, 999.4, 999.6, -1234.0, 456_700.0].map(energy)
-  == ["0 Wh", "999 Wh", "1.00 kWh", "−1.23 kWh", "456.7 kWh"]
+  == ["0 Wh", "999 Wh", "1.00 kWh", "−1.23 kWh", "456.7 kWh"].map(tied)
 
 expect moment(1_767_225_600 + 19 * hour) == "Thu 1 Jan 2026, 19:00"
 expect [1, 2, 3].map(times) == ["once", "twice", "3 times"]

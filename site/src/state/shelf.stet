@@ -9,6 +9,7 @@ import ../rules/logbook { Logbook }
 import ../sample/sample { sample_year }
 import ../text/parse { parse }
 import ../text/write { write_log }
+import ../words
 import ./cabin
 import ./looking
 
@@ -69,10 +70,8 @@ fn add(log: Logbook, offset: Int?) {
     @own_battery = refitted(@own_battery, before, whole)
   } else {
     @own_battery = fitted(@own_battery, whole)
-    toasts.show(
-      "This assumes a label of {@own_battery.label_amp_hours} Ah. Set your own under Battery.",
-      duration: 10s,
-    )
+    label = words.tied("{@own_battery.label_amp_hours} Ah")
+    toasts.show("This assumes a label of {label}. Set your own under Battery.", duration: 10s)
   }
 
   take_up(whole, @own_offset else offset)

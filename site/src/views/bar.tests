@@ -97,7 +97,7 @@ test "a tab that missed a replacement adds to the new readings, on their clock a
   tab.reload()
   expect downloaded(tab).lines()[1..].map(line => line[..16])
     == ["2026-07-05 18:00", "2026-07-05 18:10"]
-  expect tab.has_text(css(".method"), "for 45 minutes")
+  expect tab.has_text(css(".method"), "for 45\u{a0}minutes")
 }
 
 test "readings that the browser wouldn't save are saved with the next ones" {
@@ -119,7 +119,7 @@ test "her readings still open if a crash took the settings that were saved with 
   tab.store(:local, "cabin", none, is_heard: false)
   tab.reload()
   expect tab.texts(css(dates)) == ["5 Jan 2026, from 2 readings"]
-  expect tab.has_text(css(".method"), "28.40 V") and tab.is_visible("0 gaps in the readings")
+  expect tab.has_text(css(".method"), "28.40\u{a0}V") and tab.is_visible("0 gaps in the readings")
 }
 
 test "readings that couldn't be opened aren't written over by the next paste" {

@@ -23,9 +23,9 @@ pub view Blackouts(report: Report) {
 view BlackoutList(report: Report) {
   <h2>"Blackouts"</h2>
   if report.blackouts.is_empty() {
-    volts = words.number(F64(report.history.battery.empty_millivolts) / 1000.0, 2)
+    volts = words.volts(report.history.battery.empty_millivolts)
     <p class="muted">
-      "None were found. If the lights did fail, raise the empty voltage from {volts} V under Battery."
+      "None were found. If the lights did fail, raise the empty voltage from {volts} under Battery."
     </p>
   } else {
     <p class="muted">"Choose one to see what led to it."</p>

@@ -42,7 +42,7 @@ test "a story says what led up to it, and the chart follows" {
   expect tab.texts(css(".timeline h2")) == ["1 Jan, 11:20 to 1 Jan, 19:20"]
 
   tab.click("Next blackout")
-  expect tab.name_of(css(".day:first-child")) == "Thu 1: 260 Wh in, 1.45 kWh out"
+  expect tab.name_of(css(".day:first-child")) == "Thu 1: 260\u{a0}Wh in, 1.45\u{a0}kWh out"
   expect tab.attribute(css(".day:first-child .into"), "style")?.contains("18%") == true
   tab.click("Next blackout")
   expect story_of(tab)[3..] == [

@@ -9,7 +9,7 @@ import ../rules/history { History }
 import ../rules/logbook { hour }
 import ../text/write { write_log }
 import ../words
-import ./pasting { csv_of, downloaded, figure, paste, tab_with }
+import ./pasting { csv_of, downloaded, duration_read, figure, paste, tab_with }
 
 with test_tabs
 
@@ -22,7 +22,7 @@ test "the download, the summary and the readout mark just what's uncertain" {
     paste(tab, write_log(history.log), "Replace mine")
     expect downloaded(tab).lines()[1..].map(line => line.split(',').list()[5] == "true")
       == history.uncertain
-    expect figure(tab, "Uncertain for")[0] == words.duration(seconds_in_doubt(history))
+    expect figure(tab, "Uncertain for")[0] == duration_read(seconds_in_doubt(history))
     read_out.append(read_out_along(tab, history))
   }
 

@@ -41,7 +41,7 @@ test "a limit that the last version saved is hers, unless it's just what fitted"
   tab.store(:local, "cabin", slot, is_heard: false)
   tab.reload()
   expect gaps_and_capacity(tab) == [gaps, capacity]
-    and tab.has_text(css(".method"), "for 40 minutes")
+    and tab.has_text(css(".method"), "for 40\u{a0}minutes")
 
   // It isn't judged again by the log that's saved next.
   paste(tab, hourly(), "Add to mine")

@@ -70,7 +70,7 @@ view Lane(axis: Axis, title: Str, unit: Str, children: view(), ...div) {
     <span class="lane-title">{title}</span>
     for i, mark in axis.marks key i {
       <div class="rule" style.top="{axis.down(mark)}%">
-        <span>"{words.number(mark, 1).replace(".0", "")}{unit}"</span>
+        <span>{words.tied("{words.number(mark, 1).replace(".0", "")}{unit}")}</span>
       </div>
     }
     <svg viewBox="0 0 100 100" preserveAspectRatio="none" aria-hidden="true">children()</svg>

@@ -3,10 +3,8 @@ import ../rules/battery { Battery }
 import ../rules/marks { dip_minutes }
 import ../words
 
-fn thousandths(amount: Int) -> Text { words.number(F64(amount) / 1000.0, 2) }
-
 fn gap_limit(battery: Battery) -> Text {
-  battery.gap_minutes?.with_noun("minute", "minutes")
+  battery.gap_minutes.map(it => words.minutes(it))
     else "about one and a half of the logger's steps around it"
 }
 
@@ -15,15 +13,15 @@ pub view Method(battery: Battery) {
     <h2>"How it's worked out"</h2>
     <p>
       <b>"Full "</b>
-      "is {thousandths(battery.full_millivolts)} V or more, with the current tapered to "
-      "{thousandths(battery.tail_milliamps)} A or less, for {battery.hold_minutes} minutes. "
+      "is {words.volts(battery.full_millivolts)} or more, with the current tapered to "
+      "{words.amps(battery.tail_milliamps)} or less, for {words.minutes(battery.hold_minutes)}. "
       "A brief spike never counts."
     </p>
     <p>
       <b>"Empty "</b>
-      "is {thousandths(battery.empty_millivolts)} V or less, unless it's a dip that passes. "
-      "That's one that lasts less than {dip_minutes} minutes, draws more than "
-      "{thousandths(battery.idle_milliamps)} A throughout, and doesn't end with the load cut off "
+      "is {words.volts(battery.empty_millivolts)} or less, unless it's a dip that passes. "
+      "That's one that lasts less than {words.minutes(dip_minutes)}, draws more than "
+      "{words.amps(battery.idle_milliamps)} throughout, and doesn't end with the load cut off "
       "or the readings stopping."
     </p>
     <p>

@@ -60,7 +60,7 @@ test "an hourly log that began with one reading isn't all gaps" {
 test "a 48 V log that began in a blackout isn't left with a 36 V system's voltages" {
   tab = tab_with("2025-12-31 23:50,42,0")
   paste(tab, csv_of([(4, 57.6, 0.0), (30, 49.0, -6.0), (2, 46.0, 0.0)]), "Add to mine")
-  expect tab.has_text(css(".method"), "56.80 V or more")
+  expect tab.has_text(css(".method"), "56.80\u{a0}V or more")
     and figure(tab, "Usable capacity")[0] == "30 Ah"
 }
 
@@ -72,8 +72,8 @@ test "what she has set herself outlasts an added part" {
   tab.type("Label capacity (Ah)", "100")
   tab.click("Apply")
   paste(tab, csv_of([charged, draining(50), flat]), "Add to mine")
-  expect tab.has_text(css(".method"), "than 45 minutes")
-    and tab.has_text(css(".method"), "13.90 V or more")
+  expect tab.has_text(css(".method"), "than 45\u{a0}minutes")
+    and tab.has_text(css(".method"), "13.90\u{a0}V or more")
   expect figure(tab, "Usable capacity") == ["50 Ah", "at the last run, of 100 on the label"]
 }
 

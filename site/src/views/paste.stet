@@ -67,7 +67,7 @@ pub view PasteDialog(on.close) {
 
     name = Files.name(file)
     if Files.size(file) > largest_file {
-      @file_problem = "{name} is over 50 MB, which is more than this page can take."
+      @file_problem = "{name} is over {words.tied("50 MB")}, which is more than this page can take."
     } else if await Files.read_bytes(file) is some(bytes) {
       attach(name, bytes.utf8_lossy())
     } else {
@@ -188,16 +188,15 @@ view Preview(parsed: Parsed) {
 
 fn found(log: Logbook) -> Text {
   step = log.usual_step() else return "1 reading, on {words.moment(log.start())}."
-  pace = if step < 60 { "{step} s" } else { words.duration(step) }
+  pace = if step < 60 { words.tied("{step} s") } else { words.duration(step) }
   "{log.size().with_commas()} readings, usually {pace} apart: {words.dates(log.start(), log.end())}."
 }
 
 // This lets her see that the right columns were read, in the right units.
 fn first_reading(log: Logbook, headings: Headings?) -> Text {
-  volts = words.number(F64(log.readings[0].millivolts) / 1000.0, 2)
-  amps = words.number(F64(log.readings[0].milliamps) / 1000.0, 2)
+  (volts, amps) = (words.volts(log.readings[0].millivolts), words.amps(log.readings[0].milliamps))
   source = headings.map(it => ", from “{it.volts}” and “{it.amps}”") else ""
-  "The first is {volts} V and {amps} A{source}."
+  "The first is {volts} and {amps}{source}."
 }
 
 view Buttons(has_log: Bool, on.cancel, on.replace, on.add) {

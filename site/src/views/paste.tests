@@ -35,7 +35,7 @@ test "a single reading opens, and claims nothing" {
   tab = tab_with(tuesday)
   expect tab.texts(css("h1")) == ["These readings show no blackout."]
   expect tab.texts(css(".timeline h2")) == ["6 Jan, 17:00 to 6 Jan, 19:00"]
-  expect tab.has_text(css(".toast"), "assumes a label of 400 Ah")
+  expect tab.has_text(css(".toast"), "assumes a label of 400\u{a0}Ah")
   expect tab.is_visible("Unknown") and tab.has_text(css(".alert"), "No full charge was found")
 }
 
@@ -78,7 +78,7 @@ test "a header that isn't recognized leaves the default order, and she's warned"
   tab = open_tab("/")
   tab.click("Paste readings")
   tab.paste("Lines of readings", "{above}2026-01-05 12:00;6,0;13,2")
-  expect tab.has_text(css(".preview"), "The first is 6.00 V and 13.20 A")
+  expect tab.has_text(css(".preview"), "The first is 6.00\u{a0}V and 13.20\u{a0}A")
   expect tab.has_text(css(".preview"), "may not be the battery's own") == is_warned
 }
 
@@ -90,7 +90,7 @@ test "a reversed current is noticed, and can be turned round" {
   tab.click("Discharge is positive")
   expect not tab.has_text(css(".preview"), "Try switching")
   tab.click("Open")
-  expect tab.is_visible("50 Ah")
+  expect tab.is_visible("50\u{a0}Ah")
 }
 
 test "a long paste stays out of the field, and a dropped file takes its place" {
@@ -122,7 +122,7 @@ test "more readings are added to hers or replace them, and the sample leaves the
 
 test "a 24 V log isn't taken to be full all night" {
   tab = tab_with(csv_of([(4, 28.8, 0.0), (10, 25.0, 0.0), (30, 24.4, -6.0), (144, 23.0, 0.0)]))
-  expect tab.is_visible("30 Ah") and tab.is_visible("1 day")
+  expect tab.is_visible("30\u{a0}Ah") and tab.is_visible("1\u{a0}day")
 }
 
 test "an added reading takes the place of one with the same time" {

@@ -88,6 +88,9 @@ fn minutes_at(time: Str) -> Int {
   (4 * 24 + hours) * 60 + minutes
 }
 
+// A tab's `texts` have plain spaces in place of the ones that tie a number to its unit.
+pub fn duration_read(seconds: Int) -> Text { words.duration(seconds).replace("\u{a0}", " ") }
+
 // The figure that has this title at the top of the page, and the line beneath it.
 pub fn figure(tab: BrowserTab, title: Str) -> List<Text> {
   position = tab.texts(css(".figures dt")).find(title) else panic("there's no such figure")

@@ -31,9 +31,9 @@ view Values(report: Report, index: Size) {
       <dd>{words.percent(level)}</dd>
     }
     <dt>"Voltage"</dt>
-    <dd>"{words.number(F64(reading.millivolts) / 1000.0, 2)} V"</dd>
+    <dd>{words.volts(reading.millivolts)}</dd>
     <dt>"Current"</dt>
-    <dd>"{words.number(F64(reading.milliamps) / 1000.0, 1)} A"</dd>
+    <dd>{words.amps(reading.milliamps, places: 1)}</dd>
   </dl>
   if remark(report, index) is some(text) { <p>{text}</p> }
 }
@@ -55,5 +55,6 @@ fn remark(report: Report, index: Size) -> Text? {
   if report.spikes.has(index) { return "A spike, too brief to count as full" }
   points = F64(history.estimates[index].correction) / 100.0
   if points.abs() < 0.05 { return none }
-  "Count corrected {if points > 0.0 { "up" } else { "down" }} by {points.abs().to_fixed(1)} points"
+  amount = words.tied("{points.abs().to_fixed(1)} points")
+  "Count corrected {if points > 0.0 { "up" } else { "down" }} by {amount}"
 }

@@ -4,6 +4,7 @@ import ../rules/battery { AmpHours, Battery, Efficiency, GapMinutes, HoldMinutes
 import ../rules/fitting { system_of }
 import ../rules/logbook { Millivolts }
 import ../state/shelf
+import ../words
 
 type Hundredths = Decimal(2)
 type Volts = Hundredths where 1 <= it <= 500, "Enter a voltage from 1 to 500."
@@ -97,7 +98,8 @@ pub view SettingsDialog(battery: Battery, on.close) {
       </div>
       <h3>"Full"</h3>
       <p class="muted">
-        "The voltage stays high while the current tapers. Under 10 minutes is always a spike."
+        "The voltage stays high while the current tapers. "
+        "Under {words.minutes(10)} is always a spike."
       </p>
       <div class="fields">
         <label>

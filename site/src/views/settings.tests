@@ -9,7 +9,7 @@ fn one_run() -> Text { csv_of([charged, draining(60), (20, 11.9, -6.0), flat]) }
 
 test "a new empty voltage changes the estimate, and outlasts the sample and a reload" {
   tab = tab_with(one_run())
-  expect tab.is_visible("80 Ah")
+  expect tab.is_visible("80\u{a0}Ah")
   tab.click("Battery")
   tab.type("Empty at or below (V)", "11.9")
   tab.type("Label capacity (Ah)", "100")
@@ -63,10 +63,10 @@ test "each field reaches the rules, and is there when the form is opened again" 
   for (field, text) in entries { tab.type(field, text) }
   tab.click("Apply")
   for phrase in [
-    "13.95 V or more",
-    "3.50 A or less, for 45 minutes",
-    "11.85 V or less",
-    "than 25 minutes",
+    "13.95\u{a0}V or more",
+    "3.50\u{a0}A or less, for 45\u{a0}minutes",
+    "11.85\u{a0}V or less",
+    "than 25\u{a0}minutes",
   ] {
     expect tab.has_text(css(".method"), phrase)
   }

@@ -29,7 +29,7 @@ pub view Summary(report: Report) {
       </div>
       <div>
         <dt>"Reached full on"</dt>
-        <dd>{report.full_days.size.with_noun("day", "days")}</dd>
+        <dd>{words.days(report.full_days.size)}</dd>
         <dd>"{report.spikes.size.with_noun("brief spike", "brief spikes")} ignored"</dd>
       </div>
       <div>

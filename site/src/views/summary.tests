@@ -2,7 +2,7 @@ import test_tabs { css }
 import ../rules/helpers { new_year }
 import ../rules/logbook { Logbook, Reading, hour }
 import ../text/write { write_log }
-import ./pasting { blackout_times, figure, tab_with, tab_with_evening }
+import ./pasting { blackout_times, duration_read, figure, tab_with, tab_with_evening }
 
 with test_tabs
 
@@ -103,17 +103,17 @@ test "a time in the dark is given as exact just when every start and end was log
   }
 
   if stops is some(reason) {
-    shown = if seconds < 30 { "Unknown" } else { "At least {words.duration(seconds)}" }
+    shown = if seconds < 30 { "Unknown" } else { "At least {duration_read(seconds)}" }
     expect figure(tab, "In the dark") == [shown, reason]
   } else {
     expect figure(tab, "In the dark")
-      == [words.duration(seconds), "from empty until charging resumed"]
+      == [duration_read(seconds), "from empty until charging resumed"]
   }
 
   expect blackout_times(tab).size == nights.size
   for position, night in nights {
     tab.click(css("aside li:nth-child({position + 1}) button"))
-    resumed = "Charging resumed {words.duration(night.logged_seconds(step))} later."
+    resumed = "Charging resumed {duration_read(night.logged_seconds(step))} later."
     expect tab.texts(css(".story > p")).last()
       == if not night.is_seen_to_end {
         "The readings stop before charging resumed, so its length isn't known."
