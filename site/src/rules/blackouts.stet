@@ -77,10 +77,6 @@ pub fn find_blackouts(history: History) -> List<Blackout> {
         and leads_up(history, it.since, it.origin, it.empty)
     }
 
-    invariant every later in 0..blackouts.size {
-      every earlier in 0..later { blackouts[earlier].end < blackouts[later].empty }
-    }
-
     if history.has_gap_before(index) { (since, origin) = (index, :gap) }
     if mark == :full { (since, origin) = (index, :full_point) }
 

@@ -102,6 +102,7 @@ pub fn measure(history: History, span: Span) -> Flow {
   }
 
   for index in first..readings.size {
+    // The flow is that of the readings so far.
     invariant every sum: Sum { flow.of(sum) == added_up(history, span, sum, index) }
     invariant if index < readings.size {
       max(from, span.from) == max(stands_from(history, index), span.from)

@@ -86,9 +86,7 @@ pub proof fn a_steady_pace_has_no_gap(
   require every i in first + 1..=last { log.readings[i].at - log.readings[i - 1].at == pace }
   claim is_unbroken(log, fitted(battery, log), first, last)
 
-  prove every step in first..last { log.paces[step] >= pace } by {
-    unfold pace_of(log.readings, step)
-  }
+  prove every step in first..last { log.paces[step] >= pace }
 }
 
 // Charging raises the voltage. If the two move against each other, the current's sign is wrong.

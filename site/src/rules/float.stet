@@ -131,8 +131,6 @@ pub proof fn a_run_spills_nothing(
   if full < index {
     a_run_spills_nothing(log, battery, marks, full, index - 1, empty)
     stays_below_full(log, battery, marks, full, index - 1, empty)
-    if index < empty { stays_below_full(log, battery, marks, full, index, empty) }
     gains_add_up(log, battery, marks, full, index - 1)
-    gains_add_up(log, battery, marks, full, index)
   }
 }

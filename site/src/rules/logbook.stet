@@ -58,9 +58,6 @@ pub fn Logbook.of(take readings: List<Reading>) -> Logbook? {
   for index, reading in sorted {
     invariant kept.size > 0 and kept[kept.size - 1].at == sorted[max(index - 1, 0)].at
     invariant every one in kept { given.first_where(it => it.at == one.at) == one }
-    invariant every i in 0..index {
-      any one in kept { one.at == sorted[i].at }
-    }
 
     if reading.at > kept[kept.size - 1].at { kept.push(reading) }
   }

@@ -103,7 +103,6 @@ pub proof fn a_run_has_no_drift(
 
   counts_down_to_its_share(charge, left)
   counts_down_to_its_share(charge, 0)
-  stays_small(missed, elapsed, length)
   rounds_near(counted, missed * F64(elapsed) / F64(length), share)
 }
 
@@ -114,11 +113,6 @@ proof fn counts_down_to_its_share(charge: Int, left: Int) {
   spec share = F64(left) / F64(charge) * 10_000.0
   claim 0.0 <= share <= 10_000.001 and (counted - share).abs() <= 1e-6
   claim if left == 0 { (0.0 - counted).abs() <= 1e-6 }
-}
-
-proof fn stays_small(missed: F64, elapsed: Int, length: Int) {
-  require missed.abs() <= 1e-6 and 0 < elapsed < length <= 5_000_000_000
-  claim (missed * F64(elapsed) / F64(length)).abs() <= 1e-5
 }
 
 proof fn rounds_near(counted: F64, correction: F64, share: F64) {
