@@ -1,7 +1,7 @@
 // Notices when a log and the settings don't belong together.
 import ./battery { Battery, is_unbroken }
 import ./logbook { Logbook, Millivolts, median }
-import ./pace { gap_minutes_for, pace_of }
+import ./pace { gap_minutes_for }
 
 const system_volts = [6, 12, 24, 36, 48]
 
@@ -26,13 +26,13 @@ pub fn fitted(battery: Battery, log: Logbook) -> Battery {
     empty_millivolts: result.empty_millivolts,
   }
 
-  paced = Battery { ..battery, gap_minutes: none, old_gap_minutes: none }
+  unscaled = Battery { ..battery, gap_minutes: none, old_gap_minutes: none }
   wanted = system_of(usual_millivolts(log))
   current = system_of((battery.full_millivolts + battery.empty_millivolts) / 2)
-  full = Millivolts.of(battery.full_millivolts * wanted / current) else return paced
-  empty = Millivolts.of(battery.empty_millivolts * wanted / current) else return paced
-  if empty >= full { return paced }
-  Battery { ..paced, full_millivolts: full, empty_millivolts: empty }
+  full = Millivolts.of(battery.full_millivolts * wanted / current) else return unscaled
+  empty = Millivolts.of(battery.empty_millivolts * wanted / current) else return unscaled
+  if empty >= full { return unscaled }
+  Battery { ..unscaled, full_millivolts: full, empty_millivolts: empty }
 }
 
 // The settings once readings have been added to the `earlier` log. A short first part may have

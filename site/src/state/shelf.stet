@@ -15,7 +15,8 @@ import ./looking
 
 // The readings are too large for a slot, so they're in a file. `edition` counts the times that it
 // has been written, which tells other tabs to read it again, and is 0 if there's none.
-// `offset` is how many seconds their clock is ahead of UTC, if they said.
+// `offset` is how many seconds their clock is ahead of UTC, if they said. The default
+// settings are version 1's, since what it saved without any has to read as it did.
 data Saved {
   battery: Battery = Battery { old_gap_minutes: 15 },
   edition: Int = 0,

@@ -66,5 +66,5 @@ fn time_in_the_dark(report: Report) -> (Text, Text) {
   least = if total == words.duration(0) { "Unknown" } else { "At least {total}" }
   are_starts_logged = report.blackouts.all(it => it.is_start_logged(report.history))
   verb = if are_starts_logged { "stop" } else { "start or stop" }
-  (least, "the readings {verb} during {unknown.with_noun("blackout", "blackouts")}")
+  (least, "the readings {verb} during {words.tied(unknown.with_noun("blackout", "blackouts"))}")
 }
