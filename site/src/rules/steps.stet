@@ -1,0 +1,62 @@
+// What a replay needs to know of each step, whatever her plan is.
+import ./capacity { capacity_near }
+import ./history { History }
+import ./logbook { Level, full_level }
+import ./missed { MissedUse }
+
+// The step to the reading at index `to`. Amounts are in milliamp-seconds.
+pub data Step {
+  to: Size,
+  starts_full: Bool,
+  capacity: Int,
+  // The true charge at each end.
+  before: Int,
+  after: Int,
+  drawn: Int,
+  missed: Int,
+  // The position of the latest blackout to have begun by its start.
+  blackout: Size?,
+} where capacity > 0 and before >= 0 and after >= 0 and drawn >= 0 and missed >= 0
+
+// This leaves out the steps that have an uncertain charge at either end, or a full point at both.
+pub fn find_steps(history: History, misses: [MissedUse]) -> List<Step> {
+  (readings, marks) = (history.log.readings, history.marks)
+  var steps = List<Step>(), begun = 0, capacity = capacity_after(history, 0)
+  for to in 1..readings.size {
+    from = to - 1
+    if begun < misses.size and misses[begun].from == from { begun += 1 }
+    if history.uncertain[from] or history.uncertain[to] { continue }
+    if marks[from] == :full and marks[to] == :full { continue }
+    if marks[from] is :full | :empty { capacity = capacity_after(history, from) }
+    both = max(-readings[from].milliamps, 0) + max(-readings[to].milliamps, 0)
+    steps.push(Step {
+      to,
+      starts_full: marks[from] == :full,
+      capacity,
+      before: share_of(capacity, history.estimates[from].level),
+      after: share_of(capacity, history.estimates[to].level),
+      drawn: both * (readings[to].at - readings[from].at) / 2,
+      missed: if begun > 0 { misses[begun - 1].in_step(history, from) } else { 0 },
+      blackout: if begun > 0 { begun - 1 } else { none },
+    })
+  }
+
+  steps
+}
+
+// What the true charge is a share of, from this reading to the next full point, empty point or gap.
+fn capacity_after(history: History, first: Size) -> Int {
+  var last = first
+  for index in first + 1..history.log.size() {
+    if history.has_gap_before(index) { break }
+    last = index
+    if history.marks[index] is :full | :empty { break }
+  }
+
+  capacity_near(history.log, history.battery, history.runs, history.log.readings[last].at)
+}
+
+// It's done in two parts, since a huge capacity times a level could overflow.
+fn share_of(capacity: Int, level: Level) -> Int {
+  capacity / full_level * level + capacity % full_level * level / full_level
+}
