@@ -12,6 +12,7 @@ import ./views/overview { Overview }
 import ./views/runs { Runs }
 import ./views/summary { Summary }
 import ./views/timeline { Timeline }
+import ./views/what_if { WhatIf }
 
 // Unless she has said yes, what's saved has every time that the file has just been found to have.
 claim before shelf.save(log, _) {
@@ -49,6 +50,7 @@ view Findings(report: Report) {
   <main>
     <Timeline report={report}/>
     <Blackouts report={report}/>
+    <WhatIf report={report}/>
     <Runs report={report}/>
     <Method battery={report.history.battery}/>
   </main>

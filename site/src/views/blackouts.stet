@@ -1,8 +1,10 @@
 // The list of blackouts, and the story of the one that's chosen.
 import icons { Icon }
+import ../advice
 import ../rules/blackouts { Blackout }
 import ../rules/report { Report }
 import ../state/looking
+import ../state/planning
 import ../story
 import ../words
 import ./days { DayBars }
@@ -83,6 +85,10 @@ view Story(report: Report, position: Size) {
     </ul>
     if story.spike_note(report, blackout) is some(note) { <p>{note}</p> }
     <p>{story.ending(report, blackout)}</p>
+    <p class="verdict">
+      <b>"What if: "</b>
+      {advice.in_story(planning.verdicts[position], planning.plan, report.history.battery)}
+    </p>
     <DayBars history={report.history} lead_up={blackout.lead_up(report.history)}/>
     <div class="row">
       <button
