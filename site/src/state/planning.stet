@@ -1,12 +1,14 @@
 // The plan that the owner is trying out, and what it would have done for the readings that are open.
 import ../rules/plan { Plan }
 import ../rules/replay { Replay }
-import ../rules/verdicts { find_verdicts }
+import ../rules/verdicts { find_verdicts, least_added, least_cut }
 import ./cabin
 
 pub var plan = Plan {}
 
 live replay = Replay.of(cabin.report)
 pub live verdicts = find_verdicts(@replay, @plan)
+pub live needed_capacity = least_added(@replay, @plan)
+pub live needed_cut = least_cut(@replay, @plan)
 
 pub fn try_out(new_plan: Plan) { @plan = new_plan }

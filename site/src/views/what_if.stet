@@ -7,6 +7,7 @@ import ../rules/verdicts { Tally }
 import ../state/looking
 import ../state/planning
 import ../words
+import ./plan { PlanControls }
 
 pub view WhatIf(report: Report) {
   live tally = Tally.of(planning.verdicts)
@@ -18,6 +19,7 @@ pub view WhatIf(report: Report) {
         <b>"{advice.headline(@tally)} "</b>
         {advice.remarks(@tally, planning.plan, report.history.battery)}
       </p>
+      <PlanControls can_recommend={@tally.judged > 0}/>
       <p class="muted">"These are estimates, so allow a margin."</p>
     </div>
     if not report.blackouts.is_empty() { <Verdicts report={report}/> }

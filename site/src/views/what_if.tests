@@ -1,6 +1,6 @@
 // The ticket's cases. Readings are ten minutes apart, from 09:00 on 5 January 2026.
 import test_tabs { BrowserTab, css, open_tab }
-import ./pasting { csv_of, paste, tab_with, without }
+import ./pasting { csv_of, figure, paste, tab_with, without }
 
 with test_tabs
 
@@ -16,6 +16,18 @@ fn one_blackout() -> Text { csv_of(full + down + up + lights_on) }
 
 fn lead(tab: BrowserTab) -> Text { tab.texts(css(".what-if .lead"))[0] }
 fn verdicts(tab: BrowserTab) -> List<Text> { tab.texts(css(".what-if .verdict")) }
+fn least(tab: BrowserTab) -> List<Text> { tab.texts(css(".least button")) }
+
+const added = "Added usable capacity (Ah)"
+const cut = "Cut in use (%)"
+const generator = "Generator's charging current (A)"
+
+fn enter(tab: BrowserTab, field: Str, text: Str) {
+  tab.type(field, text)
+  tab.press("enter")
+}
+
+fn entries(tab: BrowserTab) -> List<Text> { [added, cut, generator].map(field => tab.value(field)) }
 
 test "a blackout's verdict is in the panel, and in the story that it opens" {
   tab = tab_with(one_blackout())
@@ -31,6 +43,8 @@ test "a blackout's verdict is in the panel, and in the story that it opens" {
 test "a blackout that can't be judged says why, and so does a log with none" {
   tab = tab_with(csv_of(full))
   expect lead(tab) == "There's no blackout to judge." and verdicts(tab) == []
+  expect tab.count(css(".least")) == 0
+  enter(tab, added, "500")
   lines = one_blackout().lines().map(line => Text(line))
   for (text, reason) in [
     (csv_of(full + down + up), "the readings stop before the load is back"),
@@ -45,7 +59,7 @@ test "a blackout that can't be judged says why, and so does a log with none" {
     ),
   ] {
     paste(tab, text, "Replace mine")
-    expect verdicts(tab) == ["Can't tell, since {reason}"]
+    expect verdicts(tab) == ["Can't tell, since {reason}"] and tab.count(css(".least")) == 0
     expect lead(tab) == "There's no blackout to judge. That leaves out 1 that can't be judged."
   }
 }
@@ -71,6 +85,12 @@ test "the sample's verdicts" {
   expect lead(tab)
     .starts_with("0 of 8 blackouts prevented. That leaves out 1 that can't be judged.")
   expect dates_of(tab, "Can't tell") == ["Mon 16 Feb"]
+  expect least(tab) == ["Add 376 Ah", "Cut 50%"]
+  enter(tab, added, "100")
+  expect dates_of(tab, "Prevented") == ["Fri 28 Nov", "Sun 3 May"]
+  enter(tab, added, "200")
+  expect dates_of(tab, "Short by") == ["Wed 5 Nov", "Fri 26 Dec"]
+  expect lead(tab).starts_with("6 of 8 blackouts prevented.")
 }
 
 fn dates_of(tab: BrowserTab, verdict: Str) -> List<Text> {
@@ -79,4 +99,77 @@ fn dates_of(tab: BrowserTab, verdict: Str) -> List<Text> {
     .filled_by(all.size, i => i)
     .filter(i => all[i].starts_with(verdict))
     .map(i => Text(dates[i].cut_text(" 202").0))
+}
+
+test "one click applies the least capacity or the least cut" {
+  (button, expected) = each(("Add 10\u{a0}Ah", "10 0 30"), ("Cut 11%", "0 11 30"))
+  tab = tab_with(one_blackout())
+  expect entries(tab) == ["0", "0", "30"] and least(tab) == ["Add 10 Ah", "Cut 11%"]
+  tab.click(button)
+  expect entries(tab).join(" ") == expected
+  expect verdicts(tab) == ["Prevented"] and lead(tab) == "1 of 1 blackout prevented."
+}
+
+test "each recommendation goes by the other field" {
+  tab = tab_with(one_blackout())
+  enter(tab, added, "4")
+  expect verdicts(tab) == ["Short by 6 Ah, or 13 min of the generator"]
+  expect least(tab) == ["Add 10 Ah", "Cut 7%"]
+  tab.type(cut, "5")
+  tab.press("tab")
+  expect verdicts(tab) == ["Short by 1 Ah, or 3 min of the generator"]
+  expect least(tab) == ["Add 6 Ah", "Cut 7%"]
+}
+
+test "anything but a whole number in range is refused, and the answer stays" {
+  tab = tab_with(one_blackout())
+  for (field, good, range, bad) in [
+    (cut, "5", "0 to 90", "91"),
+    (generator, "500", "1 to 500", "501"),
+    (generator, "1", "1 to 500", "0"),
+    (added, "20,000", "0 to 20,000", "20001"),
+  ] {
+    enter(tab, field, good)
+    answer = (lead(tab), verdicts(tab), least(tab))
+    for text in [bad, "2.5", "2,5", "-1", "", "ten", "99999999999999999999"] {
+      tab.type(field, "9")
+      enter(tab, field, text)
+      expect tab.texts(css(".what-if [role=alert]"))
+        == ["Enter a whole number from {range}. The answer is still for {good}."]
+      expect tab.value(field) == text and (lead(tab), verdicts(tab), least(tab)) == answer
+    }
+
+    enter(tab, field, good)
+    expect tab.count(css(".what-if [role=alert]")) == 0
+  }
+}
+
+test "an inverter that stays off all night misses a night's use" {
+  tab = tab_with(csv_of(full + down + up + [(60, 12.3, -0.1), (12, 13.0, 10.0)] + lights_on))
+  expect figure(tab, "In the dark")[0] == "1 h"
+  expect verdicts(tab) == ["Short by 92 Ah, or 3 h 15 min of the generator"]
+  expect least(tab) == ["Add 92 Ah", "Cut 48%"]
+}
+
+test "two blackouts in a row draw on the same added capacity" {
+  again: Stretches = [(11, 12.2, -10.0), (1, 11.5, -10.0), (11, 11.9, -0.1)]
+  tab = tab_with(csv_of(full + down + up + again + up + lights_on))
+  expect verdicts(tab)
+    == ["Short by 10 Ah, or 21 min of the generator", "Short by 20 Ah, or 43 min of the generator"]
+  expect lead(tab).contains("take 1 h 4 min of") and least(tab) == ["Add 30 Ah", "Cut 23%"]
+  enter(tab, generator, "20")
+  expect lead(tab).contains("take 1 h 36 min of")
+  enter(tab, added, "15")
+  expect verdicts(tab) == ["Prevented", "Short by 15 Ah, or 48 min of the generator"]
+  tab.click("Mon 5 Jan 2026, 23:00")
+  expect tab.texts(css(".story .verdict"))
+    == ["What if: Short by 15 Ah, or 48 min of the generator."]
+}
+
+test "it says so if nothing in range is enough" {
+  tab = tab_with(csv_of(full + [(1, 11.5, -2000.0), (66, 11.9, -0.1)] + up + lights_on))
+  expect tab.texts(css(".least")) == [
+    "With use cut by 0%, even adding 20,000 Ah isn't enough.",
+    "With 0 Ah added, even a cut of 90% isn't enough.",
+  ]
 }
