@@ -1,4 +1,5 @@
 // What the owner thinks of doing about her blackouts.
+import json { Json }
 
 pub const most_added = 20_000
 pub const deepest_cut = 90
@@ -8,3 +9,5 @@ pub type CutPercent = Int where 0 <= it <= deepest_cut
 pub type GeneratorAmps = Int where 1 <= it <= 500
 
 pub data Plan { added: AddedAmpHours = 0, cut: CutPercent = 0, generator: GeneratorAmps = 30 }
+
+pub Plan is Json

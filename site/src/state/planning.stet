@@ -1,4 +1,5 @@
-// The plan that the owner is trying out, and what it would have done for the readings that are open.
+// The plan that the owner is trying out, and what it would have done for the readings that are
+// open.
 import ../rules/plan { Plan }
 import ../rules/replay { Replay }
 import ../rules/verdicts { find_verdicts, least_added, least_cut }

@@ -6,12 +6,14 @@ import widgets/toasts
 import ../rules/battery { Battery }
 import ../rules/fitting { fitted, refitted, settled }
 import ../rules/logbook { Logbook }
+import ../rules/plan { Plan }
 import ../sample/sample { sample_year }
 import ../text/parse { parse }
 import ../text/write { write_log }
 import ../words
 import ./cabin
 import ./looking
+import ./planning
 
 // The readings are too large for a slot, so they're in a file. `edition` counts the times that it
 // has been written, which tells other tabs to read it again, and is 0 if there's none.
@@ -21,6 +23,7 @@ data Saved {
   battery: Battery = Battery { old_gap_minutes: 15 },
   edition: Int = 0,
   offset: Int? = none,
+  plan: Plan = Plan {},
 }
 
 Saved is Json { is_saved = true }
@@ -33,6 +36,7 @@ pub var own: Logbook? = none
 pub var is_sample = true
 pub var is_loading = @saved.value.edition > 0
 var own_battery = @saved.value.battery
+var own_plan = @saved.value.plan
 pub var own_offset = @saved.value.offset
 
 task start { load() }
@@ -43,6 +47,7 @@ pub fn catch_up() { @saved.read_again() }
 fn open(log: Logbook, battery: Battery, is_the_sample: Bool) {
   cabin.analyze(log, battery)
   looking.start_over(log)
+  planning.try_out(if is_the_sample { Plan {} } else { @own_plan })
   @is_sample = is_the_sample
 }
 
@@ -105,6 +110,21 @@ pub fn set_battery(battery: Battery) {
   @saved.change(it => it.battery = battery)
 }
 
+// So does a plan for the sample.
+pub fn set_plan(plan: Plan) {
+  planning.try_out(plan)
+  if @is_sample { return }
+  @own_plan = plan
+
+  // If a crash took the slot, a new one needs the settings that were fitted, and not the defaults.
+  is_new = @saved.found is none
+  battery = copy @own_battery
+  @saved.change(it => {
+    it.plan = plan
+    if is_new { it.battery = battery }
+  })
+}
+
 fn take_up(take log: Logbook?, offset: Int?) {
   load.stop()
   @own = log
@@ -126,10 +146,12 @@ fn save(log: read Logbook?, offset: Int?) {
   }
 
   battery = copy @own_battery
+  plan = copy @own_plan
   @saved.change(it => it = Saved {
     battery,
     edition: if log is none { 0 } else { it.edition + 1 },
     offset,
+    plan,
   })
 }
 
@@ -137,6 +159,7 @@ action load() {
   restart if running
 
   @own_battery = @saved.value.battery
+  @own_plan = @saved.value.plan
   @own_offset = @saved.value.offset
   @own = if await read_file() is :found(log) { log } else { none }
   if @own is none and @saved.value.edition > 0 {

@@ -2,10 +2,11 @@
 import ../advice
 import ../rules/plan { AddedAmpHours, CutPercent, GeneratorAmps, Plan, deepest_cut, most_added }
 import ../state/planning
+import ../state/shelf
 
-table Entry | label: Str | range: Str {
-  added | "Added usable capacity (Ah)" | "0 to 20,000"
-  cut | "Cut in use (%)" | "0 to 90"
+table Entry | label: Str                         | range: Str {
+  added     | "Added usable capacity (Ah)"       | "0 to 20,000"
+  cut       | "Cut in use (%)"                   | "0 to 90"
   generator | "Generator's charging current (A)" | "1 to 500"
 }
 
@@ -40,7 +41,7 @@ pub view PlanControls(can_recommend: Bool) {
   fn enter(entry: Entry, text: Str) {
     if entry.entered(text, planning.plan) is some(plan) {
       _ = @refused.swap_remove(entry)
-      planning.try_out(plan)
+      shelf.set_plan(plan)
     } else {
       @refused[entry] = text
     }

@@ -6,6 +6,7 @@ import ../rules/report { Report }
 import ../rules/verdicts { Tally }
 import ../state/looking
 import ../state/planning
+import ../state/shelf
 import ../words
 import ./plan { PlanControls }
 
@@ -19,7 +20,7 @@ pub view WhatIf(report: Report) {
         <b>"{advice.headline(@tally)} "</b>
         {advice.remarks(@tally, planning.plan, report.history.battery)}
       </p>
-      <PlanControls can_recommend={@tally.judged > 0}/>
+      <PlanControls key={shelf.is_sample} can_recommend={@tally.judged > 0}/>
       <p class="muted">"These are estimates, so allow a margin."</p>
     </div>
     if not report.blackouts.is_empty() { <Verdicts report={report}/> }

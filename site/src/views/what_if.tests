@@ -1,5 +1,5 @@
 // The ticket's cases. Readings are ten minutes apart, from 09:00 on 5 January 2026.
-import test_tabs { BrowserTab, css, open_tab }
+import test_tabs { BrowserTab, css, open_tab, wait }
 import ./pasting { csv_of, figure, paste, tab_with, without }
 
 with test_tabs
@@ -172,4 +172,54 @@ test "it says so if nothing in range is enough" {
     "With use cut by 0%, even adding 20,000 Ah isn't enough.",
     "With 0 Ah added, even a cut of 90% isn't enough.",
   ]
+}
+
+test "her plan outlasts a reload, the sample and more readings, and reaches another tab" {
+  set_time_limit(2m)
+  tab = tab_with(one_blackout())
+  wait(1s)
+  other = open_tab("/")
+  enter(tab, added, "4")
+  wait(1s)
+  enter(other, cut, "5")
+  wait(1s)
+  tab.click("Sample year")
+  expect entries(tab) == ["0", "0", "30"]
+  enter(tab, generator, "7")
+  enter(tab, cut, "91")
+  tab.click("My readings")
+  expect entries(tab) == ["4", "5", "30"]
+  for button in ["Add to mine", "Replace mine"] { paste(tab, one_blackout(), button) }
+  wait(1s)
+  tab.reload()
+  for each_tab in [tab, other] {
+    expect entries(each_tab) == ["4", "5", "30"] and least(each_tab) == ["Add 6 Ah", "Cut 7%"]
+    expect verdicts(each_tab) == ["Short by 1 Ah, or 3 min of the generator"]
+  }
+}
+
+test "a plan for the sample doesn't carry over to her first paste" {
+  tab = open_tab("/")
+  enter(tab, added, "100")
+  paste(tab, one_blackout(), "Open")
+  expect entries(tab) == ["0", "0", "30"]
+}
+
+test "a plan is saved beside settings that had none, or that a crash took" {
+  is_lost = each(false, true)
+  tab = tab_with("2026-01-05 18:00,24.8,-6\n2026-01-05 19:00,24.8,-6")
+  wait(1s)
+  if is_lost {
+    tab.store(:local, "cabin", none, is_heard: false)
+  } else {
+    slot = `{"battery":{"full_millivolts":28400,"empty_millivolts":23200},"edition":1}`
+    tab.store(:local, "cabin", slot, is_heard: false)
+  }
+
+  tab.reload()
+  expect entries(tab) == ["0", "0", "30"]
+  enter(tab, cut, "5")
+  wait(1s)
+  tab.reload()
+  expect entries(tab) == ["0", "5", "30"] and tab.has_text(css(".method"), "28.40\u{a0}V")
 }
