@@ -9,6 +9,7 @@
   --gutter: max(clamp(0.75rem, 3vw, 2rem), (100% - var(--page-width)) / 2);
   --charge: light-dark(#0f7b72, #4fd1c0);
   --gauge: light-dark(#8a55c9, #c3a2f5);
+  --replay: light-dark(#c2560c, #ff9d57);
   --into: light-dark(#dd9412, #ffc24b);
   --out: light-dark(#3d6bb3, #7ba7ee);
   --blackout: light-dark(#cf2f3c, #ff6b70);
@@ -71,9 +72,10 @@ main {
   vertical-align: -0.05rem;
 }
 
-.key.charge, .key.gauge { height: 3px; vertical-align: 0.2rem }
+.key.charge, .key.gauge, .key.replay { height: 3px; vertical-align: 0.2rem }
 .key.charge { background: var(--charge) }
 .key.gauge { background: var(--gauge) }
+.key.replay { background: linear-gradient(90deg, var(--replay) 40%, transparent 0 60%, var(--replay) 0) }
 .key.full { border-radius: 50%; background: var(--into) }
 .key.spike { border: 1.5px solid var(--foreground); border-radius: 50% }
 .key.doubt { border: 1px solid #8b8f9a; background: var(--hatch) }

@@ -1,5 +1,5 @@
 // Turns readings into few enough points to draw, without losing a peak or bridging a gap.
-import ../rules/logbook { day }
+import ../rules/logbook { Level, day }
 import ../rules/report { Report }
 import ../rules/span { Span }
 
@@ -26,6 +26,19 @@ fn value(report: Report, series: Series, index: Size) -> F64? {
 }
 
 pub fn find_traces(report: Report, series: Series, span: Span) -> List<Trace> {
+  traces_of(report, span, series == :charge, index => value(report, series, index))
+}
+
+pub fn find_replay_traces(report: Report, levels: [Level?], span: Span) -> List<Trace> {
+  traces_of(report, span, false, index => levels[index].map(level => F64(level) / 100.0))
+}
+
+fn traces_of(
+  report: Report,
+  span: Span,
+  can_be_uncertain: Bool,
+  value_at: fn(Size) -> F64?,
+) -> List<Trace> {
   history = report.history
   width = if is_daily(span) { day } else { span.length().ceil_div(most_columns) }
 
@@ -34,14 +47,14 @@ pub fn find_traces(report: Report, series: Series, span: Span) -> List<Trace> {
   end = min(history.log.count_before(span.to + 2 * width) + 1, history.log.size())
   var traces = List<Trace>(), is_broken = true
   for index in first..end {
-    amount = value(report, series, index) else {
+    amount = value_at(index) else {
       is_broken = true
       continue
     }
 
     at = report.time_of(index)
     column = Column { times: Span { from: at, to: at }, low: amount, high: amount }
-    is_uncertain = series == :charge and history.uncertain[index]
+    is_uncertain = can_be_uncertain and history.uncertain[index]
     if is_broken or history.has_gap_before(index) {
       traces.push(Trace { is_uncertain, columns: [column] })
     } else {

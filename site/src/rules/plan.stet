@@ -11,3 +11,5 @@ pub type GeneratorAmps = Int where 1 <= it <= 500
 pub data Plan { added: AddedAmpHours = 0, cut: CutPercent = 0, generator: GeneratorAmps = 30 }
 
 pub Plan is Json
+
+pub fn Plan.adds_or_cuts(self) -> Bool { @added > 0 or @cut > 0 }

@@ -50,6 +50,7 @@ path {
 .charge-area { fill: var(--charge); opacity: 0.1 }
 .charge-range { fill: var(--charge); opacity: 0.3 }
 .gauge { stroke: var(--gauge); stroke-width: 1.4 }
+.replay { stroke: var(--replay); stroke-width: 2; stroke-dasharray: 7 4 }
 .fulls { stroke: var(--into); stroke-width: 9 }
 .fulls.small { stroke-width: 3.5 }
 .limit { stroke: var(--muted-foreground); stroke-dasharray: 3 4; opacity: 0.7 }

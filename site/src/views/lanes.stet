@@ -1,9 +1,10 @@
 // The chart's three lanes, which share their times.
 import ../chart/paths { Frame, bands }
 import ../chart/ticks { Axis }
-import ../chart/traces { Trace, extent, find_traces, is_daily }
+import ../chart/traces { Trace, extent, find_replay_traces, find_traces, is_daily }
 import ../rules/report { Report }
 import ../rules/span { Span }
+import ../state/planning
 import ../words
 
 const percent_axis = Axis { low: -3.0, high: 105.0, marks: [0.0, 25.0, 50.0, 75.0, 100.0] }
@@ -20,6 +21,10 @@ pub view ChargeLane(report: Report, span: Span) {
     <path class="charge-area" d={frame.area(certain, it => it.low, _ => 0.0)}/>
     <path class="charge-range" d={frame.area(certain, it => it.high, it => it.low)}/>
     <path class="gauge" d={frame.line(find_traces(report, :gauge, span), it => it.low)}/>
+    if planning.plan.adds_or_cuts() {
+      replay = find_replay_traces(report, planning.levels, span)
+      <path class="replay" d={frame.line(replay, it => it.low)}/>
+    }
     <path class="charge" d={frame.line(certain, it => it.low)}/>
     <path class="charge-guess" d={frame.line(uncertain, it => it.low)}/>
     <path class="fulls" class.small={is_daily(span)} d={frame.dots(fulls)}/>

@@ -2,6 +2,7 @@
 import ../chart/ticks { across }
 import ../rules/report { Report }
 import ../rules/span { Span }
+import ../state/planning
 import ../words
 
 pub view Readout(report: Report, span: Span, at: Int) {
@@ -26,6 +27,10 @@ view Values(report: Report, index: Size) {
   <dl>
     <dt><i class="key charge"></i>"True charge"</dt>
     <dd>{charge_at(report, index)}</dd>
+    if planning.plan.adds_or_cuts() and planning.levels[index] is some(replayed) {
+      <dt><i class="key replay"></i>"What if"</dt>
+      <dd>{words.percent(replayed)}</dd>
+    }
     if report.gauge[index] is some(level) {
       <dt><i class="key gauge"></i>{gauge_name(report)}</dt>
       <dd>{words.percent(level)}</dd>

@@ -5,6 +5,7 @@ import ../chart/viewport { Period, Viewport }
 import ../rules/logbook { day }
 import ../rules/report { Report }
 import ../state/looking
+import ../state/planning
 import ../words
 import ./meter { Meter }
 import ./plot { Plot, Ruler, Tool }
@@ -101,6 +102,7 @@ fn title(viewport: Viewport) -> Text {
 view Legend(report: Report) {
   <ul class="legend" aria-label="Legend">
     <li><i class="key charge"></i>"True charge"</li>
+    if planning.plan.adds_or_cuts() { <li><i class="key replay"></i>"What if"</li> }
     <li>
       <i class="key gauge"></i>{gauge_name(report)}
     </li>

@@ -1,6 +1,6 @@
 // The ticket's cases. Readings are ten minutes apart, from 09:00 on 5 January 2026.
 import test_tabs { BrowserTab, css, open_tab, wait }
-import ./pasting { csv_of, figure, paste, tab_with, without }
+import ./pasting { csv_of, downloaded, figure, paste, tab_with, without }
 
 with test_tabs
 
@@ -222,4 +222,54 @@ test "a plan is saved beside settings that had none, or that a crash took" {
   wait(1s)
   tab.reload()
   expect entries(tab) == ["0", "5", "30"] and tab.has_text(css(".method"), "28.40\u{a0}V")
+}
+
+// Moves the readout by the keys to a time on 5 January, and returns its first two lines.
+fn readout_at(tab: BrowserTab, time: Str) -> Text {
+  wanted = "Mon 5 Jan 2026, {time}"
+  tab.press_in(css(".plot"), "shift+left")
+  for _ in 0..200 {
+    shown = tab.texts(css(".readout :is(strong, dt, dd)"))
+    if shown[0] == wanted { return shown[1..5].join(" ") }
+    tab.press(if shown[0] < wanted { "shift+right" } else { "shift+left" })
+  }
+
+  panic("the readout never got there")
+}
+
+test "the replay is drawn once something is added, and changes nothing else" {
+  set_time_limit(2m)
+  tab = tab_with(one_blackout())
+  findings = css(":is(.summary, .meter, .runs, aside)")
+  before = (tab.texts(findings), tab.attribute(css("path.charge"), "d"), downloaded(tab))
+  expect tab.count(css(".replay")) == 0
+  expect readout_at(tab, "18:00").starts_with("True charge 0% Plain count")
+  enter(tab, added, "10")
+  expect tab.count(css("path.replay")) == 1 and tab.texts(css(".legend li")).has("What if")
+  expect readout_at(tab, "18:00") == "True charge 0% What if 11%"
+  expect (tab.texts(findings), tab.attribute(css("path.charge"), "d"), downloaded(tab)) == before
+  expect tab.texts(css("h1")) == ["The lights failed once."]
+  expect figure(tab, "Usable capacity")[0] == "81 Ah" and figure(tab, "In the dark")[0] == "1 h"
+}
+
+test "what's saved before the battery fills is lost" {
+  set_time_limit(2m)
+  tab = tab_with(csv_of(full + [(24, 12.4, -10.0), (30, 13.5, 10.0)] + down + up + lights_on))
+  enter(tab, cut, "10")
+  expect readout_at(tab, "18:00").ends_with("What if 100%")
+  expect tab.texts(css(".what-if td button")) == ["Tue 6 Jan 2026, 03:00"]
+  expect verdicts(tab)[0].starts_with("Short by 1 Ah,") and least(tab)[1] == "Cut 11%"
+}
+
+test "the replay is absent where the charge is uncertain" {
+  set_time_limit(2m)
+  lines = one_blackout().lines().map(line => Text(line))
+  tab = tab_with(without(lines, "13:10", "14:10").join("\n"))
+  enter(tab, added, "500")
+  expect readout_at(tab, "13:00").ends_with("What if 97%")
+  expect not readout_at(tab, "14:20").contains("What if")
+
+  // There's a point for each reading from 09:30, which is the first full one, to 13:00.
+  outline = tab.attribute(css("path.replay"), "d") else ""
+  expect outline.words().list().size == 22
 }
