@@ -3,13 +3,23 @@ import ./battery { Battery }
 import ./count { amp_hour }
 import ./missed { Unknown }
 import ./plan { AddedAmpHours, CutPercent, Plan, deepest_cut, most_added }
-import ./replay { Replay }
+import ./replay { Replay, shortfall_of }
 
 // A shortfall is in milliamp-seconds.
 pub type Verdict = unknown(Unknown) | prevented | short(charge: Int)
 
 // One verdict for each blackout.
 pub fn find_verdicts(replay: Replay, plan: Plan) -> List<Verdict> {
+  claim result.size == replay.misses.size
+  claim every i, verdict in result {
+    (unknown, shortfall) = (replay.misses[i].unknown, shortfall_of(replay, plan, i))
+    match verdict {
+      :unknown(why) => unknown == why
+      :prevented => unknown is none and shortfall == 0
+      :short(charge) => unknown is none and charge == shortfall and charge > 0
+    }
+  }
+
   shortfalls = replay.shortfalls(plan)
   List.filled_by(replay.misses.size, i => judge(replay.misses[i].unknown, shortfalls[i]))
 }
@@ -32,14 +42,33 @@ pub fn Tally.of(verdicts: [Verdict]) -> Tally {
 }
 
 // Whether it prevents every blackout that can be judged.
+pub spec fn prevents_all(replay: Replay, plan: Plan) -> Bool {
+  every i, missed in replay.misses {
+    missed.unknown is not none or shortfall_of(replay, plan, i) == 0
+  }
+}
+
 fn is_enough(replay: Replay, plan: Plan) -> Bool {
+  claim result == prevents_all(replay, plan)
+
   find_verdicts(replay, plan).all(it => it is not :short(_))
 }
 
 // With her cut as it is. This is none if no capacity in range is enough.
 pub fn least_added(replay: Replay, plan: Plan) -> AddedAmpHours? {
+  claim if result is some(least) {
+    prevents_all(replay, Plan { ..plan, added: least })
+      and (least == 0 or not prevents_all(replay, Plan { ..plan, added: least - 1 }))
+  } else {
+    not prevents_all(replay, Plan { ..plan, added: 20_000 })
+  }
+
   var low = 0, high = most_added + 1
   while low < high {
+    invariant 0 <= low <= high <= most_added + 1
+    invariant low == 0 or not prevents_all(replay, Plan { ..plan, added: low - 1 })
+    invariant high > most_added or prevents_all(replay, Plan { ..plan, added: high })
+
     middle = (low + high) / 2
     if is_enough(replay, Plan { ..plan, added: middle }) { high = middle } else { low = middle + 1 }
   }
@@ -49,8 +78,19 @@ pub fn least_added(replay: Replay, plan: Plan) -> AddedAmpHours? {
 
 // With her capacity as it is. This is none if no cut in range is enough.
 pub fn least_cut(replay: Replay, plan: Plan) -> CutPercent? {
+  claim if result is some(least) {
+    prevents_all(replay, Plan { ..plan, cut: least })
+      and (least == 0 or not prevents_all(replay, Plan { ..plan, cut: least - 1 }))
+  } else {
+    not prevents_all(replay, Plan { ..plan, cut: 90 })
+  }
+
   var low = 0, high = deepest_cut + 1
   while low < high {
+    invariant 0 <= low <= high <= deepest_cut + 1
+    invariant low == 0 or not prevents_all(replay, Plan { ..plan, cut: low - 1 })
+    invariant high > deepest_cut or prevents_all(replay, Plan { ..plan, cut: high })
+
     middle = (low + high) / 2
     if is_enough(replay, Plan { ..plan, cut: middle }) { high = middle } else { low = middle + 1 }
   }

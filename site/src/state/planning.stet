@@ -14,7 +14,10 @@ pub live needed_capacity = least_added(@replay, @plan)
 pub live needed_cut = least_cut(@replay, @plan)
 
 // The replay's line on the chart, which is empty until something is added or cut.
-pub live levels: List<Level?> =
-  if @plan.adds_or_cuts() { @replay.levels(cabin.report, @plan) } else { [] }
+pub live levels: List<Level?> = if @plan.adds_or_cuts() {
+  @replay.levels(cabin.report, @plan)
+} else {
+  []
+}
 
 pub fn try_out(new_plan: Plan) { @plan = new_plan }
