@@ -110,3 +110,7 @@ nav .end {
 .cell.flat {
   color: var(--blackout);
 }
+
+.verdict {
+  margin-block: 0.5rem;
+}

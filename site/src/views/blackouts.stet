@@ -85,10 +85,10 @@ view Story(report: Report, position: Size) {
     </ul>
     if story.spike_note(report, blackout) is some(note) { <p>{note}</p> }
     <p>{story.ending(report, blackout)}</p>
-    <p class="verdict">
+    <div class="verdict">
       <b>"What if: "</b>
       {advice.in_story(planning.verdicts[position], planning.plan, report.history.battery)}
-    </p>
+    </div>
     <DayBars history={report.history} lead_up={blackout.lead_up(report.history)}/>
     <div class="row">
       <button
