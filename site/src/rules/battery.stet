@@ -11,6 +11,10 @@ pub type GapMinutes = Int where 1 <= it <= 180, "Enter a whole number from 1 to 
 // The lower limit is what keeps any choice of settings from letting a spike through.
 pub type HoldMinutes = Int where 10 <= it <= 360, "Enter a whole number from 10 to 360."
 
+// Seconds since 1970 on the logger's clock. It may be in any year that has four digits, even one
+// that no log can be in.
+pub type ClockTime = Int where -62_167_219_200 <= it <= 253_402_300_799
+
 // The defaults suit a 12 V lead-acid bank.
 pub data Battery {
   label_amp_hours: AmpHours = 400,
@@ -28,6 +32,8 @@ pub data Battery {
   gap_minutes: GapMinutes? = none,
   // A limit that version 1 saved, which may be hers or fitted. `settled` tells which, by the log.
   old_gap_minutes: GapMinutes? = none,
+  // When she knows that it was full, whether or not the readings let that be used.
+  full_times: List<ClockTime> = [],
 } where empty_millivolts < full_millivolts
 
 // The limit in seconds for a step at this pace.
@@ -43,6 +49,11 @@ pub fn Battery.has_gap_before(self, log: Logbook, index: Size) -> Bool {
 
   index > 0
     and log.readings[index].at - log.readings[index - 1].at > @gap_limit(log.paces[index - 1])
+}
+
+// Whether a high voltage from one reading to another is over too soon to be more than a spike.
+pub fn Battery.is_too_brief(self, log: Logbook, first: Size, last: Size) -> Bool {
+  last - first < 2 or log.readings[last].at - log.readings[first].at < @hold_minutes * minute
 }
 
 // The longest that the step to this reading may be. It's her own limit, or else one and a half

@@ -1,4 +1,4 @@
-import ./battery { Battery }
+import ./battery { Battery, ClockTime }
 import ./history { History }
 import ./logbook { Logbook, Milliamps, Millivolts, Reading, Time }
 
@@ -41,6 +41,9 @@ pub const gap = (3, 0.0, 0.0)
 pub fn draining(amp_hours: Int) -> (Int, F64, F64) { (amp_hours, 12.2, -6.0) }
 
 // The history of a lossless battery that's labeled 100 Ah, so that an amp-hour is one percent.
-pub fn history_of(stretches: [(Int, F64, F64)]) -> History {
-  History.of(log_in_stretches(stretches), Battery { label_amp_hours: 100, efficiency: 100 })
+// `full_at` has her times, in minutes since the new year.
+pub fn history_of(stretches: [(Int, F64, F64)], full_at: List<Int> = []) -> History {
+  full_times = full_at.map(minutes => ClockTime(new_year + minutes * 60))
+  battery = Battery { label_amp_hours: 100, efficiency: 100, full_times }
+  History.of(log_in_stretches(stretches), battery)
 }

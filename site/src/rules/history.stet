@@ -11,7 +11,7 @@ import ./levels {
   Estimate, a_run_has_no_drift, find_levels, is_estimate_at, is_estimate_on_leg, is_leg,
 }
 import ./logbook { Logbook, minute }
-import ./marks { Mark, ends_held_taper, find_marks, is_in_passing_dip, stays_down }
+import ./marks { Mark, find_marks, is_full_point, is_in_passing_dip, stays_down }
 
 // Each list but `runs` has one item for each reading.
 pub type History {
@@ -24,8 +24,8 @@ pub type History {
 }
   claim @marks.size == @log.readings.size
   claim @estimates.size == @marks.size and @uncertain.size == @marks.size
-  // A reading is full exactly when it ends a held taper, so a brief spike never is.
-  claim every i, mark in @marks { (mark == :full) == ends_held_taper(@log, @battery, i) }
+  // A reading is full exactly when it ends a held taper or one of her times is used for it.
+  claim every i, mark in @marks { (mark == :full) == is_full_point(@log, @battery, i) }
   // No reading of a passing dip is empty, and every other one is if it's low and stays down.
   claim every i, mark in @marks { (mark == :dip) == is_in_passing_dip(@log, @battery, i) }
   claim every i, mark in @marks {
@@ -34,7 +34,7 @@ pub type History {
   // Capacity is estimated only from an unbroken record that runs from full to empty.
   claim every run in @runs {
     is_unbroken(@log, @battery, run.full, run.empty)
-      and ends_held_taper(@log, @battery, run.full)
+      and is_full_point(@log, @battery, run.full)
       and stays_down(@log, @battery, run.empty)
       and not is_in_passing_dip(@log, @battery, run.empty)
       and @log.readings[run.empty].millivolts <= @battery.empty_millivolts

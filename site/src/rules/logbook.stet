@@ -112,7 +112,17 @@ pub fn Logbook.count_before(self, time: Int) -> Size {
   @readings.partition_point(reading => reading.at < time)
 }
 
+// No reading is nearer to the time than this one, and no earlier one is as near.
+pub spec fn is_nearest(log: Logbook, time: Int, index: Int) -> Bool {
+  0 <= index < log.readings.size and every i, other in log.readings {
+    (distance, own) = ((other.at - time).abs(), (log.readings[index].at - time).abs())
+    if i < index { own < distance } else { own <= distance }
+  }
+}
+
 pub fn Logbook.nearest(self, time: Int) -> Size {
+  claim is_nearest(self, time, result)
+
   after = @count_before(time)
   if after == 0 { return 0 }
   if after == @size() { return after - 1 }

@@ -1,5 +1,6 @@
 // Finds the readings at which the charge is known without counting: full points and empty points.
 import ./battery { Battery, is_unbroken }
+import ./full_times { is_said_full, judge_time }
 import ./logbook { Logbook, Reading, minute }
 
 // A `dip` is low only because of a load that passes, so its voltage says nothing about the charge.
@@ -8,8 +9,14 @@ pub type Mark = plain | dip | full | empty
 // A low voltage that lasts this long isn't a passing dip.
 pub const dip_minutes = 30
 
-// A full point ends a stretch of three readings or more, with no gap, that lasts for the hold time.
-// All through it the voltage is high and the current is a trickle, which hasn't risen by the end.
+// A reading is a full point if the page finds it so, or if she has said so.
+pub spec fn is_full_point(log: Logbook, battery: Battery, index: Int) -> Bool {
+  ends_held_taper(log, battery, index) or is_said_full(log, battery, index)
+}
+
+// One that's found ends a stretch of three readings or more, with no gap, that lasts for the hold
+// time. All through it the voltage is high and the current is a trickle, which hasn't risen by the
+// end.
 pub spec fn ends_held_taper(log: Logbook, battery: Battery, last: Int) -> Bool {
   any first in 0..last - 1 { is_held_taper(log, battery, first, last) }
 }
@@ -70,7 +77,7 @@ pub fn looks_full(reading: Reading, battery: Battery) -> Bool {
   reading.millivolts >= battery.full_millivolts and 0 <= reading.milliamps <= battery.tail_milliamps
 }
 
-fn is_full_point(log: Logbook, battery: Battery, index: Size) -> Bool {
+pub fn is_found_full(log: Logbook, battery: Battery, index: Size) -> Bool {
   require index < log.size()
   claim result == ends_held_taper(log, battery, index)
 
@@ -153,35 +160,46 @@ fn has_passed(lows: [Reading], next: Reading, battery: Battery) -> Bool {
 // One mark for each reading.
 pub fn find_marks(log: Logbook, battery: Battery) -> List<Mark> {
   claim result.size == log.readings.size
-  claim every i, mark in result { (mark == :full) == ends_held_taper(log, battery, i) }
+  claim every i, mark in result { (mark == :full) == is_full_point(log, battery, i) }
   claim every i, mark in result { (mark == :dip) == is_in_passing_dip(log, battery, i) }
   claim every i, mark in result {
     (mark == :empty) == (stays_down(log, battery, i) and not is_in_passing_dip(log, battery, i))
   }
 
   dips = find_dips(log, battery)
-  List.filled_by(log.size(), index => if dips[index] {
+  var marks = List.filled_by(log.size(), index => if dips[index] {
     Mark.dip
   } else {
     mark_at(log, battery, index)
   })
+
+  for time in battery.full_times {
+    if judge_time(log, battery, time) is :used(index) { marks[index] = :full }
+  }
+
+  marks
 }
 
 fn mark_at(log: Logbook, battery: Battery, index: Size) -> Mark {
   require index < log.size()
 
-  if is_full_point(log, battery, index) { return :full }
+  if is_found_full(log, battery, index) { return :full }
   if looks_empty(log, battery, index) { :empty } else { :plain }
 }
 
 // The harm to rule out, whatever the settings: the voltage is low at `before` and again at `after`,
-// with at most two readings or ten minutes in between, and the page calls that a full charge.
+// with at most two readings or ten minutes in between, and the page calls that a full charge. Even
+// her word can make a full point there only of a reading that's no part of the spike.
 pub proof fn a_spike_is_never_full(log: Logbook, battery: Battery, before: Size, after: Size) {
   require before < after < log.readings.size
   require log.readings[before].millivolts < battery.full_millivolts
   require log.readings[after].millivolts < battery.full_millivolts
   require after - before <= 3 or log.readings[after].at - log.readings[before].at <= 600
-  claim every i in before..=after { find_marks(log, battery)[i] != :full }
+  claim every i in before..=after {
+    if find_marks(log, battery)[i] == :full {
+      log.readings[i].millivolts < battery.full_millivolts and is_said_full(log, battery, i)
+    }
+  }
 }
 
 // The harm to rule out, however often the logger writes: the voltage is good at `before` and again

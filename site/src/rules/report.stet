@@ -6,7 +6,7 @@ import ./causes { Cause, find_causes }
 import ./count { amp_hour }
 import ./energy { Pace, usual_pace }
 import ./history { History }
-import ./logbook { Level, full_level, minute }
+import ./logbook { Level, full_level }
 import ./span { Span, midnight_before }
 
 pub type Report {
@@ -211,8 +211,7 @@ fn find_spikes(history: History) -> List<Size> {
     if reading.millivolts >= battery.full_millivolts {
       rise = rise else index
     } else if rise.take() is some(first) {
-      seconds = readings[index - 1].at - readings[first].at
-      if index - first < 3 or seconds < battery.hold_minutes * minute { spikes.push(first) }
+      if battery.is_too_brief(history.log, first, index - 1) { spikes.push(first) }
     }
   }
 
