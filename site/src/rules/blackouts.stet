@@ -115,9 +115,10 @@ pub fn Blackout.dark(self, history: History) -> Span {
 }
 
 // If no reading since the gap or the start of the log shows the lights on, they may have gone out
-// long before.
+// long before. A full point does, however little is drawn.
 pub fn Blackout.is_start_logged(self, history: History) -> Bool {
-  history.log.readings[@since..@empty].any(reading => not is_cut_off(reading, history.battery))
+  @origin == :full_point
+    or history.log.readings[@since..@empty].any(reading => not is_cut_off(reading, history.battery))
 }
 
 pub fn Blackout.lead_up(self, history: History) -> Span {

@@ -29,3 +29,8 @@ test "a flicker of sun that doesn't lift the voltage doesn't end a blackout" {
   history = history_of([charged, draining(10), flat, (1, 11.6, 1.0), flat, sunshine])
   expect find_blackouts(history).map(it => (it.empty, it.end)) == [(14, 19)]
 }
+
+test "a blackout's start is logged after her full point, however quiet the cabin is" {
+  history = history_of([draining(3), (4, 12.3, -0.2), flat, sunshine], full_at: [40])
+  expect find_blackouts(history).map(it => it.is_start_logged(history)) == [true]
+}

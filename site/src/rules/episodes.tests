@@ -1,6 +1,7 @@
 // Logs for tests to draw. Readings that are drawn one by one would hardly ever make a full point,
 // so these are put together from the things that happen in a cabin.
 import random
+import ./battery { ClockTime }
 import ./helpers { new_year }
 import ./logbook { Logbook, Reading, minute }
 
@@ -50,6 +51,14 @@ pub fn log_of_episodes(step: Int, episodes: [Episode]) -> Logbook {
   }
 
   Logbook.of(readings) else panic("there are no readings")
+}
+
+// Each is one of her times: a reading, counted round and round the log, and some minutes from it.
+pub type MinutesOff = Int where -35 <= it <= 35
+pub type Picks = List<(u8, MinutesOff)> where it.size <= 5
+
+pub fn picked_times(log: Logbook, picks: Picks) -> List<ClockTime> {
+  picks.map(((count, off)) => ClockTime(log.readings[count % log.size()].at + off * minute))
 }
 
 // Opening the page takes a second or two, so its tests draw many logs from one seed, for one tab.

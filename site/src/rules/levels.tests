@@ -1,7 +1,7 @@
 // The claims follow the code's own sum, so that its floats can be followed. This model comes at the
 // charge another way, from README.md: it counts from each side, and blends the two by time.
 import ./battery { Efficiency }
-import ./episodes { Episodes, StepSeconds, log_of_episodes }
+import ./episodes { Episodes, Picks, StepSeconds, log_of_episodes, picked_times }
 import ./history { History }
 import ./logbook { Reading }
 
@@ -121,9 +121,15 @@ test "the charge and the capacities agree with a plain model" (
   episodes: Episodes,
   label: Label,
   efficiency: Efficiency,
+  picks: Picks,
 ) {
+  log = log_of_episodes(step, episodes)
   battery = Battery { label_amp_hours: label, efficiency, gap_minutes: 15 }
-  history = History.of(log_of_episodes(step, episodes), battery)
+  compare(History.of(log, battery))
+  compare(History.of(log, Battery { ..battery, full_times: picked_times(log, picks) }))
+}
+
+fn compare(history: History) {
   for run in history.runs {
     held = amp_hours_held(history, run.full, run.empty, run.empty)
     expect (F64(run.charge) / 3.6e6 + held).abs() < 1e-6

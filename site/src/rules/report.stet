@@ -39,9 +39,13 @@ pub spec fn are_the_gaps(history: History, gaps: [Span]) -> Bool {
     }
 }
 
-// The step to a reading from the one before is in doubt if the charge is uncertain at either end.
+// The step to a reading from the one before is in doubt if it's a gap, or if the charge is
+// uncertain at either end.
 pub spec fn is_doubtful_step(history: History, index: Int) -> Bool {
-  0 < index < history.uncertain.size and (history.uncertain[index - 1] or history.uncertain[index])
+  0 < index < history.uncertain.size
+    and (history.uncertain[index - 1]
+      or history.uncertain[index]
+      or not is_unbroken(history.log, history.battery, index - 1, index))
 }
 
 pub spec fn doubtful_seconds(history: History, index: Int) -> Int {
@@ -184,7 +188,9 @@ fn find_doubts(history: History) -> List<Span> {
       }
     }
 
-    if is_uncertain and from is none { from = readings[max(index - 1, 0)].at }
+    // A gap is in doubt even if she says that the reading after it is full.
+    begins_doubt = is_uncertain or history.has_gap_before(index)
+    if begins_doubt and from is none { from = readings[max(index - 1, 0)].at }
     if not is_uncertain and from.take() is some(start) {
       doubts.push(Span.between(start, readings[index].at))
     }

@@ -11,6 +11,11 @@ test "doubt runs from the start of a gap to the next full point, or the end of t
   expect in_minutes(report.doubts) == [(0, 30), (30, 120), (120, 170)]
 }
 
+test "a gap is in doubt, though she says that the first reading after it is full" {
+  report = Report.of(history_of([charged, gap, draining(2)], full_at: [0, 70]))
+  expect in_minutes(report.doubts) == [(30, 70)] and not report.history.uncertain.has(true)
+}
+
 test "a spike is a rise that's too brief, and a day is full only once" {
   report = Report.of(history_of([
     (3, 14.8, 1.0),

@@ -1,6 +1,6 @@
 // The model here follows README.md's words, in amp-hours, and looks everything up afresh each step.
 import ./blackouts { Blackout }
-import ./episodes { Episode, Episodes, StepSeconds, log_of_episodes }
+import ./episodes { Episode, Episodes, Picks, StepSeconds, log_of_episodes, picked_times }
 import ./history { History }
 import ./report { Report }
 
@@ -45,10 +45,10 @@ fn usable_from(history: History, index: Int) -> F64 {
 fn modeled(report: Report, plan: Plan) -> (List<F64>, List<F64?>) {
   (history, cut) = (report.history, F64(plan.cut) / 100.0)
   var shortfalls = List.filled(report.blackouts.size, 0.0)
-  var percents: List<F64?> = [none]
+  var percents: List<F64?> =
+    history.marks.map(mark => if mark == :full { some(100.0) } else { none })
   var held = 0.0
   for i in 1..history.log.size() {
-    percents.push(if history.marks[i] == :full { 100.0 } else { none })
     if history.uncertain[i - 1] or history.has_gap_before(i) { continue }
     hours = F64(report.time_of(i) - report.time_of(i - 1)) / 3600.0
     usable = usable_from(history, i - 1)
@@ -76,9 +76,10 @@ fn modeled(report: Report, plan: Plan) -> (List<F64>, List<F64?>) {
 }
 
 // It starts with a run down to empty, so that most of these have a blackout to judge.
-fn report_of(step: Int, episodes: [Episode]) -> Report {
+fn report_of(step: Int, episodes: [Episode], picks: Picks) -> Report {
   start: List<Episode> = [:filling, :evening(12, 30), :blackout(3), :sunshine(6, 20)]
-  Report.of(History.of(log_of_episodes(step, start + episodes), Battery {}))
+  log = log_of_episodes(step, start + episodes)
+  Report.of(History.of(log, Battery { full_times: picked_times(log, picks) }))
 }
 
 // Most of the whole range would prevent everything.
@@ -89,8 +90,9 @@ test "the verdicts and the replay agree with a plain model" (
   episodes: Episodes,
   added: Modest,
   drawn: Plan,
+  picks: Picks,
 ) {
-  report = report_of(step, episodes)
+  report = report_of(step, episodes, each([], picks))
   replay = Replay.of(report)
   for plan in [Plan {}, Plan { added }, Plan { cut: drawn.cut }, Plan { added, cut: 5 }, drawn] {
     (shortfalls, percents) = modeled(report, plan)
@@ -117,8 +119,9 @@ test "doing nothing prevents nothing, and a recommendation is just enough" (
   episodes: Episodes,
   added: Modest,
   cut: Modest,
+  picks: Picks,
 ) {
-  replay = Replay.of(report_of(step, episodes))
+  replay = Replay.of(report_of(step, episodes, each([], picks)))
   expect not find_verdicts(replay, Plan {}).has(:prevented)
   least = least_added(replay, Plan { cut }) else panic("20,000 Ah is enough for these")
   expect is_enough(replay, Plan { added: least, cut })
