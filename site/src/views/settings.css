@@ -22,3 +22,12 @@ h3 {
 p {
   margin: 0;
 }
+
+textarea {
+  height: 5.5rem;
+  field-sizing: fixed;
+}
+
+.alert {
+  overflow-wrap: anywhere;
+}

@@ -1,14 +1,19 @@
 // The form for the battery's settings. Nothing changes until all of it is valid and applied.
 import widgets/dialog
-import ../rules/battery { AmpHours, Battery, Efficiency, GapMinutes, HoldMinutes, SmallCurrent }
+import ../rules/battery {
+  AmpHours, Battery, ClockTime, Efficiency, GapMinutes, HoldMinutes, SmallCurrent,
+}
 import ../rules/fitting { system_of }
 import ../rules/logbook { Millivolts }
 import ../state/shelf
+import ../text/times { NotATime, read_times, write_times }
 import ../words
 
 type Hundredths = Decimal(2)
 type Volts = Hundredths where 1 <= it <= 500, "Enter a voltage from 1 to 500."
 type Amps = Hundredths where 0 <= it <= 500, "Enter a current from 0 to 500."
+
+const example_time = "2026-01-05 09:50"
 
 // Usual values for a 12 V bank. The tail is in milliamps for each amp-hour on the label.
 table Chemistry | label: Str          | full: Int | empty: Int | tail: Int | efficiency: Efficiency {
@@ -47,7 +52,7 @@ fn Draft.is_upside_down(self) -> Bool {
   @empty is some(empty) and @full is some(full) and empty >= full
 }
 
-fn Draft.battery(self) -> Battery? {
+fn Draft.battery(self, full_times: [ClockTime]) -> Battery? {
   if @is_upside_down() { return none }
   Battery {
     label_amp_hours: try @label,
@@ -58,6 +63,7 @@ fn Draft.battery(self) -> Battery? {
     empty_millivolts: Millivolts((try @empty).units * 10),
     idle_milliamps: SmallCurrent((try @idle).units * 10),
     gap_minutes: @gap,
+    full_times,
   }
 }
 
@@ -71,14 +77,21 @@ fn Draft.fill_in(edit self, chemistry: Chemistry, battery: Battery) {
 
 pub view SettingsDialog(battery: Battery, on.close) {
   var draft = Draft.of(battery)
+  var times = write_times(battery.full_times)
+  var refused: NotATime? = none
+
+  fn apply() {
+    full_times = read_times(@times) catch line {
+      @refused = line
+      return Window.focus("full-times")
+    }
+
+    shelf.set_battery(@draft.battery(full_times) else return)
+    on.close()
+  }
 
   <dialog.Dialog aria-label="Battery settings" class="settings" on.close={on.close()}>
-    <form
-      on.submit={
-        shelf.set_battery(@draft.battery() else return)
-        on.close()
-      }
-    >
+    <form on.submit={apply()}>
       <h2>"Battery settings"</h2>
       <div class="fields">
         <label>
@@ -112,6 +125,7 @@ pub view SettingsDialog(battery: Battery, on.close) {
           "Held for (min)" <input inputmode="numeric" required value={edit @draft.hold}/>
         </label>
       </div>
+      <TimesField text={edit @times} refused={edit @refused}/>
       <h3>"Empty"</h3>
       <p class="muted">
         "Set this a little above your inverter's cut-off, so that a reading catches it."
@@ -134,6 +148,38 @@ pub view SettingsDialog(battery: Battery, on.close) {
       </footer>
     </form>
   </dialog.Dialog>
+}
+
+// A line is refused only at Apply, since it isn't a time until she has finished typing it.
+view TimesField(edit text: Text, edit refused: NotATime?) {
+  <label>
+    "Known to be full at"
+    <textarea
+      id="full-times"
+      spellcheck="false"
+      aria-describedby="full-times-help"
+      aria-invalid={@refused is not none}
+      value={edit @text}
+      on.input={@refused = none}
+    ></textarea>
+  </label>
+  <div id="full-times-help">
+    if @refused is some(it) {
+      <p class="alert danger" role="alert">
+        "Line {it.line}, “{shortened(it.text)}”, can't be read as a date and time. "
+        "Check the date, and write it as {example_time}."
+      </p>
+    } else {
+      <p class="muted">
+        "From your hydrometer or the charger's lamp. One time on each line, as {example_time}, "
+        "on the clock that the page shows. “How it's worked out” says which were used."
+      </p>
+    }
+  </div>
+}
+
+fn shortened(text: Str) -> Text {
+  if text.size > 40 { "{text.first_bytes(40)}…" } else { text }
 }
 
 view GapFields(edit minutes: GapMinutes?) {

@@ -1,0 +1,154 @@
+// The cases of Known to be full at. Readings are ten minutes apart, from 09:00 on 5 January 2026.
+import test_tabs { BrowserTab, css, open_tab, role, wait }
+import ./pasting { csv_of, downloaded, figure, paste, tab_with }
+
+with test_tabs
+
+type Stretches = List<(Int, F64, F64)>
+
+// This has no readings, and only sets the clock.
+const at_nine: Stretches = [(630, 0.0, 0.0)]
+const float: Stretches = [(6, 13.6, 1.0)]
+const full: Stretches = [(6, 14.4, 2.0)]
+
+const evening: Stretches = [
+  (48, 12.4, -10.0), (1, 11.5, -10.0), (5, 11.9, -0.1), (13, 13.0, 10.0), (1, 12.4, -10.0),
+]
+
+const field = "Known to be full at"
+
+fn float_day() -> Text { csv_of(at_nine + float + evening) }
+
+fn enter(tab: BrowserTab, text: Str) {
+  tab.click("Battery")
+  tab.type(field, text)
+  tab.click("Apply")
+}
+
+fn entered(tab: BrowserTab) -> Text {
+  tab.click("Battery")
+  text = tab.value(field)
+  tab.click("Cancel")
+  text
+}
+
+// The capacity, the days that reached full, the time that's uncertain and the first verdict.
+fn answers(tab: BrowserTab) -> List<Text> {
+  ["Usable capacity", "Reached full on", "Uncertain for"].map(title => figure(tab, title)[0])
+    + [tab.texts(css(".what-if .verdict b"))[0]]
+}
+
+const unaided: List<Text> = ["Unknown", "0 days", "12 h 10 min", "Can't tell"]
+const from_ten_to: List<Text> = ["81 Ah", "1 day", "50 min", "Short by 10 Ah"]
+
+// The time of day of each full point in the download.
+fn full_points(tab: BrowserTab) -> List<Text> {
+  downloaded(tab).lines().filter(line => line.ends_with(",full")).map(line => Text(line[11..16]))
+}
+
+fn logged(tab: BrowserTab) -> List<Text> {
+  downloaded(tab).lines().map(line => line.split(',').list()[..4].join(","))
+}
+
+fn energy(tab: BrowserTab) -> List<Text> { tab.texts(css(".meter dd")) }
+
+test "her time gives the answers that float hid, and emptying the field takes them back" {
+  set_time_limit(2m)
+  tab = tab_with(float_day())
+  expect entered(tab) == "" and answers(tab) == unaided
+
+  // The notice about the label goes by itself.
+  wait(15s)
+  (page, download, readings) = (tab.screen(), downloaded(tab), logged(tab))
+  expect energy(tab).has("294 Wh") and energy(tab).has("1.02 kWh")
+  enter(tab, "2026-01-05 09:50")
+  for _ in 0..2 {
+    expect answers(tab) == from_ten_to and full_points(tab) == ["09:50"]
+    expect energy(tab).has("294 Wh") and energy(tab).has("1.02 kWh") and logged(tab) == readings
+    wait(1s)
+    tab.reload()
+  }
+
+  enter(tab, "")
+  expect tab.screen() == page and downloaded(tab) == download
+}
+
+test "a blackout's story goes back to her time" {
+  tab = tab_with(float_day())
+  enter(tab, "2026-01-05 09:50")
+  tab.click("Blackout of Mon 5 Jan 2026, 18:00")
+  expect tab.has_text(css(".story"), "It was last full 8\u{a0}h 10\u{a0}min earlier.")
+}
+
+test "her time ends the uncertainty after a gap, which is still a gap" {
+  tab = tab_with(csv_of(at_nine + full + [(6, 12.4, -10.0), (12, 0.0, 0.0)] + float + evening))
+  expect figure(tab, "Uncertain for")[0] == "14 h 50 min" and answers(tab)[0] == "Unknown"
+  enter(tab, "2026-01-05 13:50")
+  expect figure(tab, "Uncertain for") == ["3 h 30 min", "1 gap in the readings"]
+  expect answers(tab)[0] == "81 Ah"
+}
+
+test "a run starts at her time, if that's the last full point" {
+  tab = tab_with(csv_of(at_nine + full + [(24, 12.4, -10.0), (12, 13.5, 10.0)] + evening))
+  expect answers(tab)[0] == "102 Ah"
+  enter(tab, "2026-01-05 15:50")
+  expect answers(tab)[0] == "80 Ah" and tab.texts(css(".runs td")).has("8 h 10 min")
+}
+
+test "a line that isn't a time is named, and nothing is applied until it's mended" {
+  set_time_limit(2m)
+  tab = tab_with(float_day())
+  times = "2026-01-05 09:50\n\n2026-01-05 09:20\n2026-01-05 09:50"
+  enter(tab, times)
+  before = answers(tab)
+  expect before[0] == "81 Ah" and full_points(tab) == ["09:20", "09:50"]
+  for line in ["2026-02-30 09:00", "yesterday"] {
+    tab.click("Battery")
+    tab.type("Label capacity (Ah)", "100")
+    tab.type(field, "{times}\n{line}")
+    expect tab.count(role(:alert)) == 0
+    tab.click("Apply")
+    expect tab.texts(css(".settings [role=alert]")) == [
+      "Line 5, “{line}”, can't be read as a date and time. "
+        + "Check the date, and write it as 2026-01-05 09:50.",
+    ]
+    expect tab.is_focused(field)
+    tab.type(field, times)
+    expect tab.count(role(:alert)) == 0
+    tab.click("Cancel")
+    expect answers(tab) == before and tab.is_visible("at the last run, of 400 on the label")
+  }
+
+  expect entered(tab) == "2026-01-05 09:20\n2026-01-05 09:50"
+}
+
+test "her times outlast the sample, other settings and new readings, and reach another tab" {
+  set_time_limit(2m)
+  tab = tab_with(float_day())
+  wait(1s)
+  other = open_tab("/")
+  times = "1969-07-20 20:17\n2026-01-05 09:50"
+  enter(tab, times)
+  tab.click("Sample year")
+  expect entered(tab) == ""
+  enter(tab, "2025-12-01 12:00")
+  tab.click("My readings")
+  tab.click("Battery")
+  tab.click("Lead-acid")
+  tab.click("Apply")
+  paste(tab, csv_of(full), "Replace mine")
+  paste(tab, float_day(), "Replace mine")
+  paste(tab, float_day(), "Add to mine")
+  wait(1s)
+  tab.reload()
+  for each_tab in [tab, other] {
+    expect entered(each_tab) == times and answers(each_tab) == from_ten_to
+  }
+}
+
+test "a time for the sample doesn't carry over to her first paste" {
+  tab = open_tab("/")
+  enter(tab, "2026-01-05 09:50")
+  paste(tab, float_day(), "Open")
+  expect entered(tab) == "" and answers(tab) == unaided
+}
