@@ -52,6 +52,6 @@ view Findings(report: Report) {
     <Blackouts report={report}/>
     <WhatIf report={report}/>
     <Runs report={report}/>
-    <Method battery={report.history.battery}/>
+    <Method history={report.history}/>
   </main>
 }

@@ -1,6 +1,6 @@
 // The cases of Known to be full at. Readings are ten minutes apart, from 09:00 on 5 January 2026.
 import test_tabs { BrowserTab, css, open_tab, role, wait }
-import ./pasting { csv_of, downloaded, figure, paste, tab_with }
+import ./pasting { csv_of, downloaded, figure, move_readout, paste, tab_with }
 
 with test_tabs
 
@@ -151,4 +151,120 @@ test "a time for the sample doesn't carry over to her first paste" {
   enter(tab, "2026-01-05 09:50")
   paste(tab, float_day(), "Open")
   expect entered(tab) == "" and answers(tab) == unaided
+}
+
+// The true charge and the remark.
+fn readout_at(tab: BrowserTab, time: Str) -> List<Text> {
+  move_readout(tab, time)
+  tab.texts(css(".readout :is(dd:first-of-type, p)"))
+}
+
+test "the readout says that she said so" {
+  set_time_limit(2m)
+  tab = tab_with(float_day())
+  enter(tab, "2026-01-05 09:50")
+  expect readout_at(tab, "09:50") == ["100%", "Full: you said so"]
+}
+
+test "a time that the page finds full anyway changes nothing" {
+  set_time_limit(2m)
+  tab = tab_with(csv_of(at_nine + full + evening))
+  findings = css(":is(.summary, .meter, .runs, .what-if, aside)")
+  before = (tab.texts(findings), downloaded(tab))
+  enter(tab, "2026-01-05 09:50")
+  expect (tab.texts(findings), downloaded(tab)) == before
+  expect listed(tab) == ["Mon 5 Jan 2026, 09:50", "Used for the reading of 5 Jan, 09:50."]
+  expect readout_at(tab, "09:50") == ["100%", "Full: the voltage held as the current tapered"]
+}
+
+fn listed(tab: BrowserTab) -> List<Text> { tab.texts(css(".method td")) }
+
+const too_far = "Not used, since no reading is within 30 minutes."
+
+fn refused(reading: Str, reason: Str) -> Text {
+  "Not used, since the nearest reading, of 5 Jan, {reading}, is {reason}."
+}
+
+test "each time is listed with the reading that it made full, or why it made none" {
+  set_time_limit(2m)
+  tab = tab_with(float_day())
+  expect tab.count(css(".full-times")) == 0
+  for (time, reading) in [("09:25", "09:20"), ("09:26", "09:30"), ("08:30", "09:00")] {
+    enter(tab, "2026-01-05 {time}")
+    expect listed(tab) == ["Mon 5 Jan 2026, {time}", "Used for the reading of 5 Jan, {reading}."]
+    expect full_points(tab) == [reading]
+  }
+
+  too_low = refused("18:00", "at or below the empty voltage")
+  for (time, reason) in [("08:29", Text(too_far)), ("18:00", too_low)] {
+    enter(tab, "2026-01-05 {time}")
+    expect listed(tab) == ["Mon 5 Jan 2026, {time}", reason]
+    expect answers(tab) == unaided and full_points(tab) == []
+  }
+}
+
+test "her times are listed in order, once each, and counted" {
+  tab = tab_with(float_day())
+  enter(tab, "2026-01-05 09:50\n\n2026-01-05 09:20\n2026-01-05 09:50\n1969-07-20 20:17")
+  expect listed(tab) == [
+    "Sun 20 Jul 1969, 20:17", too_far,
+    "Mon 5 Jan 2026, 09:20", "Used for the reading of 5 Jan, 09:20.",
+    "Mon 5 Jan 2026, 09:50", "Used for the reading of 5 Jan, 09:50.",
+  ]
+  expect tab.texts(css(".full-times > p"))[0].ends_with(". 2 of 3 used.")
+}
+
+test "a long list is in pages, and starts again when it's shortened" {
+  tab = tab_with(float_day())
+  enter(tab, List.filled_by(30, i => "2026-01-05 08:{(15 + i).zero_pad(2)}").join("\n"))
+  expect tab.texts(css(".full-times > p"))[0].ends_with(". 15 of 30 used.")
+  tab.click("Next page")
+  expect listed(tab).size == 10 and listed(tab)[8] == "Mon 5 Jan 2026, 08:44"
+  enter(tab, "2026-01-05 08:29")
+  expect listed(tab) == ["Mon 5 Jan 2026, 08:29", too_far]
+}
+
+test "a time is judged again when readings are added" {
+  tab = tab_with(csv_of(at_nine + [(6, 0.0, 0.0)] + evening))
+  enter(tab, "2026-01-05 09:20")
+  expect listed(tab)[1] == too_far and answers(tab)[0] == "Unknown"
+  paste(tab, csv_of(at_nine + float), "Add to mine")
+  expect listed(tab)[1] == "Used for the reading of 5 Jan, 09:20."
+  expect answers(tab)[..3] == ["81 Ah", "1 day", "20 min"]
+}
+
+test "a time in a spike isn't used, until the settings make it no spike" {
+  tab = tab_with(csv_of(at_nine + [(5, 13.6, 1.0), (1, 14.4, 1.0)] + evening))
+  enter(tab, "2026-01-05 09:50")
+  expect listed(tab)[1] == refused("09:50", "in a brief spike. Try a time after it")
+  expect answers(tab) == unaided and figure(tab, "Reached full on")[1] == "1 brief spike ignored"
+  tab.click("Battery")
+  tab.type("Full at or above (V)", "14.5")
+  tab.click("Apply")
+  expect listed(tab)[1] == "Used for the reading of 5 Jan, 09:50." and answers(tab) == from_ten_to
+}
+
+test "the field works by the keys, and fits a phone with its refusal and its list" {
+  set_time_limit(2m)
+  tab = tab_with(float_day())
+  tab.resize(360, 740)
+  tab.press_in("Battery", "enter")
+  tab.press_in("Held for (min)", "tab")
+  expect tab.is_focused(field)
+  tab.type(field, "x".repeat(200))
+  tab.press_in("Apply", "enter")
+  expect tab.is_focused(field) and not tab.overflows_horizontally(css(".settings"))
+  for target in [css("#full-times"), css(".settings [role=alert]")] {
+    box = tab.bounding_box(target)
+    expect 0.0 <= box.x and box.x + box.width <= 360.0
+    expect 0.0 <= box.y and box.y + box.height <= 740.0
+  }
+
+  // In the field, Enter begins a line and doesn't apply the form.
+  tab.type(field, "2026-01-05 09:50\n2026-01-05 18:00")
+  tab.press("enter")
+  expect tab.is_focused(field)
+  tab.press_in("Apply", "enter")
+  expect answers(tab) == from_ten_to and listed(tab).size == 4
+  expect not tab.overflows_horizontally(css("html"))
 }

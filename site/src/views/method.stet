@@ -1,14 +1,18 @@
 // The rules, in the terms of her own settings.
 import ../rules/battery { Battery }
+import ../rules/history { History }
 import ../rules/marks { dip_minutes }
 import ../words
+import ./full_times { FullTimes }
 
 fn gap_limit(battery: Battery) -> Text {
   battery.gap_minutes.map(it => words.minutes(it))
     else "about one and a half of the logger's steps around it"
 }
 
-pub view Method(battery: Battery) {
+pub view Method(history: History) {
+  battery = history.battery
+
   <section class="panel method" aria-label="How it's worked out">
     <h2>"How it's worked out"</h2>
     <p>
@@ -35,5 +39,6 @@ pub view Method(battery: Battery) {
       "of more than {gap_limit(battery)}, the charge is uncertain "
       "until the next full point. It's dotted, and has a question mark."
     </p>
+    if not battery.full_times.is_empty() { <FullTimes history={history}/> }
   </section>
 }

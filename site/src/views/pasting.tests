@@ -40,6 +40,19 @@ pub fn point_across(tab: BrowserTab, percent: F64) {
   tab.point_at(css(".plot"), tab.bounding_box(css(".plot")).width * percent / 100.0, 120.0)
 }
 
+// Moves the readout by the keys to a time on 5 January.
+pub fn move_readout(tab: BrowserTab, time: Str) {
+  wanted = "Mon 5 Jan 2026, {time}"
+  tab.press_in(css(".plot"), "shift+left")
+  for _ in 0..200 {
+    shown = tab.texts(css(".readout strong"))[0]
+    if shown == wanted { return }
+    tab.press(if shown < wanted { "shift+right" } else { "shift+left" })
+  }
+
+  panic("the readout never got there")
+}
+
 // On 1 January, it's full from 00:30 to 06:00, and then gives 6 A until it's empty at 18:10. The
 // readings stop from 18:20 to 21:00, and it charges at 12 A until midnight.
 pub fn tab_with_one_day() -> BrowserTab {

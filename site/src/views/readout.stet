@@ -1,5 +1,6 @@
 // The reading under the pointer.
 import ../chart/ticks { across }
+import ../rules/marks { is_found_full }
 import ../rules/report { Report }
 import ../rules/span { Span }
 import ../state/planning
@@ -55,7 +56,11 @@ pub fn charge_at(report: Report, index: Size) -> Text {
 fn remark(report: Report, index: Size) -> Text? {
   history = report.history
   if history.uncertain[index] { return "Uncertain until the next full point" }
-  if history.marks[index] == :full { return "Full: the voltage held as the current tapered" }
+  if history.marks[index] == :full {
+    if not is_found_full(history.log, history.battery, index) { return "Full: you said so" }
+    return "Full: the voltage held as the current tapered"
+  }
+
   if history.marks[index] == :empty { return "Empty" }
   if report.spikes.has(index) { return "A spike, too brief to count as full" }
   points = F64(history.estimates[index].correction) / 100.0

@@ -31,3 +31,7 @@ textarea {
 .alert {
   overflow-wrap: anywhere;
 }
+
+.example {
+  white-space: nowrap;
+}

@@ -13,8 +13,6 @@ type Hundredths = Decimal(2)
 type Volts = Hundredths where 1 <= it <= 500, "Enter a voltage from 1 to 500."
 type Amps = Hundredths where 0 <= it <= 500, "Enter a current from 0 to 500."
 
-const example_time = "2026-01-05 09:50"
-
 // Usual values for a 12 V bank. The tail is in milliamps for each amp-hour on the label.
 table Chemistry | label: Str          | full: Int | empty: Int | tail: Int | efficiency: Efficiency {
   lead_acid     | "Lead-acid"         | 14_200    | 11_600     | 15        | 94
@@ -166,17 +164,21 @@ view TimesField(edit text: Text, edit refused: NotATime?) {
   <div id="full-times-help">
     if @refused is some(it) {
       <p class="alert danger" role="alert">
-        "Line {it.line}, “{shortened(it.text)}”, can't be read as a date and time. "
-        "Check the date, and write it as {example_time}."
+        <span>
+          "Line {it.line}, “{shortened(it.text)}”, can't be read as a date and time. "
+          "Check the date, and write it as " <Example/> "."
+        </span>
       </p>
     } else {
       <p class="muted">
-        "From your hydrometer or the charger's lamp. One time on each line, as {example_time}, "
-        "on the clock that the page shows. “How it's worked out” says which were used."
+        "One time on each line, as " <Example/> ", on the clock that the page shows. "
+        "Go by your hydrometer or the charger's lamp. “How it's worked out” says which were used."
       </p>
     }
   </div>
 }
+
+view Example() { <span class="example">"2026-01-05 09:50"</span> }
 
 fn shortened(text: Str) -> Text {
   if text.size > 40 { "{text.first_bytes(40)}…" } else { text }

@@ -1,6 +1,6 @@
 // The ticket's cases. Readings are ten minutes apart, from 09:00 on 5 January 2026.
 import test_tabs { BrowserTab, css, open_tab, wait }
-import ./pasting { csv_of, downloaded, figure, paste, tab_with, without }
+import ./pasting { csv_of, downloaded, figure, move_readout, paste, tab_with, without }
 
 with test_tabs
 
@@ -224,17 +224,10 @@ test "a plan is saved beside settings that had none, or that a crash took" {
   expect entries(tab) == ["0", "5", "30"] and tab.has_text(css(".method"), "28.40\u{a0}V")
 }
 
-// Moves the readout by the keys to a time on 5 January, and returns its first two lines.
+// The readout's first two lines.
 fn readout_at(tab: BrowserTab, time: Str) -> Text {
-  wanted = "Mon 5 Jan 2026, {time}"
-  tab.press_in(css(".plot"), "shift+left")
-  for _ in 0..200 {
-    shown = tab.texts(css(".readout :is(strong, dt, dd)"))
-    if shown[0] == wanted { return shown[1..5].join(" ") }
-    tab.press(if shown[0] < wanted { "shift+right" } else { "shift+left" })
-  }
-
-  panic("the readout never got there")
+  move_readout(tab, time)
+  tab.texts(css(".readout :is(dt, dd)"))[..4].join(" ")
 }
 
 test "the replay is drawn once something is added, and changes nothing else" {
