@@ -1,5 +1,11 @@
+.full-times {
+  display: grid;
+  grid-template-columns: minmax(0, 1fr);
+  gap: 0.6rem;
+}
+
 p {
-  margin: 0.6rem 0;
+  margin: 0.6rem 0 0;
   color: var(--muted-foreground);
   line-height: 1.45;
 }
