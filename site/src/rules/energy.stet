@@ -1,5 +1,5 @@
 // Measures what went into the battery and came out of it, as it was logged.
-import ./battery { is_unbroken }
+import ./battery { Battery, is_unbroken }
 import ./history { History }
 import ./logbook { Reading, Time, day, median }
 import ./span { Span }
@@ -170,6 +170,15 @@ pub proof fn a_steady_flow_is_measured_in_full(
 
   steady_so_far(history, span, sum, first, last)
   nothing_after(history, span, sum, last + 1, readings.size)
+}
+
+// And what she says about when it was full changes what was measured.
+pub proof fn her_times_change_no_measurement(one: History, other: History, span: Span, sum: Sum) {
+  require one.log == other.log
+  require one.battery == Battery { ..other.battery, full_times: one.battery.full_times }
+  claim measure(one, span).of(sum) == measure(other, span).of(sum)
+
+  sums_agree(one, other, span, sum, one.log.readings.size)
 }
 
 // Watt-hours a day.

@@ -40,6 +40,7 @@ pub fn fitted(battery: Battery, log: Logbook) -> Battery {
 pub fn refitted(battery: Battery, earlier: Logbook, whole: Logbook) -> Battery {
   // Adding readings neither sets a limit for gaps nor takes hers away.
   claim if battery.old_gap_minutes is none { result.gap_minutes == battery.gap_minutes }
+  claim result.full_times == battery.full_times
 
   hers = settled(battery, earlier)
   if fitted(hers, earlier).full_millivolts != hers.full_millivolts { return hers }

@@ -70,6 +70,9 @@ fn is_spiking(log: Logbook, battery: Battery, index: Size) -> Bool {
   if log.readings[index].millivolts < battery.full_millivolts { return false }
   var first = index, last = index
   while battery.is_too_brief(log, first, last) {
+    invariant 0 <= first <= index <= last < log.readings.size
+    invariant every i in first..=last { log.readings[i].millivolts >= battery.full_millivolts }
+
     if first > 0 and log.readings[first - 1].millivolts >= battery.full_millivolts {
       first -= 1
     } else {

@@ -1,6 +1,6 @@
 // Finds the readings at which the charge is known without counting: full points and empty points.
-import ./battery { Battery, is_unbroken }
-import ./full_times { is_said_full, judge_time }
+import ./battery { Battery, is_unbroken, longest_step }
+import ./full_times { is_in_spike, is_said_full, is_spike, judge_time }
 import ./logbook { Logbook, Reading, minute }
 
 // A `dip` is low only because of a load that passes, so its voltage says nothing about the charge.
@@ -200,6 +200,77 @@ pub proof fn a_spike_is_never_full(log: Logbook, battery: Battery, before: Size,
       log.readings[i].millivolts < battery.full_millivolts and is_said_full(log, battery, i)
     }
   }
+
+  prove every i in before..=after {
+    if log.readings[i].millivolts >= battery.full_millivolts { is_in_spike(log, battery, i) }
+  } by {
+    if log.readings[i].millivolts >= battery.full_millivolts {
+      widens_to_a_spike(log, battery, before, i, i, after)
+    }
+  }
+}
+
+// The high readings from `first` to `last` are widened until they're a whole stretch.
+proof fn widens_to_a_spike(
+  log: Logbook,
+  battery: Battery,
+  before: Size,
+  first: Int,
+  last: Int,
+  after: Int,
+) {
+  require before < first <= last < after < log.readings.size
+  require log.readings[before].millivolts < battery.full_millivolts
+  require log.readings[after].millivolts < battery.full_millivolts
+  require after - before <= 3 or log.readings[after].at - log.readings[before].at <= 600
+  require every i in first..=last { log.readings[i].millivolts >= battery.full_millivolts }
+  claim every i in first..=last { is_in_spike(log, battery, i) }
+  decreases (first - before) + (after - last)
+
+  if log.readings[first - 1].millivolts >= battery.full_millivolts {
+    widens_to_a_spike(log, battery, before, first - 1, last, after)
+  } else if log.readings[last + 1].millivolts >= battery.full_millivolts {
+    widens_to_a_spike(log, battery, before, first, last + 1, after)
+  } else {
+    prove is_spike(log, battery, first, last)
+  }
+}
+
+// With no time entered, the full points are just those that the page finds.
+pub proof fn no_time_adds_no_full_point(log: Logbook, battery: Battery) {
+  require battery.full_times.is_empty()
+  claim every i, mark in find_marks(log, battery) {
+    (mark == :full) == ends_held_taper(log, battery, i)
+  }
+}
+
+// The harm to rule out: a time that she got wrong hides an empty point, takes a full one away, or
+// makes one far from when she meant.
+pub proof fn a_time_only_adds_a_full_point_near_it(log: Logbook, unaided: Battery, hers: Battery) {
+  spec before = find_marks(log, unaided)
+
+  require unaided == Battery { ..hers, full_times: [] }
+
+  claim every i, mark in find_marks(log, hers) {
+    mark == before[i]
+      or before[i] == :plain
+        and mark == :full
+        and any time in hers.full_times { (log.readings[i].at - time).abs() <= 1800 }
+  }
+
+  prove every i in 1..log.readings.size {
+    longest_step(log, unaided, i) == longest_step(log, hers, i)
+  }
+
+  prove every i in 0..log.readings.size {
+    ends_held_taper(log, unaided, i) == ends_held_taper(log, hers, i)
+  }
+
+  prove every i in 0..log.readings.size {
+    is_in_passing_dip(log, unaided, i) == is_in_passing_dip(log, hers, i)
+  }
+
+  prove every i in 0..log.readings.size { stays_down(log, unaided, i) == stays_down(log, hers, i) }
 }
 
 // The harm to rule out, however often the logger writes: the voltage is good at `before` and again
