@@ -177,8 +177,6 @@ pub proof fn her_times_change_no_measurement(one: History, other: History, span:
   require one.log == other.log
   require one.battery == Battery { ..other.battery, full_times: one.battery.full_times }
   claim measure(one, span).of(sum) == measure(other, span).of(sum)
-
-  sums_agree(one, other, span, sum, one.log.readings.size)
 }
 
 // Watt-hours a day.

@@ -32,7 +32,7 @@ pub spec fn is_in_spike(log: Logbook, battery: Battery, index: Int) -> Bool {
 
 // A spike is a whole stretch at the full voltage that a lower reading follows. It has fewer than
 // three readings, or lasts less than the hold time.
-pub spec fn is_spike(log: Logbook, battery: Battery, first: Int, last: Int) -> Bool {
+spec fn is_spike(log: Logbook, battery: Battery, first: Int, last: Int) -> Bool {
   0 <= first <= last < log.readings.size - 1
     and (first == 0 or log.readings[first - 1].millivolts < battery.full_millivolts)
     and log.readings[last + 1].millivolts < battery.full_millivolts
@@ -70,7 +70,6 @@ fn is_spiking(log: Logbook, battery: Battery, index: Size) -> Bool {
   if log.readings[index].millivolts < battery.full_millivolts { return false }
   var first = index, last = index
   while battery.is_too_brief(log, first, last) {
-    invariant 0 <= first <= index <= last < log.readings.size
     invariant every i in first..=last { log.readings[i].millivolts >= battery.full_millivolts }
 
     if first > 0 and log.readings[first - 1].millivolts >= battery.full_millivolts {

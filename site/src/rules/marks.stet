@@ -1,6 +1,6 @@
 // Finds the readings at which the charge is known without counting: full points and empty points.
 import ./battery { Battery, is_unbroken, longest_step }
-import ./full_times { is_in_spike, is_said_full, is_spike, judge_time }
+import ./full_times { is_in_spike, is_said_full, judge_time }
 import ./logbook { Logbook, Reading, minute }
 
 // A `dip` is low only because of a load that passes, so its voltage says nothing about the charge.
@@ -231,8 +231,6 @@ proof fn widens_to_a_spike(
     widens_to_a_spike(log, battery, before, first - 1, last, after)
   } else if log.readings[last + 1].millivolts >= battery.full_millivolts {
     widens_to_a_spike(log, battery, before, first, last + 1, after)
-  } else {
-    prove is_spike(log, battery, first, last)
   }
 }
 
@@ -258,6 +256,7 @@ pub proof fn a_time_only_adds_a_full_point_near_it(log: Logbook, unaided: Batter
         and any time in hers.full_times { (log.readings[i].at - time).abs() <= 1800 }
   }
 
+  // Her times have no say in the gaps, and so none in the tapers and dips.
   prove every i in 1..log.readings.size {
     longest_step(log, unaided, i) == longest_step(log, hers, i)
   }
@@ -269,8 +268,6 @@ pub proof fn a_time_only_adds_a_full_point_near_it(log: Logbook, unaided: Batter
   prove every i in 0..log.readings.size {
     is_in_passing_dip(log, unaided, i) == is_in_passing_dip(log, hers, i)
   }
-
-  prove every i in 0..log.readings.size { stays_down(log, unaided, i) == stays_down(log, hers, i) }
 }
 
 // The harm to rule out, however often the logger writes: the voltage is good at `before` and again

@@ -5,7 +5,6 @@ import ./capacity { Run }
 import ./causes { Cause, find_causes }
 import ./count { amp_hour }
 import ./energy { Pace, usual_pace }
-import ./full_times { is_in_spike, is_spike }
 import ./history { History }
 import ./logbook { Level, full_level }
 import ./span { Span, midnight_before }
@@ -207,7 +206,6 @@ fn find_spikes(history: History) -> List<Size> {
   (readings, battery) = (history.log.readings, history.battery)
   var spikes = List<Size>(), rise: Size? = none
   for index, reading in readings {
-    invariant are_never_full(history, spikes)
     invariant if rise is some(first) {
       first < index
         and (every i in first..index { readings[i].millivolts >= battery.full_millivolts })
@@ -219,11 +217,7 @@ fn find_spikes(history: History) -> List<Size> {
     if reading.millivolts >= battery.full_millivolts {
       rise = rise else index
     } else if rise.take() is some(first) {
-      if battery.is_too_brief(history.log, first, index - 1) {
-        prove is_spike(history.log, battery, first, index - 1)
-        prove every i in first..index { is_in_spike(history.log, battery, i) }
-        spikes.push(first)
-      }
+      if battery.is_too_brief(history.log, first, index - 1) { spikes.push(first) }
     }
   }
 

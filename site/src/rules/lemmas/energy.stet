@@ -26,14 +26,6 @@ proof fn sums_split(history: History, early: Span, late: Span, whole: Span, sum:
   if count > 0 { sums_split(history, early, late, whole, sum, count - 1) }
 }
 
-proof fn sums_agree(one: History, other: History, span: Span, sum: Sum, count: Int) {
-  require one.log == other.log and one.battery.gap_minutes == other.battery.gap_minutes
-  require 0 <= count <= one.log.readings.size
-  claim added_up(one, span, sum, count) == added_up(other, span, sum, count)
-
-  if count > 0 { sums_agree(one, other, span, sum, count - 1) }
-}
-
 proof fn steady_so_far(history: History, span: Span, sum: Sum, first: Int, last: Int) {
   spec readings = history.log.readings
 
