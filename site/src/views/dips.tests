@@ -1,6 +1,9 @@
 // What the whole page makes of a heavy load that pulls the voltage down for a while.
 import test_tabs { css, open_tab }
-import ./pasting { blackout_times, downloaded, figure, run_sizes, tab_with_evening }
+import ./pasting {
+  blackout_times, csv_of, downloaded, figure, run_sizes, tab_with, tab_with_evening,
+}
+import ./stretches { at_nine, full }
 
 with test_tabs
 
@@ -63,4 +66,26 @@ test "the method says what a passing dip is" {
     == "Empty is 11.60 V or less, unless it's a dip that passes. That's one that lasts less than "
       + "30 minutes, draws more than 0.40 A throughout, and doesn't end with the load cut off or the "
       + "readings stopping."
+}
+
+// It's low for ten hours from 18:10, while the sensor reads this current.
+fn dark_night(amps: F64) -> Text {
+  down = [(48, 12.4, -10.0), (1, 11.7, -10.0)]
+  csv_of(at_nine + full + down + [(60, 11.4, amps), (13, 13.0, 10.0), (1, 12.4, -10.0)])
+}
+
+test "a sensor that reads a little high doesn't hide a night in the dark" {
+  (amps, capacity) = each((-0.02, "82 Ah"), (0.02, "82 Ah"), (0.4, "81 Ah"))
+  tab = tab_with(dark_night(amps))
+  expect blackout_times(tab) == ["Mon 5 Jan 2026, 18:10"]
+  expect figure(tab, "In the dark")[0] == "10 h" and figure(tab, "Usable capacity")[0] == capacity
+}
+
+test "a low voltage is charging only if more than the draw when cut off comes in" {
+  tab = tab_with(dark_night(0.41))
+  expect tab.texts(css("h1")) == ["These readings show no blackout."]
+  tab.click("Battery")
+  tab.type("Draw when cut off (A)", "0.5")
+  tab.click("Apply")
+  expect blackout_times(tab) == ["Mon 5 Jan 2026, 18:10"]
 }

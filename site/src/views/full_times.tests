@@ -1,19 +1,9 @@
 // The cases of Known to be full at. Readings are ten minutes apart, from 09:00 on 5 January 2026.
 import test_tabs { BrowserTab, css, open_tab, role, wait }
 import ./pasting { csv_of, downloaded, figure, move_readout, paste, tab_with }
+import ./stretches { at_nine, evening, float, full }
 
 with test_tabs
-
-type Stretches = List<(Int, F64, F64)>
-
-// This has no readings, and only sets the clock.
-const at_nine: Stretches = [(630, 0.0, 0.0)]
-const float: Stretches = [(6, 13.6, 1.0)]
-const full: Stretches = [(6, 14.4, 2.0)]
-
-const evening: Stretches = [
-  (48, 12.4, -10.0), (1, 11.5, -10.0), (5, 11.9, -0.1), (13, 13.0, 10.0), (1, 12.4, -10.0),
-]
 
 const field = "Known to be full at"
 
