@@ -323,7 +323,8 @@ proof fn widens_to_a_dip(
 pub proof fn a_cut_off_is_never_missed(log: Logbook, battery: Battery, first: Size, last: Size) {
   require is_unbroken(log, battery, first, last)
   require every i in first..=last {
-    log.readings[i].millivolts <= battery.empty_millivolts and log.readings[i].milliamps <= 0
+    log.readings[i].millivolts <= battery.empty_millivolts
+      and log.readings[i].milliamps <= battery.idle_milliamps
   }
 
   require not is_unbroken(log, battery, last, last + 1)
@@ -331,14 +332,15 @@ pub proof fn a_cut_off_is_never_missed(log: Logbook, battery: Battery, first: Si
   claim every i in first..=last { find_marks(log, battery)[i] == :empty }
 }
 
-// Another that's said without the rule's own words: the voltage is low for half an hour with
-// nothing coming in, and the page puts that down to a load. Only the last low reading may be let
-// off.
+// Another that's said without the rule's own words: the voltage is low for half an hour, with too
+// little coming in to end a blackout, and the page puts that down to a load or a charger. Only the
+// last low reading may be let off.
 pub proof fn a_long_low_is_never_missed(log: Logbook, battery: Battery, first: Size, last: Size) {
   require is_unbroken(log, battery, first, last)
   require log.readings[last].at - log.readings[first].at >= 1800
   require every i in first..=last {
-    log.readings[i].millivolts <= battery.empty_millivolts and log.readings[i].milliamps <= 0
+    log.readings[i].millivolts <= battery.empty_millivolts
+      and log.readings[i].milliamps <= battery.idle_milliamps
   }
 
   claim every i in first..last { find_marks(log, battery)[i] == :empty }
