@@ -61,11 +61,12 @@ pub spec fn shows_cut_off(reading: Reading, battery: Battery) -> Bool {
     and 10 * reading.millivolts <= 7 * battery.empty_millivolts + 3 * battery.full_millivolts
 }
 
-// A low reading that isn't charging, where the next is missing, is low too or shows a cut-off.
+// A low reading with no more coming in than with the lights out, where the next is missing, is low
+// too or shows a cut-off.
 pub spec fn stays_down(log: Logbook, battery: Battery, index: Int) -> Bool {
   0 <= index < log.readings.size
     and log.readings[index].millivolts <= battery.empty_millivolts
-    and log.readings[index].milliamps <= 0
+    and log.readings[index].milliamps <= battery.idle_milliamps
     and if is_unbroken(log, battery, index, index + 1) {
       log.readings[index + 1].millivolts <= battery.empty_millivolts
         or shows_cut_off(log.readings[index + 1], battery)
@@ -100,7 +101,8 @@ fn looks_empty(log: Logbook, battery: Battery, index: Size) -> Bool {
   claim result == stays_down(log, battery, index)
 
   reading = log.readings[index]
-  if reading.millivolts > battery.empty_millivolts or reading.milliamps > 0 { return false }
+  is_charging = reading.milliamps > battery.idle_milliamps
+  if reading.millivolts > battery.empty_millivolts or is_charging { return false }
   next = log.readings.get(index + 1) else return true
   battery.has_gap_before(log, index + 1)
     or next.millivolts <= battery.empty_millivolts
