@@ -1,9 +1,13 @@
-// The night of 25 October 2026, when the clock goes back from 03:00 to 02:00.
-import test_tabs { css, open_tab }
-import ./pasting { downloaded, gaps_and_capacity, lines_from, plain_day, tab_with }
+// The night of 25 October 2026, when the clock goes back.
+import test_tabs { BrowserTab, css, open_tab, wait }
+import ./pasting {
+  apply, downloaded, figure, gaps_and_capacity, lines_from, lines_of, paste, plain_day, tab_with,
+}
+import ./stretches { ending, full }
 
 with test_tabs
 
+// It goes back from 03:00 to 02:00.
 fn night() -> List<Text> {
   lines = lines_from("00:00", 6, 14.4, 2.0)
     + lines_from("01:00", 12, 12.5, -6.0)
@@ -44,4 +48,59 @@ test "an hour that's pasted twice, or a day that's newest first, has no gap" {
   lines = plain_day()
   pasted = each(lines[..30] + lines[24..], lines.reversed())
   expect gaps_and_capacity(tab_with(pasted.join("\n"))) == ["0 gaps", "81 Ah"]
+}
+
+const gap_field = "Gap after (min)"
+
+// It gives 81 Ah, on a clock that goes back from 02:00 to 01:00. Lines 30 to 41 are in that hour.
+fn long_evening() -> List<Text> {
+  second_pass: List<(Int, F64, F64)> = [(6, 12.3, -10.0), (12, 12.4, -10.0), (1, 11.5, -10.0)]
+  lines_of("2026-10-24 20:00", full + [(30, 12.4, -10.0)])
+    + lines_of("2026-10-25 01:00", second_pass + ending)
+}
+
+fn expect_broken(tab: BrowserTab) {
+  expect gaps_and_capacity(tab) == ["1 gap", "Unknown"]
+  expect figure(tab, "Uncertain for")[0] == "6 h 50 min"
+  expect tab.texts(css(".meter dd")).has("754 Wh")
+}
+
+test "the hour that's left out is a gap whatever her limit, and stays one" {
+  set_time_limit(2m)
+  limit = each("90", "180")
+  tab = tab_with(long_evening().join("\n"))
+  apply(tab, gap_field, limit)
+  expect_broken(tab)
+  tab.reload()
+  expect_broken(tab)
+  paste(tab, downloaded(tab), "Replace mine")
+  apply(tab, gap_field, limit)
+  expect_broken(tab)
+  paste(tab, "2026-10-25 07:20,12.4,-10", "Add to mine")
+  wait(1s)
+  tab.reload()
+  expect gaps_and_capacity(tab) == ["1 gap", "Unknown"]
+}
+
+test "an hour that the page never saw is an ordinary hole, even in place of one that it left out" {
+  lines = long_evening()
+  tab = tab_with(lines.join("\n"))
+  paste(tab, (lines[..30] + lines[42..]).join("\n"), "Replace mine")
+  apply(tab, gap_field, "90")
+  expect gaps_and_capacity(tab) == ["0 gaps", "71 Ah"]
+}
+
+test "the hour is a gap if it ended a paste, or if she had saved its first pass already" {
+  set_time_limit(2m)
+  lines = long_evening()
+  (first, second, gaps) = each(
+    (lines[..42], lines[42..], "1 gap"),
+    (lines[..40], lines[40..], "2 gaps"),
+    (lines[..36], lines[..], "2 gaps"),
+  )
+  tab = tab_with(first.join("\n"))
+  paste(tab, downloaded(tab), "Replace mine")
+  paste(tab, second.join("\n"), "Add to mine")
+  apply(tab, gap_field, "90")
+  expect gaps_and_capacity(tab) == [gaps, "Unknown"]
 }

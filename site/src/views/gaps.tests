@@ -1,7 +1,7 @@
 // Logs whose logger changes its pace.
 import test_tabs { BrowserTab, css, wait }
 import ./pasting {
-  blackout_times, figure, gaps_and_capacity, lines_from, paste, plain_day, tab_with, without,
+  apply, blackout_times, figure, gaps_and_capacity, lines_from, paste, plain_day, tab_with, without,
 }
 
 with test_tabs
@@ -56,13 +56,6 @@ fn limit_shown(tab: BrowserTab) -> List<Text> {
   shown: List<Text> = [tab.texts(css(".settings [role=status]"))[0], tab.value("Gap after (min)")]
   tab.click("Cancel")
   shown
-}
-
-fn apply(tab: BrowserTab, field: Str, text: Str) {
-  tab.click("Battery")
-  tab.type(field, text)
-  tab.click("Apply")
-  wait(1s)
 }
 
 const automatic = "The limit is automatic, and follows the logger's pace along the log."

@@ -1,6 +1,7 @@
 // Short logs for the page's tests, with amounts that are easy to work out by hand.
-import test_tabs { BrowserTab, becomes_true, css, open_tab }
-import ../rules/helpers { log_in_stretches, log_of }
+import test_tabs { BrowserTab, becomes_true, css, open_tab, wait }
+import ../rules/helpers { log_in_stretches, log_of, new_year }
+import ../text/cells { read_stamp }
 import ../text/write { write_log }
 import ../words
 
@@ -11,6 +12,16 @@ pub fn csv_of(stretches: [(Int, F64, F64)], gauge: Str = "") -> Text {
       it => "{words.written("%F %R", it.at)},{F64(it.millivolts) / 1000.0},{F64(it.milliamps) / 1000.0},{gauge}"
     )
     .join("\n")
+}
+
+// The same readings as lines, with the first at a time such as "2026-10-24 20:00". If that has an
+// offset, so does each line.
+pub fn lines_of(start: Str, stretches: [(Int, F64, F64)]) -> List<Text> {
+  stamp = read_stamp(start, false) else panic("not a time")
+  log_in_stretches(stretches).readings.map(it => {
+    time = words.written("%F %R", stamp.seconds + it.at - new_year)
+    "{time}{start[16..]},{F64(it.millivolts) / 1000.0},{F64(it.milliamps) / 1000.0}"
+  })
 }
 
 pub fn tab_with(text: Str) -> BrowserTab {
@@ -24,6 +35,14 @@ pub fn paste(tab: BrowserTab, text: Str, button: Str) {
   tab.paste("Lines of readings", text)
   tab.click(button)
   if button == "Replace mine" { tab.click("Replace") }
+}
+
+// Sets one field under Battery.
+pub fn apply(tab: BrowserTab, field: Str, text: Str) {
+  tab.click("Battery")
+  tab.type(field, text)
+  tab.click("Apply")
+  wait(1s)
 }
 
 // The file can arrive a moment after the click.
