@@ -1,9 +1,11 @@
 // Nights are drawn as a logger lives them, and written down by its clock.
 import time
-import ../rules/battery { Battery }
+import ../rules/battery { Battery, GapMinutes }
+import ../rules/history { History }
 import ../rules/logbook { Logbook, Reading, day, hour, minute }
 import ../words
 import ./parse { parse }
+import ./write { write_history, write_log }
 
 // The hour that happens twice there.
 table Place | date: Str    | hour_of_day: Int {
@@ -44,6 +46,13 @@ fn text_of(readings: [Reading]) -> Text {
   readings.map(it => "{words.written("%F %T", it.at)},{F64(it.millivolts) / 1000.0},-6").join("\n")
 }
 
+// The readings as they're stamped by a clock that goes back at this time.
+fn set_back(readings: [Reading], at: Int) -> List<Reading> {
+  readings.map(it => Reading { ..it, at: if it.at < at { it.at } else { it.at - hour } })
+}
+
+fn log_in(text: Str) -> Logbook { parse(text).log else panic("nothing was read") }
+
 type Order = as_written | newest_first | twice
 
 fn in_order(readings: [Reading], order: Order) -> List<Reading> {
@@ -61,11 +70,52 @@ test "wherever the clock goes back, just that hour is left out, and leaves a gap
   order: Order,
 ) {
   from = place.repeated_hour()
-  written = night_around(from + hour, pace, phase)
-    .map(it => Reading { ..it, at: if it.at < from + hour { it.at } else { it.at - hour } })
-  log = parse(text_of(in_order(written, order))).log else panic("nothing was read")
+  written = set_back(night_around(from + hour, pace, phase), from + hour)
+  log = log_in(text_of(in_order(written, order)))
   expect log.readings == written.filter(it => not (from <= it.at < from + hour))
   expect Battery {}.has_gap_before(log, log.count_before(from))
+}
+
+// One paste has both passes. Another may have come before it, or may follow it.
+type Pasting = whole | after_a_start(lines: u8) | before_the_rest(lines: u8)
+
+test "a step that's no gap took as long as its stamps say, however the night was pasted and kept" (
+  place: Place,
+  pace: Pace,
+  phase: u16,
+  pasting: Pasting,
+  gap_minutes: GapMinutes?,
+) {
+  change = place.repeated_hour() + hour
+  lived = night_around(change, pace, phase)
+  written = set_back(lived, change)
+  second_pass = lived.count(it => it.at < change)
+  lines_an_hour = hour.ceil_div(pace.seconds)
+  (first, second) = match pasting {
+    :whole => (written[..], written[..])
+    :after_a_start(lines) => (written[..second_pass - lines % (2 * lines_an_hour)], written[..])
+    :before_the_rest(lines) => {
+      cut = second_pass + 1 + lines % (2 * lines_an_hour)
+      (written[..cut], written[cut..])
+    }
+  }
+
+  battery = Battery { gap_minutes }
+  pasted = log_in(text_of(first))
+  for kept in [
+    pasted,
+    log_in(write_log(pasted)),
+    log_in(write_history(History.of(pasted, battery))),
+  ] {
+    log = log_in(write_log(kept.with_added(log_in(text_of(second)))))
+    for index in 1..log.size() {
+      if battery.has_gap_before(log, index) { continue }
+
+      // The voltage falls by a millivolt at each reading.
+      (early, late) = (log.readings[index - 1], log.readings[index])
+      expect late.at - early.at == (early.millivolts - late.millivolts) * pace.seconds
+    }
+  }
 }
 
 // Two exports overlap by that many lines, or one line or all are written again with another value.
