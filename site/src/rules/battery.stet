@@ -1,6 +1,6 @@
 // What the owner tells the page about her battery and her logger.
 import json { Json }
-import ./logbook { Logbook, Millivolts, minute }
+import ./logbook { Logbook, Millivolts, minute, passes_left_out_edge }
 import ./pace { gap_minutes_for }
 
 pub type AmpHours = Int where 1 <= it <= 20_000, "Enter a whole number from 1 to 20,000."
@@ -47,8 +47,9 @@ pub fn Battery.has_gap_before(self, log: Logbook, index: Size) -> Bool {
     == (index > 0
       and log.readings[index].at - log.readings[index - 1].at > longest_step(log, self, index))
 
-  index > 0
-    and log.readings[index].at - log.readings[index - 1].at > @gap_limit(log.paces[index - 1])
+  if index == 0 { return false }
+  log.readings[index].at - log.readings[index - 1].at > @gap_limit(log.paces[index - 1])
+    or log.crosses_left_out(index)
 }
 
 // Whether a high voltage from one reading to another is over too soon to be more than a spike.
@@ -57,12 +58,14 @@ pub fn Battery.is_too_brief(self, log: Logbook, first: Size, last: Size) -> Bool
 }
 
 // The longest that the step to this reading may be. It's her own limit, or else one and a half
-// times the step's pace, rounded up to a minute, from 2 minutes to 3 hours.
+// times the step's pace, rounded up to a minute, from 2 minutes to 3 hours. Across the start or
+// the end of an hour that was left out, no step is short enough.
 pub spec fn longest_step(log: Logbook, battery: Battery, index: Int) -> Int {
   opaque
 
   require 0 < index < log.readings.size
 
+  if passes_left_out_edge(log, index) { return 0 }
   60 * (battery.gap_minutes else min(max((log.paces[index - 1] * 3 / 2 + 59) / 60, 2), 180))
 }
 

@@ -75,7 +75,7 @@ pub proof fn a_hole_is_always_a_gap(battery: Battery, log: Logbook, after_hole: 
 }
 
 // And the opposite: the logger keeps a steady pace of three hours or less for 22 steps or more, and
-// one of those is called a gap.
+// one of those is called a gap, though no hour was left out there.
 pub proof fn a_steady_pace_has_no_gap(
   battery: Battery,
   log: Logbook,
@@ -85,6 +85,10 @@ pub proof fn a_steady_pace_has_no_gap(
 ) {
   require first + 22 <= last < log.readings.size and pace <= 10_800
   require every i in first + 1..=last { log.readings[i].at - log.readings[i - 1].at == pace }
+  require every from in log.left_out {
+    from + 3600 <= log.readings[first].at or log.readings[last].at < from
+  }
+
   claim is_unbroken(log, fitted(battery, log), first, last)
 
   prove every step in first..last { log.paces[step] >= pace }

@@ -10,7 +10,7 @@ import ./float { a_run_spills_nothing }
 import ./levels {
   Estimate, a_run_has_no_drift, find_levels, is_estimate_at, is_estimate_on_leg, is_leg,
 }
-import ./logbook { Logbook, minute }
+import ./logbook { Logbook, Time, minute, passes_left_out_edge }
 import ./marks { Mark, find_marks, is_full_point, is_in_passing_dip, stays_down }
 
 // Each list but `runs` has one item for each reading.
@@ -98,6 +98,24 @@ pub proof fn a_gap_is_not_forgotten(history: History, after_gap: Size, later: Si
   require not is_unbroken(history.log, history.battery, after_gap - 1, after_gap)
   require every i in after_gap..=later { history.marks[i] != :full }
   claim history.uncertain[later]
+}
+
+// The harm to rule out, whatever her limit: a capacity that's short of an hour's use, since the
+// page left that hour out. A run is all before such an hour, all after it, or all among readings
+// that another paste put in it.
+pub proof fn no_run_crosses_an_hour_left_out(history: History, run: Run, from: Time) {
+  spec (start, end) = (history.log.readings[run.full].at, history.log.readings[run.empty].at)
+
+  require history.runs.has(run) and history.log.left_out.has(from)
+
+  claim end < from or from + 3600 <= start or from <= start and end < from + 3600
+
+  // The first reading at each edge of the hour, or after it, follows a gap.
+  log = history.log
+  (inside, after) = (log.count_before(from), log.count_before(from + 3600))
+  prove if run.full < inside <= run.empty { passes_left_out_edge(log, inside) }
+  prove if run.full < after <= run.empty { passes_left_out_edge(log, after) }
+  prove every i in run.full + 1..=run.empty { not passes_left_out_edge(log, i) }
 }
 
 // The harm to rule out: she trusts a capacity that's more than her heaviest load could have drawn

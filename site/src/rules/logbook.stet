@@ -22,8 +22,13 @@ pub const full_level = 10_000
 pub data Reading { at: Time, millivolts: Millivolts, milliamps: Milliamps, gauge: Level? = none }
 
 // `paces` has the logger's pace around the step from each reading to the next. Only the readings
-// decide it, so it's the same however they were pasted, added or saved.
-pub type Logbook { pub readonly readings: List<Reading>, pub readonly paces: List<Int> }
+// decide it, so it's the same however they were pasted, added or saved. `left_out` has the start of
+// each hour that was left out because it happened twice, which the readings can't show.
+pub type Logbook {
+  pub readonly readings: List<Reading>,
+  pub readonly paces: List<Int>,
+  pub readonly left_out: List<Time>,
+}
   claim @readings.size > 0 and @paces.size == @readings.size - 1
   claim every step, pace in @paces { pace == pace_of(@readings, step) }
   claim every later in 0..@readings.size {
@@ -39,9 +44,13 @@ pub spec fn keeps_firsts(log: Logbook, readings: [Reading]) -> Bool {
 }
 
 // Sorts the readings. Of several with the same time, the first is kept.
-pub fn Logbook.of(take readings: List<Reading>) -> Logbook? {
+pub fn Logbook.of(take readings: List<Reading>, left_out: [Time] = []) -> Logbook? {
   claim (result is none) == readings.is_empty()
   claim if result is some(log) { keeps_firsts(log, readings) }
+  claim if result is some(log) {
+    (every from in left_out { log.left_out.has(from) })
+      and every from in log.left_out { left_out.has(from) }
+  }
 
   spec given = readings
   var sorted = readings
@@ -62,11 +71,12 @@ pub fn Logbook.of(take readings: List<Reading>) -> Logbook? {
     if reading.at > kept[kept.size - 1].at { kept.push(reading) }
   }
 
-  Logbook { paces: find_paces(kept), readings: kept }
+  Logbook { paces: find_paces(kept), readings: kept, left_out: Set.of(left_out).keys().sorted() }
 }
 
+// It has a reading for each of the part's times, and knows of each hour that the part left out.
 pub spec fn has_every_time(whole: Logbook, part: Logbook) -> Bool {
-  every it in part.readings {
+  (every from in part.left_out { whole.left_out.has(from) }) and every it in part.readings {
     any kept in whole.readings { kept.at == it.at }
   }
 }
@@ -79,8 +89,12 @@ pub fn Logbook.with_added(self, added: Logbook) -> Logbook {
   }
 
   claim every it in result.readings { added.readings.has(it) or @readings.has(it) }
+  claim every from: Time {
+    result.left_out.has(from) == (@left_out.has(from) or added.left_out.has(from))
+  }
 
-  Logbook.of(added.readings + @readings) else panic("both logs have readings")
+  Logbook.of(added.readings + @readings, left_out: @left_out + added.left_out)
+    else panic("both logs have readings")
 }
 
 // Adding one part to another gives the log of both at once, unless they disagree about a time.
@@ -106,6 +120,25 @@ pub proof fn parts_make_the_whole(
 pub fn Logbook.size(self) -> Size { @readings.size }
 pub fn Logbook.start(self) -> Time { @readings[0].at }
 pub fn Logbook.end(self) -> Time { @readings[@readings.size - 1].at }
+
+// The step to this reading passes the start or the end of an hour that was left out. Another paste
+// may have put readings in that hour, and nothing says which pass they're from, so both count.
+pub spec fn passes_left_out_edge(log: Logbook, index: Int) -> Bool {
+  opaque
+
+  require 0 < index < log.readings.size
+
+  (early, late) = (log.readings[index - 1].at, log.readings[index].at)
+  any from in log.left_out { early < from <= late or early < from + 3600 <= late }
+}
+
+pub fn Logbook.crosses_left_out(self, index: Size) -> Bool {
+  require 0 < index < @readings.size
+  claim result == passes_left_out_edge(self, index)
+
+  (early, late) = (@readings[index - 1].at, @readings[index].at)
+  @left_out.any(from => early < from <= late or early < from + hour <= late)
+}
 
 // Also the index of the first reading at `time` or after it.
 pub fn Logbook.count_before(self, time: Int) -> Size {

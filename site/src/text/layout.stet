@@ -13,6 +13,7 @@ pub data Layout {
   volts: Size,
   amps: Size,
   gauge: Size?,
+  left_out: Size? = none,
   has_millivolts: Bool = false,
   has_milliamps: Bool = false,
   headings: Headings? = none,
@@ -26,6 +27,9 @@ pub table Separator | mark: csv.Separator {
   semicolon         | ';'
   comma             | ','
 }
+
+// The page writes this column for a log that it left an hour out of.
+pub const left_out_heading = "left_out_hours"
 
 // Loggers often put a few lines about themselves above the header.
 const lines_to_search = 30
@@ -104,6 +108,7 @@ fn named_layout(line: Str, index: Size) -> Layout? {
     amps,
     gauge: battery_column(names, ["gauge", "soc"]).map(it => it.0)
       else names.find_where(it => it.has("state") and it.has("of")),
+    left_out: row.find(left_out_heading),
     has_millivolts: has_any(names[volts], ["mv", "millivolts"]),
     has_milliamps: has_any(names[amps], ["ma", "milliamps"]),
     headings: Headings {

@@ -1,5 +1,5 @@
 // Reads a pasted log. A line that can't be read is reported and left out, and never guessed at.
-import ../rules/logbook { Level, Logbook, Milliamps, Millivolts, Reading }
+import ../rules/logbook { Level, Logbook, Milliamps, Millivolts, Reading, Time }
 import ./autumn { find_repeated_hours, hour_of }
 import ./cells { has_two_readings, is_like_a_time, read_amount, read_stamp, without_thousands }
 import ./layout { Headings, Layout, find_layout, split }
@@ -40,7 +40,7 @@ pub fn parse(text: Str, options: Options = Options {}) -> Parsed {
   lines = (text.strip_prefix("\u{feff}") else text).lines()
   layout = find_layout(lines)
   var parsed = Parsed { headings: layout.headings }
-  var readings = List<Reading>()
+  var readings = List<Reading>(), left_out = List<Time>()
   var offset = options.offset
   for index, line in lines {
     if line.is_blank() { continue }
@@ -57,16 +57,17 @@ pub fn parse(text: Str, options: Options = Options {}) -> Parsed {
       parsed.has_unclear_dates = true
     }
 
-    reading = read_row(row, layout, options, edit offset) catch problem {
+    (reading, hours) = read_row(row, layout, options, edit offset) catch problem {
       parsed.skipped.push(Skipped { line: index + 1, problem })
       continue
     }
 
     readings.push(reading)
+    left_out.extend(hours)
   }
 
   parsed.offset = offset
-  parsed.log = Logbook.of(readings)
+  parsed.log = Logbook.of(readings, left_out: left_out)
   if offset is none and parsed.log is some(log) {
     for from in find_repeated_hours(readings, log) {
       parsed.repeated_hours.push(RepeatedHour {
@@ -75,16 +76,23 @@ pub fn parse(text: Str, options: Options = Options {}) -> Parsed {
       })
 
       readings.retain(it => hour_of(it) != from)
+      left_out.push(Time(from))
     }
   }
 
-  if not parsed.repeated_hours.is_empty() { parsed.log = Logbook.of(readings) }
+  if not parsed.repeated_hours.is_empty() { parsed.log = Logbook.of(readings, left_out: left_out) }
   parsed.repeats = readings.size - (parsed.log?.size() else 0)
   parsed
 }
 
-// Unless the clock is set already, the first row that gives its offset from UTC sets it.
-fn read_row(row: [Text], layout: Layout, options: Options, edit offset: Int?) -> Reading {
+// The reading, and any hours that the row says were left out. Unless the clock is set already, the
+// first row that gives its offset from UTC sets it.
+fn read_row(
+  row: [Text],
+  layout: Layout,
+  options: Options,
+  edit offset: Int?,
+) -> (Reading, List<Time>) {
   needed = max(max(layout.date, layout.clock else 0), max(layout.volts, layout.amps)) + 1
   if not (needed <= row.size <= layout.width) { fail Problem.wrong_cells }
 
@@ -96,12 +104,24 @@ fn read_row(row: [Text], layout: Layout, options: Options, edit offset: Int?) ->
 
   stamp = read_stamp(time, options.is_month_first) else fail Problem.bad_time
   offset = offset else stamp.offset
-  Reading {
+  reading = Reading {
     at: stamp.on_clock(offset) else fail Problem.bad_time,
     millivolts: read_volts(row, layout) else fail Problem.bad_volts,
     milliamps: read_amps(row, layout, options) else fail Problem.bad_amps,
     gauge: read_gauge(row, layout),
   }
+
+  var hours = List<Time>()
+  for text in cell_in(row, layout.left_out).words() {
+    hours.push(read_stamp(text, false)?.on_clock(offset) else fail Problem.bad_time)
+  }
+
+  (reading, hours)
+}
+
+// A column that the header or the row doesn't have is blank.
+fn cell_in(row: [Text], column: Size?) -> Str {
+  if column is some(it) and it < row.size { row[it] } else { "" }
 }
 
 fn read_volts(row: [Text], layout: Layout) -> Millivolts? {

@@ -1,10 +1,10 @@
 import ../rules/battery { Battery }
 import ../rules/episodes { Episodes, StepSeconds, log_of_episodes }
-import ../rules/logbook { Reading }
+import ../rules/logbook { Reading, Time }
 import ./parse { parse }
 
-test "what's written reads back the same" (readings: List<Reading>) {
-  log = Logbook.of(readings) else return
+test "what's written reads back the same" (readings: List<Reading>, left_out: List<Time>) {
+  log = Logbook.of(readings, left_out: left_out) else return
   expect parse(write_log(log)).log == log
   expect parse(write_history(History.of(log, Battery {}))).log == log
 }

@@ -63,6 +63,7 @@ fn expect_broken(tab: BrowserTab) {
   expect gaps_and_capacity(tab) == ["1 gap", "Unknown"]
   expect figure(tab, "Uncertain for")[0] == "6 h 50 min"
   expect tab.texts(css(".meter dd")).has("754 Wh")
+  expect tab.has_text(css(".method"), "when the clock went back is always a gap.")
 }
 
 test "the hour that's left out is a gap whatever her limit, and stays one" {
@@ -88,6 +89,7 @@ test "an hour that the page never saw is an ordinary hole, even in place of one 
   paste(tab, (lines[..30] + lines[42..]).join("\n"), "Replace mine")
   apply(tab, gap_field, "90")
   expect gaps_and_capacity(tab) == ["0 gaps", "71 Ah"]
+  expect not tab.has_text(css(".method"), "when the clock went back is always a gap.")
 }
 
 test "the hour is a gap if it ended a paste, or if she had saved its first pass already" {

@@ -38,6 +38,9 @@ pub view Method(history: History) {
       <b>"After a gap "</b>
       "of more than {gap_limit(battery)}, the charge is uncertain "
       "until the next full point. It's dotted, and has a question mark."
+      if not history.log.left_out.is_empty() {
+        " The hour that was left out when the clock went back is always a gap."
+      }
     </p>
     if not battery.full_times.is_empty() { <FullTimes history={history}/> }
   </section>
