@@ -4,7 +4,10 @@ import test_tabs { BrowserTab, css, open_tab, wait }
 import ../rules/episodes { drawn_log }
 import ../rules/helpers { charged, draining, flat, log_of }
 import ../text/write { write_log }
-import ./pasting { csv_of, downloaded, figure, paste, tab_with }
+import ./pasting {
+  blackout_times, csv_of, downloaded, figure, gaps_and_capacity, lines_of, paste, tab_with,
+}
+import ./stretches { ending, full }
 
 with test_tabs
 
@@ -115,4 +118,30 @@ test "what was saved before its clock was kept still opens, and takes the next p
   expect downloaded(tab).lines()[1..].map(line => line[11..16]) == ["18:00", "18:10", "18:20"]
   tab.click("Battery")
   expect tab.value("Label capacity (Ah)") == "123"
+}
+
+test "a log that's restored from its download keeps its clock, in any browser" {
+  set_time_limit(2m)
+  early = lines_of("2026-10-24 22:00+02:00", full + [(24, 12.4, -10.0)])
+  late = lines_of("2026-10-25 02:00+01:00", [(24, 12.4, -10.0), (1, 11.5, -10.0)][..] + ending)
+  original = tab_with(early.join("\n"))
+  backup = downloaded(original)
+  expect backup.lines()[1].starts_with("2026-10-24 22:00:00,14.400,2.000,")
+  paste(original, backup, "Replace mine")
+  for tab in [original, tab_in("new", backup)] {
+    paste(tab, late.join("\n"), "Add to mine")
+    expect tab.has_text(css(".summary hgroup p"), "from 74 readings")
+    expect gaps_and_capacity(tab) == ["0 gaps", "81 Ah"]
+    expect tab.texts(css(".meter dd")).has("1.02 kWh")
+    expect blackout_times(tab) == ["Sun 25 Oct 2026, 07:00"]
+  }
+}
+
+test "an older download opens as it did, and takes the next part's clock" {
+  tab = tab_with("""
+    time,volts,amps,gauge,true_percent,uncertain,point
+    2026-01-05 18:00:00,12.400,-6.000,,68.37,true,
+    """)
+  paste(tab, "2026-01-05T18:10+01:00,12.4,-6", "Add to mine")
+  expect downloaded(tab).lines()[1..].map(line => line[11..16]) == ["18:00", "18:10"]
 }
