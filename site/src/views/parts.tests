@@ -3,7 +3,9 @@ import random
 import test_tabs { BrowserTab, css, open_tab, wait }
 import ../rules/episodes { drawn_log }
 import ../rules/helpers { charged, draining, flat, log_of }
+import ../rules/logbook { Reading }
 import ../text/write { write_log }
+import ../words
 import ./pasting {
   blackout_times, csv_of, downloaded, figure, gaps_and_capacity, lines_of, paste, tab_with,
 }
@@ -134,6 +136,43 @@ test "a log that's restored from its download keeps its clock, in any browser" {
     expect gaps_and_capacity(tab) == ["0 gaps", "81 Ah"]
     expect tab.texts(css(".meter dd")).has("1.02 kWh")
     expect blackout_times(tab) == ["Sun 25 Oct 2026, 07:00"]
+  }
+}
+
+// How a logger writes its times, and how many seconds that puts them ahead of UTC.
+table Clock    | pattern: Str  | ahead: Int {
+  unsaid       | "%F %T"       | 0
+  unix         | "%s"          | 0
+  summer       | "%FT%T+02:00" | 7200
+  winter       | "%FT%T+01:00" | 3600
+  newfoundland | "%FT%T-03:30" | -12_600
+}
+
+fn on_any_clock(readings: [Reading], edit rng: random.Rng) -> Text {
+  clock = Clock.all[rng.below(Clock.all.size)]
+  readings
+    .map(
+      it => "{words.written(clock.pattern, it.at + clock.ahead)},{F64(it.millivolts) / 1000.0},{F64(it.milliamps) / 1000.0}"
+    )
+    .join("\n")
+}
+
+test "drawn logs take added parts just the same once they're restored, whatever their clocks" {
+  set_time_limit(5m)
+  (original, restored) =
+    (tab_in("original", csv_of([charged])), tab_in("restored", csv_of([charged])))
+  var rng = random.new(4)
+  for _ in 0..16 {
+    readings = drawn_log(edit rng).readings
+    cut = 1 + rng.below(readings.size - 2)
+    paste(original, on_any_clock(readings[..cut], edit rng), "Replace mine")
+    paste(restored, downloaded(original), "Replace mine")
+    for part in [readings[cut..=cut], readings[cut + 1..]] {
+      text = on_any_clock(part, edit rng)
+      for tab in [original, restored] { paste(tab, text, "Add to mine") }
+    }
+
+    expect outcome(restored) == outcome(original)
   }
 }
 
