@@ -39,6 +39,13 @@ pub fn is_like_a_time(text: Str) -> Bool {
 // Whether this is a date such as 3/4/2026, which people read in two ways.
 pub fn has_two_readings(text: Str) -> Bool { text.find('/') is some(1 | 2) }
 
+// A download gives the offset in a cell of its own, which may be blank.
+pub fn Stamp.with_offset(self, cell: Str) -> Stamp? {
+  if cell.is_empty() or @offset is not none { return self }
+  offset = try cell.to_int()
+  if -day < offset < day { Stamp { ..self, offset } } else { none }
+}
+
 // The time on a clock that's `offset` ahead of UTC. Keeping to one clock all year means that summer
 // time makes neither a gap nor an hour that happens twice.
 pub fn Stamp.on_clock(self, offset: Int?) -> Time? {

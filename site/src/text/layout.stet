@@ -13,6 +13,7 @@ pub data Layout {
   volts: Size,
   amps: Size,
   gauge: Size?,
+  offset: Size? = none,
   left_out: Size? = none,
   has_millivolts: Bool = false,
   has_milliamps: Bool = false,
@@ -28,7 +29,8 @@ pub table Separator | mark: csv.Separator {
   comma             | ','
 }
 
-// The page writes this column for a log that it left an hour out of.
+// The page writes these columns for a log whose clock it knows, or that it left an hour out of.
+pub const offset_heading = "utc_offset_seconds"
 pub const left_out_heading = "left_out_hours"
 
 // Loggers often put a few lines about themselves above the header.
@@ -108,6 +110,7 @@ fn named_layout(line: Str, index: Size) -> Layout? {
     amps,
     gauge: battery_column(names, ["gauge", "soc"]).map(it => it.0)
       else names.find_where(it => it.has("state") and it.has("of")),
+    offset: row.find(offset_heading),
     left_out: row.find(left_out_heading),
     has_millivolts: has_any(names[volts], ["mv", "millivolts"]),
     has_milliamps: has_any(names[amps], ["ma", "milliamps"]),

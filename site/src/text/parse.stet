@@ -102,7 +102,9 @@ fn read_row(
     row[layout.date]
   }
 
-  stamp = read_stamp(time, options.is_month_first) else fail Problem.bad_time
+  offset_cell = cell_in(row, layout.offset)
+  stamp =
+    read_stamp(time, options.is_month_first)?.with_offset(offset_cell) else fail Problem.bad_time
   offset = offset else stamp.offset
   reading = Reading {
     at: stamp.on_clock(offset) else fail Problem.bad_time,
@@ -113,7 +115,8 @@ fn read_row(
 
   var hours = List<Time>()
   for text in cell_in(row, layout.left_out).words() {
-    hours.push(read_stamp(text, false)?.on_clock(offset) else fail Problem.bad_time)
+    from = read_stamp(text, false)?.with_offset(offset_cell) else fail Problem.bad_time
+    hours.push(from.on_clock(offset) else fail Problem.bad_time)
   }
 
   (reading, hours)

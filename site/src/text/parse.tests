@@ -90,6 +90,13 @@ test "each bad line is reported by its number, and the rest are kept" {
   expect parsed.log?.readings == [expected[0]] and parsed.repeats == 1
 }
 
+test "a download's line is reported if its offset or its hours can't be read" {
+  cells = each("east,", "86400,", "-9223372036854775808,", "3600,last night")
+  parsed =
+    parse("time,volts,amps,utc_offset_seconds,left_out_hours\n2026-01-01 18:00,12.6,-3.25,{cells}")
+  expect parsed.log is none and parsed.skipped == [Skipped { line: 2, problem: :bad_time }]
+}
+
 test "any text is read or refused, without a panic" (text: Text) {
   parsed = parse(text)
   expect (parsed.log?.size() else 0) + parsed.skipped.size + parsed.repeats <= text.lines().size

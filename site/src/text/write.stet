@@ -2,7 +2,7 @@
 import ../rules/history { History }
 import ../rules/logbook { Logbook, Reading }
 import ../words
-import ./layout { left_out_heading }
+import ./layout { left_out_heading, offset_heading }
 
 type Thousandths = Decimal(3)
 type Hundredths = Decimal(2)
@@ -13,12 +13,14 @@ pub fn write_log(log: Logbook) -> Text {
   write_lines(log, header, index => cells(log.readings[index]))
 }
 
-// The readings, each with what was made of it.
-pub fn write_history(history: History) -> Text {
-  write_lines(history.log, "{header},true_percent,uncertain,point", index => {
+// The readings, each with what was made of it. It's her backup, so it has their clock's offset too.
+pub fn write_history(history: History, offset: Int?) -> Text {
+  clock_heading = offset.map(_ => ",{offset_heading}") else ""
+  clock = offset.map(seconds => ",{seconds}") else ""
+  write_lines(history.log, "{header},true_percent,uncertain,point{clock_heading}", index => {
     level = Hundredths.units(history.estimates[index].level)
     point = if history.marks[index] is :full | :empty { history.marks[index].name } else { "" }
-    "{cells(history.log.readings[index])},{level},{history.uncertain[index]},{point}"
+    "{cells(history.log.readings[index])},{level},{history.uncertain[index]},{point}{clock}"
   })
 }
 
@@ -29,7 +31,6 @@ fn write_lines(log: Logbook, headings: Str, line_at: fn(Size) -> Text) -> Text {
 
   var hours = List.filled(log.size(), List<Text>())
   for from in log.left_out { hours[log.nearest(from)].push(words.written("%FT%T", from)) }
-
   for index, edit line in lines { line.add(",{hours[index].join(" ")}") }
   "{headings},{left_out_heading}\n{lines.join("\n")}\n"
 }

@@ -48,7 +48,8 @@ view Source() {
 }
 
 fn download() {
-  Files.download(File([write_history(cabin.report.history)], "battery-year.csv"))
+  offset = if shelf.is_sample { none } else { shelf.own_offset }
+  Files.download(File([write_history(cabin.report.history, offset)], "battery-year.csv"))
 }
 
 action forget() {

@@ -176,6 +176,15 @@ test "drawn logs take added parts just the same once they're restored, whatever 
   }
 }
 
+test "the sample's download isn't given her log's clock" {
+  set_time_limit(2m)
+  tab = tab_with("2026-01-05T18:00+01:00,12.4,-6")
+  columns = "time,volts,amps,gauge,true_percent,uncertain,point"
+  expect downloaded(tab).lines()[0] == "{columns},utc_offset_seconds"
+  tab.click("Sample year")
+  expect downloaded(tab).lines()[0] == columns
+}
+
 test "an older download opens as it did, and takes the next part's clock" {
   tab = tab_with("""
     time,volts,amps,gauge,true_percent,uncertain,point
