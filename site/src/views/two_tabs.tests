@@ -1,4 +1,5 @@
 // Battery is open in one tab while another saves.
+import random
 import test_tabs { BrowserTab, css, open_tab, role, wait }
 import ./pasting { apply, csv_of, figure, tab_with }
 import ./stretches { at_nine, evening, float }
@@ -74,4 +75,87 @@ test "a dialog that was opened on the sample doesn't change her own settings" {
   b.click("Apply")
   expect reloaded(b, [label, hold, times]) == ["100", "30", "2026-01-05 09:50"]
   expect b.value(added) == "20"
+}
+
+// Each field with the values that are drawn for it, of which the first is what it starts with. Only
+// a full voltage of 12.00 and an empty one of 12.50 cross.
+const choices: List<(Text, List<Text>)> = [
+  (label, ["400", "100", "250"]),
+  ("Charge kept (%)", ["94", "80", "99"]),
+  (full_volts, ["14.20", "12.00", "13.00"]),
+  ("Tapered to (A)", ["6.00", "2.50", "0.00"]),
+  (hold, ["30", "40", "10"]),
+  (empty_volts, ["11.60", "12.50", "11.00"]),
+  ("Draw when cut off (A)", ["0.40", "0.05", "1.00"]),
+  ("Gap after (min)", ["", "15", "90"]),
+]
+
+data Form { values: Map<Text, Text>, times: Set<Text> }
+
+fn Form.is_crossed(self) -> Bool {
+  @values.get(full_volts) == "12.00" and @values.get(empty_volts) == "12.50"
+}
+
+fn form_in(tab: BrowserTab) -> Form {
+  Form {
+    values: Map.of(choices, ((field, _)) => (field, tab.value(field))),
+    times: Set.of(tab.value(times).lines().map(line => Text(line))),
+  }
+}
+
+// Changes some fields, and adds or removes some times. Returns `saved` with just those changes.
+fn change_some(tab: BrowserTab, saved: Form, edit rng: random.Rng) -> Form {
+  var form = form_in(tab), changed = copy saved
+  for (field, values) in choices {
+    value = values[rng.below(values.size)]
+    if rng.chance(0.5) or form.values.get(field) == value { continue }
+    tab.type(field, value)
+    changed.values[field] = value
+  }
+
+  for time in ["2026-01-05 09:00", "2026-01-05 09:20", "2026-01-05 09:50"] {
+    if rng.chance(0.6) { continue }
+    if form.times.swap_remove(time) {
+      changed.times.swap_remove(time)
+    } else {
+      form.times.add(time)
+      changed.times.add(time)
+    }
+  }
+
+  tab.type(times, form.times.keys().join("\n"))
+  changed
+}
+
+test "of dialogs that are open at once, each Apply makes just its own changes to her settings" {
+  set_time_limit(5m)
+  (a, b) = two_tabs()
+  var tabs = [a, b, open_tab("/")], rng = random.new(5)
+  var saved = Form {
+    values: Map.of(choices, ((field, values)) => (field, values[0])),
+    times: Set(),
+  }
+
+  for _ in 0..15 {
+    rng.shuffle(edit tabs)
+    on_sample = tabs.map(_ => rng.chance(0.2))
+    for i, tab in tabs {
+      tab.click(if on_sample[i] { "Sample year" } else { "My readings" })
+      tab.click("Battery")
+      if not on_sample[i] { expect form_in(tab) == saved }
+    }
+
+    for i, tab in tabs {
+      changed = change_some(tab, saved, edit rng)
+      is_refused = form_in(tab).is_crossed() or not on_sample[i] and changed.is_crossed()
+      tab.click("Apply")
+      expect tab.is_visible("The empty voltage has to be below the full one.") == is_refused
+      if is_refused { tab.click("Cancel") } else if not on_sample[i] { saved = changed }
+      wait(1s)
+    }
+  }
+
+  a.reload()
+  a.click("Battery")
+  expect form_in(a) == saved
 }
