@@ -4,6 +4,7 @@ import json { Json }
 import storage
 import widgets/toasts
 import ../rules/battery { Battery }
+import ../rules/changes { Changes }
 import ../rules/fitting { fitted, refitted, settled }
 import ../rules/logbook { Logbook }
 import ../rules/plan { Plan }
@@ -102,15 +103,24 @@ action write_over(log: Logbook?, offset: Int?) {
   await in_turn(() => await save(log, offset))
 }
 
-// A change to the sample's settings lasts only while it's open.
-pub fn set_battery(battery: Battery) {
-  cabin.reconsider(battery)
-  if @is_sample { return }
+// If the browser wouldn't save her last paste, this tab's settings were fitted to other readings
+// than the saved ones were. So the changes are made to each.
+pub fn change_own_battery(changes: Changes) {
+  catch_up()
+  battery = changes.applied_to(@own_battery)
+  is_new = @saved.found is none
+  @saved.change(it => it.battery = if is_new { battery } else { changes.applied_to(it.battery) })
   @own_battery = battery
-  @saved.change(it => it.battery = battery)
+  if not @is_sample { cabin.reconsider(battery) }
 }
 
-// So does a plan for the sample.
+// The sample's settings last only while it's open. Another tab's save may have closed it since she
+// began to change them.
+pub fn set_sample_battery(battery: Battery) {
+  if @is_sample { cabin.reconsider(battery) } else { open(sample_year(), battery, true) }
+}
+
+// A plan for the sample lasts only while it's open too.
 pub fn set_plan(plan: Plan) {
   planning.try_out(plan)
   if @is_sample { return }

@@ -3,6 +3,7 @@ import widgets/dialog
 import ../rules/battery {
   AmpHours, Battery, ClockTime, Efficiency, GapMinutes, HoldMinutes, SmallCurrent,
 }
+import ../rules/changes { Changes, Crossed }
 import ../rules/fitting { system_of }
 import ../rules/logbook { Millivolts }
 import ../state/shelf
@@ -33,6 +34,11 @@ data Draft {
 
 fn from_milli(amount: Int) -> Hundredths { Hundredths.units(amount / 10) }
 
+// A field shows only hundredths, so one that still reads as it did keeps its exact amount.
+fn to_milli(entered: Hundredths, shown: Int) -> Int {
+  if entered == from_milli(shown) { shown } else { entered.units * 10 }
+}
+
 fn Draft.of(battery: Battery) -> Draft {
   Draft {
     label: battery.label_amp_hours,
@@ -50,16 +56,16 @@ fn Draft.is_upside_down(self) -> Bool {
   @empty is some(empty) and @full is some(full) and empty >= full
 }
 
-fn Draft.battery(self, full_times: [ClockTime]) -> Battery? {
+fn Draft.battery(self, shown: Battery, full_times: [ClockTime]) -> Battery? {
   if @is_upside_down() { return none }
   Battery {
     label_amp_hours: try @label,
     efficiency: try @efficiency,
-    full_millivolts: Millivolts((try @full).units * 10),
-    tail_milliamps: SmallCurrent((try @tail).units * 10),
+    full_millivolts: Millivolts(to_milli(try @full, shown.full_millivolts)),
+    tail_milliamps: SmallCurrent(to_milli(try @tail, shown.tail_milliamps)),
     hold_minutes: try @hold,
-    empty_millivolts: Millivolts((try @empty).units * 10),
-    idle_milliamps: SmallCurrent((try @idle).units * 10),
+    empty_millivolts: Millivolts(to_milli(try @empty, shown.empty_millivolts)),
+    idle_milliamps: SmallCurrent(to_milli(try @idle, shown.idle_milliamps)),
     gap_minutes: @gap,
     full_times,
   }
@@ -74,9 +80,14 @@ fn Draft.fill_in(edit self, chemistry: Chemistry, battery: Battery) {
 }
 
 pub view SettingsDialog(battery: Battery, on.close) {
+  // Another tab's save can change both of these while the dialog is open, so they're as it began.
+  var shown = copy battery
+  var is_for_sample = shelf.is_sample
+
   var draft = Draft.of(battery)
   var times = write_times(battery.full_times)
   var refused: NotATime? = none
+  var has_crossed = false
 
   fn apply() {
     full_times = read_times(@times) catch line {
@@ -84,8 +95,26 @@ pub view SettingsDialog(battery: Battery, on.close) {
       return Window.focus("full-times")
     }
 
-    shelf.set_battery(@draft.battery(full_times) else return)
+    entered = @draft.battery(@shown, full_times) else return
+    if @is_for_sample {
+      shelf.set_sample_battery(entered)
+    } else {
+      shelf.change_own_battery(Changes { shown: @shown, entered }) catch saved {
+        return show_voltages(saved)
+      }
+    }
+
     on.close()
+  }
+
+  // The voltage that she didn't change becomes the saved one, so that she can mend either.
+  fn show_voltages(saved: Crossed) {
+    was = Draft.of(@shown)
+    @shown = Battery { ..@shown, full_millivolts: saved.full_millivolts, empty_millivolts: saved.empty_millivolts }
+    now = Draft.of(@shown)
+    if @draft.full == was.full { @draft.full = now.full }
+    if @draft.empty == was.empty { @draft.empty = now.empty }
+    @has_crossed = true
   }
 
   <dialog.Dialog aria-label="Battery settings" class="settings" on.close={on.close()}>
@@ -138,6 +167,9 @@ pub view SettingsDialog(battery: Battery, on.close) {
       </div>
       if @draft.is_upside_down() {
         <p class="alert danger" role="alert">"The empty voltage has to be below the full one."</p>
+        if @has_crossed {
+          <p class="muted">"Another tab has changed one of them, as shown here. Nothing was applied."</p>
+        }
       }
       <GapFields minutes={edit @draft.gap}/>
       <footer>

@@ -1,7 +1,7 @@
 // Battery is open in one tab while another saves.
 import random
 import test_tabs { BrowserTab, css, open_tab, role, wait }
-import ./pasting { apply, csv_of, figure, tab_with }
+import ./pasting { apply, csv_of, figure, paste, tab_with }
 import ./stretches { at_nine, evening, float }
 
 with test_tabs
@@ -59,6 +59,13 @@ test "she's told if the two tabs' voltages would cross, and nothing is applied" 
   b.click("Apply")
   expect b.has_text(role(:alert), "The empty voltage has to be below the full one.")
   expect reloaded(a, [label, full_volts, empty_volts]) == ["400", "14.20", "12.00"]
+
+  // She's shown the voltage that's in the way, and can put back the one that she had.
+  expect b.is_visible("Another tab has changed one of them, as shown here. Nothing was applied.")
+  expect [label, full_volts, empty_volts].map(field => b.value(field)) == ["100", "11.9", "12.00"]
+  b.type(empty_volts, "11.6")
+  b.click("Apply")
+  expect reloaded(a, [label, full_volts, empty_volts]) == ["100", "11.90", "11.60"]
 }
 
 test "a dialog that was opened on the sample doesn't change her own settings" {
@@ -73,8 +80,51 @@ test "a dialog that was opened on the sample doesn't change her own settings" {
   a.press("enter")
   wait(1s)
   b.click("Apply")
+  expect b.has_text(css("h1"), "9 times") and shown(b, [label, hold, times]) == ["400", "40", ""]
   expect reloaded(b, [label, hold, times]) == ["100", "30", "2026-01-05 09:50"]
   expect b.value(added) == "20"
+}
+
+test "a dialog that was opened on her readings doesn't change the sample, if they're forgotten" {
+  set_time_limit(2m)
+  (a, b) = two_tabs()
+  b.click("Battery")
+  b.type(label, "100")
+  for button in ["More", "Forget my readings", "Forget"] { a.click(button) }
+  wait(1s)
+  b.click("Apply")
+  expect b.is_visible("at the last run, of 400 on the label")
+  paste(b, csv_of(float), "Open")
+  expect shown(b, [label]) == ["100"]
+}
+
+test "Apply keeps a save that this tab never heard of, down to what the fields can't show" {
+  set_time_limit(2m)
+  is_heard = each(false, true)
+  tab = tab_with(csv_of(at_nine + float + evening))
+  wait(1s)
+  slot = `{"battery":{"hold_minutes":45,"empty_millivolts":11605,"gap_minutes":90},"edition":1}`
+  if is_heard { tab.store(:local, "cabin", slot) }
+  tab.click("Battery")
+  if not is_heard { tab.store(:local, "cabin", slot, is_heard: false) }
+  tab.type(label, "100")
+  tab.click("Apply")
+  fields = [label, hold, "Gap after (min)"]
+  expect shown(tab, fields) == ["100", "45", "90"] and reloaded(tab, fields) == ["100", "45", "90"]
+  expect tab.stored(:local, "cabin")?.contains("11605") == true
+}
+
+test "Apply keeps the voltages of both the saved readings and those that couldn't be saved" {
+  set_time_limit(2m)
+  tab = tab_with(csv_of(float))
+  wait(1s)
+  tab.set_storage_full(true)
+  paste(tab, csv_of([(6, 25.0, -3.0)]), "Replace mine")
+  wait(1s)
+  tab.set_storage_full(false)
+  apply(tab, label, "100")
+  expect shown(tab, [label, full_volts]) == ["100", "28.40"]
+  expect reloaded(tab, [label, full_volts]) == ["100", "14.20"]
 }
 
 // Each field with the values that are drawn for it, of which the first is what it starts with. Only
