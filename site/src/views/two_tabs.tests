@@ -127,6 +127,29 @@ test "Apply keeps the voltages of both the saved readings and those that couldn'
   expect reloaded(tab, [label, full_volts]) == ["100", "14.20"]
 }
 
+test "replacing or forgetting her readings keeps settings that this tab never heard of" {
+  set_time_limit(2m)
+  is_forgetting = each(false, true)
+  tab = tab_with(csv_of(float))
+  wait(1s)
+  if is_forgetting {
+    tab.click("More")
+    tab.click("Forget my readings")
+  } else {
+    tab.click("Paste readings")
+    tab.paste("Lines of readings", csv_of(evening))
+    tab.click("Replace mine")
+  }
+
+  slot = `{"battery":{"hold_minutes":45},"edition":1}`
+  tab.store(:local, "cabin", slot, is_heard: false)
+  tab.click(if is_forgetting { "Forget" } else { "Replace" })
+  wait(1s)
+  if is_forgetting { paste(tab, csv_of(evening), "Open") }
+  expect reloaded(tab, [hold]) == ["45"]
+  expect tab.has_text(css(".summary hgroup p"), "from 68 readings")
+}
+
 // Each field with the values that are drawn for it, of which the first is what it starts with. Only
 // a full voltage of 12.00 and an empty one of 12.50 cross.
 const choices: List<(Text, List<Text>)> = [
