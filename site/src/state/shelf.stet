@@ -90,11 +90,15 @@ fn add(log: Logbook, offset: Int?) {
 }
 
 pub fn replace_own(take log: Logbook, offset: Int?) {
+  catch_up()
   @own_battery = fitted(@own_battery, log)
   write_over(log, offset)
 }
 
-pub fn forget_own() { write_over(none, none) }
+pub fn forget_own() {
+  catch_up()
+  write_over(none, none)
+}
 
 action write_over(log: Logbook?, offset: Int?) {
   queue if running
