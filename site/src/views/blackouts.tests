@@ -1,6 +1,7 @@
 import test_tabs { BrowserTab, css, open_tab }
 import ../rules/helpers { charged, draining, flat, gap }
-import ./pasting { csv_of, tab_with }
+import ./pasting { apply, blackout_times, csv_of, tab_with }
+import ./stretches { Stretches, at_nine, ending, evening, full }
 
 with test_tabs
 
@@ -96,4 +97,31 @@ test "a story doesn't give an uncertain charge as if it were known" {
   tab.click(css("aside li:nth-child(2) button"))
   expect story_of(tab)
     .has("Never recovered. After the last blackout it got back to only about {peak}.")
+}
+
+fn headings(tab: BrowserTab) -> List<Text> { tab.texts(css("aside li span:first-child b")) }
+
+// Nine days that each get 1.11 kWh come first, and the label is 90.
+fn tab_after_usual_days(last: Stretches) -> BrowserTab {
+  usual = full + [(42, 12.4, -10.0), (48, 12.6, 0.0), (48, 13.5, 10.0)]
+  tab = tab_with(csv_of(at_nine + List.filled(9, usual).flat_map(it => it) + last))
+  apply(tab, "Label capacity (Ah)", "90")
+  tab
+}
+
+test "little sun isn't blamed when she came home to a full battery" {
+  away = full + [(138, 13.6, 0.2)]
+  tab = tab_after_usual_days(away + away + full + evening)
+  expect blackout_times(tab) == ["Fri 16 Jan 2026, 18:00"]
+  expect headings(tab) == ["More went out than came in"]
+  tab.click(css("aside li button"))
+  expect not tab.has_text(css(".story"), "Little sun")
+}
+
+test "little sun can be blamed from 24 hours after the last full point" {
+  (readings, heading) = each((142, "More went out than came in"), (143, "Little sun"))
+  tab = tab_after_usual_days(full + [(readings, 12.4, -3.4), (1, 11.5, -3.4)] + ending)
+  expect headings(tab) == [heading]
+  tab.click(css("aside li button"))
+  expect tab.has_text(css(".story"), "Little sun") == (readings == 143)
 }
