@@ -34,13 +34,16 @@ pub fn Changes.applied_to(self, saved: Battery) -> Battery {
 
   // A field or a time is as she left it if she changed it, and otherwise as it's saved.
   claim if succeeds {
-    every field: Field { field.of(result) == field.of(if @touches(field) { @entered } else { saved }) }
+    every field: Field {
+      field.of(result) == field.of(if @touches(field) { @entered } else { saved })
+    }
   }
 
   claim if succeeds {
     every time: ClockTime {
       is_touched = @entered.full_times.has(time) != @shown.full_times.has(time)
-      result.full_times.has(time) == (if is_touched { @entered } else { saved }).full_times.has(time)
+      result.full_times.has(time)
+        == (if is_touched { @entered } else { saved }).full_times.has(time)
     }
   }
 
@@ -53,7 +56,10 @@ pub fn Changes.applied_to(self, saved: Battery) -> Battery {
   full = latest(was.full_millivolts, now.full_millivolts, saved.full_millivolts)
   empty = latest(was.empty_millivolts, now.empty_millivolts, saved.empty_millivolts)
   if empty >= full {
-    fail Crossed { full_millivolts: saved.full_millivolts, empty_millivolts: saved.empty_millivolts }
+    fail Crossed {
+      full_millivolts: saved.full_millivolts,
+      empty_millivolts: saved.empty_millivolts,
+    }
   }
 
   Battery {

@@ -110,7 +110,12 @@ pub view SettingsDialog(battery: Battery, on.close) {
   // The voltage that she didn't change becomes the saved one, so that she can mend either.
   fn show_voltages(saved: Crossed) {
     was = Draft.of(@shown)
-    @shown = Battery { ..@shown, full_millivolts: saved.full_millivolts, empty_millivolts: saved.empty_millivolts }
+    @shown = Battery {
+      ..@shown,
+      full_millivolts: saved.full_millivolts,
+      empty_millivolts: saved.empty_millivolts,
+    }
+
     now = Draft.of(@shown)
     if @draft.full == was.full { @draft.full = now.full }
     if @draft.empty == was.empty { @draft.empty = now.empty }
@@ -168,7 +173,9 @@ pub view SettingsDialog(battery: Battery, on.close) {
       if @draft.is_upside_down() {
         <p class="alert danger" role="alert">"The empty voltage has to be below the full one."</p>
         if @has_crossed {
-          <p class="muted">"Another tab has changed one of them, as shown here. Nothing was applied."</p>
+          <p class="muted">
+            "Another tab has changed one of them, as shown here. Nothing was applied."
+          </p>
         }
       }
       <GapFields minutes={edit @draft.gap}/>
