@@ -33,6 +33,17 @@ pub fn find_causes(
     }
   }
 
+  // Her panels aren't blamed if they filled the battery in the last 24 hours, even before a gap.
+  claim every cause in result {
+    if cause is :weak_charging(_, _) {
+      every i in 0..blackout.empty {
+        if history.marks[i] == :full {
+          history.log.readings[blackout.empty].at - history.log.readings[i].at >= 86_400
+        }
+      }
+    }
+  }
+
   var causes = List<Cause>()
   if previous is some(earlier) and earlier.empty >= blackout.since {
     peak = history.estimates[earlier.empty..blackout.empty].map(it => it.level).max() else 0
