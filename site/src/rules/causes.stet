@@ -57,6 +57,11 @@ pub fn find_causes(
     causes.append(unusual_paces(recent, normal))
   }
 
+  // A battery that's full takes little, however much sun there is.
+  if was_full_within_a_day(history, blackout.empty) {
+    causes.retain(cause => cause is not :weak_charging(_, _))
+  }
+
   days = lead_up.length() / day
   if blackout.origin == :full_point and days >= long_slide_days { causes.push(:long_slide(days)) }
 
@@ -66,6 +71,18 @@ pub fn find_causes(
   }
 
   causes
+}
+
+// This looks past a gap, where a lead-up would stop.
+fn was_full_within_a_day(history: History, index: Size) -> Bool {
+  require index < history.marks.size
+  claim result == any i in 0..index {
+    history.marks[i] == :full
+      and history.log.readings[index].at - history.log.readings[i].at < 86_400
+  }
+
+  first = history.log.count_before(history.log.readings[index].at - day + 1)
+  history.marks[first..index].has(:full)
 }
 
 // The lead-up's last week at most. It's in whole days, so that nights and days weigh the same.

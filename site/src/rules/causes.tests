@@ -37,7 +37,13 @@ test "a second blackout with no full charge between is put down to the first" {
   // With a full charge between, all that's left to say is that 137.5 Ah went out in the last day.
   // At 12.2 V that's 1,677.5 Wh, which rounds up.
   expect causes([charged, draining(90), flat, charged, draining(90), flat])
-    == [:heavy_use(1678, 500), :weak_charging(0, 500)]
+    == [:heavy_use(1678, 500)]
+}
+
+test "a full point in the last day rules out weak charging, though a gap follows it" {
+  (readings, is_weak) = each((139, false), (140, true))
+  found = causes([charged, gap, (readings, 12.0, -1.0), flat])
+  expect found.has(:missing_readings) and found.has(:weak_charging(0, 500)) == is_weak
 }
 
 test "a battery that came nearly all the way back isn't said to have never recovered" {
