@@ -1,7 +1,7 @@
 import test_tabs { BrowserTab, css, open_tab }
 import ../rules/helpers { charged, draining, flat, gap }
 import ./pasting { apply, blackout_times, csv_of, tab_with }
-import ./stretches { Stretches, at_nine, ending, evening, full }
+import ./stretches { Stretches, at_nine, ending, evening, float, full }
 
 with test_tabs
 
@@ -124,4 +124,36 @@ test "little sun can be blamed from 24 hours after the last full point" {
   expect headings(tab) == [heading]
   tab.click(css("aside li button"))
   expect tab.has_text(css(".story"), "Little sun") == (readings == 143)
+}
+
+// The first blackout's row in the list, and then the cells at the top of its story.
+fn row_and_cells(tab: BrowserTab) -> List<Text> {
+  row = tab.texts(css("aside li :is(b, small)"))
+  tab.click(css("aside li button"))
+  cells = tab.texts(css(".story .cells > span"))
+  tab.click("All blackouts")
+  row + cells
+}
+
+const unlogged: Stretches = full + [(6, 12.4, -5.0), (30, 0.0, 0.0)]
+const dark_then_sun: Stretches = [(3, 11.4, -0.1), (3, 13.0, 10.0)]
+
+test "a blackout that begins while the charge is uncertain has no plain count" {
+  (stretches, time) =
+    each((unlogged + dark_then_sun, "16:00"), (dark_then_sun, "09:00"), (float + evening, "18:00"))
+  tab = tab_with(csv_of(at_nine + stretches))
+  expect row_and_cells(tab)[1..] == ["Mon 5 Jan 2026, {time}", "Really empty"]
+  expect tab.texts(css(".legend li")).has("Plain count")
+}
+
+test "a gauge that was logged is given, though the charge is uncertain" {
+  tab = tab_with(csv_of(at_nine + unlogged + dark_then_sun, gauge: "48"))
+  expect row_and_cells(tab) == [
+    "Readings are missing",
+    "Mon 5 Jan 2026, 16:00",
+    "48%",
+    "gauge",
+    "Gauge 48%",
+    "Really empty",
+  ]
 }
