@@ -7,6 +7,7 @@ import ../rules/episodes { drawn_log }
 import ../rules/helpers { charged, draining, new_year }
 import ../rules/history { History }
 import ../rules/logbook { hour }
+import ../rules/report { Report }
 import ../text/write { write_log }
 import ../words
 import ./pasting { csv_of, downloaded, duration_read, figure, paste, tab_with }
@@ -105,6 +106,30 @@ fn doubt_bands(tab: BrowserTab) -> List<(F64, F64)> {
   }
 
   bands
+}
+
+test "the list and the story give a plain count just for blackouts that begin with a certain charge" {
+  set_time_limit(5m)
+  tab = tab_with(csv_of([charged]))
+  var rng = random.new(6), met = List<Bool>()
+  for _ in 0..30 {
+    report = Report.of(History.of(drawn_log(edit rng), Battery {}))
+    paste(tab, write_log(report.history.log), "Replace mine")
+    for position, blackout in report.blackouts {
+      is_uncertain = report.history.uncertain[blackout.empty]
+      count = words.percent(report.gauge[blackout.empty] else panic("it's counted throughout"))
+      expected: List<Text> = if is_uncertain { [] } else { [count] }
+      row = "aside li:nth-child({position + 1})"
+      expect tab.texts(css("{row} .shown b")) == expected
+      tab.click(css("{row} button"))
+      expect tab.texts(css(".cells > span"))
+        == expected.map(it => "Plain count {it}") + ["Really empty"]
+      tab.click("All blackouts")
+      met.push(is_uncertain)
+    }
+  }
+
+  expect met.count(it => it) >= 5 and met.count(it => not it) >= 5
 }
 
 test "the meter marks each end of a change in the charge by itself" {
