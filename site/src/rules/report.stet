@@ -140,6 +140,12 @@ pub fn Report.causes(self, blackout: Blackout) -> List<Cause> {
   find_causes(@history, blackout, previous, @usual)
 }
 
+// What the gauge read as the lights failed. A plain count can't say while the charge is uncertain,
+// since it has missed whatever wasn't logged.
+pub fn Report.gauge_at(self, blackout: Blackout) -> Level? {
+  if @has_gauge or not @history.uncertain[blackout.empty] { @gauge[blackout.empty] } else { none }
+}
+
 // A simple gauge starts at full, believes the label, and never corrects itself.
 fn plain_count(history: History) -> List<Level?> {
   readings = history.log.readings

@@ -37,7 +37,7 @@ view BlackoutList(report: Report) {
         <li>
           <button class="plain" aria-label="Blackout of {at}" on.click={looking.choose(position)}>
             <span><b>{story.verdict(report, blackout)}</b><small>{at}</small></span>
-            if report.gauge[blackout.empty] is some(level) {
+            if report.gauge_at(blackout) is some(level) {
               <span class="shown">
                 <b>{words.percent(level)}</b><small>{gauge_name(report).lower_ascii()}</small>
               </span>
@@ -119,7 +119,7 @@ fn show_chart() { Window.scroll_into_view("timeline") }
 // What the gauge said, beside the truth.
 view Cells(report: Report, blackout: Blackout) {
   <div class="cells">
-    if report.gauge[blackout.empty] is some(level) {
+    if report.gauge_at(blackout) is some(level) {
       <span>
         <i class="cell" style.--level={F64(level) / 10_000.0}></i>
         "{gauge_name(report)} {words.percent(level)}"
