@@ -157,3 +157,16 @@ test "a gauge that was logged is given, though the charge is uncertain" {
     "Really empty",
   ]
 }
+
+test "readings are said to be missing only after a gap, and not at the start of the log" {
+  (stretches, heading) = each(
+    (unlogged + dark_then_sun, "Readings are missing"),
+    (dark_then_sun, "No full charge yet"),
+    (float + evening, "No full charge yet"),
+  )
+  tab = tab_with(csv_of(at_nine + stretches))
+  expect headings(tab) == [heading]
+  tab.click(css("aside li button"))
+  expect tab.texts(css(".story li"))
+    == ["{heading}. There's no unbroken record back to a full charge, so this gives no capacity."]
+}
