@@ -118,11 +118,21 @@ pub proof fn an_empty_point_is_in_one_blackout(report: Report, index: Size) {
   claim report.blackouts.count(it => it.empty <= index <= it.end) == 1
 }
 
-// Another: a blackout's story tells of a full charge that the record doesn't lead back to, or
-// blames missing readings when none are.
+// Another: a blackout's story tells of a full charge that the record doesn't lead back to.
 pub proof fn a_story_starts_full_just_when_certain(report: Report, blackout: Blackout) {
   require report.blackouts.has(blackout)
   claim (blackout.origin == :full_point) == not report.history.uncertain[blackout.empty]
+}
+
+// Or it blames missing readings when none are, or keeps quiet about some since the last full point.
+pub proof fn readings_are_missing_just_after_a_gap(report: Report, blackout: Blackout) {
+  spec history = report.history
+
+  require report.blackouts.has(blackout)
+
+  claim report.causes(blackout).has(:missing_readings)
+    == (history.uncertain[blackout.empty]
+      and not is_unbroken(history.log, history.battery, 0, blackout.empty))
 }
 
 // And an estimate of capacity with no story to show for it.
