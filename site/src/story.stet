@@ -8,6 +8,7 @@ import ./words
 
 table title(cause: Cause) -> Str {
   :missing_readings    => "Readings are missing"
+  :no_full_charge_yet  => "No full charge yet"
   :not_recovered(_)    => "Never recovered"
   :heavy_use(_, _)     => "Heavy use"
   :weak_charging(_, _) => "Little sun"
@@ -50,7 +51,7 @@ pub fn reasons(report: Report, blackout: Blackout) -> List<Reason> {
 
 fn detail(cause: Cause, recently: Str, is_uncertain: Bool) -> Text {
   match cause {
-    :missing_readings =>
+    :missing_readings | :no_full_charge_yet =>
       "There's no unbroken record back to a full charge, so this gives no capacity."
     :not_recovered(peak) => {
       caveat = if is_uncertain { ", though that's uncertain" } else { "" }

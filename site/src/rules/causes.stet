@@ -8,6 +8,7 @@ import ./span { Span }
 // Paces are in watt-hours a day, and `peak` is the most charge that the battery got back.
 pub type Cause =
   | missing_readings
+  | no_full_charge_yet
   | not_recovered(peak: Level)
   | heavy_use(pace: Int, usual: Int)
   | weak_charging(pace: Int, usual: Int)
@@ -33,6 +34,9 @@ pub fn find_causes(
     }
   }
 
+  claim result.has(:missing_readings) == (blackout.origin == :gap)
+  claim result.has(:no_full_charge_yet) == (blackout.origin == :start_of_log)
+
   // Her panels aren't blamed if they filled the battery in the last 24 hours, even before a gap.
   claim every cause in result {
     if cause is :weak_charging(_, _) {
@@ -50,7 +54,8 @@ pub fn find_causes(
     if peak < recovered_level { causes.push(:not_recovered(peak)) }
   }
 
-  if blackout.origin != :full_point { causes.push(:missing_readings) }
+  if blackout.origin == :gap { causes.push(:missing_readings) }
+  if blackout.origin == :start_of_log { causes.push(:no_full_charge_yet) }
 
   lead_up = blackout.lead_up(history)
   if usual is some(normal) and pace(history, last_days(lead_up)) is some(recent) {

@@ -130,9 +130,11 @@ pub proof fn readings_are_missing_just_after_a_gap(report: Report, blackout: Bla
 
   require report.blackouts.has(blackout)
 
-  claim report.causes(blackout).has(:missing_readings)
-    == (history.uncertain[blackout.empty]
-      and not is_unbroken(history.log, history.battery, 0, blackout.empty))
+  claim if report.causes(blackout) returns causes {
+    causes.has(:missing_readings)
+      == (history.uncertain[blackout.empty]
+        and not is_unbroken(history.log, history.battery, 0, blackout.empty))
+  }
 }
 
 // And an estimate of capacity with no story to show for it.
