@@ -85,6 +85,17 @@ test "a run starts at her time, if that's the last full point" {
   expect answers(tab)[0] == "80 Ah" and tab.texts(css(".runs td")).has("8 h 10 min")
 }
 
+test "a time is taken from two cells of a spreadsheet, or with two spaces in it" {
+  between = each("\t", "  ")
+  tab = tab_with(float_day())
+  row = css("aside li :is(b, small)")
+  expect tab.texts(row) == ["No full charge yet", "Mon 5 Jan 2026, 18:00"]
+  enter(tab, "2026-01-05{between}09:50")
+  expect listed(tab) == ["Mon 5 Jan 2026, 09:50", "Used for the reading of 5 Jan, 09:50."]
+  expect answers(tab) == from_ten_to
+  expect tab.texts(row) == ["Smaller than its label", "Mon 5 Jan 2026, 18:00", "80%", "plain count"]
+}
+
 test "a line that isn't a time is named, and nothing is applied until it's mended" {
   set_time_limit(2m)
   tab = tab_with(float_day())
