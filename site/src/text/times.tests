@@ -29,6 +29,31 @@ test "a real time is taken, though no log could have it" {
   expect write_times(read_times(text)) == text
 }
 
+table Blank | text: Str {
+  space     | " "
+  tab       | "\t"
+  no_break  | "\u{a0}"
+  narrow    | "\u{202f}"
+}
+
+fn blanks(kinds: [Blank]) -> Text { kinds.map(kind => kind.text).join("") }
+
+test "a line is read however it's spaced, so long as its date and time are apart" (
+  drawn: ClockTime,
+  before: List<Blank>,
+  between: List<Blank>,
+  after: List<Blank>,
+) {
+  time = ClockTime(drawn - drawn.floor_mod(60))
+  (date, clock) = (words.written("%F", time), words.written("%R", time))
+  line = "{blanks(before)}{date}{blanks(between)}{clock}{blanks(after)}"
+  if between.is_empty() {
+    expect read_times(line) fails NotATime { line: 1, .. }
+  } else {
+    expect read_times(line) == [time]
+  }
+}
+
 test "what's written is read back" (times: List<ClockTime>) {
   whole = times.map(time => ClockTime(time - time.floor_mod(60)))
   read = read_times(write_times(whole))
