@@ -23,7 +23,8 @@ pub fn read_times(text: Str) -> List<ClockTime> {
 pub fn write_times(times: [ClockTime]) -> Text { times.map(write_time).join("\n") }
 
 // A log's other forms aren't taken, since they could mean another day or another clock.
-fn read_time(text: Str) -> ClockTime? {
+fn read_time(entry: Str) -> ClockTime? {
+  text = unicode.words(entry).join(" ")
   time = try ClockTime.of((try read_stamp(text, false)).seconds)
   if write_time(time) == text { time } else { none }
 }
