@@ -120,6 +120,7 @@ pub view SettingsDialog(battery: Battery, on.close) {
     if @draft.full == was.full { @draft.full = now.full }
     if @draft.empty == was.empty { @draft.empty = now.empty }
     @has_crossed = true
+    Window.scroll_into_view("crossed")
   }
 
   <dialog.Dialog aria-label="Battery settings" class="settings" on.close={on.close()}>
@@ -171,12 +172,14 @@ pub view SettingsDialog(battery: Battery, on.close) {
         </label>
       </div>
       if @draft.is_upside_down() {
-        <p class="alert danger" role="alert">"The empty voltage has to be below the full one."</p>
-        if @has_crossed {
-          <p class="muted">
-            "Another tab has changed one of them, as shown here. Nothing was applied."
-          </p>
-        }
+        <div id="crossed" class="alert danger" role="alert">
+          <div>
+            <p>"The empty voltage has to be below the full one."</p>
+            if @has_crossed {
+              <p>"Another tab has changed one of them, as shown here. Nothing was applied."</p>
+            }
+          </div>
+        </div>
       }
       <GapFields minutes={edit @draft.gap}/>
       <footer>

@@ -68,6 +68,22 @@ test "she's told if the two tabs' voltages would cross, and nothing is applied" 
   expect reloaded(a, [label, full_volts, empty_volts]) == ["100", "11.90", "11.60"]
 }
 
+test "on a phone, that refusal is brought into sight" {
+  set_time_limit(2m)
+  (a, b) = two_tabs()
+
+  // The notice about the label would cover Apply.
+  wait(15s)
+  b.resize(360, 740)
+  b.click("Battery")
+  apply(a, empty_volts, "12.0")
+  b.type(full_volts, "11.9")
+  b.press("enter")
+  wait(1s)
+  box = b.bounding_box(role(:alert))
+  expect 0.0 <= box.y and box.y + box.height <= 740.0
+}
+
 test "a dialog that was opened on the sample doesn't change her own settings" {
   set_time_limit(2m)
   (a, b) = two_tabs()
