@@ -80,7 +80,7 @@ fn Draft.fill_in(edit self, chemistry: Chemistry, battery: Battery) {
 }
 
 pub view SettingsDialog(battery: Battery, on.close) {
-  // Another tab's save can change both of these while the dialog is open, so they're as it began.
+  // These are as they were when the dialog opened, since another tab's save can change both.
   var shown = copy battery
   var is_for_sample = shelf.is_sample
 
