@@ -18,14 +18,14 @@ pub fn log_of(rows: [(Int, F64, F64)]) -> Logbook {
   Logbook.of(rows.map(row => reading(row.0, row.1, row.2))) else panic("there are no rows")
 }
 
-// Each stretch is a number of readings, ten minutes apart, with their volts and amps. Those at no
-// volts are left out, which makes a gap.
-pub fn log_in_stretches(stretches: [(Int, F64, F64)]) -> Logbook {
+// Each stretch is a number of readings, `step` minutes apart, with their volts and amps. Those at
+// no volts are left out, which makes a gap.
+pub fn log_in_stretches(stretches: [(Int, F64, F64)], step: Int = 10) -> Logbook {
   var rows = List<(Int, F64, F64)>(), minutes = 0
   for (count, volts, amps) in stretches {
     for _ in 0..count {
       if volts > 0.0 { rows.push((minutes, volts, amps)) }
-      minutes += 10
+      minutes += step
     }
   }
 

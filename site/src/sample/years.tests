@@ -2,7 +2,6 @@
 // voltage below empty. The simulation shares no code with the rules, so it's a fair judge of them.
 import random
 import ../rules/battery { Battery }
-import ../rules/capacity { Run }
 import ../rules/fitting { fitted }
 import ../rules/history { History }
 import ../rules/logbook { Logbook, Reading, day, hour, minute }

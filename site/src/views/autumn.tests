@@ -1,26 +1,22 @@
 // The night of 25 October 2026, when the clock goes back.
 import test_tabs { BrowserTab, css, open_tab, wait }
-import ./pasting {
-  apply, downloaded, figure, gaps_and_capacity, lines_from, lines_of, paste, plain_day, tab_with,
-}
-import ./stretches { ending, full }
+import ../testing/logs { Stretches, csv_of, ending, full, plain_day }
+import ./pasting { apply, downloaded, figure, gaps_and_capacity, paste, tab_with }
 
 with test_tabs
 
 // It goes back from 03:00 to 02:00.
-fn night() -> List<Text> {
-  lines = lines_from("00:00", 6, 14.4, 2.0)
-    + lines_from("01:00", 12, 12.5, -6.0)
-    + lines_from("02:00", 36, 12.3, -6.0)
-    + lines_from("08:00", 1, 11.5, -6.0)
-    + lines_from("08:10", 1, 11.9, -0.1)
-  lines.map(line => line.replace("2026-01-05", "2026-10-25"))
+fn night(summer: Str = "", winter: Str = "") -> Text {
+  before = csv_of(full + [(12, 12.5, -6.0)], from: "2026-10-25 00:00{summer}")
+  after =
+    csv_of([(36, 12.3, -6.0), (1, 11.5, -6.0), (1, 11.9, -0.1)], from: "2026-10-25 02:00{winter}")
+  "{before}\n{after}"
 }
 
 test "the hour that repeats is a gap, and the preview says why" {
   (text, left_out) = each(
-    (night().join("\n"), "12 lines"),
-    (night().filter(line => line[14..16] == "00").join("\n"), "2 lines"),
+    (night(), "12 lines"),
+    (night().lines().filter(line => line[14..16] == "00").join("\n"), "2 lines"),
   )
   tab = open_tab("/")
   tab.click("Paste readings")
@@ -36,16 +32,12 @@ test "the hour that repeats is a gap, and the preview says why" {
 }
 
 test "with offsets, the hour that repeats is kept" {
-  lines = night()
-  text = List.filled_by(
-    lines.size,
-    i => "{lines[i][..19]}+0{if i < 18 { 2 } else { 1 }}:00{lines[i][19..]}",
-  )
-  expect gaps_and_capacity(tab_with(text.join("\n"))) == ["0 gaps", "48 Ah"]
+  expect gaps_and_capacity(tab_with(night(summer: "+02:00", winter: "+01:00")))
+    == ["0 gaps", "48 Ah"]
 }
 
 test "an hour that's pasted twice, or a day that's newest first, has no gap" {
-  lines = plain_day()
+  lines = csv_of(plain_day).lines()
   pasted = each(lines[..30] + lines[24..], lines.reversed())
   expect gaps_and_capacity(tab_with(pasted.join("\n"))) == ["0 gaps", "81 Ah"]
 }
@@ -53,10 +45,10 @@ test "an hour that's pasted twice, or a day that's newest first, has no gap" {
 const gap_field = "Gap after (min)"
 
 // It gives 81 Ah, on a clock that goes back from 02:00 to 01:00. Lines 30 to 41 are in that hour.
-fn long_evening() -> List<Text> {
-  second_pass: List<(Int, F64, F64)> = [(6, 12.3, -10.0), (12, 12.4, -10.0), (1, 11.5, -10.0)]
-  lines_of("2026-10-24 20:00", full + [(30, 12.4, -10.0)])
-    + lines_of("2026-10-25 01:00", second_pass + ending)
+fn long_evening() -> Text {
+  second_pass: Stretches = [(6, 12.3, -10.0), (12, 12.4, -10.0), (1, 11.5, -10.0)]
+  before = csv_of(full + [(30, 12.4, -10.0)], from: "2026-10-24 20:00")
+  "{before}\n{csv_of(second_pass + ending, from: "2026-10-25 01:00")}"
 }
 
 fn expect_broken(tab: BrowserTab) {
@@ -69,7 +61,7 @@ fn expect_broken(tab: BrowserTab) {
 test "the hour that's left out is a gap whatever her limit, and stays one" {
   set_time_limit(2m)
   limit = each("90", "180")
-  tab = tab_with(long_evening().join("\n"))
+  tab = tab_with(long_evening())
   apply(tab, gap_field, limit)
   expect_broken(tab)
   tab.reload()
@@ -84,7 +76,7 @@ test "the hour that's left out is a gap whatever her limit, and stays one" {
 }
 
 test "an hour that the page never saw is an ordinary hole, even in place of one that it left out" {
-  lines = long_evening()
+  lines = long_evening().lines()
   tab = tab_with(lines.join("\n"))
   paste(tab, (lines[..30] + lines[42..]).join("\n"), "Replace mine")
   apply(tab, gap_field, "90")
@@ -94,7 +86,7 @@ test "an hour that the page never saw is an ordinary hole, even in place of one 
 
 test "the hour is a gap if it ended a paste, or if she had saved its first pass already" {
   set_time_limit(2m)
-  lines = long_evening()
+  lines = long_evening().lines()
   (first, second, gaps) = each(
     (lines[..42], lines[42..], "1 gap"),
     (lines[..40], lines[40..], "2 gaps"),

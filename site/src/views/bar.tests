@@ -1,15 +1,15 @@
 import test_tabs { css, open_tab, wait }
 import ../rules/helpers { charged, flat }
-import ./pasting { csv_of, downloaded, paste, tab_with }
+import ../testing/logs { csv_of, new_years_day, two_readings }
+import ./pasting { downloaded, paste, tab_with }
 
 with test_tabs
 
-const monday = "2026-01-05 18:00,12.4,-6\n2026-01-05 18:10,12.4,-6"
 const dates = ".summary hgroup p"
 
 test "her readings are there after a reload, until she has them forgotten" {
   set_time_limit(2m)
-  tab = tab_with(monday)
+  tab = tab_with(two_readings)
   wait(1s)
   tab.reload()
   expect tab.has_text(css(dates), "from 2 readings")
@@ -26,7 +26,7 @@ test "her readings are there after a reload, until she has them forgotten" {
 }
 
 test "two tabs that add readings in turn both keep them all" {
-  first = tab_with(monday)
+  first = tab_with(two_readings)
   second = open_tab("/")
   for (tab, line) in [(first, "2026-01-06 9:00,13,5"), (second, "2026-01-07 9:00,13,5")] {
     tab.click("Paste readings")
@@ -41,7 +41,7 @@ test "two tabs that add readings in turn both keep them all" {
 
 test "tabs that have their dialogs open at once, and add with no pause, keep every reading" {
   set_time_limit(2m)
-  first = tab_with(monday)
+  first = tab_with(two_readings)
   tabs = [first, open_tab("/"), open_tab("/")]
   for i, tab in tabs {
     tab.click("Paste readings")
@@ -57,10 +57,10 @@ test "tabs that have their dialogs open at once, and add with no pause, keep eve
 }
 
 test "a tab that missed another's save while it was frozen doesn't write over it" {
-  tab = tab_with(monday)
+  tab = tab_with(two_readings)
   wait(1s)
   tab.hide()
-  tab.store_file("readings", "{monday}\n2026-01-06 9:00,13,5".bytes)
+  tab.store_file("readings", "{two_readings}\n2026-01-06 9:00,13,5".bytes)
   tab.store(:local, "cabin", `{"edition":2}`, is_heard: false)
   tab.show()
   paste(tab, "2026-01-07 9:00,13,5", "Add to mine")
@@ -72,11 +72,11 @@ test "a tab that missed another's save while it was frozen doesn't write over it
 test "a tab that missed another's save keeps it, though its dialog was open already" {
   // If the other tab forgot the readings and began again, the slot is just as it was.
   slot = each(`{"edition":2}`, "")
-  tab = tab_with(monday)
+  tab = tab_with(two_readings)
   wait(1s)
   tab.click("Paste readings")
   tab.paste("Lines of readings", "2026-01-07 9:00,13,5")
-  tab.store_file("readings", "{monday}\n2026-01-06 9:00,13,5".bytes)
+  tab.store_file("readings", "{two_readings}\n2026-01-06 9:00,13,5".bytes)
   if slot != "" { tab.store(:local, "cabin", slot, is_heard: false) }
   tab.click("Add to mine")
   wait(1s)
@@ -101,7 +101,7 @@ test "a tab that missed a replacement adds to the new readings, on their clock a
 }
 
 test "readings that the browser wouldn't save are saved with the next ones" {
-  tab = tab_with(monday)
+  tab = tab_with(two_readings)
   for (is_full, line) in [(true, "2026-01-06 9:00,13,5"), (false, "2026-01-07 9:00,13,5")] {
     wait(1s)
     tab.set_storage_full(is_full)
@@ -123,17 +123,17 @@ test "her readings still open if a crash took the settings that were saved with 
 }
 
 test "readings that couldn't be opened aren't written over by the next paste" {
-  tab = tab_with(monday)
+  tab = tab_with(two_readings)
   wait(1s)
-  tab.store_file("readings", concat([monday, [u8(255)]]))
+  tab.store_file("readings", concat([two_readings, [u8(255)]]))
   tab.reload()
   paste(tab, "2026-01-07 9:00,13,5", "Open")
   wait(1s)
-  expect tab.stored_file("readings")?.body == concat([monday, [u8(255)]])
+  expect tab.stored_file("readings")?.body == concat([two_readings, [u8(255)]])
   expect tab.has_text(css(dates), "1 reading") and tab.has_text(css(".toast"), "weren't saved")
 
   // Once they can be read again, nothing is lost from either.
-  tab.store_file("readings", monday.bytes)
+  tab.store_file("readings", two_readings.bytes)
   paste(tab, "2026-01-08 9:00,13,5", "Add to mine")
   wait(1s)
   tab.reload()
@@ -141,7 +141,7 @@ test "readings that couldn't be opened aren't written over by the next paste" {
 }
 
 test "she's asked before her readings are replaced, and a no keeps them and her paste" {
-  tab = tab_with(monday)
+  tab = tab_with(two_readings)
   tab.click("Paste readings")
   tab.paste("Lines of readings", "2026-01-07 9:00,13,5")
   tab.click("Replace mine")
@@ -156,13 +156,13 @@ test "she's told if the browser won't save, and the readings still open" {
   tab = open_tab("/")
   tab.set_storage_full(true)
   tab.click("Paste readings")
-  tab.paste("Lines of readings", monday)
+  tab.paste("Lines of readings", two_readings)
   tab.click("Open")
   expect tab.has_text(css(".toast"), "wouldn't save") and tab.has_text(css(dates), "2 readings")
 }
 
 test "she's told if what was saved has been damaged" {
-  tab = tab_with(monday)
+  tab = tab_with(two_readings)
   wait(1s)
   tab.store_file("readings", "scrambled".bytes)
   tab.reload()
@@ -170,7 +170,7 @@ test "she's told if what was saved has been damaged" {
 }
 
 test "the download has each reading's true charge" {
-  tab = tab_with(csv_of([charged, (1, 12.2, -6.0), flat], gauge: "50"))
+  tab = tab_with(csv_of([charged, (1, 12.2, -6.0), flat], from: new_years_day, gauge: "50"))
   expect downloaded(tab).lines()[3..7] == [
     "2026-01-01 00:20:00,14.400,0.000,50.00,100.00,true,",
     "2026-01-01 00:30:00,14.400,0.000,50.00,100.00,false,full",

@@ -1,7 +1,7 @@
 import test_tabs { BrowserTab, css, open_tab }
 import ../rules/helpers { charged, draining, flat, gap }
-import ./pasting { apply, blackout_times, csv_of, tab_with }
-import ./stretches { Stretches, at_nine, ending, evening, float, full }
+import ../testing/logs { Stretches, csv_of, ending, evening, float, full, new_years_day }
+import ./pasting { apply, blackout_times, tab_with }
 
 with test_tabs
 
@@ -12,9 +12,8 @@ fn story_of(tab: BrowserTab) -> List<Text> {
 // It's empty at 17:20 after 100 Ah, gets 20 back, and is empty again at 00:20. Then there's a gap.
 fn tab_with_three() -> BrowserTab {
   second = [(20, 13.0, 6.0), draining(20), flat]
-  tab_with(
-    csv_of([charged, draining(100), flat][..] + second + [gap, draining(6), flat], gauge: "48")
-  )
+  stretches = [charged, draining(100), flat][..] + second + [gap, draining(6), flat]
+  tab_with(csv_of(stretches, from: new_years_day, gauge: "48"))
 }
 
 test "each blackout is listed with its main cause and what the gauge read" {
@@ -78,7 +77,7 @@ test "a story counts the spikes on the way down, and gives the paces it compares
   // Eight days of 144 Wh each way, and then a day that takes 1,728 Wh.
   usual: List<(Int, F64, F64)> = [(72, 12.0, -1.0), (72, 12.0, 1.0)]
   last_day = [charged, (1, 12.0, 0.0), (1, 15.0, 0.0), (145, 12.0, -6.0), flat]
-  tab = tab_with(csv_of(List.filled(8, usual).flat_map(it => it) + last_day))
+  tab = tab_with(csv_of(List.filled(8, usual).flat_map(it => it) + last_day, from: new_years_day))
   tab.click(css("aside li button"))
   expect story_of(tab)[1] == "Plain count 64%"
   expect story_of(tab)[4..8] == [
@@ -104,7 +103,7 @@ fn headings(tab: BrowserTab) -> List<Text> { tab.texts(css("aside li span:first-
 // Nine days that each get 1.11 kWh come first, and the label is 90.
 fn tab_after_usual_days(last: Stretches) -> BrowserTab {
   usual = full + [(42, 12.4, -10.0), (48, 12.6, 0.0), (48, 13.5, 10.0)]
-  tab = tab_with(csv_of(at_nine + List.filled(9, usual).flat_map(it => it) + last))
+  tab = tab_with(csv_of(List.filled(9, usual).flat_map(it => it) + last))
   apply(tab, "Label capacity (Ah)", "90")
   tab
 }
@@ -141,13 +140,13 @@ const dark_then_sun: Stretches = [(3, 11.4, -0.1), (3, 13.0, 10.0)]
 test "a blackout that begins while the charge is uncertain has no plain count" {
   (stretches, time) =
     each((unlogged + dark_then_sun, "16:00"), (dark_then_sun, "09:00"), (float + evening, "18:00"))
-  tab = tab_with(csv_of(at_nine + stretches))
+  tab = tab_with(csv_of(stretches))
   expect row_and_cells(tab)[1..] == ["Mon 5 Jan 2026, {time}", "Really empty"]
   expect tab.texts(css(".legend li")).has("Plain count")
 }
 
 test "a gauge that was logged is given, though the charge is uncertain" {
-  tab = tab_with(csv_of(at_nine + unlogged + dark_then_sun, gauge: "48"))
+  tab = tab_with(csv_of(unlogged + dark_then_sun, gauge: "48"))
   expect row_and_cells(tab) == [
     "Readings are missing",
     "Mon 5 Jan 2026, 16:00",
@@ -164,7 +163,7 @@ test "readings are said to be missing only after a gap, and not at the start of 
     (dark_then_sun, "No full charge yet"),
     (float + evening, "No full charge yet"),
   )
-  tab = tab_with(csv_of(at_nine + stretches))
+  tab = tab_with(csv_of(stretches))
   expect headings(tab) == [heading]
   tab.click(css("aside li button"))
   expect tab.texts(css(".story li"))

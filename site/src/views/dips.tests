@@ -1,16 +1,14 @@
 // What the whole page makes of a heavy load that pulls the voltage down for a while.
 import test_tabs { css, open_tab }
-import ./pasting {
-  blackout_times, csv_of, downloaded, figure, run_sizes, tab_with, tab_with_evening,
-}
-import ./stretches { at_nine, full }
+import ../testing/logs { csv_of, full, lights_on, sun, until_six }
+import ./pasting { blackout_times, downloaded, figure, run_sizes, tab_with }
 
 with test_tabs
 
-const kettle = ("18:00", "18:02", 11.5, -90.0)
+const kettle = (3, 11.5, -90.0)
 
 test "a kettle that several readings catch isn't a blackout" {
-  tab = tab_with_evening([kettle, ("18:03", "23:02", 12.4, -5.0)])
+  tab = tab_with(csv_of(until_six + [kettle, (300, 12.4, -5.0)], step: 1))
   expect tab.texts(css("h1")) == ["These readings show no blackout."]
   expect figure(tab, "Usable capacity")[0] == "Unknown"
   expect figure(tab, "In the dark") == ["0 min", "from empty until charging resumed"]
@@ -23,31 +21,27 @@ test "a kettle that several readings catch isn't a blackout" {
 }
 
 test "a run goes on through a kettle, to the real blackout" {
-  tab = tab_with_evening([
-    kettle,
-    ("18:03", "22:59", 12.2, -20.0),
-    ("23:00", "23:00", 11.5, -20.0),
-    ("23:01", "23:59", 11.9, -0.1),
-    ("24:00", "24:09", 13.0, 10.0),
-  ])
+  stretches =
+    until_six + [kettle, (297, 12.2, -20.0), (1, 11.5, -20.0), (59, 11.9, -0.1), (10, 13.0, 10.0)]
+  tab = tab_with(csv_of(stretches, step: 1))
   expect blackout_times(tab) == ["Mon 5 Jan 2026, 23:00"]
   expect run_sizes(tab) == ["144 Ah", "36%"]
   expect figure(tab, "In the dark") == ["1 h", "from empty until charging resumed"]
 }
 
 test "a dip of 29 minutes passes" {
-  tab = tab_with_evening([("18:00", "18:29", 11.5, -90.0), ("18:30", "19:29", 12.4, -5.0)])
+  tab = tab_with(csv_of(until_six + [(30, 11.5, -90.0), (60, 12.4, -5.0)], step: 1))
   expect blackout_times(tab).is_empty() and run_sizes(tab).is_empty()
 }
 
 test "a low voltage that lasts 30 minutes is a blackout" {
-  tab = tab_with_evening([("18:00", "18:30", 11.5, -90.0), ("18:31", "19:30", 12.4, -5.0)])
+  tab = tab_with(csv_of(until_six + [(31, 11.5, -90.0), (60, 12.4, -5.0)], step: 1))
   expect blackout_times(tab) == ["Mon 5 Jan 2026, 18:00"]
   expect run_sizes(tab) == ["41 Ah", "10%"]
 }
 
 test "a kettle that ends with the load cut off is a blackout" {
-  tab = tab_with_evening([kettle, ("18:03", "18:59", 11.9, -0.1), ("19:00", "19:09", 13.0, 10.0)])
+  tab = tab_with(csv_of(until_six + [kettle, (57, 11.9, -0.1), (10, 13.0, 10.0)], step: 1))
   expect blackout_times(tab) == ["Mon 5 Jan 2026, 18:00"]
   expect run_sizes(tab) == ["41 Ah", "10%"]
   expect figure(tab, "In the dark") == ["1 h", "from empty until charging resumed"]
@@ -70,8 +64,7 @@ test "the method says what a passing dip is" {
 
 // It's low for ten hours from 18:10, while the sensor reads this current.
 fn dark_night(amps: F64) -> Text {
-  down = [(48, 12.4, -10.0), (1, 11.7, -10.0)]
-  csv_of(at_nine + full + down + [(60, 11.4, amps), (13, 13.0, 10.0), (1, 12.4, -10.0)])
+  csv_of(full + [(48, 12.4, -10.0), (1, 11.7, -10.0), (60, 11.4, amps)] + sun + lights_on)
 }
 
 test "a sensor that reads a little high doesn't hide a night in the dark" {

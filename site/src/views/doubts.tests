@@ -10,7 +10,8 @@ import ../rules/logbook { hour }
 import ../rules/report { Report }
 import ../text/write { write_log }
 import ../words
-import ./pasting { csv_of, downloaded, duration_read, figure, paste, tab_with }
+import ../testing/logs { csv_of, new_years_day }
+import ./pasting { downloaded, duration_read, figure, paste, tab_with }
 
 with test_tabs
 
@@ -134,10 +135,10 @@ test "the list and the story give a plain count just for blackouts that begin wi
 
 test "the meter marks each end of a change in the charge by itself" {
   // The log ends at 02:00. It's full from 00:30, and then gives 8.5 of the label's 400 Ah.
-  tab = tab_with(csv_of([charged, draining(9)]))
+  tab = tab_with(csv_of([charged, draining(9)], from: new_years_day))
   expect tab.texts(css(".meter dd")).last() == "Charge 100%? → 98%"
 
   // With no full point, it's a guess from 12.2 V, which is 51.3%, less 12 Ah.
-  paste(tab, csv_of([draining(13)]), "Replace mine")
+  paste(tab, csv_of([draining(13)], from: new_years_day), "Replace mine")
   expect tab.texts(css(".meter dd")).last() == "Charge 51%? → 48%?"
 }

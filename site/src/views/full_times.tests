@@ -1,13 +1,13 @@
 // The cases of Known to be full at. Readings are ten minutes apart, from 09:00 on 5 January 2026.
 import test_tabs { BrowserTab, css, open_tab, role, wait }
-import ./pasting { csv_of, downloaded, figure, move_readout, paste, tab_with }
-import ./stretches { at_nine, evening, float, full }
+import ../testing/logs { csv_of, evening, float, full, new_years_day }
+import ./pasting { downloaded, figure, move_readout, paste, tab_with }
 
 with test_tabs
 
 const field = "Known to be full at"
 
-fn float_day() -> Text { csv_of(at_nine + float + evening) }
+fn float_day() -> Text { csv_of(float + evening) }
 
 fn enter(tab: BrowserTab, text: Str) {
   tab.click("Battery")
@@ -71,7 +71,7 @@ test "a blackout's story goes back to her time" {
 }
 
 test "her time ends the uncertainty after a gap, which is still a gap" {
-  tab = tab_with(csv_of(at_nine + full + [(6, 12.4, -10.0), (12, 0.0, 0.0)] + float + evening))
+  tab = tab_with(csv_of(full + [(6, 12.4, -10.0), (12, 0.0, 0.0)] + float + evening))
   expect figure(tab, "Uncertain for")[0] == "14 h 50 min" and answers(tab)[0] == "Unknown"
   enter(tab, "2026-01-05 13:50")
   expect figure(tab, "Uncertain for") == ["3 h 30 min", "1 gap in the readings"]
@@ -79,7 +79,7 @@ test "her time ends the uncertainty after a gap, which is still a gap" {
 }
 
 test "a run starts at her time, if that's the last full point" {
-  tab = tab_with(csv_of(at_nine + full + [(24, 12.4, -10.0), (12, 13.5, 10.0)] + evening))
+  tab = tab_with(csv_of(full + [(24, 12.4, -10.0), (12, 13.5, 10.0)] + evening))
   expect answers(tab)[0] == "102 Ah"
   enter(tab, "2026-01-05 15:50")
   expect answers(tab)[0] == "80 Ah" and tab.texts(css(".runs td")).has("8 h 10 min")
@@ -137,7 +137,7 @@ test "her times outlast the sample, other settings and new readings, and reach a
   tab.click("Battery")
   tab.click("Lead-acid")
   tab.click("Apply")
-  paste(tab, csv_of(full), "Replace mine")
+  paste(tab, csv_of(full, from: new_years_day), "Replace mine")
   paste(tab, float_day(), "Replace mine")
   paste(tab, float_day(), "Add to mine")
   wait(1s)
@@ -169,7 +169,7 @@ test "the readout says that she said so" {
 
 test "a time that the page finds full anyway changes nothing" {
   set_time_limit(2m)
-  tab = tab_with(csv_of(at_nine + full + evening))
+  tab = tab_with(csv_of(full + evening))
   findings = css(":is(.summary, .meter, .runs, .what-if, aside)")
   before = (tab.texts(findings), downloaded(tab))
   enter(tab, "2026-01-05 09:50")
@@ -226,16 +226,16 @@ test "a long list is in pages, and starts again when it's shortened" {
 }
 
 test "a time is judged again when readings are added" {
-  tab = tab_with(csv_of(at_nine + [(6, 0.0, 0.0)] + evening))
+  tab = tab_with(csv_of(evening, from: "2026-01-05 10:00"))
   enter(tab, "2026-01-05 09:20")
   expect listed(tab)[1] == too_far and answers(tab)[0] == "Unknown"
-  paste(tab, csv_of(at_nine + float), "Add to mine")
+  paste(tab, csv_of(float), "Add to mine")
   expect listed(tab)[1] == "Used for the reading of 5 Jan, 09:20."
   expect answers(tab)[..3] == ["81 Ah", "1 day", "20 min"]
 }
 
 test "a time in a spike isn't used, until the settings make it no spike" {
-  tab = tab_with(csv_of(at_nine + [(5, 13.6, 1.0), (1, 14.4, 1.0)] + evening))
+  tab = tab_with(csv_of([(5, 13.6, 1.0), (1, 14.4, 1.0)] + evening))
   enter(tab, "2026-01-05 09:50")
   expect listed(tab)[1] == refused("09:50", "in a brief spike. Try a time after it")
   expect answers(tab) == unaided and figure(tab, "Reached full on")[1] == "1 brief spike ignored"

@@ -1,13 +1,15 @@
 // Logs whose logger changes its pace.
 import test_tabs { BrowserTab, css, wait }
-import ./pasting {
-  apply, blackout_times, figure, gaps_and_capacity, lines_from, paste, plain_day, tab_with, without,
-}
+import ../testing/logs { csv_of, plain_day, without }
+import ./pasting { apply, blackout_times, figure, gaps_and_capacity, paste, tab_with }
 
 with test_tabs
 
-fn holed_day() -> Text { without(plain_day(), "13:10", "14:10").join("\n") }
-fn hourly() -> Text { lines_from("22:00", 100, 12.6, 0.0, step: 60).join("\n") }
+fn holed_day() -> Text { without(csv_of(plain_day), "13:10", "14:10") }
+
+fn hourly() -> Text {
+  csv_of([(100, 12.6, 0.0)], from: "2026-01-05 22:00", step: 60)
+}
 
 test "a hole is still a gap once slower readings are added, or pasted with it, or reopened" {
   is_whole = each(false, true)
@@ -20,10 +22,10 @@ test "a hole is still a gap once slower readings are added, or pasted with it, o
 }
 
 test "faster readings make no gaps of the older steps, and have gaps of their own" {
-  minutes = lines_from("21:01", 200, 12.6, 0.0, step: 1)
+  minutes = csv_of([(200, 12.6, 0.0)], from: "2026-01-05 21:01", step: 1)
   (added, gaps) = each((minutes, "0 gaps"), (without(minutes, "22:00", "22:01"), "1 gap"))
-  tab = tab_with(plain_day().join("\n"))
-  paste(tab, added.join("\n"), "Add to mine")
+  tab = tab_with(csv_of(plain_day))
+  paste(tab, added, "Add to mine")
   expect gaps_and_capacity(tab) == [gaps, "81 Ah"] and figure(tab, "In the dark")[0] == "1 h"
 }
 

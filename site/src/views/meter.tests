@@ -1,6 +1,7 @@
 import random
 import test_tabs { BrowserTab, css }
-import ./pasting { point_across, tab_with_one_day }
+import ../testing/logs { day_with_a_gap }
+import ./pasting { point_across, tab_with }
 
 with test_tabs
 
@@ -19,7 +20,7 @@ const six_hours =
   "6 h | 1 Jan, 09:00 to 1 Jan, 15:00 | 0 Wh | 0.0 Ah | 432 Wh | 36 Ah | −432 Wh | Charge 76% → 26%"
 
 test "the meter adds up what's in view, and owns up to the gap" {
-  tab = tab_with_one_day()
+  tab = tab_with(day_with_a_gap())
   expect meter(tab) == "24 h | Choose Measure for a part of it | {whole_day}"
   tab.click("Evening")
   expect meter(tab).ends_with("468 Wh | 36 Ah | 150 Wh | 13 Ah | +318 Wh | 2 h 40 min not logged")
@@ -27,7 +28,7 @@ test "the meter adds up what's in view, and owns up to the gap" {
 
 test "a drag measures, in either direction, and the measurement outlasts a zoom" {
   set_time_limit(2m)
-  tab = tab_with_one_day()
+  tab = tab_with(day_with_a_gap())
   tab.click("Measure")
   drag(tab, 62.5, 37.5)
   expect meter(tab) == six_hours
@@ -40,7 +41,7 @@ test "a drag measures, in either direction, and the measurement outlasts a zoom"
 }
 
 test "Escape abandons a drag and keeps the last measurement, and other readings clear it" {
-  tab = tab_with_one_day()
+  tab = tab_with(day_with_a_gap())
   tab.key_down("shift")
   drag(tab, 37.5, 62.5)
   tab.pointer_up()
@@ -62,7 +63,7 @@ fn key_along(tab: BrowserTab, steps: Int) {
 }
 
 test "the keys alone measure a stretch, and one that's left unfinished is dropped" {
-  tab = tab_with_one_day()
+  tab = tab_with(day_with_a_gap())
   tab.focus(css(".plot"))
   key_along(tab, -18)
   tab.press("enter")
@@ -80,7 +81,7 @@ fn readout(tab: BrowserTab) -> List<Text> { tab.texts(css(".readout :is(strong, 
 
 test "the keys read out and measure whatever the pointer does, right up to the edges" {
   set_time_limit(3m)
-  tab = tab_with_one_day()
+  tab = tab_with(day_with_a_gap())
   tab.click("Measure")
   var rng = random.new(5)
   for round in 0..5 {

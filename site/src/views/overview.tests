@@ -1,6 +1,7 @@
 import test_tabs { BrowserTab, css, open_tab }
 import ../rules/helpers { charged, gap }
-import ./pasting { csv_of, tab_with }
+import ../testing/logs { csv_of, new_years_day }
+import ./pasting { tab_with }
 
 with test_tabs
 
@@ -44,7 +45,7 @@ test "a shared pin goes through its blackouts in turn" {
 
 test "the picture is brightest where the battery is full" {
   // It's full from 00:30 on the first day until the second is over, and uncertain on the third.
-  tab = tab_with(csv_of([charged, (284, 12.8, 0.0), gap, (142, 12.8, 0.0)]))
+  tab = tab_with(csv_of([charged, (284, 12.8, 0.0), gap, (142, 12.8, 0.0)], from: new_years_day))
   expect tab.attribute(css("path.shade"), "d") == "M0,1h1V48h-1ZM1,0h1V48h-1Z"
   expect tab.attribute(css("path.shade"), "style")?.contains("--share: 1;") == true
   expect tab.attribute(css("path.unsure"), "d") == "M0,0h1V1h-1ZM2,1h1V48h-1Z"

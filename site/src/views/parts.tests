@@ -2,14 +2,12 @@
 import random
 import test_tabs { BrowserTab, css, open_tab, wait }
 import ../rules/episodes { drawn_log }
-import ../rules/helpers { charged, draining, flat, log_of }
+import ../rules/helpers { charged, draining, flat }
 import ../rules/logbook { Reading }
 import ../text/write { write_log }
 import ../words
-import ./pasting {
-  blackout_times, csv_of, downloaded, figure, gaps_and_capacity, lines_of, paste, tab_with,
-}
-import ./stretches { ending, full }
+import ../testing/logs { csv_of, ending, full, new_years_day }
+import ./pasting { blackout_times, downloaded, figure, gaps_and_capacity, paste, tab_with }
 
 with test_tabs
 
@@ -53,18 +51,19 @@ test "drawn logs give the same in three parts, in any order, and overlapping or 
 
 test "an hourly log that began with one reading isn't all gaps" {
   tab = tab_with("2026-01-01 09:00,14.4,0")
-  paste(
-    tab,
-    write_log(log_of([(600, 14.4, 0.0), (660, 14.4, 0.0), (720, 12.2, -50.0), (780, 11.5, 0.0)])),
-    "Add to mine",
-  )
+  rest = [(2, 14.4, 0.0), (1, 12.2, -50.0), (1, 11.5, 0.0)]
+  paste(tab, csv_of(rest, from: "2026-01-01 10:00", step: 60), "Add to mine")
   expect figure(tab, "Usable capacity")[0] == "50 Ah"
   expect figure(tab, "Uncertain for") == ["2 h", "0 gaps in the readings"]
 }
 
 test "a 48 V log that began in a blackout isn't left with a 36 V system's voltages" {
   tab = tab_with("2025-12-31 23:50,42,0")
-  paste(tab, csv_of([(4, 57.6, 0.0), (30, 49.0, -6.0), (2, 46.0, 0.0)]), "Add to mine")
+  paste(
+    tab,
+    csv_of([(4, 57.6, 0.0), (30, 49.0, -6.0), (2, 46.0, 0.0)], from: new_years_day),
+    "Add to mine",
+  )
   expect tab.has_text(css(".method"), "56.80\u{a0}V or more")
     and figure(tab, "Usable capacity")[0] == "30 Ah"
 }
@@ -124,14 +123,14 @@ test "what was saved before its clock was kept still opens, and takes the next p
 
 test "a log that's restored from its download keeps its clock, in any browser" {
   set_time_limit(2m)
-  early = lines_of("2026-10-24 22:00+02:00", full + [(24, 12.4, -10.0)])
-  late = lines_of("2026-10-25 02:00+01:00", [(24, 12.4, -10.0), (1, 11.5, -10.0)][..] + ending)
-  original = tab_with(early.join("\n"))
+  early = csv_of(full + [(24, 12.4, -10.0)], from: "2026-10-24 22:00+02:00")
+  late = csv_of([(24, 12.4, -10.0), (1, 11.5, -10.0)][..] + ending, from: "2026-10-25 02:00+01:00")
+  original = tab_with(early)
   backup = downloaded(original)
   expect backup.lines()[1].starts_with("2026-10-24 22:00:00,14.400,2.000,")
   paste(original, backup, "Replace mine")
   for tab in [original, tab_in("new", backup)] {
-    paste(tab, late.join("\n"), "Add to mine")
+    paste(tab, late, "Add to mine")
     expect tab.has_text(css(".summary hgroup p"), "from 74 readings")
     expect gaps_and_capacity(tab) == ["0 gaps", "81 Ah"]
     expect tab.texts(css(".meter dd")).has("1.02 kWh")

@@ -2,12 +2,12 @@ import test_tabs { css, open_tab }
 import ../rules/helpers { charged, draining, flat, gap }
 import ../sample/sample { sample_year }
 import ../text/write { write_log }
-import ./pasting { csv_of, tab_with }
+import ../testing/logs { csv_of, new_years_day, two_readings }
+import ./pasting { tab_with }
 
 with test_tabs
 
-const monday = "2026-01-05 18:00,12.4,-6\n2026-01-05 18:10,12.4,-6"
-const tuesday = "2026-01-06 18:00,12.4,-6"
+const next_day = "2026-01-06 18:00,12.4,-6"
 
 test "pasted readings are summed up" {
   // The flat stretch is dark for 20 minutes. Doubt lasts 30 minutes at first, and 70 at the gap.
@@ -21,7 +21,7 @@ test "pasted readings are summed up" {
     gap,
     charged,
   ]
-  tab = tab_with(csv_of(stretches, gauge: "47"))
+  tab = tab_with(csv_of(stretches, from: new_years_day, gauge: "47"))
   expect tab.texts(css("h1")) == ["The lights failed once, with the gauge reading 47%."]
   expect tab.texts(css(".figures dd")) == [
     "80 Ah", "at the last run, of 400 on the label",
@@ -32,7 +32,7 @@ test "pasted readings are summed up" {
 }
 
 test "a single reading opens, and claims nothing" {
-  tab = tab_with(tuesday)
+  tab = tab_with(next_day)
   expect tab.texts(css("h1")) == ["These readings show no blackout."]
   expect tab.texts(css(".timeline h2")) == ["6 Jan, 17:00 to 6 Jan, 19:00"]
   expect tab.has_text(css(".toast"), "assumes a label of 400\u{a0}Ah")
@@ -45,7 +45,7 @@ test "text with no readings can't be opened, and bad lines are named" {
   expect tab.is_disabled("Open")
   tab.type("Lines of readings", "milk, eggs, flour")
   expect tab.is_disabled("Open") and tab.has_text(css(".preview"), "No readings were found")
-  tab.type("Lines of readings", "{monday}\n2026-01-05 18:20,low,-6\n{monday}")
+  tab.type("Lines of readings", "{two_readings}\n2026-01-05 18:20,low,-6\n{two_readings}")
   expect tab.texts(css(".preview p, .preview li")) == [
     "2 readings, usually 10 min apart: 5 Jan 2026.",
     "The first is 12.40 V and −6.00 A.",
@@ -98,7 +98,7 @@ test "a long paste stays out of the field, and a dropped file takes its place" {
   tab.click("Paste readings")
   tab.paste("Lines of readings", csv_of([draining(1000)]))
   expect tab.is_visible("Pasted text") and tab.has_text(css(".found"), "1,000 readings")
-  tab.add_file("january.csv", "text/csv", monday.bytes)
+  tab.add_file("january.csv", "text/csv", two_readings.bytes)
   tab.drop_files(css(".drop-zone"), ["january.csv"])
   expect tab.is_visible("january.csv") and tab.has_text(css(".found"), "2 readings")
   tab.click("Remove")
@@ -106,15 +106,15 @@ test "a long paste stays out of the field, and a dropped file takes its place" {
 }
 
 test "more readings are added to hers or replace them, and the sample leaves them alone" {
-  tab = tab_with(monday)
+  tab = tab_with(two_readings)
   tab.click("Sample year")
   expect tab.has_text(css("h1"), "9 times")
   tab.click("Paste readings")
-  tab.type("Lines of readings", "{monday}\n{tuesday}")
+  tab.type("Lines of readings", "{two_readings}\n{next_day}")
   tab.click("Add to mine")
   expect tab.is_visible("5 Jan 2026 to 6 Jan 2026, from 3 readings")
   tab.click("Paste readings")
-  tab.type("Lines of readings", tuesday)
+  tab.type("Lines of readings", next_day)
   tab.click("Replace mine")
   tab.click("Replace")
   expect tab.is_visible("6 Jan 2026, from 1 reading")
@@ -126,7 +126,7 @@ test "a 24 V log isn't taken to be full all night" {
 }
 
 test "an added reading takes the place of one with the same time" {
-  tab = tab_with(monday)
+  tab = tab_with(two_readings)
   tab.click("Paste readings")
   tab.paste("Lines of readings", "2026-01-05 18:10,11.4,-6")
   tab.click("Add to mine")

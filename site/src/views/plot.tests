@@ -1,6 +1,7 @@
 import test_tabs { BrowserTab, css }
 import ../rules/helpers { charged, draining }
-import ./pasting { csv_of, point_across, tab_with, tab_with_one_day }
+import ../testing/logs { csv_of, day_with_a_gap, new_years_day }
+import ./pasting { point_across, tab_with }
 
 with test_tabs
 
@@ -10,7 +11,7 @@ fn path(tab: BrowserTab, name: Str) -> Text { tab.attribute(css("path.{name}"), 
 
 test "the lines are drawn where the readings are" {
   // Across is the share of the day. In the top lane, 100% is 4.6 down and 0% is 97.2.
-  tab = tab_with_one_day()
+  tab = tab_with(day_with_a_gap())
   expect path(tab, "charge").starts_with("M2.08,4.6 ")
     and path(tab, "charge").ends_with(" 76.39,97.2h0")
   expect path(tab, "charge").contains(" 50.00,50.3 ")
@@ -24,7 +25,7 @@ test "the lines are drawn where the readings are" {
 }
 
 test "the shading covers the doubts, the gap and the blackout" {
-  tab = tab_with_one_day()
+  tab = tab_with(day_with_a_gap())
   plot = tab.bounding_box(css(".plot"))
   for (band, from, to) in [
     (".doubt + .doubt", 1100, 1440), (".gap", 1100, 1260), (".outage", 1090, 1100),
@@ -36,7 +37,7 @@ test "the shading covers the doubts, the gap and the blackout" {
 }
 
 test "the pointer reads out a reading, a gap and an uncertain charge" {
-  tab = tab_with_one_day()
+  tab = tab_with(day_with_a_gap())
   point_across(tab, 50.0)
   expect readout(tab) == ["Thu 1 Jan 2026, 12:00", "51%", "55%", "12.00 V", "−6.0 A"]
   point_across(tab, 82.0)
@@ -50,7 +51,7 @@ test "the pointer reads out a reading, a gap and an uncertain charge" {
 
 test "the keys zoom and move the chart, and a drag moves it until it's let go" {
   set_time_limit(2m)
-  tab = tab_with_one_day()
+  tab = tab_with(day_with_a_gap())
   tab.click("Zoom in")
   tab.press_in(css(".plot"), "right")
   expect heading(tab) == "1 Jan, 07:12 to 1 Jan, 19:12"
@@ -67,7 +68,7 @@ test "the keys zoom and move the chart, and a drag moves it until it's let go" {
 
 test "a pinch zooms, and an interrupted one leaves no finger behind" {
   set_time_limit(2m)
-  tab = tab_with_one_day()
+  tab = tab_with(day_with_a_gap())
   tab.finger_down(css(".plot"), 300.0, 100.0)
   tab.finger_down(css(".plot"), 350.0, 100.0, finger: 2)
   tab.finger_move(css(".plot"), 500.0, 100.0, finger: 2)
@@ -81,13 +82,14 @@ test "a pinch zooms, and an interrupted one leaves no finger behind" {
 test "the readout says how the count was corrected" {
   // 20 Ah go out and 23.5 are kept of what comes back, which is 0.875% of the label too much.
   // Four fifths of that is taken off at 07:10. The current is just too high to be float.
-  tab = tab_with(csv_of([charged, draining(20), (25, 13.0, 6.001), (1, 13.0, 0.0), charged]))
+  stretches = [charged, draining(20), (25, 13.0, 6.001), (1, 13.0, 0.0), charged]
+  tab = tab_with(csv_of(stretches, from: new_years_day))
   point_across(tab, 81.0)
   expect readout(tab)[0] == "Thu 1 Jan 2026, 07:10"
   expect readout(tab)[5] == "Count corrected down by 0.7 points"
 }
 
 test "a spike is ringed on the voltage, and gets no full point" {
-  tab = tab_with(csv_of([draining(6), (1, 15.0, 1.0), draining(6)]))
+  tab = tab_with(csv_of([draining(6), (1, 15.0, 1.0), draining(6)], from: new_years_day))
   expect path(tab, "spikes") == "M50.00,6.9h0" and path(tab, "fulls") == ""
 }

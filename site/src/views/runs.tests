@@ -1,17 +1,19 @@
 import test_tabs { BrowserTab, css }
 import ../rules/helpers { charged, draining, flat, gap }
-import ./pasting { csv_of, tab_with }
+import ../testing/logs { csv_of, new_years_day }
+import ./pasting { tab_with }
 
 with test_tabs
 
 fn cells(tab: BrowserTab) -> Text { tab.texts(css(".runs td")).join(" | ") }
 
 test "only unbroken runs from full are listed, and the rest are accounted for" {
-  tab = tab_with(csv_of([
+  stretches = [
     charged, draining(200), flat, (6, 13.0, 6.0), draining(5), flat,
     charged, draining(20), gap, draining(20), flat,
     charged, draining(120), flat,
-  ]))
+  ]
+  tab = tab_with(csv_of(stretches, from: new_years_day))
   expect cells(tab)
     == "2 Jan 2026 | 33 h 30 min | 200 Ah | 50% | 3 Jan 2026 | 20 h 10 min | 120 Ah | 30%"
   expect tab.texts(css(".left-out")) == [

@@ -1,6 +1,7 @@
 import test_tabs { css, wait }
 import ../rules/helpers { charged, draining, flat }
-import ./pasting { csv_of, tab_with }
+import ../testing/logs { csv_of }
+import ./pasting { tab_with }
 
 with test_tabs
 

@@ -2,44 +2,43 @@ import test_tabs { css }
 import ../rules/helpers { new_year }
 import ../rules/logbook { Logbook, Reading, hour }
 import ../text/write { write_log }
-import ./pasting { blackout_times, duration_read, figure, tab_with, tab_with_evening }
+import ../testing/logs { csv_of, until_six }
+import ./pasting { blackout_times, duration_read, figure, tab_with }
 
 with test_tabs
 
 const stops_once = "the readings stop during 1 blackout"
 
 test "the time in the dark is unknown if the logger stops with the lights" {
-  (last_low, shown) = each(("18:00", "Unknown"), ("18:02", "At least 2 min"))
-  tab = tab_with_evening([("18:00", last_low, 11.5, -90.0), ("21:00", "21:09", 13.0, 10.0)])
+  (lows, shown) = each((1, "Unknown"), (3, "At least 2 min"))
+  stretches = until_six + [(lows, 11.5, -90.0), (180 - lows, 0.0, 0.0), (10, 13.0, 10.0)]
+  tab = tab_with(csv_of(stretches, step: 1))
   expect blackout_times(tab) == ["Mon 5 Jan 2026, 18:00"]
   expect figure(tab, "In the dark") == [shown, stops_once]
 }
 
 test "a line can't break between the time in the dark and its unit" {
-  tab = tab_with_evening([("18:00", "18:10", 11.5, -90.0)])
+  tab = tab_with(csv_of(until_six + [(11, 11.5, -90.0)], step: 1))
   expect tab.screen().contains("At least 10\u{a0}min")
 }
 
 test "a blackout that outlasts the log gives only the least time in the dark" {
-  tab = tab_with_evening([("18:00", "18:30", 11.5, -90.0), ("18:31", "19:30", 12.4, -5.0)])
+  tab = tab_with(csv_of(until_six + [(31, 11.5, -90.0), (60, 12.4, -5.0)], step: 1))
   expect figure(tab, "In the dark") == ["At least 1 h 30 min", stops_once]
 }
 
 test "every blackout adds to the time in the dark, but only those of unknown length are counted" {
-  tab = tab_with_evening([
-    ("18:00", "18:02", 11.5, -90.0),
-    ("18:03", "18:59", 11.9, -0.1),
-    ("19:00", "19:09", 13.0, 10.0),
-    ("19:10", "19:59", 12.0, -10.0),
-    ("20:00", "20:00", 11.5, -10.0),
-    ("20:01", "20:10", 11.9, -0.1),
-  ])
+  stretches = until_six + [
+    (3, 11.5, -90.0), (57, 11.9, -0.1), (10, 13.0, 10.0), (50, 12.0, -10.0), (1, 11.5, -10.0),
+    (10, 11.9, -0.1),
+  ]
+  tab = tab_with(csv_of(stretches, step: 1))
   expect blackout_times(tab) == ["Mon 5 Jan 2026, 18:00", "Mon 5 Jan 2026, 20:00"]
   expect figure(tab, "In the dark") == ["At least 1 h 10 min", stops_once]
 }
 
 test "the time in the dark isn't exact if the lights were out already when the readings resumed" {
-  tab = tab_with_evening([("23:00", "23:19", 11.5, -0.1), ("23:20", "23:29", 13.0, 10.0)])
+  tab = tab_with(csv_of(until_six + [(300, 0.0, 0.0), (20, 11.5, -0.1), (10, 13.0, 10.0)], step: 1))
   expect figure(tab, "In the dark")
     == ["At least 20 min", "the readings start or stop during 1 blackout"]
 }

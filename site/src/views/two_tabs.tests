@@ -1,8 +1,8 @@
 // Battery is open in one tab while another saves.
 import random
 import test_tabs { BrowserTab, css, open_tab, role, wait }
-import ./pasting { apply, csv_of, figure, paste, tab_with }
-import ./stretches { at_nine, evening, float }
+import ../testing/logs { csv_of, evening, float }
+import ./pasting { apply, figure, paste, tab_with }
 
 with test_tabs
 
@@ -14,7 +14,7 @@ const empty_volts = "Empty at or below (V)"
 const added = "Added usable capacity (Ah)"
 
 fn two_tabs() -> (BrowserTab, BrowserTab) {
-  first = tab_with(csv_of(at_nine + float + evening))
+  first = tab_with(csv_of(float + evening))
   wait(1s)
   (first, open_tab("/"))
 }
@@ -117,7 +117,7 @@ test "a dialog that was opened on her readings doesn't change the sample, if the
 test "Apply keeps a save that this tab never heard of, down to what the fields can't show" {
   set_time_limit(2m)
   is_heard = each(false, true)
-  tab = tab_with(csv_of(at_nine + float + evening))
+  tab = tab_with(csv_of(float + evening))
   wait(1s)
   slot = `{"battery":{"hold_minutes":45,"empty_millivolts":11605,"gap_minutes":90},"edition":1}`
   if is_heard { tab.store(:local, "cabin", slot) }

@@ -1,18 +1,11 @@
-// The ticket's cases. Readings are ten minutes apart, from 09:00 on 5 January 2026.
+// What more battery, less use or the generator would have done, as the page shows it.
 import test_tabs { BrowserTab, css, open_tab, wait }
-import ./pasting { csv_of, downloaded, figure, move_readout, paste, tab_with, without }
+import ../testing/logs { Stretches, csv_of, evening, full, lights_on, plain_day, sun, without }
+import ./pasting { downloaded, figure, move_readout, paste, tab_with }
 
 with test_tabs
 
-type Stretches = List<(Int, F64, F64)>
-
-// The first stretch has no readings, and only sets the clock.
-const full: Stretches = [(630, 0.0, 0.0), (6, 14.4, 2.0)]
-const down: Stretches = [(48, 12.4, -10.0), (1, 11.5, -10.0), (5, 11.9, -0.1)]
-const up: Stretches = [(13, 13.0, 10.0)]
-const lights_on: Stretches = [(1, 12.4, -10.0)]
-
-fn one_blackout() -> Text { csv_of(full + down + up + lights_on) }
+fn one_blackout() -> Text { csv_of(full + evening) }
 
 fn lead(tab: BrowserTab) -> Text { tab.texts(css(".what-if .lead"))[0] }
 fn verdicts(tab: BrowserTab) -> List<Text> { tab.texts(css(".what-if .verdict")) }
@@ -45,16 +38,15 @@ test "a blackout that can't be judged says why, and so does a log with none" {
   expect lead(tab) == "There's no blackout to judge." and verdicts(tab) == []
   expect tab.count(css(".least")) == 0
   enter(tab, added, "500")
-  lines = one_blackout().lines().map(line => Text(line))
   for (text, reason) in [
-    (csv_of(full + down + up), "the readings stop before the load is back"),
-    (without(lines, "13:10", "14:10").join("\n"), "the charge is uncertain when it begins"),
+    (csv_of(plain_day), "the readings stop before the load is back"),
+    (without(one_blackout(), "13:10", "14:10"), "the charge is uncertain when it begins"),
     (
-      csv_of(full + down + up + [(6, 0.0, 0.0)] + lights_on),
+      csv_of(plain_day + [(6, 0.0, 0.0)] + lights_on),
       "a gap in the readings comes before the load is back",
     ),
     (
-      csv_of(full + [(5, 11.5, -0.4)] + up + lights_on),
+      csv_of(full + [(5, 11.5, -0.4)] + sun + lights_on),
       "no reading in the day before gives a rate of use",
     ),
   ] {
@@ -65,7 +57,7 @@ test "a blackout that can't be judged says why, and so does a log with none" {
 }
 
 test "the answers follow the readings and the settings" {
-  tab = tab_with(csv_of(full + down + up))
+  tab = tab_with(csv_of(plain_day))
   paste(tab, one_blackout(), "Add to mine")
   expect verdicts(tab) == ["Short by 10 Ah, or 21 min of the generator"]
   tab.click(css(".what-if td button"))
@@ -145,7 +137,7 @@ test "anything but a whole number in range is refused, and the answer stays" {
 }
 
 test "an inverter that stays off all night misses a night's use" {
-  tab = tab_with(csv_of(full + down + up + [(60, 12.3, -0.1), (12, 13.0, 10.0)] + lights_on))
+  tab = tab_with(csv_of(plain_day + [(60, 12.3, -0.1), (12, 13.0, 10.0)] + lights_on))
   expect figure(tab, "In the dark")[0] == "1 h"
   expect verdicts(tab) == ["Short by 92 Ah, or 3 h 15 min of the generator"]
   expect least(tab) == ["Add 92 Ah", "Cut 48%"]
@@ -153,7 +145,7 @@ test "an inverter that stays off all night misses a night's use" {
 
 test "two blackouts in a row draw on the same added capacity" {
   again: Stretches = [(11, 12.2, -10.0), (1, 11.5, -10.0), (11, 11.9, -0.1)]
-  tab = tab_with(csv_of(full + down + up + again + up + lights_on))
+  tab = tab_with(csv_of(plain_day + again + sun + lights_on))
   expect verdicts(tab)
     == ["Short by 10 Ah, or 21 min of the generator", "Short by 20 Ah, or 43 min of the generator"]
   expect lead(tab).contains("take 1 h 4 min of") and least(tab) == ["Add 30 Ah", "Cut 23%"]
@@ -167,7 +159,7 @@ test "two blackouts in a row draw on the same added capacity" {
 }
 
 test "it says so if nothing in range is enough" {
-  tab = tab_with(csv_of(full + [(1, 11.5, -2000.0), (66, 11.9, -0.1)] + up + lights_on))
+  tab = tab_with(csv_of(full + [(1, 11.5, -2000.0), (66, 11.9, -0.1)] + sun + lights_on))
   expect tab.texts(css(".least")) == [
     "With use cut by 0%, even adding 20,000 Ah isn't enough.",
     "With 0 Ah added, even a cut of 90% isn't enough.",
@@ -247,7 +239,7 @@ test "the replay is drawn once something is added, and changes nothing else" {
 
 test "what's saved before the battery fills is lost" {
   set_time_limit(2m)
-  tab = tab_with(csv_of(full + [(24, 12.4, -10.0), (30, 13.5, 10.0)] + down + up + lights_on))
+  tab = tab_with(csv_of(full + [(24, 12.4, -10.0), (30, 13.5, 10.0)] + evening))
   enter(tab, cut, "10")
   expect readout_at(tab, "18:00").ends_with("What if 100%")
   expect tab.texts(css(".what-if td button")) == ["Tue 6 Jan 2026, 03:00"]
@@ -256,8 +248,7 @@ test "what's saved before the battery fills is lost" {
 
 test "the replay is absent where the charge is uncertain" {
   set_time_limit(2m)
-  lines = one_blackout().lines().map(line => Text(line))
-  tab = tab_with(without(lines, "13:10", "14:10").join("\n"))
+  tab = tab_with(without(one_blackout(), "13:10", "14:10"))
   enter(tab, added, "500")
   expect readout_at(tab, "13:00").ends_with("What if 97%")
   expect not readout_at(tab, "14:20").contains("What if")
