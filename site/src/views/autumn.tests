@@ -1,7 +1,8 @@
 // The night of 25 October 2026, when the clock goes back.
 import test_tabs { BrowserTab, css, open_tab, wait }
+import ../testing/actions { apply, paste, preview, reload, tab_with }
 import ../testing/logs { Stretches, csv_of, ending, full, plain_day }
-import ./pasting { apply, downloaded, figure, gaps_and_capacity, paste, tab_with }
+import ../testing/screen { downloaded, figure, gaps_and_capacity }
 
 with test_tabs
 
@@ -19,8 +20,7 @@ test "the hour that repeats is a gap, and the preview says why" {
     (night().lines().filter(line => line[14..16] == "00").join("\n"), "2 lines"),
   )
   tab = open_tab("/")
-  tab.click("Paste readings")
-  tab.paste("Lines of readings", text)
+  preview(tab, text)
   expect tab.texts(css(".preview .warning")) == [
     "The clock went back on Sun 25 Oct 2026, so both passes of the hour from 02:00 are left out: {left_out}.",
   ]
@@ -70,8 +70,7 @@ test "the hour that's left out is a gap whatever her limit, and stays one" {
   apply(tab, gap_field, limit)
   expect_broken(tab)
   paste(tab, "2026-10-25 07:20,12.4,-10", "Add to mine")
-  wait(1s)
-  tab.reload()
+  reload(tab)
   expect gaps_and_capacity(tab) == ["1 gap", "Unknown"]
 }
 

@@ -1,18 +1,16 @@
 import test_tabs { css, open_tab, wait }
 import ../rules/helpers { charged, flat }
+import ../testing/actions { paste, preview, reload, tab_with }
 import ../testing/logs { csv_of, new_years_day, two_readings }
-import ./pasting { downloaded, paste, tab_with }
+import ../testing/screen { downloaded, extent }
 
 with test_tabs
-
-const dates = ".summary hgroup p"
 
 test "her readings are there after a reload, until she has them forgotten" {
   set_time_limit(2m)
   tab = tab_with(two_readings)
-  wait(1s)
-  tab.reload()
-  expect tab.has_text(css(dates), "from 2 readings")
+  reload(tab)
+  expect extent(tab).contains("from 2 readings")
   for answer in ["Cancel", "Forget"] {
     expect tab.is_visible("My readings")
     tab.click("More")
@@ -20,8 +18,7 @@ test "her readings are there after a reload, until she has them forgotten" {
     tab.click(answer)
   }
 
-  wait(1s)
-  tab.reload()
+  reload(tab)
   expect not tab.is_visible("My readings") and tab.stored_file("readings") is none
 }
 
@@ -29,30 +26,24 @@ test "two tabs that add readings in turn both keep them all" {
   first = tab_with(two_readings)
   second = open_tab("/")
   for (tab, line) in [(first, "2026-01-06 9:00,13,5"), (second, "2026-01-07 9:00,13,5")] {
-    tab.click("Paste readings")
-    tab.paste("Lines of readings", line)
-    tab.click("Add to mine")
+    paste(tab, line, "Add to mine")
     wait(1s)
   }
 
-  expect first.texts(css(dates)) == ["5 Jan 2026 to 7 Jan 2026, from 4 readings"]
-  expect second.texts(css(dates)) == first.texts(css(dates))
+  expect extent(first) == "5 Jan 2026 to 7 Jan 2026, from 4 readings"
+  expect extent(second) == extent(first)
 }
 
 test "tabs that have their dialogs open at once, and add with no pause, keep every reading" {
   set_time_limit(2m)
   first = tab_with(two_readings)
   tabs = [first, open_tab("/"), open_tab("/")]
-  for i, tab in tabs {
-    tab.click("Paste readings")
-    tab.paste("Lines of readings", "2026-01-0{6 + i} 9:00,13,5")
-  }
+  for i, tab in tabs { preview(tab, "2026-01-0{6 + i} 9:00,13,5") }
 
   for tab in tabs { tab.click("Add to mine") }
-  wait(1s)
-  first.reload()
+  reload(first)
   for tab in tabs {
-    expect tab.texts(css(dates)) == ["5 Jan 2026 to 8 Jan 2026, from 5 readings"]
+    expect extent(tab) == "5 Jan 2026 to 8 Jan 2026, from 5 readings"
   }
 }
 
@@ -64,9 +55,8 @@ test "a tab that missed another's save while it was frozen doesn't write over it
   tab.store(:local, "cabin", `{"edition":2}`, is_heard: false)
   tab.show()
   paste(tab, "2026-01-07 9:00,13,5", "Add to mine")
-  wait(1s)
-  tab.reload()
-  expect tab.texts(css(dates)) == ["5 Jan 2026 to 7 Jan 2026, from 4 readings"]
+  reload(tab)
+  expect extent(tab) == "5 Jan 2026 to 7 Jan 2026, from 4 readings"
 }
 
 test "a tab that missed another's save keeps it, though its dialog was open already" {
@@ -74,27 +64,23 @@ test "a tab that missed another's save keeps it, though its dialog was open alre
   slot = each(`{"edition":2}`, "")
   tab = tab_with(two_readings)
   wait(1s)
-  tab.click("Paste readings")
-  tab.paste("Lines of readings", "2026-01-07 9:00,13,5")
+  preview(tab, "2026-01-07 9:00,13,5")
   tab.store_file("readings", "{two_readings}\n2026-01-06 9:00,13,5".bytes)
   if slot != "" { tab.store(:local, "cabin", slot, is_heard: false) }
   tab.click("Add to mine")
-  wait(1s)
-  tab.reload()
-  expect tab.texts(css(dates)) == ["5 Jan 2026 to 7 Jan 2026, from 4 readings"]
+  reload(tab)
+  expect extent(tab) == "5 Jan 2026 to 7 Jan 2026, from 4 readings"
 }
 
 test "a tab that missed a replacement adds to the new readings, on their clock and settings" {
   tab = tab_with("2026-01-05T18:00+01:00,12.4,-6")
   wait(1s)
-  tab.click("Paste readings")
-  tab.paste("Lines of readings", "2026-07-05T16:10Z,12.4,-6")
+  preview(tab, "2026-07-05T16:10Z,12.4,-6")
   tab.store_file("readings", "2026-07-05 18:00,12.4,-6".bytes)
   slot = `{"battery":{"hold_minutes":45},"edition":2,"offset":7200}`
   tab.store(:local, "cabin", slot, is_heard: false)
   tab.click("Add to mine")
-  wait(1s)
-  tab.reload()
+  reload(tab)
   expect downloaded(tab).lines()[1..].map(line => line[..16])
     == ["2026-07-05 18:00", "2026-07-05 18:10"]
   expect tab.has_text(css(".method"), "for 45\u{a0}minutes")
@@ -108,9 +94,8 @@ test "readings that the browser wouldn't save are saved with the next ones" {
     paste(tab, line, "Add to mine")
   }
 
-  wait(1s)
-  tab.reload()
-  expect tab.texts(css(dates)) == ["5 Jan 2026 to 7 Jan 2026, from 4 readings"]
+  reload(tab)
+  expect extent(tab) == "5 Jan 2026 to 7 Jan 2026, from 4 readings"
 }
 
 test "her readings still open if a crash took the settings that were saved with them" {
@@ -118,7 +103,7 @@ test "her readings still open if a crash took the settings that were saved with 
   wait(1s)
   tab.store(:local, "cabin", none, is_heard: false)
   tab.reload()
-  expect tab.texts(css(dates)) == ["5 Jan 2026, from 2 readings"]
+  expect extent(tab) == "5 Jan 2026, from 2 readings"
   expect tab.has_text(css(".method"), "28.40\u{a0}V") and tab.is_visible("0 gaps in the readings")
 }
 
@@ -130,35 +115,30 @@ test "readings that couldn't be opened aren't written over by the next paste" {
   paste(tab, "2026-01-07 9:00,13,5", "Open")
   wait(1s)
   expect tab.stored_file("readings")?.body == concat([two_readings, [u8(255)]])
-  expect tab.has_text(css(dates), "1 reading") and tab.has_text(css(".toast"), "weren't saved")
+  expect extent(tab).contains("1 reading") and tab.has_text(css(".toast"), "weren't saved")
 
   // Once they can be read again, nothing is lost from either.
   tab.store_file("readings", two_readings.bytes)
   paste(tab, "2026-01-08 9:00,13,5", "Add to mine")
-  wait(1s)
-  tab.reload()
-  expect tab.texts(css(dates)) == ["5 Jan 2026 to 8 Jan 2026, from 4 readings"]
+  reload(tab)
+  expect extent(tab) == "5 Jan 2026 to 8 Jan 2026, from 4 readings"
 }
 
 test "she's asked before her readings are replaced, and a no keeps them and her paste" {
   tab = tab_with(two_readings)
-  tab.click("Paste readings")
-  tab.paste("Lines of readings", "2026-01-07 9:00,13,5")
+  preview(tab, "2026-01-07 9:00,13,5")
   tab.click("Replace mine")
   tab.click("Keep mine")
   expect tab.value("Lines of readings") == "2026-01-07 9:00,13,5"
-  wait(1s)
-  tab.reload()
-  expect tab.texts(css(dates)) == ["5 Jan 2026, from 2 readings"]
+  reload(tab)
+  expect extent(tab) == "5 Jan 2026, from 2 readings"
 }
 
 test "she's told if the browser won't save, and the readings still open" {
   tab = open_tab("/")
   tab.set_storage_full(true)
-  tab.click("Paste readings")
-  tab.paste("Lines of readings", two_readings)
-  tab.click("Open")
-  expect tab.has_text(css(".toast"), "wouldn't save") and tab.has_text(css(dates), "2 readings")
+  paste(tab, two_readings, "Open")
+  expect tab.has_text(css(".toast"), "wouldn't save") and extent(tab).contains("2 readings")
 }
 
 test "she's told if what was saved has been damaged" {

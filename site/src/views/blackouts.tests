@@ -1,7 +1,8 @@
 import test_tabs { BrowserTab, css, open_tab }
 import ../rules/helpers { charged, draining, flat, gap }
+import ../testing/actions { apply, tab_with }
 import ../testing/logs { Stretches, csv_of, ending, evening, float, full, new_years_day }
-import ./pasting { apply, blackout_times, tab_with }
+import ../testing/screen { blackout_times, heading, main_causes }
 
 with test_tabs
 
@@ -39,7 +40,7 @@ test "a story says what led up to it, and the chart follows" {
   ]
   expect tab.is_disabled("Previous blackout")
   tab.click("Show the last hours")
-  expect tab.texts(css(".timeline h2")) == ["1 Jan, 11:20 to 1 Jan, 19:20"]
+  expect heading(tab) == "1 Jan, 11:20 to 1 Jan, 19:20"
 
   tab.click("Next blackout")
   expect tab.name_of(css(".day:first-child")) == "Thu 1: 260\u{a0}Wh in, 1.45\u{a0}kWh out"
@@ -56,21 +57,19 @@ test "a story says what led up to it, and the chart follows" {
 test "a story closes if new settings do away with its blackout" {
   tab = tab_with_three()
   tab.click("Blackout of Fri 2 Jan 2026, 02:10")
-  tab.click("Battery")
-  tab.type("Empty at or below (V)", "11")
-  tab.click("Apply")
+  apply(tab, "Empty at or below (V)", "11")
   expect story_of(tab).is_empty() and tab.has_text(css("aside"), "None were found")
 }
 
 test "the sample's blackouts are put down to what the simulation did" {
   tab = open_tab("/")
-  expect tab.texts(css("aside li span:first-child b")) == [
+  expect main_causes(tab) == [
     "Heavy use", "Little sun", "Never recovered", "A long slide", "Heavy use", "Never recovered",
     "Little sun", "Readings are missing", "Heavy use",
   ]
   tab.click("Blackout of Thu 25 Dec 2025, 20:40")
   tab.click("Evening")
-  expect tab.texts(css(".timeline h2")) == ["Evening of Thu 25 Dec 2025"]
+  expect heading(tab) == "Evening of Thu 25 Dec 2025"
 }
 
 test "a story counts the spikes on the way down, and gives the paces it compares" {
@@ -98,8 +97,6 @@ test "a story doesn't give an uncertain charge as if it were known" {
     .has("Never recovered. After the last blackout it got back to only about {peak}.")
 }
 
-fn headings(tab: BrowserTab) -> List<Text> { tab.texts(css("aside li span:first-child b")) }
-
 // Nine days that each get 1.11 kWh come first, and the label is 90.
 fn tab_after_usual_days(last: Stretches) -> BrowserTab {
   usual = full + [(42, 12.4, -10.0), (48, 12.6, 0.0), (48, 13.5, 10.0)]
@@ -112,15 +109,15 @@ test "little sun isn't blamed when she came home to a full battery" {
   away = full + [(138, 13.6, 0.2)]
   tab = tab_after_usual_days(away + away + full + evening)
   expect blackout_times(tab) == ["Fri 16 Jan 2026, 18:00"]
-  expect headings(tab) == ["More went out than came in"]
+  expect main_causes(tab) == ["More went out than came in"]
   tab.click(css("aside li button"))
   expect not tab.has_text(css(".story"), "Little sun")
 }
 
 test "little sun can be blamed from 24 hours after the last full point" {
-  (readings, heading) = each((142, "More went out than came in"), (143, "Little sun"))
+  (readings, cause) = each((142, "More went out than came in"), (143, "Little sun"))
   tab = tab_after_usual_days(full + [(readings, 12.4, -3.4), (1, 11.5, -3.4)] + ending)
-  expect headings(tab) == [heading]
+  expect main_causes(tab) == [cause]
   tab.click(css("aside li button"))
   expect tab.has_text(css(".story"), "Little sun") == (readings == 143)
 }
@@ -158,14 +155,14 @@ test "a gauge that was logged is given, though the charge is uncertain" {
 }
 
 test "readings are said to be missing only after a gap, and not at the start of the log" {
-  (stretches, heading) = each(
+  (stretches, cause) = each(
     (unlogged + dark_then_sun, "Readings are missing"),
     (dark_then_sun, "No full charge yet"),
     (float + evening, "No full charge yet"),
   )
   tab = tab_with(csv_of(stretches))
-  expect headings(tab) == [heading]
+  expect main_causes(tab) == [cause]
   tab.click(css("aside li button"))
   expect tab.texts(css(".story li"))
-    == ["{heading}. There's no unbroken record back to a full charge, so this gives no capacity."]
+    == ["{cause}. There's no unbroken record back to a full charge, so this gives no capacity."]
 }

@@ -1,7 +1,8 @@
 // What the whole page makes of a heavy load that pulls the voltage down for a while.
 import test_tabs { css, open_tab }
+import ../testing/actions { apply, tab_with }
 import ../testing/logs { csv_of, full, lights_on, sun, until_six }
-import ./pasting { blackout_times, downloaded, figure, run_sizes, tab_with }
+import ../testing/screen { blackout_times, downloaded, figure, run_sizes }
 
 with test_tabs
 
@@ -77,8 +78,6 @@ test "a sensor that reads a little high doesn't hide a night in the dark" {
 test "a low voltage is charging only if more than the draw when cut off comes in" {
   tab = tab_with(dark_night(0.41))
   expect tab.texts(css("h1")) == ["These readings show no blackout."]
-  tab.click("Battery")
-  tab.type("Draw when cut off (A)", "0.5")
-  tab.click("Apply")
+  apply(tab, "Draw when cut off (A)", "0.5")
   expect blackout_times(tab) == ["Mon 5 Jan 2026, 18:10"]
 }

@@ -10,8 +10,9 @@ import ../rules/logbook { hour }
 import ../rules/report { Report }
 import ../text/write { write_log }
 import ../words
+import ../testing/actions { paste, tab_with }
 import ../testing/logs { csv_of, new_years_day }
-import ./pasting { downloaded, duration_read, figure, paste, tab_with }
+import ../testing/screen { downloaded, duration_read, figure, readout }
 
 with test_tabs
 
@@ -49,7 +50,7 @@ fn read_out_along(tab: BrowserTab, history: History) -> List<Bool> {
   for _ in 0..3 { tab.click("Zoom in") }
   for key in ["left"; 5][..] + ["right"; 10] {
     tab.press_in(css(".plot"), key)
-    shown = tab.texts(css(".readout :is(strong, dd, p)"))
+    shown = readout(tab)
     if shown[1] == "No readings" { continue }
     index = history.log.readings.find_where(it => words.moment(it.at) == shown[0])
       else panic("no such reading")

@@ -1,7 +1,8 @@
 // She's away for three weeks while the battery floats, and then uses half of it.
 import test_tabs { BrowserTab }
+import ../testing/actions { apply, tab_with }
 import ../testing/logs { Stretches, csv_of, dark, full }
-import ./pasting { downloaded, figure, tab_with }
+import ../testing/screen { downloaded, figure }
 
 with test_tabs
 
@@ -9,9 +10,7 @@ const away_and_home: Stretches = [(3024, 13.6, 0.3), (30, 12.3, -10.0), (1008, 1
 
 fn tab_labeled_100(stretches: [(Int, F64, F64)]) -> BrowserTab {
   tab = tab_with(csv_of(stretches))
-  tab.click("Battery")
-  tab.type("Label capacity (Ah)", "100")
-  tab.click("Apply")
+  apply(tab, "Label capacity (Ah)", "100")
   tab
 }
 

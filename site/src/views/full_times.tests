@@ -1,26 +1,14 @@
-// The cases of Known to be full at. Readings are ten minutes apart, from 09:00 on 5 January 2026.
+// The times that she enters under Known to be full at.
 import test_tabs { BrowserTab, css, open_tab, role, wait }
+import ../testing/actions { apply, move_readout, paste, reload, tab_with }
 import ../testing/logs { csv_of, evening, float, full, new_years_day }
-import ./pasting { downloaded, figure, move_readout, paste, tab_with }
+import ../testing/screen { downloaded, figure, settings }
 
 with test_tabs
 
 const field = "Known to be full at"
 
 fn float_day() -> Text { csv_of(float + evening) }
-
-fn enter(tab: BrowserTab, text: Str) {
-  tab.click("Battery")
-  tab.type(field, text)
-  tab.click("Apply")
-}
-
-fn entered(tab: BrowserTab) -> Text {
-  tab.click("Battery")
-  text = tab.value(field)
-  tab.click("Cancel")
-  text
-}
 
 // The capacity, the days that reached full, the time that's uncertain and the first verdict.
 fn answers(tab: BrowserTab) -> List<Text> {
@@ -45,27 +33,26 @@ fn energy(tab: BrowserTab) -> List<Text> { tab.texts(css(".meter dd")) }
 test "her time gives the answers that float hid, and emptying the field takes them back" {
   set_time_limit(2m)
   tab = tab_with(float_day())
-  expect entered(tab) == "" and answers(tab) == unaided
+  expect settings(tab, [field]) == [""] and answers(tab) == unaided
 
   // The notice about the label goes by itself.
   wait(15s)
   (page, download, readings) = (tab.screen(), downloaded(tab), logged(tab))
   expect energy(tab).has("294 Wh") and energy(tab).has("1.02 kWh")
-  enter(tab, "2026-01-05 09:50")
+  apply(tab, field, "2026-01-05 09:50")
   for _ in 0..2 {
     expect answers(tab) == from_ten_to and full_points(tab) == ["09:50"]
     expect energy(tab).has("294 Wh") and energy(tab).has("1.02 kWh") and logged(tab) == readings
-    wait(1s)
-    tab.reload()
+    reload(tab)
   }
 
-  enter(tab, "")
+  apply(tab, field, "")
   expect tab.screen() == page and downloaded(tab) == download
 }
 
 test "a blackout's story goes back to her time" {
   tab = tab_with(float_day())
-  enter(tab, "2026-01-05 09:50")
+  apply(tab, field, "2026-01-05 09:50")
   tab.click("Blackout of Mon 5 Jan 2026, 18:00")
   expect tab.has_text(css(".story"), "It was last full 8\u{a0}h 10\u{a0}min earlier.")
 }
@@ -73,7 +60,7 @@ test "a blackout's story goes back to her time" {
 test "her time ends the uncertainty after a gap, which is still a gap" {
   tab = tab_with(csv_of(full + [(6, 12.4, -10.0), (12, 0.0, 0.0)] + float + evening))
   expect figure(tab, "Uncertain for")[0] == "14 h 50 min" and answers(tab)[0] == "Unknown"
-  enter(tab, "2026-01-05 13:50")
+  apply(tab, field, "2026-01-05 13:50")
   expect figure(tab, "Uncertain for") == ["3 h 30 min", "1 gap in the readings"]
   expect answers(tab)[0] == "81 Ah"
 }
@@ -81,7 +68,7 @@ test "her time ends the uncertainty after a gap, which is still a gap" {
 test "a run starts at her time, if that's the last full point" {
   tab = tab_with(csv_of(full + [(24, 12.4, -10.0), (12, 13.5, 10.0)] + evening))
   expect answers(tab)[0] == "102 Ah"
-  enter(tab, "2026-01-05 15:50")
+  apply(tab, field, "2026-01-05 15:50")
   expect answers(tab)[0] == "80 Ah" and tab.texts(css(".runs td")).has("8 h 10 min")
 }
 
@@ -90,7 +77,7 @@ test "a time is taken from two cells of a spreadsheet, or with two spaces in it"
   tab = tab_with(float_day())
   row = css("aside li :is(b, small)")
   expect tab.texts(row) == ["No full charge yet", "Mon 5 Jan 2026, 18:00"]
-  enter(tab, "2026-01-05{between}09:50")
+  apply(tab, field, "2026-01-05{between}09:50")
   expect listed(tab) == ["Mon 5 Jan 2026, 09:50", "Used for the reading of 5 Jan, 09:50."]
   expect answers(tab) == from_ten_to
   expect tab.texts(row) == ["Smaller than its label", "Mon 5 Jan 2026, 18:00", "80%", "plain count"]
@@ -100,7 +87,7 @@ test "a line that isn't a time is named, and nothing is applied until it's mende
   set_time_limit(2m)
   tab = tab_with(float_day())
   times = "2026-01-05 09:50\n\n2026-01-05 09:20\n2026-01-05 09:50"
-  enter(tab, times)
+  apply(tab, field, times)
   before = answers(tab)
   expect before[0] == "81 Ah" and full_points(tab) == ["09:20", "09:50"]
   for line in ["2026-02-30 09:00", "yesterday"] {
@@ -120,7 +107,7 @@ test "a line that isn't a time is named, and nothing is applied until it's mende
     expect answers(tab) == before and tab.is_visible("at the last run, of 400 on the label")
   }
 
-  expect entered(tab) == "2026-01-05 09:20\n2026-01-05 09:50"
+  expect settings(tab, [field]) == ["2026-01-05 09:20\n2026-01-05 09:50"]
 }
 
 test "her times outlast the sample, other settings and new readings, and reach another tab" {
@@ -129,10 +116,10 @@ test "her times outlast the sample, other settings and new readings, and reach a
   wait(1s)
   other = open_tab("/")
   times = "1969-07-20 20:17\n2026-01-05 09:50"
-  enter(tab, times)
+  apply(tab, field, times)
   tab.click("Sample year")
-  expect entered(tab) == ""
-  enter(tab, "2025-12-01 12:00")
+  expect settings(tab, [field]) == [""]
+  apply(tab, field, "2025-12-01 12:00")
   tab.click("My readings")
   tab.click("Battery")
   tab.click("Lead-acid")
@@ -140,18 +127,17 @@ test "her times outlast the sample, other settings and new readings, and reach a
   paste(tab, csv_of(full, from: new_years_day), "Replace mine")
   paste(tab, float_day(), "Replace mine")
   paste(tab, float_day(), "Add to mine")
-  wait(1s)
-  tab.reload()
+  reload(tab)
   for each_tab in [tab, other] {
-    expect entered(each_tab) == times and answers(each_tab) == from_ten_to
+    expect settings(each_tab, [field]) == [times] and answers(each_tab) == from_ten_to
   }
 }
 
 test "a time for the sample doesn't carry over to her first paste" {
   tab = open_tab("/")
-  enter(tab, "2026-01-05 09:50")
+  apply(tab, field, "2026-01-05 09:50")
   paste(tab, float_day(), "Open")
-  expect entered(tab) == "" and answers(tab) == unaided
+  expect settings(tab, [field]) == [""] and answers(tab) == unaided
 }
 
 // The true charge and the remark.
@@ -163,7 +149,7 @@ fn readout_at(tab: BrowserTab, time: Str) -> List<Text> {
 test "the readout says that she said so" {
   set_time_limit(2m)
   tab = tab_with(float_day())
-  enter(tab, "2026-01-05 09:50")
+  apply(tab, field, "2026-01-05 09:50")
   expect readout_at(tab, "09:50") == ["100%", "Full: you said so"]
 }
 
@@ -172,7 +158,7 @@ test "a time that the page finds full anyway changes nothing" {
   tab = tab_with(csv_of(full + evening))
   findings = css(":is(.summary, .meter, .runs, .what-if, aside)")
   before = (tab.texts(findings), downloaded(tab))
-  enter(tab, "2026-01-05 09:50")
+  apply(tab, field, "2026-01-05 09:50")
   expect (tab.texts(findings), downloaded(tab)) == before
   expect listed(tab) == ["Mon 5 Jan 2026, 09:50", "Used for the reading of 5 Jan, 09:50."]
   expect readout_at(tab, "09:50") == ["100%", "Full: the voltage held as the current tapered"]
@@ -191,14 +177,14 @@ test "each time is listed with the reading that it made full, or why it made non
   tab = tab_with(float_day())
   expect tab.count(css(".full-times")) == 0
   for (time, reading) in [("09:25", "09:20"), ("09:26", "09:30"), ("08:30", "09:00")] {
-    enter(tab, "2026-01-05 {time}")
+    apply(tab, field, "2026-01-05 {time}")
     expect listed(tab) == ["Mon 5 Jan 2026, {time}", "Used for the reading of 5 Jan, {reading}."]
     expect full_points(tab) == [reading]
   }
 
   too_low = refused("18:00", "at or below the empty voltage")
   for (time, reason) in [("08:29", Text(too_far)), ("18:00", too_low)] {
-    enter(tab, "2026-01-05 {time}")
+    apply(tab, field, "2026-01-05 {time}")
     expect listed(tab) == ["Mon 5 Jan 2026, {time}", reason]
     expect answers(tab) == unaided and full_points(tab) == []
   }
@@ -206,7 +192,7 @@ test "each time is listed with the reading that it made full, or why it made non
 
 test "her times are listed in order, once each, and counted" {
   tab = tab_with(float_day())
-  enter(tab, "2026-01-05 09:50\n\n2026-01-05 09:20\n2026-01-05 09:50\n1969-07-20 20:17")
+  apply(tab, field, "2026-01-05 09:50\n\n2026-01-05 09:20\n2026-01-05 09:50\n1969-07-20 20:17")
   expect listed(tab) == [
     "Sun 20 Jul 1969, 20:17", too_far,
     "Mon 5 Jan 2026, 09:20", "Used for the reading of 5 Jan, 09:20.",
@@ -217,17 +203,17 @@ test "her times are listed in order, once each, and counted" {
 
 test "a long list is in pages, and starts again when it's shortened" {
   tab = tab_with(float_day())
-  enter(tab, List.filled_by(30, i => "2026-01-05 08:{(15 + i).zero_pad(2)}").join("\n"))
+  apply(tab, field, List.filled_by(30, i => "2026-01-05 08:{(15 + i).zero_pad(2)}").join("\n"))
   expect tab.texts(css(".full-times > p"))[0].ends_with(". 15 of 30 used.")
   tab.click("Next page")
   expect listed(tab).size == 10 and listed(tab)[8] == "Mon 5 Jan 2026, 08:44"
-  enter(tab, "2026-01-05 08:29")
+  apply(tab, field, "2026-01-05 08:29")
   expect listed(tab) == ["Mon 5 Jan 2026, 08:29", too_far]
 }
 
 test "a time is judged again when readings are added" {
   tab = tab_with(csv_of(evening, from: "2026-01-05 10:00"))
-  enter(tab, "2026-01-05 09:20")
+  apply(tab, field, "2026-01-05 09:20")
   expect listed(tab)[1] == too_far and answers(tab)[0] == "Unknown"
   paste(tab, csv_of(float), "Add to mine")
   expect listed(tab)[1] == "Used for the reading of 5 Jan, 09:20."
@@ -236,12 +222,10 @@ test "a time is judged again when readings are added" {
 
 test "a time in a spike isn't used, until the settings make it no spike" {
   tab = tab_with(csv_of([(5, 13.6, 1.0), (1, 14.4, 1.0)] + evening))
-  enter(tab, "2026-01-05 09:50")
+  apply(tab, field, "2026-01-05 09:50")
   expect listed(tab)[1] == refused("09:50", "in a brief spike. Try a time after it")
   expect answers(tab) == unaided and figure(tab, "Reached full on")[1] == "1 brief spike ignored"
-  tab.click("Battery")
-  tab.type("Full at or above (V)", "14.5")
-  tab.click("Apply")
+  apply(tab, "Full at or above (V)", "14.5")
   expect listed(tab)[1] == "Used for the reading of 5 Jan, 09:50." and answers(tab) == from_ten_to
 }
 

@@ -1,7 +1,8 @@
 // Logs whose logger changes its pace.
 import test_tabs { BrowserTab, css, wait }
+import ../testing/actions { apply, paste, reload, tab_with }
 import ../testing/logs { csv_of, plain_day, without }
-import ./pasting { apply, blackout_times, figure, gaps_and_capacity, paste, tab_with }
+import ../testing/screen { blackout_times, figure, gaps_and_capacity, under_battery }
 
 with test_tabs
 
@@ -16,8 +17,7 @@ test "a hole is still a gap once slower readings are added, or pasted with it, o
   tab = tab_with(if is_whole { "{holed_day()}\n{hourly()}" } else { holed_day() })
   if not is_whole { paste(tab, hourly(), "Add to mine") }
   expect gaps_and_capacity(tab) == ["1 gap", "Unknown"] and blackout_times(tab).size == 1
-  wait(1s)
-  tab.reload()
+  reload(tab)
   expect gaps_and_capacity(tab) == ["1 gap", "Unknown"] and blackout_times(tab).size == 1
 }
 
@@ -47,17 +47,16 @@ test "a limit that the last version saved is hers, unless it's just what fitted"
 
   // It isn't judged again by the log that's saved next.
   paste(tab, hourly(), "Add to mine")
-  wait(1s)
-  tab.reload()
+  reload(tab)
   expect gaps_and_capacity(tab) == [gaps, capacity]
 }
 
 // What Battery says of the limit, and has in its field.
 fn limit_shown(tab: BrowserTab) -> List<Text> {
-  tab.click("Battery")
-  shown: List<Text> = [tab.texts(css(".settings [role=status]"))[0], tab.value("Gap after (min)")]
-  tab.click("Cancel")
-  shown
+  under_battery(tab, () => [
+    tab.texts(css(".settings [role=status]"))[0],
+    tab.value("Gap after (min)"),
+  ])
 }
 
 const automatic = "The limit is automatic, and follows the logger's pace along the log."
@@ -80,8 +79,7 @@ test "the limit is automatic until she sets one, and again when she goes back" {
   tab.click("Use automatic")
   tab.click("Apply")
   expect gaps_and_capacity(tab) == ["1 gap", "Unknown"]
-  wait(1s)
-  tab.reload()
+  reload(tab)
   expect gaps_and_capacity(tab) == ["1 gap", "Unknown"] and limit_shown(tab) == [automatic, ""]
   expect tab.has_text(css(".method"), "one and a half of the logger's steps")
 }

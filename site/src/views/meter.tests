@@ -1,7 +1,8 @@
 import random
 import test_tabs { BrowserTab, css }
+import ../testing/actions { point_across, tab_with }
 import ../testing/logs { day_with_a_gap }
-import ./pasting { point_across, tab_with }
+import ../testing/screen { readout }
 
 with test_tabs
 
@@ -76,8 +77,6 @@ test "the keys alone measure a stretch, and one that's left unfinished is droppe
   tab.press("tab")
   expect meter(tab) == six_hours
 }
-
-fn readout(tab: BrowserTab) -> List<Text> { tab.texts(css(".readout :is(strong, dd, p)")) }
 
 test "the keys read out and measure whatever the pointer does, right up to the edges" {
   set_time_limit(3m)

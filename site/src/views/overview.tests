@@ -1,11 +1,10 @@
 import test_tabs { BrowserTab, css, open_tab }
 import ../rules/helpers { charged, gap }
+import ../testing/actions { tab_with }
 import ../testing/logs { csv_of, new_years_day }
-import ./pasting { tab_with }
+import ../testing/screen { heading }
 
 with test_tabs
-
-fn heading(tab: BrowserTab) -> Text { tab.texts(css(".timeline h2")).join("") }
 
 // The picture has one unit for each day since 1 July.
 fn point_at_day(tab: BrowserTab, day_number: F64) {

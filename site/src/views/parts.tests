@@ -6,8 +6,9 @@ import ../rules/helpers { charged, draining, flat }
 import ../rules/logbook { Reading }
 import ../text/write { write_log }
 import ../words
+import ../testing/actions { apply_all, paste, reload, tab_with }
 import ../testing/logs { csv_of, ending, full, new_years_day }
-import ./pasting { blackout_times, downloaded, figure, gaps_and_capacity, paste, tab_with }
+import ../testing/screen { blackout_times, downloaded, extent, figure, gaps_and_capacity, settings }
 
 with test_tabs
 
@@ -70,11 +71,11 @@ test "a 48 V log that began in a blackout isn't left with a 36 V system's voltag
 
 test "what she has set herself outlasts an added part" {
   tab = tab_with(csv_of([charged]))
-  tab.click("Battery")
-  tab.type("Gap after (min)", "45")
-  tab.type("Full at or above (V)", "13.9")
-  tab.type("Label capacity (Ah)", "100")
-  tab.click("Apply")
+  apply_all(tab, [
+    ("Gap after (min)", "45"),
+    ("Full at or above (V)", "13.9"),
+    ("Label capacity (Ah)", "100"),
+  ])
   paste(tab, csv_of([charged, draining(50), flat]), "Add to mine")
   expect tab.has_text(css(".method"), "than 45\u{a0}minutes")
     and tab.has_text(css(".method"), "13.90\u{a0}V or more")
@@ -94,8 +95,7 @@ test "a part from after the clocks change goes on the first part's clock, even a
     ),
   )
   parts = tab_in("parts", early)
-  wait(1s)
-  parts.reload()
+  reload(parts)
   paste(parts, late, "Add to mine")
   expect figure(parts, "Uncertain for") == ["20 min", "0 gaps in the readings"]
   expect outcome(parts) == outcome(tab_in("whole", "{early}\n{late}"))
@@ -117,8 +117,7 @@ test "what was saved before its clock was kept still opens, and takes the next p
   paste(tab, "2026-01-05T18:10+01:00,12.4,-6", "Add to mine")
   paste(tab, "2026-01-05T17:20Z,12.4,-6", "Add to mine")
   expect downloaded(tab).lines()[1..].map(line => line[11..16]) == ["18:00", "18:10", "18:20"]
-  tab.click("Battery")
-  expect tab.value("Label capacity (Ah)") == "123"
+  expect settings(tab, ["Label capacity (Ah)"]) == ["123"]
 }
 
 test "a log that's restored from its download keeps its clock, in any browser" {
@@ -131,7 +130,7 @@ test "a log that's restored from its download keeps its clock, in any browser" {
   paste(original, backup, "Replace mine")
   for tab in [original, tab_in("new", backup)] {
     paste(tab, late, "Add to mine")
-    expect tab.has_text(css(".summary hgroup p"), "from 74 readings")
+    expect extent(tab).ends_with("from 74 readings")
     expect gaps_and_capacity(tab) == ["0 gaps", "81 Ah"]
     expect tab.texts(css(".meter dd")).has("1.02 kWh")
     expect blackout_times(tab) == ["Sun 25 Oct 2026, 07:00"]

@@ -2,8 +2,9 @@ import test_tabs { css, open_tab }
 import ../rules/helpers { charged, draining, flat, gap }
 import ../sample/sample { sample_year }
 import ../text/write { write_log }
+import ../testing/actions { paste, preview, tab_with }
 import ../testing/logs { csv_of, new_years_day, two_readings }
-import ./pasting { tab_with }
+import ../testing/screen { heading }
 
 with test_tabs
 
@@ -34,7 +35,7 @@ test "pasted readings are summed up" {
 test "a single reading opens, and claims nothing" {
   tab = tab_with(next_day)
   expect tab.texts(css("h1")) == ["These readings show no blackout."]
-  expect tab.texts(css(".timeline h2")) == ["6 Jan, 17:00 to 6 Jan, 19:00"]
+  expect heading(tab) == "6 Jan, 17:00 to 6 Jan, 19:00"
   expect tab.has_text(css(".toast"), "assumes a label of 400\u{a0}Ah")
   expect tab.is_visible("Unknown") and tab.has_text(css(".alert"), "No full charge was found")
 }
@@ -66,8 +67,7 @@ test "she's shown which columns were read, and warned if they may be the wrong o
     ("Shunt 1 current", "Shunt 2 current", true),
   )
   tab = open_tab("/")
-  tab.click("Paste readings")
-  tab.paste("Lines of readings", "time,Voltage,{first},{second}\n2026-01-05 18:00,12.4,-6,3")
+  preview(tab, "time,Voltage,{first},{second}\n2026-01-05 18:00,12.4,-6,3")
   expect tab.texts(css(".preview p"))[1]
     == "The first is 12.40 V and −6.00 A, from “Voltage” and “{first}”."
   expect tab.has_text(css(".preview"), "may not be the battery's own") == is_warned
@@ -76,16 +76,14 @@ test "she's shown which columns were read, and warned if they may be the wrong o
 test "a header that isn't recognized leaves the default order, and she's warned" {
   (above, is_warned) = each(("Zeit;Strom;Spannung\n", true), ("", false), ("Logger 7\n", false))
   tab = open_tab("/")
-  tab.click("Paste readings")
-  tab.paste("Lines of readings", "{above}2026-01-05 12:00;6,0;13,2")
+  preview(tab, "{above}2026-01-05 12:00;6,0;13,2")
   expect tab.has_text(css(".preview"), "The first is 6.00\u{a0}V and 13.20\u{a0}A")
   expect tab.has_text(css(".preview"), "may not be the battery's own") == is_warned
 }
 
 test "a reversed current is noticed, and can be turned round" {
   tab = open_tab("/")
-  tab.click("Paste readings")
-  tab.paste("Lines of readings", csv_of([charged, (50, 12.2, 6.0), flat]))
+  preview(tab, csv_of([charged, (50, 12.2, 6.0), flat]))
   expect tab.has_text(css(".preview"), "Try switching")
   tab.click("Discharge is positive")
   expect not tab.has_text(css(".preview"), "Try switching")
@@ -95,8 +93,7 @@ test "a reversed current is noticed, and can be turned round" {
 
 test "a long paste stays out of the field, and a dropped file takes its place" {
   tab = open_tab("/")
-  tab.click("Paste readings")
-  tab.paste("Lines of readings", csv_of([draining(1000)]))
+  preview(tab, csv_of([draining(1000)]))
   expect tab.is_visible("Pasted text") and tab.has_text(css(".found"), "1,000 readings")
   tab.add_file("january.csv", "text/csv", two_readings.bytes)
   tab.drop_files(css(".drop-zone"), ["january.csv"])
@@ -127,9 +124,7 @@ test "a 24 V log isn't taken to be full all night" {
 
 test "an added reading takes the place of one with the same time" {
   tab = tab_with(two_readings)
-  tab.click("Paste readings")
-  tab.paste("Lines of readings", "2026-01-05 18:10,11.4,-6")
-  tab.click("Add to mine")
+  paste(tab, "2026-01-05 18:10,11.4,-6", "Add to mine")
   expect tab.texts(css("h1")) == ["The lights failed once."]
 }
 

@@ -1,12 +1,11 @@
 import test_tabs { BrowserTab, css }
 import ../rules/helpers { charged, draining }
+import ../testing/actions { point_across, tab_with }
 import ../testing/logs { csv_of, day_with_a_gap, new_years_day }
-import ./pasting { point_across, tab_with }
+import ../testing/screen { heading, readout }
 
 with test_tabs
 
-fn heading(tab: BrowserTab) -> Text { tab.texts(css(".timeline h2")).join("") }
-fn readout(tab: BrowserTab) -> List<Text> { tab.texts(css(".readout :is(strong, dd, p)")) }
 fn path(tab: BrowserTab, name: Str) -> Text { tab.attribute(css("path.{name}"), "d") else "" }
 
 test "the lines are drawn where the readings are" {

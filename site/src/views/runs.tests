@@ -1,7 +1,7 @@
 import test_tabs { BrowserTab, css }
 import ../rules/helpers { charged, draining, flat, gap }
+import ../testing/actions { tab_with }
 import ../testing/logs { csv_of, new_years_day }
-import ./pasting { tab_with }
 
 with test_tabs
 

@@ -1,7 +1,8 @@
 import test_tabs { css, wait }
 import ../rules/helpers { charged, draining, flat }
+import ../testing/actions { apply, apply_all, reload, tab_with }
 import ../testing/logs { csv_of }
-import ./pasting { tab_with }
+import ../testing/screen { settings }
 
 with test_tabs
 
@@ -11,17 +12,11 @@ fn one_run() -> Text { csv_of([charged, draining(60), (20, 11.9, -6.0), flat]) }
 test "a new empty voltage changes the estimate, and outlasts the sample and a reload" {
   tab = tab_with(one_run())
   expect tab.is_visible("80\u{a0}Ah")
-  tab.click("Battery")
-  tab.type("Empty at or below (V)", "11.9")
-  tab.type("Label capacity (Ah)", "100")
-  tab.click("Apply")
+  apply_all(tab, [("Empty at or below (V)", "11.9"), ("Label capacity (Ah)", "100")])
   tab.click("Sample year")
   expect tab.is_visible("at the last run, of 400 on the label")
-  tab.click("Battery")
-  tab.type("Label capacity (Ah)", "7")
-  tab.click("Apply")
-  wait(1s)
-  tab.reload()
+  apply(tab, "Label capacity (Ah)", "7")
+  reload(tab)
   expect tab.texts(css(".figures dd"))[..2] == ["61 Ah", "at the last run, of 100 on the label"]
 }
 
@@ -40,8 +35,7 @@ test "settings that are blank, upside down or would let a spike through aren't a
   expect tab.is_visible("Apply")
   expect tab.is_visible("The empty voltage has to be below the full one.") == (text == "14.2")
   tab.click("Cancel")
-  tab.click("Battery")
-  expect tab.value(field) == before
+  expect settings(tab, [field]) == [before]
 }
 
 test "the usual values suit the system's voltage and size" {
@@ -60,9 +54,7 @@ test "each field reaches the rules, and is there when the form is opened again" 
     ("Empty at or below (V)", "11.85"), ("Draw when cut off (A)", "0.25"),
   ]
   tab = tab_with(one_run())
-  tab.click("Battery")
-  for (field, text) in entries { tab.type(field, text) }
-  tab.click("Apply")
+  apply_all(tab, entries)
   for phrase in [
     "13.95\u{a0}V or more",
     "3.50\u{a0}A or less, for 45\u{a0}minutes",
@@ -72,6 +64,5 @@ test "each field reaches the rules, and is there when the form is opened again" 
     expect tab.has_text(css(".method"), phrase)
   }
 
-  tab.click("Battery")
-  for (field, text) in entries { expect tab.value(field) == text }
+  expect settings(tab, entries.map(it => it.0)) == entries.map(it => Text(it.1))
 }

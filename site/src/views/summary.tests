@@ -2,8 +2,9 @@ import test_tabs { css }
 import ../rules/helpers { new_year }
 import ../rules/logbook { Logbook, Reading, hour }
 import ../text/write { write_log }
+import ../testing/actions { tab_with }
 import ../testing/logs { csv_of, until_six }
-import ./pasting { blackout_times, duration_read, figure, tab_with }
+import ../testing/screen { blackout_times, duration_read, figure }
 
 with test_tabs
 

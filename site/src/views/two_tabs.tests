@@ -1,8 +1,9 @@
 // Battery is open in one tab while another saves.
 import random
 import test_tabs { BrowserTab, css, open_tab, role, wait }
+import ../testing/actions { apply, enter, paste, preview, reload, tab_with }
 import ../testing/logs { csv_of, evening, float }
-import ./pasting { apply, figure, paste, tab_with }
+import ../testing/screen { extent, figure, settings }
 
 with test_tabs
 
@@ -19,18 +20,9 @@ fn two_tabs() -> (BrowserTab, BrowserTab) {
   (first, open_tab("/"))
 }
 
-// What Battery has in these fields.
-fn shown(tab: BrowserTab, fields: [Str]) -> List<Text> {
-  tab.click("Battery")
-  values = fields.map(field => tab.value(field))
-  tab.click("Cancel")
-  values
-}
-
 fn reloaded(tab: BrowserTab, fields: [Str]) -> List<Text> {
-  wait(1s)
-  tab.reload()
-  shown(tab, fields)
+  reload(tab)
+  settings(tab, fields)
 }
 
 test "Apply keeps a time that another tab has saved" {
@@ -92,11 +84,10 @@ test "a dialog that was opened on the sample doesn't change her own settings" {
   b.click("Sample year")
   b.click("Battery")
   b.type(hold, "40")
-  a.type(added, "20")
-  a.press("enter")
+  enter(a, added, "20")
   wait(1s)
   b.click("Apply")
-  expect b.has_text(css("h1"), "9 times") and shown(b, [label, hold, times]) == ["400", "40", ""]
+  expect b.has_text(css("h1"), "9 times") and settings(b, [label, hold, times]) == ["400", "40", ""]
   expect reloaded(b, [label, hold, times]) == ["100", "30", "2026-01-05 09:50"]
   expect b.value(added) == "20"
 }
@@ -111,7 +102,7 @@ test "a dialog that was opened on her readings doesn't change the sample, if the
   b.click("Apply")
   expect b.is_visible("at the last run, of 400 on the label")
   paste(b, csv_of(float), "Open")
-  expect shown(b, [label]) == ["100"]
+  expect settings(b, [label]) == ["100"]
 }
 
 test "Apply keeps a save that this tab never heard of, down to what the fields can't show" {
@@ -126,7 +117,8 @@ test "Apply keeps a save that this tab never heard of, down to what the fields c
   tab.type(label, "100")
   tab.click("Apply")
   fields = [label, hold, "Gap after (min)"]
-  expect shown(tab, fields) == ["100", "45", "90"] and reloaded(tab, fields) == ["100", "45", "90"]
+  expect settings(tab, fields) == ["100", "45", "90"]
+    and reloaded(tab, fields) == ["100", "45", "90"]
   expect tab.stored(:local, "cabin")?.contains("11605") == true
 }
 
@@ -139,7 +131,7 @@ test "Apply keeps the voltages of both the saved readings and those that couldn'
   wait(1s)
   tab.set_storage_full(false)
   apply(tab, label, "100")
-  expect shown(tab, [label, full_volts]) == ["100", "28.40"]
+  expect settings(tab, [label, full_volts]) == ["100", "28.40"]
   expect reloaded(tab, [label, full_volts]) == ["100", "14.20"]
 }
 
@@ -152,8 +144,7 @@ test "replacing or forgetting her readings keeps settings that this tab never he
     tab.click("More")
     tab.click("Forget my readings")
   } else {
-    tab.click("Paste readings")
-    tab.paste("Lines of readings", csv_of(evening))
+    preview(tab, csv_of(evening))
     tab.click("Replace mine")
   }
 
@@ -163,7 +154,7 @@ test "replacing or forgetting her readings keeps settings that this tab never he
   wait(1s)
   if is_forgetting { paste(tab, csv_of(evening), "Open") }
   expect reloaded(tab, [hold]) == ["45"]
-  expect tab.has_text(css(".summary hgroup p"), "from 68 readings")
+  expect extent(tab).ends_with("from 68 readings")
 }
 
 // Each field with the values that are drawn for it, of which the first is what it starts with. Only

@@ -1,5 +1,6 @@
 // A line can break at any plain space, so none may come between a number and its unit.
 import test_tabs { BrowserTab, css, open_tab }
+import ../testing/actions { preview }
 import ../testing/logs { csv_of, plain_day }
 
 with test_tabs
@@ -38,8 +39,7 @@ test "each number stays with its unit, in the sample and in each of its stories"
 test "each number stays with its unit, as she pastes a log and sets it up" {
   text = each(csv_of(plain_day), "2026-01-05 18:00:00,12.4,-6\n2026-01-05 18:00:30,12.4,-6")
   tab = open_tab("/")
-  tab.click("Paste readings")
-  tab.paste("Lines of readings", text)
+  preview(tab, text)
   expect loose_amounts(tab) == []
   tab.click("Open")
   expect loose_amounts(tab) == []

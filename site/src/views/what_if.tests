@@ -1,7 +1,8 @@
 // What more battery, less use or the generator would have done, as the page shows it.
 import test_tabs { BrowserTab, css, open_tab, wait }
+import ../testing/actions { apply, enter, move_readout, paste, reload, tab_with }
 import ../testing/logs { Stretches, csv_of, evening, full, lights_on, plain_day, sun, without }
-import ./pasting { downloaded, figure, move_readout, paste, tab_with }
+import ../testing/screen { downloaded, figure }
 
 with test_tabs
 
@@ -14,11 +15,6 @@ fn least(tab: BrowserTab) -> List<Text> { tab.texts(css(".least button")) }
 const added = "Added usable capacity (Ah)"
 const cut = "Cut in use (%)"
 const generator = "Generator's charging current (A)"
-
-fn enter(tab: BrowserTab, field: Str, text: Str) {
-  tab.type(field, text)
-  tab.press("enter")
-}
 
 fn entries(tab: BrowserTab) -> List<Text> { [added, cut, generator].map(field => tab.value(field)) }
 
@@ -61,13 +57,9 @@ test "the answers follow the readings and the settings" {
   paste(tab, one_blackout(), "Add to mine")
   expect verdicts(tab) == ["Short by 10 Ah, or 21 min of the generator"]
   tab.click(css(".what-if td button"))
-  tab.click("Battery")
-  tab.type("Charge kept (%)", "50")
-  tab.click("Apply")
+  apply(tab, "Charge kept (%)", "50")
   expect verdicts(tab) == ["Short by 10 Ah, or 40 min of the generator"]
-  tab.click("Battery")
-  tab.type("Empty at or below (V)", "11")
-  tab.click("Apply")
+  apply(tab, "Empty at or below (V)", "11")
   expect lead(tab) == "There's no blackout to judge."
 }
 
@@ -182,8 +174,7 @@ test "her plan outlasts a reload, the sample and more readings, and reaches anot
   tab.click("My readings")
   expect entries(tab) == ["4", "5", "30"]
   for button in ["Add to mine", "Replace mine"] { paste(tab, one_blackout(), button) }
-  wait(1s)
-  tab.reload()
+  reload(tab)
   for each_tab in [tab, other] {
     expect entries(each_tab) == ["4", "5", "30"] and least(each_tab) == ["Add 6 Ah", "Cut 7%"]
     expect verdicts(each_tab) == ["Short by 1 Ah, or 3 min of the generator"]
@@ -211,8 +202,7 @@ test "a plan is saved beside settings that had none, or that a crash took" {
   tab.reload()
   expect entries(tab) == ["0", "0", "30"]
   enter(tab, cut, "5")
-  wait(1s)
-  tab.reload()
+  reload(tab)
   expect entries(tab) == ["0", "5", "30"] and tab.has_text(css(".method"), "28.40\u{a0}V")
 }
 
