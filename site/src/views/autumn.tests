@@ -97,3 +97,10 @@ test "the hour is a gap if it ended a paste, or if she had saved its first pass 
   apply(tab, gap_field, "90")
   expect gaps_and_capacity(tab) == [gaps, "Unknown"]
 }
+
+test "the download has the hour that was left out, on the line before it" {
+  lines = downloaded(tab_with(long_evening())).lines()
+  expect lines[0].ends_with(",point,left_out_hours")
+  [marked] = lines[1..].filter(line => not line.ends_with(",")) else panic("it isn't on one line")
+  expect marked.starts_with("2026-10-25 00:50:00,") and marked.ends_with(",2026-10-25T01:00:00")
+}

@@ -15,3 +15,10 @@ test "the download has each reading's true charge" {
     "2026-01-01 00:50:00,11.500,0.000,50.00,0.00,false,empty",
   ]
 }
+
+test "the download has the log's offset from UTC" {
+  expect downloaded(tab_with("2026-01-05 09:00-03:30,12.77,0")).lines() == [
+    "time,volts,amps,gauge,true_percent,uncertain,point,utc_offset_seconds",
+    "2026-01-05 09:00:00,12.770,0.000,,100.00,true,,-12600",
+  ]
+}

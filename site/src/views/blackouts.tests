@@ -166,3 +166,16 @@ test "readings are said to be missing only after a gap, and not at the start of 
   expect tab.texts(css(".story li"))
     == ["{cause}. There's no unbroken record back to a full charge, so this gives no capacity."]
 }
+
+test "a story tells of a long slide, and names a day that's only partly logged" {
+  tab = tab_with(csv_of(full + [(720, 12.2, -0.8), (1, 11.5, -0.8)] + ending))
+  tab.click("Blackout of Sat 10 Jan 2026, 10:00")
+  expect tab.texts(css(".story li")) == [
+    "A long slide. It went 5 days without a full charge.",
+    "Smaller than its label. It was empty after giving 24% of what the label says.",
+  ]
+  expect [1, 2].map(day => tab.name_of(css(".day:nth-child({day})"))) == [
+    "Mon 5: 26\u{a0}Wh in, 137\u{a0}Wh out, partly logged",
+    "Tue 6: 0\u{a0}Wh in, 234\u{a0}Wh out",
+  ]
+}

@@ -134,3 +134,34 @@ test "a whole year that's pasted gives what the sample does" {
   expect tab.is_visible("My readings") and tab.has_text(css("h1"), "9 times")
   expect tab.texts(css(".figures dd"))[0] == "234 Ah"
 }
+
+test "she can say that the month comes first, if a date could be read both ways" {
+  tab = open_tab("/")
+  preview(tab, "1/5/2026 09:00,12.4,-6")
+  expect tab.texts(css(".found")) == ["1 reading, on Fri 1 May 2026, 09:00."]
+  tab.click("Month comes first")
+  expect tab.texts(css(".found")) == ["1 reading, on Mon 5 Jan 2026, 09:00."]
+  tab.type("Lines of readings", "2026-01-05 09:00,12.4,-6")
+  expect not tab.is_visible("Month comes first")
+}
+
+test "a header that she typed still counts when a long paste goes under it" {
+  tab = open_tab("/")
+  tab.click("Paste readings")
+  tab.type("Lines of readings", "time,amps,volts\n")
+  tab.paste("Lines of readings", csv_of([(1000, 12.4, -6.5)]).replace("12.4,-6.5", "-6,12.4"))
+  expect tab.is_visible("Pasted text") and tab.has_text(css(".found"), "1,000 readings")
+  expect tab.texts(css(".preview p"))[1]
+    == "The first is 12.40 V and −6.00 A, from “volts” and “amps”."
+}
+
+test "a file of over 50 MB is refused, and what she had pasted stays" {
+  set_time_limit(3m)
+  tab = open_tab("/")
+  preview(tab, next_day)
+  tab.add_file("big.csv", "text/csv", "x".repeat(50_000_001).bytes)
+  tab.drop_files(css(".drop-zone"), ["big.csv"])
+  expect tab.texts(css(".paste [role=alert]"))
+    == ["big.csv is over 50 MB, which is more than this page can take."]
+  expect tab.texts(css(".found")) == ["1 reading, on Tue 6 Jan 2026, 18:00."]
+}

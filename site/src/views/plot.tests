@@ -1,7 +1,7 @@
 import test_tabs { BrowserTab, css }
 import ../rules/helpers { charged, draining }
-import ../testing/actions { point_across, tab_with }
-import ../testing/logs { csv_of, day_with_a_gap, new_years_day }
+import ../testing/actions { move_readout, point_across, tab_with }
+import ../testing/logs { csv_of, day_with_a_gap, evening, full, new_years_day }
 import ../testing/screen { heading, readout }
 
 with test_tabs
@@ -91,4 +91,20 @@ test "the readout says how the count was corrected" {
 test "a spike is ringed on the voltage, and gets no full point" {
   tab = tab_with(csv_of([draining(6), (1, 15.0, 1.0), draining(6)], from: new_years_day))
   expect path(tab, "spikes") == "M50.00,6.9h0" and path(tab, "fulls") == ""
+}
+
+test "the readout names a spike and an empty point" {
+  set_time_limit(2m)
+  tab = tab_with(csv_of(full + [(6, 12.4, -10.0), (1, 14.9, 1.0)] + evening))
+  for (time, remark) in [("11:00", "A spike, too brief to count as full"), ("19:10", "Empty")] {
+    move_readout(tab, time)
+    expect readout(tab).last() == remark
+  }
+}
+
+test "the readout says if the count was corrected up" {
+  set_time_limit(2m)
+  tab = tab_with(csv_of(full + [(24, 12.4, -10.0), (12, 13.5, 10.0)] + full))
+  move_readout(tab, "13:50")
+  expect readout(tab)[1] == "93%" and readout(tab).last() == "Count corrected up by 3.0 points"
 }

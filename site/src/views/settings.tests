@@ -38,13 +38,19 @@ test "settings that are blank, upside down or would let a spike through aren't a
   expect settings(tab, [field]) == [before]
 }
 
+const usual_fields = [
+  "Full at or above (V)",
+  "Empty at or below (V)",
+  "Tapered to (A)",
+  "Charge kept (%)",
+]
+
 test "the usual values suit the system's voltage and size" {
   tab = tab_with(csv_of([(3, 26.0, 0.0)]))
   tab.click("Battery")
   tab.type("Label capacity (Ah)", "200")
   tab.click("Lithium (LiFePO₄)")
-  fields = ["Full at or above (V)", "Empty at or below (V)", "Tapered to (A)", "Charge kept (%)"]
-  expect fields.map(field => tab.value(field)) == ["28.00", "24.00", "8.00", "99"]
+  expect usual_fields.map(field => tab.value(field)) == ["28.00", "24.00", "8.00", "99"]
 }
 
 test "each field reaches the rules, and is there when the form is opened again" {
@@ -65,4 +71,14 @@ test "each field reaches the rules, and is there when the form is opened again" 
   }
 
   expect settings(tab, entries.map(it => it.0)) == entries.map(it => Text(it.1))
+}
+
+test "the usual values for one chemistry can follow the other's, in a 48 V system" {
+  tab = tab_with("2026-01-05 09:00,51.2,0")
+  tab.click("Battery")
+  tab.type("Label capacity (Ah)", "200")
+  tab.click("Lithium (LiFePO₄)")
+  expect usual_fields.map(field => tab.value(field)) == ["56.00", "48.00", "8.00", "99"]
+  tab.click("Lead-acid")
+  expect usual_fields.map(field => tab.value(field)) == ["56.80", "46.40", "3.00", "94"]
 }

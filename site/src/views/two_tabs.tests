@@ -2,7 +2,7 @@
 import random
 import test_tabs { BrowserTab, css, open_tab, role, wait }
 import ../testing/actions { apply, enter, paste, preview, reload, tab_with }
-import ../testing/logs { csv_of, evening, float }
+import ../testing/logs { Stretches, csv_of, evening, float, full }
 import ../testing/screen { extent, figure, settings }
 
 with test_tabs
@@ -14,8 +14,8 @@ const full_volts = "Full at or above (V)"
 const empty_volts = "Empty at or below (V)"
 const added = "Added usable capacity (Ah)"
 
-fn two_tabs() -> (BrowserTab, BrowserTab) {
-  first = tab_with(csv_of(float + evening))
+fn two_tabs(morning: Stretches = float) -> (BrowserTab, BrowserTab) {
+  first = tab_with(csv_of(morning + evening))
   wait(1s)
   (first, open_tab("/"))
 }
@@ -58,6 +58,21 @@ test "she's told if the two tabs' voltages would cross, and nothing is applied" 
   b.type(empty_volts, "11.6")
   b.click("Apply")
   expect reloaded(a, [label, full_volts, empty_volts]) == ["100", "11.90", "11.60"]
+}
+
+test "if the other tab lowered the full voltage, she can mend her empty one" {
+  set_time_limit(2m)
+  (a, b) = two_tabs(morning: full)
+  b.click("Battery")
+  apply(a, full_volts, "12.0")
+  b.type(label, "100")
+  b.type(empty_volts, "12.5")
+  b.click("Apply")
+  expect b.has_text(role(:alert), "Nothing was applied.")
+  expect [full_volts, empty_volts].map(field => b.value(field)) == ["12.00", "12.5"]
+  b.type(empty_volts, "11.8")
+  b.click("Apply")
+  expect reloaded(a, [label, full_volts, empty_volts]) == ["100", "12.00", "11.80"]
 }
 
 test "on a phone, that refusal is brought into sight" {
