@@ -71,6 +71,11 @@ test "a change of the clocks makes no gap, if the times give their offsets" {
   expect readings(text) == expected
 }
 
+test "the first time with an offset sets the clock, though the rest of its line can't be read" {
+  text = "2026-01-01T17:50+01:00,low,0\n2026-01-01T17:00Z,12.6,-3.25"
+  expect parse(text).log?.readings == [expected[0]]
+}
+
 test "each bad line is reported by its number, and the rest are kept" {
   parsed = parse("""
     time,volts,amps

@@ -191,3 +191,15 @@ test "an older download opens as it did, and takes the next part's clock" {
   paste(tab, "2026-01-05T18:10+01:00,12.4,-6", "Add to mine")
   expect downloaded(tab).lines()[1..].map(line => line[11..16]) == ["18:00", "18:10"]
 }
+
+test "only the lines of a part that give an offset are moved onto her clock" {
+  tab = tab_with("2026-01-05T18:00+01:00,12.4,-6")
+  paste(tab, "2026-01-05T17:10Z,12.4,-6\n2026-01-05 18:20,12.4,-6", "Add to mine")
+  expect downloaded(tab).lines()[1..].map(line => line[11..16]) == ["18:00", "18:10", "18:20"]
+}
+
+test "a part that's all before 1970 on her clock isn't added, and stays in the dialog" {
+  tab = tab_with("2026-01-05T18:00-03:30,12.4,-6")
+  paste(tab, "0000000000,12.4,-6", "Add to mine")
+  expect tab.is_visible("Add to mine") and extent(tab) == "5 Jan 2026, from 1 reading"
+}

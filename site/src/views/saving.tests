@@ -1,8 +1,8 @@
 // What the browser keeps, through reloads, crashes and other tabs' saves.
 import test_tabs { css, open_tab, wait }
-import ../testing/actions { paste, preview, reload, tab_with }
+import ../testing/actions { enter, paste, preview, reload, tab_with }
 import ../testing/logs { two_readings }
-import ../testing/screen { downloaded, extent }
+import ../testing/screen { downloaded, extent, settings }
 
 with test_tabs
 
@@ -147,4 +147,33 @@ test "she's told if what was saved has been damaged" {
   tab.store_file("readings", "scrambled".bytes)
   tab.reload()
   expect tab.has_text(css(".toast"), "couldn't be opened") and tab.has_text(css("h1"), "9 times")
+}
+
+test "a plan that's entered in a frozen tab keeps the settings saved meanwhile" {
+  tab = tab_with(two_readings)
+  wait(1s)
+  tab.store(:local, "cabin", `{"battery":{"hold_minutes":45},"edition":1}`, is_heard: false)
+  enter(tab, "Cut in use (%)", "5")
+  expect settings(tab, ["Held for (min)"]) == ["45"]
+  reload(tab)
+  expect tab.value("Cut in use (%)") == "5" and settings(tab, ["Held for (min)"]) == ["45"]
+}
+
+test "a part goes on the saved clock, even if the saved readings can't be opened" {
+  part = each("2026-01-05T17:10Z,12.4,-6", "2026-01-05 18:10,12.4,-6")
+  tab = tab_with("2026-01-05T18:00+01:00,12.4,-6")
+  wait(1s)
+  tab.store_file("readings", "scrambled".bytes)
+  tab.reload()
+  paste(tab, part, "Open")
+  line = downloaded(tab).lines()[1]
+  expect line.starts_with("2026-01-05 18:10:00,") and line.ends_with(",3600")
+}
+
+test "a first paste after she has had her readings forgotten is on its own clock" {
+  tab = tab_with("2026-01-05T18:00+01:00,12.4,-6")
+  for button in ["More", "Forget my readings", "Forget"] { tab.click(button) }
+  paste(tab, "2026-01-05T17:10Z,12.4,-6", "Open")
+  line = downloaded(tab).lines()[1]
+  expect line.starts_with("2026-01-05 17:10:00,") and line.ends_with(",0")
 }

@@ -120,6 +120,17 @@ test "a dialog that was opened on her readings doesn't change the sample, if the
   expect settings(b, [label]) == ["100"]
 }
 
+test "the usual values suit the readings that are open by then, if another tab has replaced them" {
+  set_time_limit(2m)
+  (a, b) = two_tabs()
+  b.click("Battery")
+  paste(a, csv_of([(6, 25.0, -3.0)]), "Replace mine")
+  wait(1s)
+  b.click("Lithium (LiFePO₄)")
+  b.click("Apply")
+  expect reloaded(a, [full_volts, empty_volts]) == ["28.00", "24.00"]
+}
+
 test "Apply keeps a save that this tab never heard of, down to what the fields can't show" {
   set_time_limit(2m)
   is_heard = each(false, true)
