@@ -15,7 +15,7 @@ import ./views/timeline { Timeline }
 import ./views/what_if { WhatIf }
 
 // Unless she has said yes, what's saved has every time that the file has just been found to have.
-claim before shelf.save(log, _) {
+claim before shelf.save(log) {
   dialog.confirm returned true or any shelf.read_file returned stored {
     stored is :missing
       or stored is :found(earlier) and log is some(whole) and has_every_time(whole, earlier)

@@ -23,11 +23,13 @@ pub data Reading { at: Time, millivolts: Millivolts, milliamps: Milliamps, gauge
 
 // `paces` has the logger's pace around the step from each reading to the next. Only the readings
 // decide it, so it's the same however they were pasted, added or saved. `left_out` has the start of
-// each hour that was left out because it happened twice, which the readings can't show.
+// each hour that was left out because it happened twice, which the readings can't show. `offset` is
+// how many seconds the log's clock is ahead of UTC, if that's known.
 pub type Logbook {
   pub readonly readings: List<Reading>,
   pub readonly paces: List<Int>,
   pub readonly left_out: List<Time>,
+  pub readonly offset: Int?,
 }
   claim @readings.size > 0 and @paces.size == @readings.size - 1
   claim every step, pace in @paces { pace == pace_of(@readings, step) }
@@ -44,9 +46,13 @@ pub spec fn keeps_firsts(log: Logbook, readings: [Reading]) -> Bool {
 }
 
 // Sorts the readings. Of several with the same time, the first is kept.
-pub fn Logbook.of(take readings: List<Reading>, left_out: [Time] = []) -> Logbook? {
+pub fn Logbook.of(
+  take readings: List<Reading>,
+  left_out: [Time] = [],
+  offset: Int? = none,
+) -> Logbook? {
   claim (result is none) == readings.is_empty()
-  claim if result is some(log) { keeps_firsts(log, readings) }
+  claim if result is some(log) { keeps_firsts(log, readings) and log.offset == offset }
   claim if result is some(log) {
     (every from in left_out { log.left_out.has(from) })
       and every from in log.left_out { left_out.has(from) }
@@ -71,8 +77,16 @@ pub fn Logbook.of(take readings: List<Reading>, left_out: [Time] = []) -> Logboo
     if reading.at > kept[kept.size - 1].at { kept.push(reading) }
   }
 
-  Logbook { paces: find_paces(kept), readings: kept, left_out: Set.of(left_out).keys().sorted() }
+  Logbook {
+    paces: find_paces(kept),
+    readings: kept,
+    left_out: Set.of(left_out).keys().sorted(),
+    offset,
+  }
 }
+
+// Says which clock the times are on. It moves none of them.
+pub fn Logbook.with_offset(take self, offset: Int?) -> Logbook { Logbook { ..self, offset } }
 
 // It has a reading for each of the part's times, and knows of each hour that the part left out.
 pub spec fn has_every_time(whole: Logbook, part: Logbook) -> Bool {
@@ -81,7 +95,8 @@ pub spec fn has_every_time(whole: Logbook, part: Logbook) -> Bool {
   }
 }
 
-// Where both have a reading for the same time, the added one is kept.
+// Both are taken to be on one clock. Where both have a reading for the same time, the added one is
+// kept.
 pub fn Logbook.with_added(self, added: Logbook) -> Logbook {
   claim every it in added.readings { result.readings.has(it) }
   claim every it in @readings {
@@ -93,7 +108,11 @@ pub fn Logbook.with_added(self, added: Logbook) -> Logbook {
     result.left_out.has(from) == (@left_out.has(from) or added.left_out.has(from))
   }
 
-  Logbook.of(added.readings + @readings, left_out: @left_out + added.left_out)
+  // Once a log's clock is known, it stays.
+  claim result.offset == (@offset else added.offset)
+
+  (left_out, offset) = (@left_out + added.left_out, @offset else added.offset)
+  Logbook.of(added.readings + @readings, left_out: left_out, offset: offset)
     else panic("both logs have readings")
 }
 

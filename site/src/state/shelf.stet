@@ -9,7 +9,7 @@ import ../rules/fitting { fitted, refitted, settled }
 import ../rules/logbook { Logbook }
 import ../rules/plan { Plan }
 import ../sample/sample { sample_year }
-import ../text/parse { parse }
+import ../text/parse { Options, on_clock, parse }
 import ../text/write { write_log }
 import ../words
 import ./cabin
@@ -38,7 +38,6 @@ pub var is_sample = true
 pub var is_loading = @saved.value.edition > 0
 var own_battery = @saved.value.battery
 var own_plan = @saved.value.plan
-pub var own_offset = @saved.value.offset
 
 task start { load() }
 
@@ -60,16 +59,28 @@ pub fn open_own() {
   if @own is some(log) { open(log, @own_battery, false) }
 }
 
-// The log has to be on her clock, if both know theirs.
-pub action add_to_own(log: Logbook, offset: Int?) {
+// `log` is what the text gave by itself. Returns false if none of it can be put on her clock.
+pub fn add_to_own(log: Logbook, text: Str, options: Options) -> Bool {
+  catch_up()
+  part = on_clock(own_offset(), log, text, options) else return false
+  add_in_turn(part)
+  true
+}
+
+// Her clock is as it's saved, until this tab has her readings to go by.
+fn own_offset() -> Int? {
+  if @own is some(log) and not load.running { log.offset } else { @saved.value.offset }
+}
+
+action add_in_turn(log: Logbook) {
   queue if running
 
-  await in_turn(() => await add(log, offset))
+  await in_turn(() => await add(log))
 }
 
 // The file is read again, since it may have readings that this tab has never seen.
-fn add(log: Logbook, offset: Int?) {
-  stored = await read_file()
+fn add(log: Logbook) {
+  stored = await read_file(own_offset())
   var earlier = copy @own
   if stored is :found(it) { earlier = earlier?.with_added(it) else it }
   whole = earlier?.with_added(log) else log
@@ -81,30 +92,30 @@ fn add(log: Logbook, offset: Int?) {
     toasts.show("This assumes a label of {label}. Set your own under Battery.", duration: 10s)
   }
 
-  take_up(whole, @own_offset else offset)
-  if stored is not :unreadable { return await save(whole, @own_offset) }
+  take_up(whole)
+  if stored is not :unreadable { return await save(whole) }
   warn(
     "These readings weren't saved, since what this browser has kept couldn't be opened. "
       + "Reload to try again, or paste them and choose “Replace mine”."
   )
 }
 
-pub fn replace_own(take log: Logbook, offset: Int?) {
+pub fn replace_own(take log: Logbook) {
   catch_up()
   @own_battery = fitted(@own_battery, log)
-  write_over(log, offset)
+  write_over(log)
 }
 
 pub fn forget_own() {
   catch_up()
-  write_over(none, none)
+  write_over(none)
 }
 
-action write_over(log: Logbook?, offset: Int?) {
+action write_over(log: Logbook?) {
   queue if running
 
-  take_up(log, offset)
-  await in_turn(() => await save(log, offset))
+  take_up(log)
+  await in_turn(() => await save(log))
 }
 
 // If the browser wouldn't save her last paste, this tab's settings were fitted to other readings
@@ -139,10 +150,9 @@ pub fn set_plan(plan: Plan) {
   })
 }
 
-fn take_up(take log: Logbook?, offset: Int?) {
+fn take_up(take log: Logbook?) {
   load.stop()
   @own = log
-  @own_offset = offset
   if log is none { open_sample() } else { open_own() }
 }
 
@@ -153,12 +163,13 @@ fn in_turn(work: fn()) {
   _ = await navigator.locks.request(file_key, _ => await work()) catch _ { await work() }
 }
 
-fn save(log: read Logbook?, offset: Int?) {
+fn save(log: read Logbook?) {
   file = log.map(it => File([write_log(it)], "readings.csv"))
   if not await Storage.set_file(file_key, file) {
     return warn("This browser wouldn't save that, so a reload will undo it.")
   }
 
+  offset = log?.offset
   battery = copy @own_battery
   plan = copy @own_plan
   @saved.change(it => it = Saved {
@@ -174,8 +185,7 @@ action load() {
 
   @own_battery = @saved.value.battery
   @own_plan = @saved.value.plan
-  @own_offset = @saved.value.offset
-  @own = if await read_file() is :found(log) { log } else { none }
+  @own = if await read_file(@saved.value.offset) is :found(log) { log } else { none }
   if @own is none and @saved.value.edition > 0 {
     warn("Your saved readings couldn't be opened. Reload to try again.")
   }
@@ -195,13 +205,14 @@ action load() {
 
 type Stored = found(Logbook) | missing | unreadable
 
-fn read_file() -> Stored {
+// The file doesn't say what clock its times are on.
+fn read_file(offset: Int?) -> Stored {
   // A file that can't be read may still be there, so it's never taken for a missing one.
   claim if result is :missing { Storage.get_file returned :missing }
 
   match await Storage.get_file(file_key) {
     :found(file) if await Files.read_text(file) is some(text) and parse(text).log is some(log) =>
-      :found(log)
+      :found(log.with_offset(offset))
     :missing => :missing
     else => :unreadable
   }

@@ -105,7 +105,7 @@ test "a step that's no gap took as long as its stamps say, however the night was
   for kept in [
     pasted,
     log_in(write_log(pasted)),
-    log_in(write_history(History.of(pasted, battery), none)),
+    log_in(write_history(History.of(pasted, battery))),
   ] {
     log = log_in(write_log(kept.with_added(log_in(text_of(second)))))
     for index in 1..log.size() {

@@ -32,8 +32,6 @@ pub data Parsed {
   repeated_hours: List<RepeatedHour> = [],
   has_unclear_dates: Bool = false,
   headings: Headings? = none,
-  // The clock that the times are on, if the text or the options said.
-  offset: Int? = none,
 }
 
 pub fn parse(text: Str, options: Options = Options {}) -> Parsed {
@@ -66,8 +64,7 @@ pub fn parse(text: Str, options: Options = Options {}) -> Parsed {
     left_out.extend(hours)
   }
 
-  parsed.offset = offset
-  parsed.log = Logbook.of(readings, left_out: left_out)
+  parsed.log = Logbook.of(readings, left_out: left_out, offset: offset)
   if offset is none and parsed.log is some(log) {
     for from in find_repeated_hours(readings, log) {
       parsed.repeated_hours.push(RepeatedHour {
@@ -83,6 +80,15 @@ pub fn parse(text: Str, options: Options = Options {}) -> Parsed {
   if not parsed.repeated_hours.is_empty() { parsed.log = Logbook.of(readings, left_out: left_out) }
   parsed.repeats = readings.size - (parsed.log?.size() else 0)
   parsed
+}
+
+// A part that's to be added to a log whose clock has this offset. `part` is what the text gave by
+// itself. One from after the clocks changed is read again, and one that gives no offset is taken to
+// be on that clock already.
+pub fn on_clock(offset: Int?, take part: Logbook, text: Str, options: Options) -> Logbook? {
+  if offset is none or part.offset == offset { return part }
+  if part.offset is none { return part.with_offset(offset) }
+  parse(text, options: Options { ..options, offset }).log
 }
 
 // The reading, and any hours that the row says were left out. Unless the clock is set already, the

@@ -14,9 +14,9 @@ pub fn write_log(log: Logbook) -> Text {
 }
 
 // The readings, each with what was made of it. It's her backup, so it has their clock's offset too.
-pub fn write_history(history: History, offset: Int?) -> Text {
-  clock_heading = offset.map(_ => ",{offset_heading}") else ""
-  clock = offset.map(seconds => ",{seconds}") else ""
+pub fn write_history(history: History) -> Text {
+  clock_heading = history.log.offset.map(_ => ",{offset_heading}") else ""
+  clock = history.log.offset.map(seconds => ",{seconds}") else ""
   write_lines(history.log, "{header},true_percent,uncertain,point{clock_heading}", index => {
     level = Hundredths.units(history.estimates[index].level)
     point = if history.marks[index] is :full | :empty { history.marks[index].name } else { "" }

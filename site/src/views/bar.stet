@@ -48,8 +48,7 @@ view Source() {
 }
 
 fn download() {
-  offset = if shelf.is_sample { none } else { shelf.own_offset }
-  Files.download(File([write_history(cabin.report.history, offset)], "battery-year.csv"))
+  Files.download(File([write_history(cabin.report.history)], "battery-year.csv"))
 }
 
 action forget() {

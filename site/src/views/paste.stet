@@ -42,24 +42,13 @@ pub view PasteDialog(on.close) {
       decline: "Keep mine",
       is_destructive: true,
     ) {
-      shelf.replace_own(@parsed.log else return, @parsed.offset)
+      shelf.replace_own(@parsed.log else return)
       await on.close()
     }
   }
 
-  // A part from after the clocks changed is read again, onto the clock that her log began with.
   fn add_to_own() {
-    shelf.catch_up()
-    is_on_her_clock =
-      shelf.own_offset is none or @parsed.offset is none or @parsed.offset == shelf.own_offset
-    part = if is_on_her_clock {
-      @parsed
-    } else {
-      parse(@text, options: Options { ..@options, offset: shelf.own_offset })
-    }
-
-    shelf.add_to_own(part.log else return, part.offset)
-    on.close()
+    if shelf.add_to_own(@parsed.log else return, @text, @options) { on.close() }
   }
 
   action read_file(file: File) {
