@@ -116,6 +116,12 @@ pub fn Logbook.with_added(self, added: Logbook) -> Logbook {
     else panic("both logs have readings")
 }
 
+// Leaves out the hour that starts at each of these times, unless there would be no reading left.
+pub fn Logbook.leaving_out(self, hours: [Time]) -> Logbook? {
+  kept = @readings.filter(it => not hours.any(from => from <= it.at < from + hour))
+  Logbook.of(kept, left_out: @left_out + hours, offset: @offset)
+}
+
 // Adding one part to another gives the log of both at once, unless they disagree about a time.
 pub proof fn parts_make_the_whole(
   first: List<Reading>,

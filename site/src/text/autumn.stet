@@ -1,13 +1,15 @@
 // Finds the hour that happens twice when a logger's clock goes back, in times that give no offset.
 import time
-import ../rules/logbook { Logbook, Reading, day, hour }
+import ../rules/logbook { Logbook, Reading, Time, day, hour }
 
-pub fn hour_of(reading: Reading) -> Int { reading.at - reading.at % hour }
+// An hour that happened twice, and how many lines are left out for being in either pass.
+pub data LeftOutHour { key from: Time, lines: Int }
 
-// The start of each such hour. `lines` are the readings as they were pasted, and `log` has the same
-// ones in order.
-pub fn find_repeated_hours(lines: [Reading], log: Logbook) -> List<Int> {
-  if is_newest_first(lines) { return find_repeated_hours(lines.reversed(), log) }
+fn hour_of(reading: Reading) -> Int { reading.at - reading.at % hour }
+
+// `lines` are the readings as they were pasted, and `log` has the same ones in order.
+pub fn hours_to_leave_out(lines: [Reading], log: Logbook) -> List<LeftOutHour> {
+  if is_newest_first(lines) { return hours_to_leave_out(lines.reversed(), log) }
 
   // For each hour, the first line at which the time is about an hour behind the logger's pace.
   var setbacks = Map<Int, Size>()
@@ -20,16 +22,16 @@ pub fn find_repeated_hours(lines: [Reading], log: Logbook) -> List<Int> {
     }
   }
 
-  var hours = List<Int>()
+  var hours = List<LeftOutHour>()
   for from, index in setbacks {
     // A clock goes back only once, but a slow logger may write every line twice.
     is_alone = not setbacks.has(from - hour) and not setbacks.has(from + hour)
     if is_alone and is_night_of_change(from) and not is_pasted_again(lines, index) {
-      hours.push(from)
+      hours.push(LeftOutHour { from: Time(from), lines: lines.count(it => hour_of(it) == from) })
     }
   }
 
-  hours.sorted()
+  hours.sorted_by(it => it.from)
 }
 
 fn is_newest_first(lines: [Reading]) -> Bool {

@@ -1,7 +1,9 @@
 // Reads a pasted log. A line that can't be read is reported and left out, and never guessed at.
 import ../rules/logbook { Level, Logbook, Milliamps, Millivolts, Reading, Time }
-import ./autumn { find_repeated_hours, hour_of }
-import ./cells { has_two_readings, is_like_a_time, read_amount, read_stamp, without_thousands }
+import ./autumn { LeftOutHour, hours_to_leave_out }
+import ./cells {
+  Stamp, has_two_readings, is_like_a_time, read_amount, read_stamp, without_thousands,
+}
 import ./layout { Headings, Layout, find_layout, split }
 
 pub data Options {
@@ -21,15 +23,13 @@ pub table Problem | message: Str {
 
 pub data Skipped { key line: Int, problem: Problem }
 
-// An hour that happened twice, and how many lines were left out for being in either pass.
-pub data RepeatedHour { key from: Int, lines: Int }
-
 pub data Parsed {
   log: Logbook? = none,
   skipped: List<Skipped> = [],
   // The number of readings left out because an earlier line had the same time.
   repeats: Int = 0,
-  repeated_hours: List<RepeatedHour> = [],
+  // The log also has any that a download says were left out before.
+  newly_left_out: List<LeftOutHour> = [],
   has_unclear_dates: Bool = false,
   headings: Headings? = none,
 }
@@ -37,49 +37,26 @@ pub data Parsed {
 pub fn parse(text: Str, options: Options = Options {}) -> Parsed {
   lines = (text.strip_prefix("\u{feff}") else text).lines()
   layout = find_layout(lines)
-  var parsed = Parsed { headings: layout.headings }
-  var readings = List<Reading>(), left_out = List<Time>()
-  var offset = options.offset
-  for index, line in lines {
-    if line.is_blank() { continue }
-    row = split(line, layout.separator)
-    if layout.header_line is some(header) and index <= header {
-      if row.any(is_like_a_time) {
-        parsed.skipped.push(Skipped { line: index + 1, problem: :above_header })
-      }
+  rows = read_rows(lines, layout, options)
+  var log = Logbook.of(rows.readings, left_out: rows.left_out, offset: rows.offset)
 
-      continue
-    }
-
-    if row.get(layout.date) is some(date) and has_two_readings(date) {
-      parsed.has_unclear_dates = true
-    }
-
-    (reading, hours) = read_row(row, layout, options, edit offset) catch problem {
-      parsed.skipped.push(Skipped { line: index + 1, problem })
-      continue
-    }
-
-    readings.push(reading)
-    left_out.extend(hours)
+  // It takes the log's paces to tell that the clock went back.
+  newly_left_out = if log is some(it) and it.offset is none {
+    hours_to_leave_out(rows.readings, it)
+  } else {
+    []
   }
 
-  parsed.log = Logbook.of(readings, left_out: left_out, offset: offset)
-  if offset is none and parsed.log is some(log) {
-    for from in find_repeated_hours(readings, log) {
-      parsed.repeated_hours.push(RepeatedHour {
-        from,
-        lines: readings.count(it => hour_of(it) == from),
-      })
-
-      readings.retain(it => hour_of(it) != from)
-      left_out.push(Time(from))
-    }
+  if not newly_left_out.is_empty() { log = log?.leaving_out(newly_left_out.map(it => it.from)) }
+  repeats = rows.readings.size - newly_left_out.sum(it => it.lines) - (log?.size() else 0)
+  Parsed {
+    log,
+    skipped: rows.skipped,
+    repeats,
+    newly_left_out,
+    has_unclear_dates: rows.has_unclear_dates,
+    headings: layout.headings,
   }
-
-  if not parsed.repeated_hours.is_empty() { parsed.log = Logbook.of(readings, left_out: left_out) }
-  parsed.repeats = readings.size - (parsed.log?.size() else 0)
-  parsed
 }
 
 // A part that's to be added to a log whose clock has this offset. `part` is what the text gave by
@@ -91,41 +68,78 @@ pub fn on_clock(offset: Int?, take part: Logbook, text: Str, options: Options) -
   parse(text, options: Options { ..options, offset }).log
 }
 
-// The reading, and any hours that the row says were left out. Unless the clock is set already, the
-// first row that gives its offset from UTC sets it.
-fn read_row(
-  row: [Text],
-  layout: Layout,
-  options: Options,
-  edit offset: Int?,
-) -> (Reading, List<Time>) {
+// What the lines say, in the order that they were pasted.
+data Rows {
+  readings: List<Reading> = [],
+  left_out: List<Time> = [],
+  offset: Int?,
+  skipped: List<Skipped> = [],
+  has_unclear_dates: Bool = false,
+}
+
+fn read_rows(lines: [Str], layout: Layout, options: Options) -> Rows {
+  var rows = Rows { offset: options.offset }
+  for index, line in lines {
+    if line.is_blank() { continue }
+    row = split(line, layout.separator)
+    if layout.header_line is some(header) and index <= header {
+      if row.any(is_like_a_time) {
+        rows.skipped.push(Skipped { line: index + 1, problem: :above_header })
+      }
+
+      continue
+    }
+
+    if row.get(layout.date) is some(date) and has_two_readings(date) {
+      rows.has_unclear_dates = true
+    }
+
+    rows.add(row, layout, options) catch problem {
+      rows.skipped.push(Skipped { line: index + 1, problem })
+    }
+  }
+
+  rows
+}
+
+// Unless the clock is set already, the first row that gives its offset from UTC sets it.
+fn Rows.add(edit self, row: [Text], layout: Layout, options: Options) {
   needed = max(max(layout.date, layout.clock else 0), max(layout.volts, layout.amps)) + 1
   if not (needed <= row.size <= layout.width) { fail Problem.wrong_cells }
 
+  stamp = read_time(row, layout, options) else fail Problem.bad_time
+  @offset = @offset else stamp.offset
+  reading = Reading {
+    at: stamp.on_clock(@offset) else fail Problem.bad_time,
+    millivolts: read_volts(row, layout) else fail Problem.bad_volts,
+    milliamps: read_amps(row, layout, options) else fail Problem.bad_amps,
+    gauge: read_gauge(row, layout),
+  }
+
+  left_out = read_left_out(row, layout, @offset) else fail Problem.bad_time
+  @readings.push(reading)
+  @left_out.extend(left_out)
+}
+
+fn read_time(row: [Text], layout: Layout, options: Options) -> Stamp? {
   time = if layout.clock is some(clock) {
     "{row[layout.date]} {row[clock]}"
   } else {
     row[layout.date]
   }
 
-  offset_cell = cell_in(row, layout.offset)
-  stamp =
-    read_stamp(time, options.is_month_first)?.with_offset(offset_cell) else fail Problem.bad_time
-  offset = offset else stamp.offset
-  reading = Reading {
-    at: stamp.on_clock(offset) else fail Problem.bad_time,
-    millivolts: read_volts(row, layout) else fail Problem.bad_volts,
-    milliamps: read_amps(row, layout, options) else fail Problem.bad_amps,
-    gauge: read_gauge(row, layout),
-  }
+  read_stamp(time, options.is_month_first)?.with_offset(cell_in(row, layout.offset))
+}
 
+// The hours that a download's row says were left out, on the clock that has this offset.
+fn read_left_out(row: [Text], layout: Layout, offset: Int?) -> List<Time>? {
   var hours = List<Time>()
   for text in cell_in(row, layout.left_out).words() {
-    from = read_stamp(text, false)?.with_offset(offset_cell) else fail Problem.bad_time
-    hours.push(from.on_clock(offset) else fail Problem.bad_time)
+    from = try read_stamp(text, false)?.with_offset(cell_in(row, layout.offset))
+    hours.push(try from.on_clock(offset))
   }
 
-  (reading, hours)
+  hours
 }
 
 // A column that the header or the row doesn't have is blank.

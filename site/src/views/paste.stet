@@ -149,11 +149,11 @@ view Preview(parsed: Parsed) {
     </p>
   }
 
-  for repeated in parsed.repeated_hours {
+  for left_out in parsed.newly_left_out {
     <p class="warning">
-      "The clock went back on {words.written("%a %-d %b %Y", repeated.from)}, so both passes of the "
-      "hour from {words.written("%R", repeated.from)} are left out: "
-      "{repeated.lines.with_noun("line", "lines")}."
+      "The clock went back on {words.written("%a %-d %b %Y", left_out.from)}, so both passes of the "
+      "hour from {words.written("%R", left_out.from)} are left out: "
+      "{left_out.lines.with_noun("line", "lines")}."
     </p>
   }
 
