@@ -1,10 +1,12 @@
 import widgets/dialog
 import widgets/toasts
 import widgets/tooltips
+import ./rules/changes { Changes }
 import ./rules/logbook { day, has_every_time }
 import ./rules/report { Report }
 import ./state/cabin
-import ./state/shelf
+import ./state/own
+import ./state/store
 import ./views/bar { Bar }
 import ./views/blackouts { Blackouts }
 import ./views/method { Method }
@@ -15,20 +17,24 @@ import ./views/timeline { Timeline }
 import ./views/what_if { WhatIf }
 
 // Unless she has said yes, what's saved has every time that the file has just been found to have.
-claim before shelf.save(log) {
-  dialog.confirm returned true or any shelf.read_file returned stored {
+claim before store.save(log, _) {
+  dialog.confirm returned true or any store.read_file returned stored {
     stored is :missing
       or stored is :found(earlier) and log is some(whole) and has_every_time(whole, earlier)
   }
 }
 
+// A tab that was frozen may have old settings, so it catches up before it saves or changes them.
+claim before store.save(_, _) { store.catch_up called }
+claim before Changes.applied_to(_, _) { store.catch_up called }
+
 // Nothing goes around `save`. The browser's locks count as storage too, and `in_turn` only takes
 // one.
-claim never uses Storage.set_file except [shelf.save, shelf.in_turn]
+claim never uses Storage.set_file except [store.save, store.in_turn]
 
 view Page() {
   <div class="page">
-    if shelf.is_loading {
+    if own.is_loading {
       <p class="empty" role="status">"Opening your readings…"</p>
     } else {
       <Findings report={cabin.report}/>

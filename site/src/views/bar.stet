@@ -4,6 +4,7 @@ import icons { Icon }
 import widgets/dialog
 import widgets/menus
 import ../state/cabin
+import ../state/own
 import ../state/shelf
 import ../text/write { write_history }
 import ./paste { PasteDialog }
@@ -25,7 +26,7 @@ pub view Bar() {
     <menus.Menu aria-label="More" class="ghost icon">
       view label() { <Icon name={icons.ellipsis}/> }
       <menus.MenuItem on.click={download()}>"Download with the true charge"</menus.MenuItem>
-      if shelf.own is not none {
+      if own.log is not none {
         <menus.MenuItem on.click={forget()}>"Forget my readings"</menus.MenuItem>
       }
     </menus.Menu>
@@ -37,7 +38,7 @@ pub view Bar() {
 }
 
 view Source() {
-  if shelf.own is none {
+  if own.log is none {
     <span class="badge">"Sample year"</span>
   } else {
     <div class="segmented" role="group" aria-label="Readings">
@@ -61,6 +62,6 @@ action forget() {
     accept: "Forget",
     is_destructive: true,
   ) {
-    shelf.forget_own()
+    own.forget()
   }
 }

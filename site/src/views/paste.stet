@@ -3,7 +3,8 @@ import uploads
 import widgets/dialog
 import ../rules/fitting { seems_reversed }
 import ../rules/logbook { Logbook }
-import ../state/shelf
+import ../state/own
+import ../state/store
 import ../text/layout { Headings }
 import ../text/parse { Options, Parsed, parse }
 import ../words
@@ -25,7 +26,8 @@ pub view PasteDialog(on.close) {
   var options = Options {}
   live parsed = parse(@text, options: @options)
 
-  task catch_up { shelf.catch_up() }
+  // The buttons depend on whether she has readings, which another tab may have changed.
+  task catch_up { store.catch_up() }
 
   fn attach(name: Str, contents: Str) {
     (@source, @text, @file_problem) = (name, contents, "")
@@ -42,13 +44,13 @@ pub view PasteDialog(on.close) {
       decline: "Keep mine",
       is_destructive: true,
     ) {
-      shelf.replace_own(@parsed.log else return)
+      own.replace_with(@parsed.log else return)
       await on.close()
     }
   }
 
   fn add_to_own() {
-    if shelf.add_to_own(@parsed.log else return, @text, @options) { on.close() }
+    if own.add(@parsed.log else return, @text, @options) { on.close() }
   }
 
   action read_file(file: File) {
@@ -191,11 +193,11 @@ fn first_reading(log: Logbook, headings: Headings?) -> Text {
 view Buttons(has_log: Bool, on.cancel, on.replace, on.add) {
   <footer>
     <button class="ghost" on.click={on.cancel()}>"Cancel"</button>
-    if shelf.own is not none {
+    if own.log is not none {
       <button disabled={not has_log} on.click={on.replace()}>"Replace mine"</button>
     }
     <button class="primary" disabled={not has_log} on.click={on.add()}>
-      if shelf.own is none { "Open" } else { "Add to mine" }
+      if own.log is none { "Open" } else { "Add to mine" }
     </button>
   </footer>
 }
