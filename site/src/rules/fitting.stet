@@ -6,8 +6,13 @@ import ./pace { gap_minutes_for }
 const system_volts = [6, 12, 24, 36, 48]
 
 // The kind of system that this voltage is most like. A "12 V" battery sits at about 12.8.
-pub fn system_of(millivolts: Int) -> Int {
+fn system_of(millivolts: Int) -> Int {
   system_volts.min_by(volts => (millivolts * 1000 / (volts * 1067) - 1000).abs()) else 12
+}
+
+// The kind of system that the full and empty voltages are for.
+pub fn system_set_for(battery: Battery) -> Int {
+  system_of((battery.full_millivolts + battery.empty_millivolts) / 2)
 }
 
 fn usual_millivolts(log: Logbook) -> Int {
@@ -28,7 +33,7 @@ pub fn fitted(battery: Battery, log: Logbook) -> Battery {
 
   unscaled = Battery { ..battery, gap_minutes: none, old_gap_minutes: none }
   wanted = system_of(usual_millivolts(log))
-  current = system_of((battery.full_millivolts + battery.empty_millivolts) / 2)
+  current = system_set_for(battery)
   full = Millivolts.of(battery.full_millivolts * wanted / current) else return unscaled
   empty = Millivolts.of(battery.empty_millivolts * wanted / current) else return unscaled
   if empty >= full { return unscaled }

@@ -33,7 +33,7 @@ pub view Bar() {
   </header>
   if @is_pasting { <PasteDialog on.close={@is_pasting = false}/> }
   if @is_adjusting {
-    <SettingsDialog battery={cabin.report.history.battery} on.close={@is_adjusting = false}/>
+    <SettingsDialog current={cabin.report.history.battery} on.close={@is_adjusting = false}/>
   }
 }
 

@@ -1,91 +1,18 @@
 // The form for the battery's settings. Nothing changes until all of it is valid and applied.
 import widgets/dialog
-import ../rules/battery {
-  AmpHours, Battery, ClockTime, Efficiency, GapMinutes, HoldMinutes, SmallCurrent,
-}
-import ../rules/changes { Changes, Crossed }
-import ../rules/fitting { system_of }
-import ../rules/logbook { Millivolts }
+import ../rules/battery { Battery, GapMinutes }
+import ../rules/chemistry { Chemistry }
+import ../rules/draft { Draft }
 import ../state/shelf
 import ../text/times { NotATime, read_times, write_times }
 import ../words
 
-type Hundredths = Decimal(2)
-type Volts = Hundredths where 1 <= it <= 500, "Enter a voltage from 1 to 500."
-type Amps = Hundredths where 0 <= it <= 500, "Enter a current from 0 to 500."
-
-// Usual values for a 12 V bank. The tail is in milliamps for each amp-hour on the label.
-table Chemistry | label: Str          | full: Int | empty: Int | tail: Int | efficiency: Efficiency {
-  lead_acid     | "Lead-acid"         | 14_200    | 11_600     | 15        | 94
-  lithium       | "Lithium (LiFePO₄)" | 14_000    | 12_000     | 40        | 99
-}
-
-// A field is none while it's blank or invalid. Only the gap may be blank, which makes it automatic.
-data Draft {
-  label: AmpHours?,
-  efficiency: Efficiency?,
-  full: Volts?,
-  tail: Amps?,
-  hold: HoldMinutes?,
-  empty: Volts?,
-  idle: Amps?,
-  gap: GapMinutes?,
-}
-
-fn from_milli(amount: Int) -> Hundredths { Hundredths.units(amount / 10) }
-
-// A field shows only hundredths, so one that still reads as it did keeps its exact amount.
-fn to_milli(entered: Hundredths, shown: Int) -> Int {
-  if entered == from_milli(shown) { shown } else { entered.units * 10 }
-}
-
-fn Draft.of(battery: Battery) -> Draft {
-  Draft {
-    label: battery.label_amp_hours,
-    efficiency: battery.efficiency,
-    full: Volts.of(from_milli(battery.full_millivolts)),
-    tail: Amps.of(from_milli(battery.tail_milliamps)),
-    hold: battery.hold_minutes,
-    empty: Volts.of(from_milli(battery.empty_millivolts)),
-    idle: Amps.of(from_milli(battery.idle_milliamps)),
-    gap: battery.gap_minutes,
-  }
-}
-
-fn Draft.is_upside_down(self) -> Bool {
-  @empty is some(empty) and @full is some(full) and empty >= full
-}
-
-fn Draft.battery(self, shown: Battery, full_times: [ClockTime]) -> Battery? {
-  if @is_upside_down() { return none }
-  Battery {
-    label_amp_hours: try @label,
-    efficiency: try @efficiency,
-    full_millivolts: Millivolts(to_milli(try @full, shown.full_millivolts)),
-    tail_milliamps: SmallCurrent(to_milli(try @tail, shown.tail_milliamps)),
-    hold_minutes: try @hold,
-    empty_millivolts: Millivolts(to_milli(try @empty, shown.empty_millivolts)),
-    idle_milliamps: SmallCurrent(to_milli(try @idle, shown.idle_milliamps)),
-    gap_minutes: @gap,
-    full_times,
-  }
-}
-
-fn Draft.fill_in(edit self, chemistry: Chemistry, battery: Battery) {
-  system = system_of((battery.full_millivolts + battery.empty_millivolts) / 2)
-  @full = Volts.of(from_milli(chemistry.full * system / 12))
-  @empty = Volts.of(from_milli(chemistry.empty * system / 12))
-  @tail = Amps.of(from_milli(chemistry.tail * (@label else battery.label_amp_hours)))
-  @efficiency = chemistry.efficiency
-}
-
-pub view SettingsDialog(battery: Battery, on.close) {
-  // These are as they were when the dialog opened, since another tab's save can change both.
-  var shown = copy battery
+// `current` is the settings of whichever log is open, and follows other tabs' saves. The vars keep
+// what was so when the dialog opened.
+pub view SettingsDialog(current: Battery, on.close) {
   var is_for_sample = shelf.is_sample
-
-  var draft = Draft.of(battery)
-  var times = write_times(battery.full_times)
+  var draft = Draft.of(current)
+  var times = write_times(current.full_times)
   var refused: NotATime? = none
   var has_crossed = false
 
@@ -95,32 +22,18 @@ pub view SettingsDialog(battery: Battery, on.close) {
       return Window.focus("full-times")
     }
 
-    entered = @draft.battery(@shown, full_times) else return
+    changes = @draft.changes(full_times) else return
     if @is_for_sample {
-      shelf.set_sample_battery(entered)
+      shelf.set_sample_battery(changes.entered)
     } else {
-      shelf.change_own_battery(Changes { shown: @shown, entered }) catch saved {
-        return show_voltages(saved)
+      shelf.change_own_battery(changes) catch crossed {
+        @draft.take_in(crossed)
+        @has_crossed = true
+        return Window.scroll_into_view("crossed")
       }
     }
 
     on.close()
-  }
-
-  // The voltage that she didn't change becomes the saved one, so that she can mend either.
-  fn show_voltages(saved: Crossed) {
-    was = Draft.of(@shown)
-    @shown = Battery {
-      ..@shown,
-      full_millivolts: saved.full_millivolts,
-      empty_millivolts: saved.empty_millivolts,
-    }
-
-    now = Draft.of(@shown)
-    if @draft.full == was.full { @draft.full = now.full }
-    if @draft.empty == was.empty { @draft.empty = now.empty }
-    @has_crossed = true
-    Window.scroll_into_view("crossed")
   }
 
   <dialog.Dialog aria-label="Battery settings" class="settings" on.close={on.close()}>
@@ -137,7 +50,7 @@ pub view SettingsDialog(battery: Battery, on.close) {
       <div class="row">
         <span class="muted">"Fill in usual values for"</span>
         for chemistry in Chemistry.all {
-          <button type="button" class="small" on.click={@draft.fill_in(chemistry, battery)}>
+          <button type="button" class="small" on.click={@draft.fill_in(chemistry, current)}>
             {chemistry.label}
           </button>
         }
