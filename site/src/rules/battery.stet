@@ -1,7 +1,8 @@
 // What the owner tells the page about her battery and her logger.
-import json { Json }
 import ./logbook { Logbook, Millivolts, minute, passes_left_out_edge }
 import ./pace { gap_minutes_for }
+
+part version_1
 
 pub type AmpHours = Int where 1 <= it <= 20_000, "Enter a whole number from 1 to 20,000."
 pub type Efficiency = Int where 50 <= it <= 100, "Enter a whole number from 50 to 100."
@@ -30,7 +31,7 @@ pub data Battery {
   // Readings that are further apart than this have a gap between them. Unless she has set it, the
   // limit is automatic, and follows each step's own pace.
   gap_minutes: GapMinutes? = none,
-  // A limit that version 1 saved, which may be hers or fitted. `settled` tells which, by the log.
+  // Only old saves have this, and only version_1.stet deals with it.
   old_gap_minutes: GapMinutes? = none,
   // When she knows that it was full, whether or not the readings let that be used.
   full_times: List<ClockTime> = [],
@@ -75,34 +76,3 @@ pub spec fn is_unbroken(log: Logbook, battery: Battery, first: Int, last: Int) -
     log.readings[i].at - log.readings[i - 1].at <= longest_step(log, battery, i)
   }
 }
-
-pub Battery is Json {
-  version = 2
-
-  fn upgrade(take old: BatteryV1) -> Battery {
-    Battery {
-      label_amp_hours: old.label_amp_hours,
-      efficiency: old.efficiency,
-      full_millivolts: old.full_millivolts,
-      tail_milliamps: old.tail_milliamps,
-      hold_minutes: old.hold_minutes,
-      empty_millivolts: old.empty_millivolts,
-      idle_milliamps: old.idle_milliamps,
-      old_gap_minutes: old.gap_minutes,
-    }
-  }
-}
-
-// The settings as they were saved when one limit served every log.
-data BatteryV1 {
-  label_amp_hours: AmpHours = 400,
-  efficiency: Efficiency = 94,
-  full_millivolts: Millivolts = 14_200,
-  tail_milliamps: SmallCurrent = 6000,
-  hold_minutes: HoldMinutes = 30,
-  empty_millivolts: Millivolts = 11_600,
-  idle_milliamps: SmallCurrent = 400,
-  gap_minutes: GapMinutes = 15,
-} where empty_millivolts < full_millivolts
-
-pub BatteryV1 is Json

@@ -47,11 +47,6 @@ pub fn Changes.applied_to(self, saved: Battery) -> Battery {
     }
   }
 
-  // A limit that version 1 saved would come back in place of the one that she has just set.
-  claim if succeeds {
-    result.old_gap_minutes == if @touches(:gap) { none } else { saved.old_gap_minutes }
-  }
-
   (was, now) = (@shown, @entered)
   full = latest(was.full_millivolts, now.full_millivolts, saved.full_millivolts)
   empty = latest(was.empty_millivolts, now.empty_millivolts, saved.empty_millivolts)
@@ -62,7 +57,8 @@ pub fn Changes.applied_to(self, saved: Battery) -> Battery {
     }
   }
 
-  Battery {
+  merged = Battery {
+    ..saved,
     label_amp_hours: latest(was.label_amp_hours, now.label_amp_hours, saved.label_amp_hours),
     efficiency: latest(was.efficiency, now.efficiency, saved.efficiency),
     full_millivolts: full,
@@ -70,10 +66,10 @@ pub fn Changes.applied_to(self, saved: Battery) -> Battery {
     hold_minutes: latest(was.hold_minutes, now.hold_minutes, saved.hold_minutes),
     empty_millivolts: empty,
     idle_milliamps: latest(was.idle_milliamps, now.idle_milliamps, saved.idle_milliamps),
-    gap_minutes: latest(was.gap_minutes, now.gap_minutes, saved.gap_minutes),
-    old_gap_minutes: if now.gap_minutes == was.gap_minutes { saved.old_gap_minutes } else { none },
     full_times: latest_times(was.full_times, now.full_times, saved.full_times),
   }
+
+  if now.gap_minutes == was.gap_minutes { merged } else { merged.with_gap_minutes(now.gap_minutes) }
 }
 
 fn latest<T: Equal + Copy>(shown: T, entered: T, saved: T) -> T {

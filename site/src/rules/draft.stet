@@ -73,7 +73,7 @@ pub fn Draft.fill_in(edit self, chemistry: Chemistry, current: Battery) {
   @full = Volts.of(from_milli(chemistry.full * system / 12))
   @empty = Volts.of(from_milli(chemistry.empty * system / 12))
   @tail = Amps.of(from_milli(chemistry.tail * (@label else current.label_amp_hours)))
-  @efficiency = chemistry.efficiency
+  @efficiency = chemistry.kept
 }
 
 // Her changes would cross the voltages that are saved. The one that she didn't change becomes the

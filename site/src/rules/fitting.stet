@@ -1,7 +1,6 @@
 // Notices when a log and the settings don't belong together.
 import ./battery { Battery, is_unbroken }
 import ./logbook { Logbook, Millivolts, median }
-import ./pace { gap_minutes_for }
 
 const system_volts = [6, 12, 24, 36, 48]
 
@@ -19,49 +18,42 @@ fn usual_millivolts(log: Logbook) -> Int {
   median(log.readings.map(reading => Int(reading.millivolts))) else panic("a log has readings")
 }
 
-// The settings for a new log. With a 12 V system's voltages, every quiet hour of a 24 V one would
-// look full, so they're scaled. The limit for a gap starts out automatic.
+// With a 12 V system's voltages, every quiet hour of a 24 V one would look full, so they're scaled
+// to the log's.
+fn scaled(battery: Battery, log: Logbook) -> Battery {
+  claim differ_only_in_voltages(result, battery)
+
+  (wanted, current) = (system_of(usual_millivolts(log)), system_set_for(battery))
+  full = Millivolts.of(battery.full_millivolts * wanted / current) else return battery
+  empty = Millivolts.of(battery.empty_millivolts * wanted / current) else return battery
+  if empty >= full { return battery }
+  Battery { ..battery, full_millivolts: full, empty_millivolts: empty }
+}
+
+spec fn differ_only_in_voltages(one: Battery, other: Battery) -> Bool {
+  one == Battery {
+    ..other,
+    full_millivolts: one.full_millivolts,
+    empty_millivolts: one.empty_millivolts,
+  }
+}
+
+// The settings for a new log. The limit for a gap starts out automatic.
 pub fn fitted(battery: Battery, log: Logbook) -> Battery {
   // Nothing else of hers is touched.
-  claim result == Battery {
-    ..battery,
-    gap_minutes: none,
-    old_gap_minutes: none,
-    full_millivolts: result.full_millivolts,
-    empty_millivolts: result.empty_millivolts,
-  }
+  claim differ_only_in_voltages(result, battery.with_gap_minutes(none))
 
-  unscaled = Battery { ..battery, gap_minutes: none, old_gap_minutes: none }
-  wanted = system_of(usual_millivolts(log))
-  current = system_set_for(battery)
-  full = Millivolts.of(battery.full_millivolts * wanted / current) else return unscaled
-  empty = Millivolts.of(battery.empty_millivolts * wanted / current) else return unscaled
-  if empty >= full { return unscaled }
-  Battery { ..unscaled, full_millivolts: full, empty_millivolts: empty }
+  scaled(battery.with_gap_minutes(none), log)
 }
 
 // The settings once readings have been added to the `earlier` log. A short first part may have
 // misled the fit, so voltages that still fit that are fitted to the whole. Others are her own.
 pub fn refitted(battery: Battery, earlier: Logbook, whole: Logbook) -> Battery {
-  // Adding readings neither sets a limit for gaps nor takes hers away.
-  claim if battery.old_gap_minutes is none { result.gap_minutes == battery.gap_minutes }
-  claim result.full_times == battery.full_times
+  // Adding readings neither sets a limit for gaps nor takes hers away, and keeps her times.
+  claim differ_only_in_voltages(result, battery)
 
-  hers = settled(battery, earlier)
-  if fitted(hers, earlier).full_millivolts != hers.full_millivolts { return hers }
-  Battery { ..fitted(hers, whole), gap_minutes: hers.gap_minutes }
-}
-
-// A limit that version 1 saved with this log is hers, unless it's just what fitted the usual step.
-// A single reading kept any limit of two minutes or more.
-pub fn settled(battery: Battery, log: Logbook) -> Battery {
-  minutes = battery.old_gap_minutes else return battery
-  fit = log.usual_step().map(gap_minutes_for) else max(minutes, 2)
-  Battery {
-    ..battery,
-    gap_minutes: if minutes == fit { none } else { minutes },
-    old_gap_minutes: none,
-  }
+  still_fits = scaled(battery, earlier).full_millivolts == battery.full_millivolts
+  if still_fits { scaled(battery, whole) } else { battery }
 }
 
 // The harm to rule out, whatever the pace elsewhere: the logger writes every `pace` seconds or
@@ -77,6 +69,8 @@ pub proof fn a_hole_is_always_a_gap(battery: Battery, log: Logbook, after_hole: 
   require readings[after_hole].at - readings[after_hole - 1].at > max(2 * pace, 180)
 
   claim not is_unbroken(log, fitted(battery, log), after_hole - 1, after_hole)
+
+  prove log.paces[after_hole - 1] <= pace
 }
 
 // And the opposite: the logger keeps a steady pace of three hours or less for 22 steps or more, and

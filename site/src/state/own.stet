@@ -79,7 +79,8 @@ fn add_to_saved(part: Logbook) {
   if stored is :found(it) { earlier = earlier?.with_added(it) else it }
   whole = earlier?.with_added(part) else part
   if earlier is some(before) {
-    @settings.battery = refitted(@settings.battery, before, whole)
+    // If this tab is only now seeing the saved readings, `load` has had none to settle them by.
+    @settings.battery = refitted(@settings.battery.settled(before), before, whole)
   } else {
     @settings.battery = fitted(@settings.battery, whole)
     label = words.tied("{@settings.battery.label_amp_hours} Ah")

@@ -2,8 +2,8 @@
 import browser
 import json { Json }
 import storage
-import ../rules/battery { Battery }
-import ../rules/fitting { fitted, settled }
+import ../rules/battery { Battery, version_1_defaults }
+import ../rules/fitting { fitted }
 import ../rules/logbook { Logbook }
 import ../rules/plan { Plan }
 import ../text/parse { parse }
@@ -12,10 +12,9 @@ import ./own { Settings }
 
 // The readings are too large for a slot, so they're in a file. `edition` counts the times that it
 // has been written, which tells other tabs to read it again, and is 0 if there's none.
-// `offset` is how many seconds their clock is ahead of UTC, if they said. The default
-// settings are version 1's, since what it saved without any has to read as it did.
+// `offset` is how many seconds their clock is ahead of UTC, if they said.
 data Saved {
-  battery: Battery = Battery { old_gap_minutes: 15 },
+  battery: Battery = version_1_defaults,
   edition: Int = 0,
   offset: Int? = none,
   plan: Plan = Plan {},
@@ -40,7 +39,7 @@ pub fn catch_up() { @slot.read_again() }
 // Makes the settings that were loaded ready for the readings that were. A crash can take the slot
 // and leave the file, and then they're only the defaults.
 pub fn recovered(battery: Battery, log: Logbook) -> Battery {
-  if @slot.found is none { fitted(battery, log) } else { settled(battery, log) }
+  if @slot.found is none { fitted(battery, log) } else { battery.settled(log) }
 }
 
 // Makes the change to what's saved. If there's no slot, a new one has `changed`, and not the
