@@ -59,12 +59,9 @@ pub fn find_causes(
 
   lead_up = blackout.lead_up(history)
   if usual is some(normal) and pace(history, last_days(lead_up)) is some(recent) {
-    causes.append(unusual_paces(recent, normal))
-  }
-
-  // A battery that's full takes little, however much sun there is.
-  if was_full_within_a_day(history, blackout.empty) {
-    causes.retain(cause => cause is not :weak_charging(_, _))
+    // A battery that's full takes little, however much sun there is.
+    can_blame_sun = not was_full_within_a_day(history, blackout.empty)
+    causes.append(unusual_paces(recent, normal, can_blame_sun))
   }
 
   days = lead_up.length() / day
@@ -103,17 +100,20 @@ pub fn last_days(lead_up: Span) -> Span {
 }
 
 // The one that cost more energy comes first.
-fn unusual_paces(recent: Pace, usual: Pace) -> List<Cause> {
+fn unusual_paces(recent: Pace, usual: Pace, can_blame_sun: Bool) -> List<Cause> {
   // Over 160% of the usual use is heavy, and under 60% of the usual charging is little sun.
   spec is_heavy = 5 * recent.out > 8 * usual.out
-  spec is_weak = 5 * recent.into < 3 * usual.into
+  spec is_weak = can_blame_sun and 5 * recent.into < 3 * usual.into
   claim result.has(:heavy_use(recent.out, usual.out)) == is_heavy
   claim result.has(:weak_charging(recent.into, usual.into)) == is_weak
   claim result.size == (if is_heavy { 1 } else { 0 }) + (if is_weak { 1 } else { 0 })
 
   var causes = List<Cause>()
   if recent.out * 100 > usual.out * 160 { causes.push(:heavy_use(recent.out, usual.out)) }
-  if recent.into * 100 < usual.into * 60 { causes.push(:weak_charging(recent.into, usual.into)) }
+  if can_blame_sun and recent.into * 100 < usual.into * 60 {
+    causes.push(:weak_charging(recent.into, usual.into))
+  }
+
   if usual.into - recent.into > recent.out - usual.out { causes.reverse() }
   causes
 }

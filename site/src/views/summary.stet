@@ -50,9 +50,9 @@ fn headline(report: Report) -> Text {
   count = report.blackouts.size
   if count == 0 { return "These readings show no blackout." }
   failed = "The lights failed {words.times(count)}"
+  if not report.has_gauge { return "{failed}." }
   shown = report.blackouts.filter_map(blackout => report.gauge_at(blackout)).map(it => Int(it))
   (some(low), some(high)) = (shown.min(), shown.max()) else return "{failed}."
-  if not report.has_gauge { return "{failed}." }
   (least, most) = (words.percent(low), words.percent(high))
   "{failed}, with the gauge reading {if least == most { least } else { "{least} to {most}" }}."
 }
