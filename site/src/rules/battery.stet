@@ -1,5 +1,5 @@
 // What the owner tells the page about her battery and her logger.
-import ./logbook { Logbook, Millivolts, minute, passes_left_out_edge }
+import ./logbook { Logbook, Millivolts, Reading, minute, passes_left_out_edge }
 import ./pace { gap_minutes_for }
 
 part version_1
@@ -52,6 +52,12 @@ pub fn Battery.has_gap_before(self, log: Logbook, index: Size) -> Bool {
   log.readings[index].at - log.readings[index - 1].at > @gap_limit(log.paces[index - 1])
     or log.crosses_left_out(index)
 }
+
+// More comes in than could flow with the lights out. Less may be a sensor that reads a little high.
+pub fn Battery.is_charging(self, reading: Reading) -> Bool { reading.milliamps > @idle_milliamps }
+
+// More goes out than could flow with the lights out.
+pub fn Battery.is_drawing(self, reading: Reading) -> Bool { -reading.milliamps > @idle_milliamps }
 
 // Whether a high voltage from one reading to another is over too soon to be more than a spike.
 pub fn Battery.is_too_brief(self, log: Logbook, first: Size, last: Size) -> Bool {

@@ -98,9 +98,9 @@ fn end_of_blackout(history: History, empty: Size) -> (Size, Bool) {
   for index in empty + 1..history.log.size() {
     if history.has_gap_before(index) { return (index - 1, false) }
     reading = history.log.readings[index]
-    is_charging = reading.milliamps > history.battery.idle_milliamps
-      and reading.millivolts > history.battery.empty_millivolts
-    if is_charging or history.marks[index] == :full { return (index, true) }
+    is_recovering =
+      history.battery.is_charging(reading) and reading.millivolts > history.battery.empty_millivolts
+    if is_recovering or history.marks[index] == :full { return (index, true) }
   }
 
   (history.log.size() - 1, false)

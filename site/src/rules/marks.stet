@@ -101,8 +101,7 @@ fn looks_empty(log: Logbook, battery: Battery, index: Size) -> Bool {
   claim result == stays_down(log, battery, index)
 
   reading = log.readings[index]
-  is_charging = reading.milliamps > battery.idle_milliamps
-  if reading.millivolts > battery.empty_millivolts or is_charging { return false }
+  if reading.millivolts > battery.empty_millivolts or battery.is_charging(reading) { return false }
   next = log.readings.get(index + 1) else return true
   battery.has_gap_before(log, index + 1)
     or next.millivolts <= battery.empty_millivolts
@@ -115,7 +114,8 @@ pub fn is_cut_off(reading: Reading, battery: Battery) -> Bool {
   claim result == shows_cut_off(reading, battery)
 
   rebound = reading.millivolts - battery.empty_millivolts
-  reading.milliamps.abs() <= battery.idle_milliamps
+  not battery.is_charging(reading)
+    and not battery.is_drawing(reading)
     and rebound * 10 <= (battery.full_millivolts - battery.empty_millivolts) * 3
 }
 
@@ -155,7 +155,7 @@ fn has_passed(lows: [Reading], next: Reading, battery: Battery) -> Bool {
   require lows.size > 0
 
   lows[lows.size - 1].at - lows[0].at < dip_minutes * minute
-    and lows.all(low => -low.milliamps > battery.idle_milliamps)
+    and lows.all(low => battery.is_drawing(low))
     and not is_cut_off(next, battery)
 }
 

@@ -33,7 +33,7 @@ pub fn MissedUse.of(history: History, blackout: Blackout) -> MissedUse {
   for reading in log.readings[first..=blackout.empty] {
     invariant 0 <= draws <= total_milliamps
 
-    if -reading.milliamps <= history.battery.idle_milliamps { continue }
+    if not history.battery.is_drawing(reading) { continue }
     draws += 1
     total_milliamps -= reading.milliamps
   }
@@ -64,7 +64,7 @@ fn return_of_load(history: History, blackout: Blackout) -> (Size, Bool) {
   if history.marks[blackout.end] == :full { return (blackout.end, true) }
   for index in blackout.end + 1..history.log.size() {
     if history.has_gap_before(index) { return (index - 1, false) }
-    is_drawing = -history.log.readings[index].milliamps > history.battery.idle_milliamps
+    is_drawing = history.battery.is_drawing(history.log.readings[index])
     if is_drawing or history.marks[index] is :full | :empty { return (index, true) }
   }
 
@@ -76,7 +76,7 @@ pub fn MissedUse.in_step(self, history: History, index: Size) -> Int {
   claim if misses_something(history, self) and @unknown is none and index == @from { result > 0 }
 
   reading = history.log.readings[index]
-  is_paid = @from <= index < @until and reading.milliamps <= history.battery.idle_milliamps
+  is_paid = @from <= index < @until and not history.battery.is_charging(reading)
   if not is_paid or @draws == 0 { return 0 }
   @total_milliamps * (history.log.readings[index + 1].at - reading.at) / @draws
 }
