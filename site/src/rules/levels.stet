@@ -228,11 +228,9 @@ fn scale_of_leg(
 
   claim is_scale_from(log, battery, marks, counts, runs, first, result)
 
-  var end = first + 1
-  while is_joined(log, battery, end) and known_level(marks[end]) is none { end += 1 }
+  Leg { end, capacity } = leg_from(log, battery, marks, runs, first)
   before = if is_joined(log, battery, first) { anchor(log, marks, counts, first - 1) } else { none }
   after = if is_joined(log, battery, end) { anchor(log, marks, counts, end) } else { none }
-  capacity = capacity_near(log, battery, runs, after?.at else log.readings[end - 1].at)
   if before is some(from) {
     open = Scale { from, to: none, capacity }
     to = after else return open
@@ -251,6 +249,29 @@ fn scale_of_leg(
   // After a gap there's nothing to count on from, so count backward from the end of the leg.
   from = after else guess(log.readings[first..end], marks[first..end], counts[first..end], battery)
   Scale { from, to: none, capacity }
+}
+
+// `end` is the index just past the leg, and `capacity` is what the charge along it is a share of.
+pub data Leg { end: Size, capacity: Int }
+
+// The leg that goes on from this reading to the next full point, empty point or gap.
+pub fn leg_from(log: Logbook, battery: Battery, marks: [Mark], runs: [Run], first: Size) -> Leg {
+  require first < log.size() and marks.size == log.size()
+  proved require every run in runs { run.empty < log.readings.size }
+
+  claim is_unbroken(log, battery, first, result.end - 1)
+  claim every i in first + 1..result.end { marks[i] is :plain | :dip }
+  claim if is_unbroken(log, battery, result.end - 1, result.end) {
+    marks[result.end] is :full | :empty
+      and result.capacity == capacity_near(log, battery, runs, log.readings[result.end].at)
+  } else {
+    result.capacity == capacity_near(log, battery, runs, log.readings[result.end - 1].at)
+  }
+
+  var end = first + 1
+  while is_joined(log, battery, end) and known_level(marks[end]) is none { end += 1 }
+  last = if is_joined(log, battery, end) { end } else { end - 1 }
+  Leg { end, capacity: capacity_near(log, battery, runs, log.readings[last].at) }
 }
 
 // Whether there's a reading at this index, and one just before it.

@@ -1,6 +1,6 @@
 // What a replay needs to know of each step, whatever her plan is.
-import ./capacity { capacity_near }
 import ./history { History }
+import ./levels { leg_from }
 import ./logbook { Level, full_level }
 import ./missed { MissedUse, misses_something }
 
@@ -83,16 +83,8 @@ pub fn find_steps(history: History, misses: [MissedUse]) -> List<Step> {
   steps
 }
 
-// What the true charge is a share of, from this reading to the next full point, empty point or gap.
 fn capacity_after(history: History, first: Size) -> Int {
-  var last = first
-  for index in first + 1..history.log.size() {
-    if history.has_gap_before(index) { break }
-    last = index
-    if history.marks[index] is :full | :empty { break }
-  }
-
-  capacity_near(history.log, history.battery, history.runs, history.log.readings[last].at)
+  leg_from(history.log, history.battery, history.marks, history.runs, first).capacity
 }
 
 // It's done in two parts, since a huge capacity times a level could overflow.
