@@ -6,13 +6,11 @@ import ./rules/plan { Plan }
 import ./rules/verdicts { Tally, Verdict, generator_seconds, whole_amp_hours }
 import ./words
 
-pub fn amp_hours(count: Int) -> Text { words.tied("{count.with_commas()} Ah") }
-
 pub fn title(verdict: Verdict) -> Text {
   match verdict {
     :unknown(_) => "Can't tell"
     :prevented => "Prevented"
-    :short(charge) => "Short by {amp_hours(whole_amp_hours(charge))}"
+    :short(charge) => "Short by {words.exact_amp_hours(whole_amp_hours(charge))}"
   }
 }
 

@@ -16,7 +16,7 @@ table title(cause: Cause) -> Str {
   :small_capacity(_)   => "Smaller than its label"
 }
 
-pub fn verdict(report: Report, blackout: Blackout) -> Text {
+pub fn main_cause(report: Report, blackout: Blackout) -> Text {
   report.causes(blackout).first().map(cause => Text(title(cause))) else "More went out than came in"
 }
 
@@ -57,15 +57,15 @@ fn detail(cause: Cause, recently: Str, is_uncertain: Bool) -> Text {
       caveat = if is_uncertain { ", though that's uncertain" } else { "" }
       "After the last blackout it got back to only about {words.percent(peak)}{caveat}."
     }
-    :heavy_use(pace, usual) => "Over {recently} it gave {compared(pace, usual)}."
-    :weak_charging(pace, usual) => "Over {recently} it got {compared(pace, usual)}."
+    :heavy_use(recent, usual) => "Over {recently} it gave {compared(recent, usual)}."
+    :weak_charging(recent, usual) => "Over {recently} it got {compared(recent, usual)}."
     :long_slide(days) => "It went {words.days(days)} without a full charge."
     :small_capacity(percent) => "It was empty after giving {percent}% of what the label says."
   }
 }
 
-fn compared(pace: Int, usual: Int) -> Text {
-  "{words.energy(F64(pace))} a day, against the usual {words.energy(F64(usual))}"
+fn compared(recent: Int, usual: Int) -> Text {
+  "{words.energy(F64(recent))} a day, against the usual {words.energy(F64(usual))}"
 }
 
 pub fn spike_note(report: Report, blackout: Blackout) -> Text? {

@@ -40,12 +40,13 @@ pub fn times(count: Int) -> Text {
 
 pub fn percent(level: Int) -> Text { "{(level + 50) / 100}%" }
 
-// For a charge in milliamp-seconds.
-pub fn capacity(charge: Int) -> Text { amp_hours(F64(charge) / F64(amp_hour)) }
+pub fn exact_amp_hours(count: Int) -> Text { tied("{count.with_commas()} Ah") }
 
-pub fn amp_hours(amount: F64) -> Text {
+// To a tenth if it's under ten, and otherwise to the nearest whole one.
+pub fn rounded_amp_hours(milliamp_seconds: Int) -> Text {
+  amount = F64(milliamp_seconds) / F64(amp_hour)
   if amount < 9.95 { return tied("{number(amount, 1)} Ah") }
-  tied("{amount.round().to_int_clamped(0, Int.max_value()).with_commas()} Ah")
+  exact_amp_hours(amount.round().to_int_clamped(0, Int.max_value()))
 }
 
 pub fn energy(watt_hours: F64) -> Text {

@@ -1,17 +1,18 @@
 // Says what led to a blackout.
 import ./blackouts { Blackout }
-import ./energy { Pace, pace }
+import ./energy { DailyEnergy, daily_energy }
 import ./history { History }
 import ./logbook { Level, day }
 import ./span { Span }
 
-// Paces are in watt-hours a day, and `peak` is the most charge that the battery got back.
+// `recent` and `usual` are in watt-hours a day, and `peak` is the most charge that the battery got
+// back.
 pub type Cause =
   | missing_readings
   | no_full_charge_yet
   | not_recovered(peak: Level)
-  | heavy_use(pace: Int, usual: Int)
-  | weak_charging(pace: Int, usual: Int)
+  | heavy_use(recent: Int, usual: Int)
+  | weak_charging(recent: Int, usual: Int)
   | long_slide(days: Int)
   | small_capacity(percent_of_label: Int)
 
@@ -23,7 +24,7 @@ pub fn find_causes(
   history: History,
   blackout: Blackout,
   previous: Blackout?,
-  usual: Pace?,
+  usual: DailyEnergy?,
 ) -> List<Cause> {
   // A battery never recovered only if its charge stayed under 90% since the blackout before.
   claim every cause in result {
@@ -58,10 +59,10 @@ pub fn find_causes(
   if blackout.origin == :start_of_log { causes.push(:no_full_charge_yet) }
 
   lead_up = blackout.lead_up(history)
-  if usual is some(normal) and pace(history, last_days(lead_up)) is some(recent) {
+  if usual is some(normal) and daily_energy(history, last_days(lead_up)) is some(recent) {
     // A battery that's full takes little, however much sun there is.
     can_blame_sun = not was_full_within_a_day(history, blackout.empty)
-    causes.append(unusual_paces(recent, normal, can_blame_sun))
+    causes.append(unusual_energy(recent, normal, can_blame_sun))
   }
 
   days = lead_up.length() / day
@@ -100,7 +101,7 @@ pub fn last_days(lead_up: Span) -> Span {
 }
 
 // The one that cost more energy comes first.
-fn unusual_paces(recent: Pace, usual: Pace, can_blame_sun: Bool) -> List<Cause> {
+fn unusual_energy(recent: DailyEnergy, usual: DailyEnergy, can_blame_sun: Bool) -> List<Cause> {
   // Over 160% of the usual use is heavy, and under 60% of the usual charging is little sun.
   spec is_heavy = 5 * recent.out > 8 * usual.out
   spec is_weak = can_blame_sun and 5 * recent.into < 3 * usual.into

@@ -5,7 +5,7 @@ import ./helpers { charged, draining, flat, gap, history_of }
 fn causes(stretches: [(Int, F64, F64)]) -> List<Cause> {
   history = history_of(stretches)
   blackouts = find_blackouts(history)
-  usual = Pace { into: 500, out: 500 }
+  usual = DailyEnergy { into: 500, out: 500 }
   find_causes(history, blackouts[blackouts.size - 1], blackouts.get(blackouts.size - 2), usual)
 }
 

@@ -10,7 +10,6 @@ part lemmas/energy
 // milliamp-second, and the largest log has too many for an Int.
 pub data Amount { milliamp_seconds: Int = 0, microjoules: i128 = 0 }
 
-pub fn Amount.amp_hours(self) -> F64 { F64(@milliamp_seconds) / 3.6e6 }
 pub fn Amount.watt_hours(self) -> F64 { F64(@microjoules) / 3.6e9 }
 
 // `seconds` is how much of the time had readings. The rest adds nothing to the amounts.
@@ -180,22 +179,22 @@ pub proof fn her_times_change_no_measurement(one: History, other: History, span:
 }
 
 // Watt-hours a day.
-pub data Pace { into: Int, out: Int }
+pub data DailyEnergy { into: Int, out: Int }
 
 // It's none if more than a tenth of the span has no readings.
-pub fn pace(history: History, span: Span) -> Pace? {
+pub fn daily_energy(history: History, span: Span) -> DailyEnergy? {
   flow = measure(history, span)
   if flow.seconds == 0 or flow.seconds * 10 < span.length() * 9 { return none }
   days = F64(flow.seconds) / F64(day)
-  Pace {
+  DailyEnergy {
     into: try (flow.into.watt_hours() / days).round().to_int(),
     out: try (flow.out.watt_hours() / days).round().to_int(),
   }
 }
 
 // The median day. With less than a week of readings, there's no telling what's usual.
-pub fn usual_pace(history: History) -> Pace? {
-  days = Span.of_log(history.log).days().filter_map(span => pace(history, span))
+pub fn usual_day(history: History) -> DailyEnergy? {
+  days = Span.of_log(history.log).days().filter_map(span => daily_energy(history, span))
   if days.size < 7 { return none }
-  Pace { into: try median(days.map(it => it.into)), out: try median(days.map(it => it.out)) }
+  DailyEnergy { into: try median(days.map(it => it.into)), out: try median(days.map(it => it.out)) }
 }

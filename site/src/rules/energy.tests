@@ -4,9 +4,10 @@ import ./helpers { gap, history_of, log_of, new_year }
 fn minutes(from: Int, to: Int) -> Span { Span.between(new_year + from * 60, new_year + to * 60) }
 
 fn rounded(flow: Flow) -> List<Text> {
-  [flow.into.watt_hours(), flow.into.amp_hours(), flow.out.watt_hours(), flow.out.amp_hours()].map(
-    amount => amount.to_fixed(1)
-  )
+  [flow.into, flow.out].flat_map(it => [
+    it.watt_hours().to_fixed(1),
+    (F64(it.milliamp_seconds) / 3.6e6).to_fixed(1),
+  ])
 }
 
 test "in and out are kept apart" {
@@ -64,14 +65,14 @@ test "a measurement agrees with adding up each minute" (
 }
 
 test "the usual day isn't swayed by one wild one, and needs a week of readings" {
-  expect usual_pace(history_of([(144 * 7, 12.0, -1.0), (144, 12.0, -50.0)]))
-    == Pace { into: 0, out: 288 }
-  expect usual_pace(history_of([(144 * 6, 12.0, -1.0)])) is none
+  expect usual_day(history_of([(144 * 7, 12.0, -1.0), (144, 12.0, -50.0)]))
+    == DailyEnergy { into: 0, out: 288 }
+  expect usual_day(history_of([(144 * 6, 12.0, -1.0)])) is none
 }
 
-test "a week of readings is enough for a usual day, and nine tenths of a span for a pace" {
+test "a week of readings is enough for a usual day, and nine tenths of a span for its daily energy" {
   history = history_of([(144 * 7 + 1, 12.0, -1.0)])
-  expect usual_pace(history) == Pace { into: 0, out: 288 }
-  expect pace(history, minutes(-10, 90)) == Pace { into: 0, out: 288 }
-  expect pace(history, minutes(-11, 89)) is none
+  expect usual_day(history) == DailyEnergy { into: 0, out: 288 }
+  expect daily_energy(history, minutes(-10, 90)) == DailyEnergy { into: 0, out: 288 }
+  expect daily_energy(history, minutes(-11, 89)) is none
 }

@@ -4,7 +4,7 @@ import ./blackouts { Blackout, are_the_blackouts, find_blackouts }
 import ./capacity { Run }
 import ./causes { Cause, find_causes }
 import ./count { amp_hour }
-import ./energy { Pace, usual_pace }
+import ./energy { DailyEnergy, usual_day }
 import ./history { History }
 import ./logbook { Level, full_level }
 import ./span { Span, midnight_before }
@@ -15,7 +15,7 @@ pub type Report {
   pub readonly has_gauge: Bool,
   pub readonly gauge: List<Level?>,
   pub readonly blackouts: List<Blackout>,
-  pub readonly usual: Pace?,
+  pub readonly usual: DailyEnergy?,
   pub readonly gaps: List<Span>,
   // Each runs from the start of a gap, or of the log, to the next full point.
   pub readonly doubts: List<Span>,
@@ -103,7 +103,7 @@ pub fn Report.of(take history: History) -> Report {
     has_gauge,
     gauge,
     blackouts: find_blackouts(history),
-    usual: usual_pace(history),
+    usual: usual_day(history),
     gaps: find_gaps(history),
     doubts: find_doubts(history),
     spikes: find_spikes(history),

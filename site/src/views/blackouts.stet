@@ -36,7 +36,7 @@ view BlackoutList(report: Report) {
         at = words.moment(report.time_of(blackout.empty))
         <li>
           <button class="plain" aria-label="Blackout of {at}" on.click={looking.choose(position)}>
-            <span><b>{story.verdict(report, blackout)}</b><small>{at}</small></span>
+            <span><b>{story.main_cause(report, blackout)}</b><small>{at}</small></span>
             if report.gauge_at(blackout) is some(level) {
               <span class="shown">
                 <b>{words.percent(level)}</b><small>{gauge_name(report).lower_ascii()}</small>

@@ -72,7 +72,7 @@ test "the sample's blackouts are put down to what the simulation did" {
   expect heading(tab) == "Evening of Thu 25 Dec 2025"
 }
 
-test "a story counts the spikes on the way down, and gives the paces it compares" {
+test "a story counts the spikes on the way down, and gives the daily figures that it compares" {
   // Eight days of 144 Wh each way, and then a day that takes 1,728 Wh.
   usual: List<(Int, F64, F64)> = [(72, 12.0, -1.0), (72, 12.0, 1.0)]
   last_day = [charged, (1, 12.0, 0.0), (1, 15.0, 0.0), (145, 12.0, -6.0), flat]

@@ -46,7 +46,7 @@ view Side(amount: Amount, label: Str, kind: Literal) {
   <div>
     <dt><i class="key {kind}"></i>{label}</dt>
     <dd>{words.energy(amount.watt_hours())}</dd>
-    <dd>{words.amp_hours(amount.amp_hours())}</dd>
+    <dd>{words.rounded_amp_hours(amount.milliamp_seconds)}</dd>
   </div>
 }
 

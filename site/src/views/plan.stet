@@ -1,8 +1,8 @@
 // The fields of What if, and the figures that it recommends for them.
-import ../advice
 import ../rules/plan { AddedAmpHours, CutPercent, GeneratorAmps, Plan, deepest_cut, most_added }
 import ../state/planning
 import ../state/shelf
+import ../words
 
 table Entry | label: Str                         | range: Str {
   added     | "Added usable capacity (Ah)"       | "0 to 20,000"
@@ -74,17 +74,17 @@ pub view PlanControls(can_recommend: Bool) {
     <p class="least">
       if planning.needed_capacity is some(least) {
         "Least added capacity, with use cut by {cut}%: "
-        <button on.click={enter(:added, "{least}")}>"Add {advice.amp_hours(least)}"</button>
+        <button on.click={enter(:added, "{least}")}>"Add {words.exact_amp_hours(least)}"</button>
       } else {
-        "With use cut by {cut}%, even adding {advice.amp_hours(most_added)} isn't enough."
+        "With use cut by {cut}%, even adding {words.exact_amp_hours(most_added)} isn't enough."
       }
     </p>
     <p class="least">
       if planning.needed_cut is some(least) {
-        "Least cut, with {advice.amp_hours(added)} added: "
+        "Least cut, with {words.exact_amp_hours(added)} added: "
         <button on.click={enter(:cut, "{least}")}>"Cut {least}%"</button>
       } else {
-        "With {advice.amp_hours(added)} added, even a cut of {deepest_cut}% isn't enough."
+        "With {words.exact_amp_hours(added)} added, even a cut of {deepest_cut}% isn't enough."
       }
     </p>
   }

@@ -55,7 +55,7 @@ view Cell(row: Row, field: Str) {
       {words.date(row.empty.ms() / 1000)}
     </button>
     "seconds" => "{words.duration(row.seconds)}"
-    "charge" => <b>{words.capacity(row.charge)}</b>
+    "charge" => <b>{words.rounded_amp_hours(row.charge)}</b>
     else => <span class="share">
       <i style.--share="{min(row.percent, 100)}%"></i>"{row.percent}%"
     </span>

@@ -20,7 +20,7 @@ pub view Summary(report: Report) {
       <div>
         <dt>"Usable capacity"</dt>
         if history.runs.last() is some(run) {
-          <dd>{words.capacity(run.charge)}</dd>
+          <dd>{words.rounded_amp_hours(run.charge)}</dd>
           <dd>"at the last run, of {history.battery.label_amp_hours} on the label"</dd>
         } else {
           <dd>"Unknown"</dd>
