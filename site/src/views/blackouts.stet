@@ -1,6 +1,7 @@
 // The list of blackouts, and the story of the one that's chosen.
 import icons { Icon }
 import ../advice
+import ../captions { gauge_name }
 import ../rules/blackouts { Blackout }
 import ../rules/report { Report }
 import ../state/looking
@@ -8,7 +9,6 @@ import ../state/planning
 import ../story
 import ../words
 import ./days { DayBars }
-import ./readout { gauge_name }
 
 pub view Blackouts(report: Report) {
   <aside class="panel" id="blackouts" aria-label="Blackouts" tabindex="-1">

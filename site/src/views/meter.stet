@@ -1,11 +1,11 @@
 // The energy in and out, over what she has measured or else over all that's in view.
+import ../captions { charge_at }
 import ../rules/energy { Amount, measure }
 import ../rules/report { Report }
 import ../rules/span { Span }
 import ../state/looking
 import ../words
 import ./plot { Tool }
-import ./readout { charge_at }
 
 pub view Meter(report: Report, measured: Span?, tool: Tool) {
   span = measured else looking.shown

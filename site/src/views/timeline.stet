@@ -1,5 +1,6 @@
 // The chart, with the controls that move it.
 import icons { Icon }
+import ../captions { gauge_name }
 import ../chart/ticks { across, time_ticks }
 import ../chart/viewport { Period, Viewport }
 import ../rules/logbook { day }
@@ -9,7 +10,6 @@ import ../state/planning
 import ../words
 import ./meter { Meter }
 import ./plot { Plot, Ruler, Tool }
-import ./readout { gauge_name }
 
 pub view Timeline(report: Report) {
   var tool = Tool.move

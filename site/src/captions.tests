@@ -1,6 +1,6 @@
-import ../rules/battery { Battery }
-import ../rules/episodes { Episodes, StepSeconds, log_of_episodes }
-import ../rules/history { History }
+import ./rules/battery { Battery }
+import ./rules/episodes { Episodes, StepSeconds, log_of_episodes }
+import ./rules/history { History }
 
 test "every uncertain reading is read out as that, even an empty one or a spike" (
   step: StepSeconds,
