@@ -38,6 +38,7 @@ const lines_to_search = 30
 
 const volt_words = ["voltage", "volts", "volt", "v", "mv", "millivolts"]
 const amp_words = ["current", "amps", "amp", "amperes", "a", "i", "ma", "milliamps"]
+const battery_words = ["battery", "batt", "bat"]
 
 // A column with one of these words is about something else, or only a part of the battery's flow.
 const other_words = [
@@ -95,9 +96,9 @@ fn named_layout(line: Str, index: Size) -> Layout? {
   // A reading's units would pass for the names of columns.
   if row.any(is_like_a_time) { return none }
   names = row.map(words_of)
-  (volts, are_volts_doubtful) = try battery_column(names, volt_words)
-  (amps, are_amps_doubtful) = try battery_column(names, amp_words)
-  if volts == amps { return none }
+  volts = try battery_column(names, volt_words)
+  amps = try battery_column(names, amp_words)
+  if volts.column == amps.column { return none }
   clock = column(names, ["time", "timestamp", "datetime"])
   date = column(names, ["date", "day"]) else clock else 0
   Layout {
@@ -106,18 +107,18 @@ fn named_layout(line: Str, index: Size) -> Layout? {
     width: names.size,
     date,
     clock: if clock == date { none } else { clock },
-    volts,
-    amps,
-    gauge: battery_column(names, ["gauge", "soc"]).map(it => it.0)
+    volts: volts.column,
+    amps: amps.column,
+    gauge: battery_column(names, ["gauge", "soc"]).map(it => it.column)
       else names.find_where(it => it.has("state") and it.has("of")),
     offset: row.find(offset_heading),
     left_out: row.find(left_out_heading),
-    has_millivolts: has_any(names[volts], ["mv", "millivolts"]),
-    has_milliamps: has_any(names[amps], ["ma", "milliamps"]),
+    has_millivolts: has_any(names[volts.column], ["mv", "millivolts"]),
+    has_milliamps: has_any(names[amps.column], ["ma", "milliamps"]),
     headings: Headings {
-      volts: row[volts],
-      amps: row[amps],
-      is_doubtful: are_volts_doubtful or are_amps_doubtful,
+      volts: row[volts.column],
+      amps: row[amps.column],
+      is_doubtful: volts.is_doubtful or amps.is_doubtful,
     },
   }
 }
@@ -127,21 +128,33 @@ fn column(names: [List<Text>], words: [Str]) -> Size? {
   names.find_where(name => has_any(name, words))
 }
 
-// A charger's log has its panels' voltage too, so a column that names something else comes last,
-// and of the rest, one that names the battery comes first. Also returns whether the choice is
-// doubtful: it names something else, ties with another, or passes over all that name the battery.
-fn battery_column(names: [List<Text>], words: [Str]) -> (Size, Bool)? {
-  ranks = names.map(name => if has_any(name, words) { some(rank(name)) } else { none })
-  best = try ranks.filter_map(it => it).min()
-  (is_other, lacks_battery) = best
-  is_doubtful =
-    is_other or ranks.count(it => it == best) > 1 or lacks_battery and ranks.has((true, false))
-  (try ranks.find(best), is_doubtful)
+// What a column's name says that it's about, from the likeliest to be the battery's own to the
+// least.
+type Subject = battery | unsaid | battery_and_other | other
+
+table subject(names_battery: Bool, names_other: Bool) -> Subject {
+  true  | false => :battery
+  false | false => :unsaid
+  true  | true  => :battery_and_other
+  false | true  => :other
 }
 
-// Whether it names something else, and whether it doesn't name the battery.
-fn rank(name: [Text]) -> (Bool, Bool) {
-  (has_any(name, other_words), not has_any(name, ["battery", "batt", "bat"]))
+fn subject_of(name: [Text]) -> Subject {
+  subject(has_any(name, battery_words), has_any(name, other_words))
+}
+
+data Choice { column: Size, is_doubtful: Bool }
+
+// A charger's log has its panels' voltage too, so this is the likeliest column with one of these
+// words. It's doubtful if it names something else, ties with another, or passes over all that name
+// the battery.
+fn battery_column(names: [List<Text>], words: [Str]) -> Choice? {
+  subjects = names.map(name => if has_any(name, words) { some(subject_of(name)) } else { none })
+  best = try Subject.all.first_where(it => subjects.has(it))
+  is_doubtful = best is :battery_and_other | :other
+    or subjects.count(it => it == best) > 1
+    or best == :unsaid and subjects.has(:battery_and_other)
+  Choice { column: try subjects.find(best), is_doubtful }
 }
 
 fn has_any(name: [Text], words: [Str]) -> Bool { name.any(word => words.any(it => it == word)) }
